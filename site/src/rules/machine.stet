@@ -1,0 +1,63 @@
+// What a diagram's arrows mean: how a state reacts to an event, and to a sequence of them.
+
+pub type StateId = Int
+pub type ArrowId = Int
+
+pub data Arrow { key id: ArrowId, from: StateId, event: Text, response: Text, to: StateId }
+
+// What a state does with an event, by whether it has no arrow for it, one, or several.
+pub type Reaction = unhandled | follows(Arrow) | conflict
+
+// The part of a reaction that a tester can see, which leaves out where the arrow leads.
+pub type Reply = unhandled | response(Text) | conflict
+
+pub fn arrows_for(arrows: [Arrow], state: StateId, event: Str) -> List<Arrow> {
+  arrows.filter(arrow => arrow.from == state and arrow.event == event)
+}
+
+pub fn react(arrows: [Arrow], state: StateId, event: Str) -> Reaction {
+  claim (result is :unhandled)
+    == every arrow in arrows { arrow.from != state or arrow.event != event }
+  claim if result is :follows(taken) {
+    arrows.has(taken) and taken.from == state and taken.event == event
+  }
+
+  // An arrow is followed only if there's no other that could have been.
+  claim if result is :follows(taken) {
+    every arrow in arrows {
+      arrow == taken or arrow.from != state or arrow.event != event
+    }
+  }
+
+  match arrows_for(arrows, state, event) {
+    [] => :unhandled
+    [only] => :follows(only)
+    else => :conflict
+  }
+}
+
+pub fn Reaction.reply(self) -> Reply {
+  match self {
+    :unhandled => :unhandled
+    :follows(arrow) => :response(arrow.response)
+    :conflict => :conflict
+  }
+}
+
+// Without a single arrow to follow, the machine stays where it is.
+pub fn Reaction.next(self, state: StateId) -> StateId {
+  if self is :follows(arrow) { arrow.to } else { state }
+}
+
+// What a tester sees who begins in `state` and sends each of `events` in turn.
+pub spec fn replies(arrows: [Arrow], state: StateId, events: [Text]) -> [Reply] {
+  if events.size == 0 { return [] }
+  reaction = react(arrows, state, events[0])
+  [reaction.reply()] + replies(arrows, reaction.next(state), events[1..])
+}
+
+// Where that tester ends up.
+pub spec fn state_after(arrows: [Arrow], state: StateId, events: [Text]) -> StateId {
+  if events.size == 0 { return state }
+  state_after(arrows, react(arrows, state, events[0]).next(state), events[1..])
+}

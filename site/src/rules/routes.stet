@@ -1,0 +1,57 @@
+// Which states can be reached from another, and by what route.
+import ./machine { Arrow, StateId }
+
+// Each of a route's arrows is in the diagram, and begins where the one before it ended.
+pub spec fn is_route(arrows: [Arrow], start: StateId, route: [Arrow]) -> Bool {
+  every i, arrow in route {
+    arrows.has(arrow) and arrow.from == if i == 0 { start } else { route[i - 1].to }
+  }
+}
+
+pub spec fn end_of(route: [Arrow], start: StateId) -> StateId {
+  if route.size == 0 { start } else { route[route.size - 1].to }
+}
+
+// A shortest route to each state that can be reached from `start`, with the nearest first.
+pub fn routes_from(arrows: [Arrow], start: StateId) -> Map<StateId, List<Arrow>> {
+  claim every state, route in result {
+    is_route(arrows, start, route) and end_of(route, start) == state
+  }
+
+  // No arrow leads out of the states that were found, so there are no more to find.
+  claim result.has(start)
+  claim every arrow in arrows {
+    if result.has(arrow.from) { result.has(arrow.to) }
+  }
+
+  var routes = Map<StateId, List<Arrow>>()
+  routes[start] = []
+  var found: List<StateId> = [start], done = 0
+  while done < found.size {
+    invariant every known, _ in routes { found.has(known) }
+    invariant every arrow in arrows {
+      if found[..done].has(arrow.from) { routes.has(arrow.to) }
+    }
+
+    state = found[done]
+    for at, arrow in arrows {
+      invariant every known, _ in routes { found.has(known) }
+      invariant done < found.size and found[done] == state
+      invariant every other in arrows {
+        if found[..done].has(other.from) { routes.has(other.to) }
+      }
+
+      invariant every other in arrows[..at] {
+        if other.from == state { routes.has(other.to) }
+      }
+
+      if arrow.from != state or routes.has(arrow.to) { continue }
+      routes[arrow.to] = routes[state] + [arrow]
+      found.push(arrow.to)
+    }
+
+    done += 1
+  }
+
+  routes
+}

@@ -1,0 +1,42 @@
+// Small machines for the tests of the rules.
+import ./machine { Arrow }
+
+// Each row is a state, an event, a response and the next state. Arrows are numbered from 1.
+pub fn arrows_of(rows: [(Int, Str, Str, Int)]) -> List<Arrow> {
+  var arrows = List<Arrow>()
+  for index, (from, event, response, to) in rows {
+    arrows.push(Arrow { id: index + 1, from, event, response, to })
+  }
+
+  arrows
+}
+
+// A generated arrow. There are few states and labels, so that arrows often meet and agree.
+pub type SmallState = Int where 0 <= it < 5
+pub type SmallEvent = a | b | c
+pub data Sketch { from: SmallState, event: SmallEvent, says_yes: Bool, to: SmallState }
+
+// Unless `with_conflicts`, a state keeps only its first arrow for each event.
+pub fn sketched(sketches: [Sketch], with_conflicts: Bool) -> List<Arrow> {
+  var arrows = List<Arrow>()
+  for id, sketch in sketches {
+    is_taken = arrows.any(arrow => arrow.from == sketch.from and arrow.event == sketch.event.name)
+    if is_taken and not with_conflicts { continue }
+    response = if sketch.says_yes { "yes" } else { "no" }
+    arrows.push(Arrow { id, from: sketch.from, event: sketch.event.name, response, to: sketch.to })
+  }
+
+  arrows
+}
+
+// The states that can be reached, found the slow and obvious way.
+pub fn flood(arrows: [Arrow], start: Int) -> Set<Int> {
+  var reached = Set.of([start])
+  for _ in arrows {
+    for arrow in arrows {
+      if reached.has(arrow.from) { reached.add(arrow.to) }
+    }
+  }
+
+  reached
+}
