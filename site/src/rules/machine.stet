@@ -58,6 +58,8 @@ pub spec fn replies(arrows: [Arrow], state: StateId, events: [Text]) -> [Reply] 
 
 // Where that tester ends up.
 pub spec fn state_after(arrows: [Arrow], state: StateId, events: [Text]) -> StateId {
+  claim Int.min_value() <= result <= Int.max_value()
+
   if events.size == 0 { return state }
   state_after(arrows, react(arrows, state, events[0]).next(state), events[1..])
 }

@@ -1,0 +1,158 @@
+// Decides whether two states respond alike, or finds the events that tell them apart.
+import ./machine { Arrow, Reply, StateId, react, replies, state_after }
+
+pub type Verdict =
+  | alike
+  | different(List<Text>)  // These events tell them apart.
+  | unclear  // Nothing tells them apart for certain, but a conflict hides some of what they do.
+
+// Whatever events are sent, however many, both states reply the same, and never by a conflict.
+pub spec fn respond_alike(arrows: [Arrow], a: StateId, b: StateId) -> Bool {
+  every events: List<Text> { agree_on(arrows, a, b, events) }
+}
+
+pub spec fn agree_on(arrows: [Arrow], a: StateId, b: StateId, events: [Text]) -> Bool {
+  replies(arrows, a, events) == replies(arrows, b, events) and is_certain(arrows, a, events)
+}
+
+pub spec fn tells_apart(arrows: [Arrow], a: StateId, b: StateId, events: [Text]) -> Bool {
+  replies(arrows, a, events) != replies(arrows, b, events)
+    and is_certain(arrows, a, events)
+    and is_certain(arrows, b, events)
+}
+
+pub spec fn is_certain(arrows: [Arrow], state: StateId, events: [Text]) -> Bool {
+  not replies(arrows, state, events).has(Reply.conflict)
+}
+
+// Where two copies of the machine are, after both have been sent the same events.
+type Pair = (StateId, StateId)
+
+// The search is breadth first, so the events that it finds are as few as can be.
+pub fn compare(arrows: [Arrow], a: StateId, b: StateId) -> Verdict {
+  claim if result is :different(events) { tells_apart(arrows, a, b, events) }
+  claim if result is :alike { respond_alike(arrows, a, b) }
+  claim if result is :unclear { has_conflict(arrows) }
+
+  var sent = Map<Pair, List<Text>>()
+  sent[(a, b)] = []
+  var pairs: List<Pair> = [(a, b)], done = 0, met_conflict = false
+  while done < pairs.size {
+    invariant sent.has((a, b)) and (not met_conflict or has_conflict(arrows))
+    invariant every known, events in sent {
+      pairs.has(known) and leads_to(arrows, a, b, events, known)
+    }
+
+    invariant met_conflict or every known in pairs[..done] {
+      every event: Text { is_settled(arrows, known, event, sent) }
+    }
+
+    (left, right) = pairs[done]
+    events = events_out_of(arrows, left, right)
+    for at, event in events {
+      invariant sent.has((a, b)) and (not met_conflict or has_conflict(arrows))
+      invariant done < pairs.size and pairs[done] == (left, right)
+      invariant every known, earlier in sent {
+        pairs.has(known) and leads_to(arrows, a, b, earlier, known)
+      }
+
+      invariant met_conflict or every known in pairs[..done] {
+        every other: Text { is_settled(arrows, known, other, sent) }
+      }
+
+      invariant met_conflict
+        or every other in events[..at] { is_settled(arrows, (left, right), other, sent) }
+
+      (on_left, on_right) = (react(arrows, left, event), react(arrows, right, event))
+      if on_left is :conflict or on_right is :conflict {
+        met_conflict = true
+        continue
+      }
+
+      proof one_more(arrows, a, sent.get((left, right)) else [], event)
+      proof one_more(arrows, b, sent.get((left, right)) else [], event)
+      if on_left.reply() != on_right.reply() { return :different(sent[(left, right)] + [event]) }
+      next = (on_left.next(left), on_right.next(right))
+      if sent.has(next) { continue }
+      sent[next] = sent[(left, right)] + [event]
+      pairs.push(next)
+    }
+
+    done += 1
+  }
+
+  if met_conflict { return :unclear }
+  prove every events: List<Text> { agree_on(arrows, a, b, events) } by {
+    always_agree(arrows, a, b, events, sent)
+  }
+
+  :alike
+}
+
+// Any other event goes unhandled in both states, so it can't tell them apart.
+fn events_out_of(arrows: [Arrow], left: StateId, right: StateId) -> List<Text> {
+  claim every arrow in arrows {
+    if arrow.from == left or arrow.from == right { result.has(arrow.event) }
+  }
+
+  var events = List<Text>()
+  for arrow in arrows {
+    if arrow.from != left and arrow.from != right { continue }
+    if not events.has(arrow.event) { events.push(arrow.event) }
+  }
+
+  events
+}
+
+pub spec fn has_conflict(arrows: [Arrow]) -> Bool {
+  any arrow in arrows { react(arrows, arrow.from, arrow.event) is :conflict }
+}
+
+spec fn leads_to(arrows: [Arrow], a: StateId, b: StateId, events: [Text], pair: Pair) -> Bool {
+  agree_on(arrows, a, b, events)
+    and state_after(arrows, a, events) == pair.0
+    and state_after(arrows, b, events) == pair.1
+}
+
+// The pair agrees on this event, and either stays put or goes on to a pair that has been found.
+spec fn is_settled(arrows: [Arrow], pair: Pair, event: Str, found: Map<Pair, List<Text>>) -> Bool {
+  (on_left, on_right) = (react(arrows, pair.0, event), react(arrows, pair.1, event))
+  next = (on_left.next(pair.0), on_right.next(pair.1))
+  on_left.reply() == on_right.reply()
+    and on_left is not :conflict
+    and (next == pair or found.has(next))
+}
+
+proof fn one_more(arrows: [Arrow], state: StateId, events: [Text], event: Text) {
+  spec reached = state_after(arrows, state, events)
+  spec reaction = react(arrows, reached, event)
+  claim replies(arrows, state, events + [event])
+    == replies(arrows, state, events) + [reaction.reply()]
+  claim state_after(arrows, state, events + [event]) == reaction.next(reached)
+
+  if events.size > 0 {
+    one_more(arrows, react(arrows, state, events[0]).next(state), events[1..], event)
+  }
+}
+
+// If every pair that was found is settled, no sequence of events can lead to a disagreement.
+proof fn always_agree(
+  arrows: [Arrow],
+  a: StateId,
+  b: StateId,
+  events: [Text],
+  found: Map<Pair, List<Text>>,
+) {
+  require found.has((a, b))
+  require every pair, _ in found {
+    every event: Text { is_settled(arrows, pair, event, found) }
+  }
+
+  claim agree_on(arrows, a, b, events)
+
+  if events.size > 0 {
+    prove is_settled(arrows, (a, b), events[0], found)
+    (on_a, on_b) = (react(arrows, a, events[0]), react(arrows, b, events[0]))
+    always_agree(arrows, on_a.next(a), on_b.next(b), events[1..], found)
+  }
+}
