@@ -1,9 +1,10 @@
 // What a diagram's arrows mean: how a state reacts to an event, and to a sequence of them.
+import json { Json }
 
 pub type StateId = Int
 pub type ArrowId = Int
 
-pub data Arrow { key id: ArrowId, from: StateId, event: Text, response: Text, to: StateId }
+pub data Arrow is Json { key id: ArrowId, from: StateId, event: Text, response: Text, to: StateId }
 
 // What a state does with an event, by whether it has no arrow for it, one, or several.
 pub type Reaction = unhandled | follows(Arrow) | conflict

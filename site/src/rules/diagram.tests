@@ -1,0 +1,69 @@
+const origin = Spot { x: 0, y: 0 }
+
+fn door() -> Diagram {
+  var diagram = Diagram()
+  shut = diagram.add_state("Shut", origin)
+  open = diagram.add_state("Open", origin)
+  diagram.put_arrow(Arrow { id: 1, from: shut, event: "pull", response: "creaks", to: open })
+  diagram.put_arrow(Arrow { id: 2, from: open, event: "push hard", response: "slams", to: shut })
+  diagram.put_arrow(Arrow { id: 3, from: open, event: "pull", response: "sticks", to: open })
+  diagram
+}
+
+test "a state needs a name of its own" {
+  var diagram = door()
+  expect diagram.add_state(" \u{a0}", origin) fails Refusal.blank_name
+  expect diagram.add_state(" OPEN ", origin) fails Refusal.name_taken
+  expect diagram.rename_state(1, "open") fails Refusal.name_taken
+  expect diagram == door()
+  diagram.rename_state(2, " OPEN ")
+  expect diagram.name_of(2) == "OPEN"
+}
+
+test "an arrow needs an event, a response and two states" {
+  var diagram = door()
+  arrow = Arrow { id: 4, from: 1, event: "kick", response: "thuds", to: 1 }
+  expect diagram.put_arrow(Arrow { ..arrow, event: " " }) fails Refusal.blank_event
+  expect diagram.put_arrow(Arrow { ..arrow, response: "" }) fails Refusal.blank_response
+  expect diagram.put_arrow(Arrow { ..arrow, to: 9 }) fails Refusal.missing_state
+  expect diagram == door()
+}
+
+test "an event has one spelling, which its only arrow can change" {
+  var diagram = door()
+  diagram.put_arrow(Arrow { id: 2, from: 2, event: "Push hard", response: "slams", to: 1 })
+  diagram.put_arrow(Arrow { id: 4, from: 1, event: " push   HARD", response: "thuds", to: 1 })
+  expect diagram.events() == ["pull", "Push hard"]
+  expect diagram.arrows.size == 4
+}
+
+test "removing the start takes its arrows, and passes the start on" {
+  var diagram = door()
+  expect diagram.start == 1
+  diagram.remove_state(1)
+  expect diagram.start == 2 and diagram.arrows.map(arrow => arrow.id) == [3]
+  diagram.remove_state(2)
+  expect diagram.start is none
+}
+
+test "an event that gets an arrow is no longer ignored" {
+  var diagram = door()
+  diagram.set_ignored(1, "push hard", true)
+  diagram.put_arrow(Arrow { id: 4, from: 1, event: "push hard", response: "thuds", to: 1 })
+  expect diagram.states[1].ignored.is_empty()
+}
+
+test "a new arrow doesn't inherit the bend of a deleted one" {
+  var diagram = door()
+  diagram.bend_arrow(1, Spot { x: 5, y: 90 })
+  diagram.remove_arrow(1)
+  diagram.put_arrow(Arrow {
+    id: diagram.unused_arrow_id(),
+    from: 1,
+    event: "a",
+    response: "b",
+    to: 2,
+  })
+
+  expect diagram.arrow(1) is not none and not diagram.bends.has(1)
+}
