@@ -1,7 +1,9 @@
 // The document that a tester draws, and the edits that can be made to it.
 import json { Json }
 import unicode
-import ./machine { Arrow, ArrowId, StateId }
+import ./compare { compare }
+import ./machine { Arrow, ArrowId, StateId, replies }
+import ./merge { keeps_replies, merged, survivor }
 
 // Whole pixels, so that a saved position can't be infinite or not a number.
 pub data Spot is Json { x: i32, y: i32 }
@@ -15,6 +17,7 @@ pub table Refusal | message: Str {
   blank_event     | "Name the event that sets off this arrow."
   blank_response  | "Say what response a tester should see."
   missing_state   | "That state isn't in the diagram."
+  not_alike       | "Those states don't respond alike."
 }
 
 pub type Diagram {
@@ -102,6 +105,43 @@ pub fn Diagram.remove_state(edit self, id: StateId) {
   @arrows.retain(arrow => arrow.from != id and arrow.to != id)
   @states.retain((other, _) => other != id)
   if @start == id { @start = @states.keys().first() }
+}
+
+// Folds `gone` into `kept`, if they respond alike.
+pub fn Diagram.merge(edit self, kept: StateId, gone: StateId) {
+  claim if fails { identical(self, old self) }
+  claim if succeeds {
+    every id: StateId { @states.has(id) == (id != gone and (old @states).has(id)) }
+  }
+
+  // No tester could notice a merge, whatever state they began in and whatever events they sent.
+  claim if succeeds and old @start is some(start) { @start == survivor(start, kept, gone) }
+  claim if succeeds {
+    every state: StateId {
+      every events: List<Text> {
+        replies(@arrows, survivor(state, kept, gone), events) == replies(old @arrows, state, events)
+      }
+    }
+  }
+
+  if not @states.has(kept) or not @states.has(gone) { fail Refusal.missing_state }
+  if kept == gone or compare(@arrows, kept, gone) is not :alike { fail Refusal.not_alike }
+  arrows = merged(@arrows, kept, gone)
+  prove every state: StateId {
+    every events: List<Text> {
+      replies(arrows, survivor(state, kept, gone), events) == replies(@arrows, state, events)
+    }
+  } by {
+    keeps_replies(@arrows, arrows, kept, gone, state, events)
+  }
+
+  for arrow in @arrows {
+    if arrow.to == gone { _ = @bends.swap_remove(arrow.id) }
+  }
+
+  @arrows = arrows
+  @states.retain((id, _) => id != gone)
+  if @start == gone { @start = kept }
 }
 
 pub fn Diagram.unused_arrow_id(self) -> ArrowId {

@@ -67,3 +67,14 @@ test "a new arrow doesn't inherit the bend of a deleted one" {
 
   expect diagram.arrow(1) is not none and not diagram.bends.has(1)
 }
+
+test "a merge redirects the arrows into a state, and passes the start on" {
+  var diagram = door()
+  closed = diagram.add_state("Closed", origin)
+  diagram.put_arrow(Arrow { id: 4, from: closed, event: "pull", response: "creaks", to: 2 })
+  expect diagram.merge(closed, 2) fails Refusal.not_alike
+  expect diagram.merge(closed, closed) fails Refusal.not_alike
+  diagram.merge(closed, 1)
+  expect diagram.start == closed and diagram.states.keys() == [2, closed]
+  expect diagram.arrows.map(arrow => (arrow.from, arrow.to)) == [(2, closed), (2, 2), (closed, 2)]
+}
