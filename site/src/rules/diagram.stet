@@ -174,6 +174,21 @@ pub fn Diagram.put_arrow(edit self, typed: Arrow) {
   }
 }
 
+// Adds an arrow between the states that have these names.
+pub fn Diagram.connect(
+  edit self,
+  from_name: Str,
+  event: Str,
+  response: Str,
+  to_name: Str,
+) -> ignorable ArrowId {
+  from = @state_named(from_name) else fail Refusal.missing_state
+  to = @state_named(to_name) else fail Refusal.missing_state
+  id = @unused_arrow_id()
+  @put_arrow(Arrow { id, from, event, response, to })
+  id
+}
+
 pub fn Diagram.remove_arrow(edit self, id: ArrowId) { @arrows.retain(arrow => arrow.id != id) }
 
 // With no bend, an arrow finds its own way round the boxes.

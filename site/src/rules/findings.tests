@@ -1,0 +1,39 @@
+import ./examples { Example }
+import ./samples { Sketch, sketched }
+
+fn described(diagram: Diagram, found: [Trigger]) -> List<Text> {
+  found.map(trigger => "{diagram.name_of(trigger.state)}: {trigger.event}")
+}
+
+test "the order has three gaps and two pairs of alike states" {
+  order = Example.order.diagram()
+  expect described(order, gaps(order)) == ["Paid: pay", "Shipped: cancel", "Shipped: send back"]
+  expect conflicts(order.arrows).is_empty() and unreachable(order).is_empty()
+  expect alike_groups(order.arrows, order.states.keys()) == [[2, 3], [7, 8]]
+}
+
+test "the sign-in has one conflict, listed once, and a state that's cut off" {
+  sign_in = Example.sign_in.diagram()
+  expect described(sign_in, conflicts(sign_in.arrows)) == ["Two strikes: bad password"]
+  expect unreachable(sign_in).map(state => sign_in.name_of(state)) == ["Suspended"]
+}
+
+test "nothing is flagged in the turnstile, or in an empty diagram" {
+  diagram = each(Example.turnstile.diagram(), Diagram())
+  expect gaps(diagram).is_empty() and conflicts(diagram.arrows).is_empty()
+  expect unreachable(diagram).is_empty()
+  expect alike_groups(diagram.arrows, diagram.states.keys()).is_empty()
+}
+
+test "two states share a group exactly when they're alike" (
+  sketches: List<Sketch>,
+  with_conflicts: Bool,
+) {
+  arrows = sketched(sketches, with_conflicts)
+  groups = alike_groups(arrows, [0, 1, 2, 3, 4])
+  for b in 0..5 {
+    for a in 0..b {
+      expect groups.any(group => group.has(a) and group.has(b)) == (compare(arrows, a, b) is :alike)
+    }
+  }
+}
