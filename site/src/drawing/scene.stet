@@ -50,7 +50,11 @@ pub fn Scene.node_at(self, point: Point) -> Node? {
   @nodes.last_where(node => node.frame.padded(10.0).has(point))
 }
 
-pub fn Scene.bounds(self) -> Frame? { frame_around(@frames()) }
+// It's a little wider than the boxes and labels, to leave room for the start's marker.
+pub fn Scene.bounds(self) -> Frame? {
+  frame = try frame_around(@frames())
+  Frame { ..frame, width: frame.width + 80.0 }
+}
 
 // The nearest place to `wanted` where a new box would have room.
 pub fn Scene.free_place(self, wanted: Point) -> Point {

@@ -1,0 +1,43 @@
+// Which part of the diagram is in view.
+import extra/gestures { Motion, Placement }
+import ../drawing/geometry { Point }
+import ../drawing/scene { Scene }
+import ./document
+
+const min_scale = 0.1
+const max_scale = 2.5
+
+pub var place = Placement {}
+var size = Point { x: 800.0, y: 600.0 }
+
+// The diagram is refitted to a canvas that changes size, until the person pans or zooms.
+var is_fitted = true
+
+pub fn follow(motion: Motion) {
+  @place.follow(motion, min_scale: min_scale, max_scale: max_scale)
+  @is_fitted = false
+}
+
+pub fn zoom(factor: F64) {
+  follow(Motion { x: @size.x / 2.0, y: @size.y / 2.0, scale: factor })
+}
+
+// Shows the whole diagram, clear of the buttons along the canvas's top and bottom.
+pub fn fit() {
+  @is_fitted = true
+  bounds = Scene(document.current).bounds() else {
+    @place = Placement { x: @size.x / 2.0, y: @size.y / 2.0 }
+    return
+  }
+
+  scale =
+    min((@size.x - 40.0) / bounds.width, (@size.y - 130.0) / bounds.height).clamp(min_scale, 1.2)
+  origin = @size.times(0.5).minus(bounds.center.times(scale))
+  @place = Placement { x: origin.x, y: origin.y, scale }
+}
+
+pub fn resize(width: F64, height: F64) {
+  if @size == (Point { x: width, y: height }) { return }
+  @size = Point { x: width, y: height }
+  if @is_fitted { fit() }
+}
