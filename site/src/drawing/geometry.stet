@@ -43,6 +43,11 @@ pub fn Frame.padded(self, margin: F64) -> Frame {
   Frame { center: @center, width: @width + 2.0 * margin, height: @height + 2.0 * margin }
 }
 
+// How far it is from the middle to the edge, along a direction that's one pixel long.
+pub fn Frame.reach(self, direction: Point) -> F64 {
+  0.5 / max(direction.x.abs() / @width, direction.y.abs() / @height)
+}
+
 pub fn Frame.has(self, point: Point) -> Bool {
   (point.x - @center.x).abs() <= @width / 2.0 and (point.y - @center.y).abs() <= @height / 2.0
 }

@@ -27,12 +27,14 @@ pub fn Scene.new(diagram: Diagram) -> Scene {
 
   frames = Map.of(nodes, node => (node.id, node.frame))
   var scene = Scene { nodes, links: [] }
-  for arrow in diagram.arrows {
+
+  // Loops have the most choice, so they go last.
+  for arrow in diagram.arrows.sorted_by(arrow => arrow.from == arrow.to) {
     (from, to) = (frames[arrow.from], frames[arrow.to])
     bends = if diagram.bends.get(arrow.id) is some(bend) {
       List.filled(1, Point.of(bend))
     } else {
-      possible_bends(arrow, diagram.arrows, to.center.minus(from.center))
+      possible_bends(arrow, diagram.arrows, from, to)
     }
 
     link = scene.least_crowded(bends.map(offset => link_through(arrow, from, to, offset)))
@@ -120,7 +122,7 @@ fn Scene.crowding(self, link: Link) -> Int {
   total
 }
 
-fn possible_bends(arrow: Arrow, arrows: [Arrow], direction: Point) -> List<Point> {
+fn possible_bends(arrow: Arrow, arrows: [Arrow], from: Frame, to: Frame) -> List<Point> {
   if arrow.from == arrow.to { return loop_places.map(((x, y)) => Point { x, y }) }
 
   // Arrows that join the same two states look best if they all bow.
@@ -128,8 +130,11 @@ fn possible_bends(arrow: Arrow, arrows: [Arrow], direction: Point) -> List<Point
     other => (other.from, other.to) == (arrow.from, arrow.to)
       or (other.to, other.from) == (arrow.from, arrow.to)
   ) == 1
-  sideways = direction.unit().turned_left()
-  bows[if is_alone { 0 } else { 1 }..].map(bow => sideways.times(bow))
+
+  // The label goes midway between the boxes' edges, so it's farther from the wider one's middle.
+  ahead = to.center.minus(from.center).unit()
+  midway = ahead.times((from.reach(ahead) - to.reach(ahead)) / 2.0)
+  bows[if is_alone { 0 } else { 1 }..].map(bow => midway.plus(ahead.turned_left().times(bow)))
 }
 
 // A curve between the middles of two boxes, with its label `bend` away from halfway between them.

@@ -22,6 +22,13 @@ test "in the examples, each arrow runs from one box's edge to the other's, and n
   }
 }
 
+test "an arrow that has room goes straight" {
+  for link in Scene(Example.order.diagram()).links {
+    detour = link.curve.from.toward(link.curve.to, 0.5).minus(link.label.center).length()
+    expect link.arrow.from == link.arrow.to or detour < 8.0
+  }
+}
+
 test "an arrow goes round a box that's in its way" {
   var diagram = in_a_row(["A", "B", "C"])
   diagram.connect("A", "skip", "ok", "C")

@@ -13,6 +13,6 @@ text { text-anchor: middle; dominant-baseline: central; fill: var(--foreground);
 .line { fill: none; stroke: var(--line); stroke-width: 1.6; }
 .head { fill: var(--line); }
 
-.label > rect { fill: var(--paper); }
+.label > rect { fill: var(--paper); stroke: var(--dot); }
 .event { font-size: 13px; font-weight: 600; }
 .response { font-size: 11.5px; fill: var(--muted-foreground); }
