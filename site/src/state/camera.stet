@@ -1,6 +1,6 @@
 // Which part of the diagram is in view.
 import extra/gestures { Motion, Placement }
-import ../drawing/geometry { Point }
+import ../drawing/geometry { Frame, Point }
 import ../drawing/scene { Scene }
 import ./document
 
@@ -40,4 +40,23 @@ pub fn resize(width: F64, height: F64) {
   if @size == (Point { x: width, y: height }) { return }
   @size = Point { x: width, y: height }
   if @is_fitted { fit() }
+}
+
+// The point of the diagram that's drawn at this pixel of the canvas.
+pub fn point_under(x: F64, y: F64) -> Point {
+  under = @place.point_under(x, y)
+  Point { x: under.0, y: under.1 }
+}
+
+pub fn middle() -> Point { point_under(@size.x / 2.0, @size.y / 2.0) }
+
+// Refits the diagram, unless a box at this point would be well inside the canvas.
+pub fn keep_in_view(point: Point) {
+  in_view = Frame {
+    center: middle(),
+    width: @size.x / @place.scale,
+    height: @size.y / @place.scale,
+  }
+
+  if not in_view.padded(-60.0).has(point) { fit() }
 }

@@ -1,8 +1,46 @@
 // The diagram that's open, which is saved in the browser at every change, and its Undo history.
 import storage
+import extra/undo { History }
 import ../rules/diagram { Diagram }
 import ../rules/examples { Example }
 
-live saved = storage.slot("diagram", Example.order.diagram())
+live saved = storage.slot("diagram", Example.order.diagram(), on.outside_change: forget_history())
+var history = History<Diagram>.new(max_steps: 200)
 
 pub live current: Diagram = @saved.value
+pub live can_undo = @history.can_undo()
+pub live can_redo = @history.can_redo()
+
+// Counts the times that the whole diagram has been swapped, after which an id that the page was
+// holding may stand for something else.
+pub var swaps = 0
+
+// Makes an edit as one step of Undo. If the edit fails partway, none of it is kept.
+pub fn change<E>(make_edit: fn(edit Diagram) fails E) fails E {
+  var next = copy @current
+  make_edit(edit next)
+  if next == @current { return }
+  @history.record(@current)
+  @saved.set(next)
+}
+
+pub fn undo() {
+  var earlier = copy @current
+  if @history.undo(edit earlier) { swap_in(earlier) }
+}
+
+pub fn redo() {
+  var later = copy @current
+  if @history.redo(edit later) { swap_in(later) }
+}
+
+fn swap_in(diagram: Diagram) {
+  @saved.set(diagram)
+  @swaps += 1
+}
+
+// Another tab has changed the diagram, and an Undo here would erase its work.
+fn forget_history() {
+  @history.clear()
+  @swaps += 1
+}

@@ -11,5 +11,3 @@
   touch-action: none;
   user-select: none;
 }
-
-.zoom { right: 0.75rem; top: 0.75rem; }

@@ -1,11 +1,11 @@
 // The sheet that the diagram is drawn on.
-import icons { Icon }
 import page
 import extra/gestures
 import ../drawing/scene { Scene }
 import ../state/camera
 import ../state/document
 import ./shapes { ArrowLabel, ArrowLine, StateBox }
+import ./tools { Tools }
 
 pub view Canvas() {
   var pointers = gestures.Pointers.new()
@@ -33,30 +33,6 @@ pub view Canvas() {
         for link in @drawn.links { <ArrowLabel link={link}/> }
       </g>
     </svg>
-    <ZoomButtons/>
+    <Tools/>
   </section>
-}
-
-view ZoomButtons() {
-  <div class="island zoom">
-    <button
-      class="ghost icon"
-      aria-label="Zoom out"
-      data-tip="Zoom out"
-      on.click={camera.zoom(0.8)}
-    >
-      <Icon name={icons.minus}/>
-    </button>
-    <button
-      class="ghost icon"
-      aria-label="Fit to window"
-      data-tip="Fit to window"
-      on.click={camera.fit()}
-    >
-      <Icon name={icons.maximize}/>
-    </button>
-    <button class="ghost icon" aria-label="Zoom in" data-tip="Zoom in" on.click={camera.zoom(1.25)}>
-      <Icon name={icons.plus}/>
-    </button>
-  </div>
 }

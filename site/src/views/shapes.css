@@ -16,3 +16,6 @@ text { text-anchor: middle; dominant-baseline: central; fill: var(--foreground);
 .label > rect { fill: var(--paper); stroke: var(--dot); }
 .event { font-size: 13px; font-weight: 600; }
 .response { font-size: 11.5px; fill: var(--muted-foreground); }
+
+.state, .label { cursor: pointer; outline: none; }
+.selected > rect { outline: 2px dashed var(--ink); outline-offset: 3px; border-radius: 10px; }

@@ -1,0 +1,28 @@
+// What the page tests do again and again.
+import test_tabs { BrowserTab, css }
+
+pub fn state(name: Str) -> Text { css("[aria-label='State {name}']") }
+
+// The label of an arrow, such as "ship from Paid to Shipped".
+pub fn arrow(description: Str) -> Text { css(".label[aria-label='{description}']") }
+
+pub fn state_names(tab: BrowserTab) -> List<Text> { tab.texts(css(".state .name")) }
+
+pub fn add_state(tab: BrowserTab, name: Str) {
+  tab.click("Add state")
+  tab.type("Name", name)
+  tab.click("Save")
+}
+
+pub fn label_arrow(tab: BrowserTab, event: Str, response: Str) {
+  tab.type("Event", event)
+  tab.type("Response", response)
+  tab.press("enter")
+}
+
+pub fn add_arrow(tab: BrowserTab, from: Str, event: Str, response: Str, to: Str) {
+  tab.click("Add arrow")
+  tab.type("From", from)
+  tab.type("To", to)
+  label_arrow(tab, event, response)
+}

@@ -1,0 +1,13 @@
+.drawing { left: 0.75rem; top: 0.75rem; }
+.zoom { right: 0.75rem; top: 0.75rem; }
+
+.selection { left: 50%; bottom: 0.75rem; width: max-content; max-width: 98%; translate: -50%; }
+.selection button { flex: none; }
+
+.selection strong {
+  max-width: 14rem;
+  padding-inline: 0.75rem;
+  overflow: hidden;
+  text-overflow: ellipsis;
+  white-space: nowrap;
+}
