@@ -11,3 +11,20 @@
   touch-action: none;
   user-select: none;
 }
+
+.pulled { pointer-events: none; fill: none; stroke: var(--first); stroke-width: 2.5; }
+.pulled path { stroke-dasharray: 6 5; }
+.pulled circle { fill: var(--first); }
+
+.hint, .blank {
+  position: absolute;
+  margin: 0;
+  padding-inline: 1rem;
+  color: var(--muted-foreground);
+  text-align: center;
+  pointer-events: none;
+}
+
+.hint { inset: auto 0 1rem; font-size: 0.85rem; }
+.blank { inset: 42% 0 auto; }
+.blank h2 { margin-bottom: 0.5rem; color: var(--foreground); }

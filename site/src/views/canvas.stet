@@ -1,16 +1,14 @@
 // The sheet that the diagram is drawn on.
 import page
 import extra/gestures
-import ../drawing/scene { Scene }
+import ../drawing/geometry { Point }
 import ../state/camera
-import ../state/document
-import ./shapes { ArrowLabel, ArrowLine, StateBox }
+import ../state/dragging
+import ../state/editor
+import ./shapes { ArrowLabel, ArrowLine, Outline, StateBox }
 import ./tools { Tools }
 
 pub view Canvas() {
-  var pointers = gestures.Pointers.new()
-  live drawn = Scene(document.current)
-
   task follow_size {
     await page.watch_rect("#canvas", found => if found is some(box) {
       camera.resize(box.width, box.height)
@@ -21,18 +19,46 @@ pub view Canvas() {
     <svg
       id="canvas"
       style.background-position="{camera.place.x}px {camera.place.y}px"
-      on.pointerdown={@pointers.press(event)}
-      on.pointermove={if @pointers.move(event) is some(motion) { camera.follow(motion) }}
-      on.pointerup={@pointers.lift(event)}
-      on.pointercancel={@pointers.cancel(event)}
+      on.pointerdown={dragging.press(event)}
+      on.pointermove={dragging.move(event)}
+      on.pointerup={dragging.lift(event)}
+      on.pointercancel={dragging.cancel(event)}
       on.wheel.prevent={camera.follow(gestures.wheel(event))}
     >
       <g transform="translate({camera.place.x} {camera.place.y}) scale({camera.place.scale})">
-        for link in @drawn.links { <ArrowLine link={link}/> }
-        for node in @drawn.nodes { <StateBox node={node}/> }
-        for link in @drawn.links { <ArrowLabel link={link}/> }
+        for link in dragging.drawn.links { <ArrowLine link={link}/> }
+        for node in dragging.drawn.nodes { <StateBox node={node}/> }
+        for link in dragging.drawn.links { <ArrowLabel link={link}/> }
+        if dragging.drag is some(drag) and drag.grip is :handle(_) {
+          <PulledArrow from={drag.from} to={drag.to}/>
+        }
       </g>
     </svg>
+    <Advice/>
     <Tools/>
   </section>
+}
+
+// The arrow that's being drawn, and a ring round the box that it would join.
+view PulledArrow(from: Point, to: Point) {
+  <g class="pulled">
+    <path d="M {from.svg()} L {to.svg()}"/>
+    <circle cx={to.x} cy={to.y} r="3"/>
+    if dragging.drawn.node_at(to) is some(target) {
+      <Outline frame={target.frame.padded(4.0)} radius={15}/>
+    }
+  </g>
+}
+
+view Advice() {
+  if dragging.drawn.nodes.is_empty() {
+    <div class="blank">
+      <h2>"Where does your feature begin?"</h2>
+      <p>"Double-click anywhere to add its first state."</p>
+    </div>
+  } else if editor.selected is none {
+    <p class="hint">
+      "Double-click to add a state. Select one, and drag its knob to draw an arrow."
+    </p>
+  }
 }

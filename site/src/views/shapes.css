@@ -19,3 +19,15 @@ text { text-anchor: middle; dominant-baseline: central; fill: var(--foreground);
 
 .state, .label { cursor: pointer; outline: none; }
 .selected > rect { outline: 2px dashed var(--ink); outline-offset: 3px; border-radius: 10px; }
+
+/* A wide, unseen stroke makes a thin line easy to click. */
+.reach { fill: none; stroke: transparent; stroke-width: 14; cursor: pointer; }
+
+.handle { visibility: hidden; cursor: crosshair; }
+.handle circle { fill: var(--primary); stroke: var(--paper); stroke-width: 2; }
+.handle path { fill: none; stroke: var(--primary-foreground); stroke-width: 1.8; stroke-linecap: round; }
+.selected .handle { visibility: visible; }
+
+@media (hover: hover) {
+  .state:hover .handle { visibility: visible; }
+}

@@ -2,12 +2,18 @@
 import ../drawing/geometry { Frame }
 import ../drawing/scene { Link, Node, shortened }
 import ../state/document
+import ../state/dragging
 import ../state/editor { Piece }
 
 pub view StateBox(node: Node) {
   frame = node.frame
 
-  <Selectable piece={:state(node.id)} class="state" aria-label="State {node.name}">
+  <Selectable
+    piece={:state(node.id)}
+    class="state"
+    on.pointerdown={dragging.touch(:state(node.id))}
+    aria-label="State {node.name}"
+  >
     <title>{node.name}</title>
     <Outline frame={frame} radius={12}/>
     <text class="name" x={frame.center.x} y={frame.center.y}>{shortened(node.name)}</text>
@@ -17,11 +23,21 @@ pub view StateBox(node: Node) {
         <path d="M -32 -1 H -11 V -5.5 L -1 0 L -11 5.5 V 1 H -32 Z"/>
       </g>
     }
+    <g
+      class="handle"
+      transform="translate({frame.right()} {frame.bottom() - 4.0})"
+      on.pointerdown={dragging.touch(:handle(node.id))}
+    >
+      <title>"Drag to draw an arrow"</title>
+      <circle r="11"/>
+      <path d="M -5 0 H 5 M 1 -4 L 5 0 L 1 4"/>
+    </g>
   </Selectable>
 }
 
 pub view ArrowLine(link: Link) {
-  <g class="arrow">
+  <g class="arrow" on.pointerdown={dragging.touch(:label(link.id))}>
+    <path class="reach" d={link.curve.svg()}/>
     <path class="line" d={link.curve.svg()}/>
     <path class="head" d={link.curve.arrowhead()}/>
   </g>
@@ -31,7 +47,12 @@ pub view ArrowLabel(link: Link) {
   (arrow, center) = (link.arrow, link.label.center)
   (from, to) = (document.current.name_of(arrow.from), document.current.name_of(arrow.to))
 
-  <Selectable piece={:arrow(link.id)} class="label" aria-label="{arrow.event} from {from} to {to}">
+  <Selectable
+    piece={:arrow(link.id)}
+    class="label"
+    on.pointerdown={dragging.touch(:label(link.id))}
+    aria-label="{arrow.event} from {from} to {to}"
+  >
     <title>"{arrow.event} / {arrow.response}"</title>
     <Outline frame={link.label} radius={8}/>
     <text class="event" x={center.x} y={center.y - 8.0}>{shortened(arrow.event)}</text>
@@ -53,6 +74,6 @@ view Selectable(piece: Piece, children: view(), ...g) {
   </g>
 }
 
-view Outline(frame: Frame, radius: Int) {
+pub view Outline(frame: Frame, radius: Int) {
   <rect x={frame.left()} y={frame.top()} width={frame.width} height={frame.height} rx={radius}/>
 }

@@ -53,6 +53,11 @@ view ArrowTools(id: ArrowId) {
   <button class="ghost" on.click={editor.begin_editing(:arrow(id))}>
     <Icon name={icons.pencil}/>"Edit"
   </button>
+  if document.current.bends.has(id) {
+    <button class="ghost" on.click={document.change((edit it) => it.bend_arrow(id, none))}>
+      <Icon name={icons.spline}/>"Unbend"
+    </button>
+  }
 }
 
 pub view IconButton(label: Str, children: view(), ...button) {

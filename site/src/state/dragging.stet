@@ -1,0 +1,119 @@
+// What the pointer does on the canvas. A drag changes the diagram only when it's dropped, so one
+// that's interrupted leaves nothing behind.
+import extra/gestures
+import ../drawing/geometry { Point }
+import ../drawing/scene { Scene }
+import ../rules/diagram { Diagram }
+import ../rules/machine { ArrowId, StateId }
+import ./camera
+import ./document
+import ./editor { ArrowForm, StateForm, grid }
+
+// A handle is the knob on a box that a new arrow is pulled out of.
+pub type Grip = paper | state(StateId) | label(ArrowId) | handle(StateId)
+
+// `from` and `to` are where the pointer went down and where it is now. `origin` is the position
+// that a box had when it was picked up, or the bend that a label had.
+pub data Drag { grip: Grip, from: Point, to: Point, origin: Point }
+
+var pointers = gestures.Pointers.new()
+var taps = gestures.Taps.new()
+var touched = Grip.paper
+pub var drag: Drag? = none
+
+// The diagram as it would be if the drag were dropped now.
+live preview: Diagram = if @drag is some(drag) {
+  moved(document.current, drag)
+} else {
+  document.current
+}
+
+pub live drawn = Scene(@preview)
+
+task drop_old_ids {
+  restart on document.swaps
+
+  abandon()
+}
+
+// A piece calls this as it's pressed, just before the same press reaches the canvas. The
+// innermost piece is first, and wins.
+pub fn touch(grip: Grip) {
+  if @touched == :paper { @touched = grip }
+}
+
+pub fn press(event: PointerEvent) {
+  under = replace(edit @touched, :paper)
+  if event.button != 0 { return }
+  @pointers.press(event)
+
+  // A second finger turns any drag into a pinch.
+  grip = if @pointers.count() > 1 { Grip.paper } else { under }
+  at = camera.point_under(event.x, event.y)
+  @drag = Drag { grip, from: at, to: at, origin: origin_of(grip) else at }
+}
+
+pub fn move(event: PointerEvent) {
+  motion = @pointers.move(event) else return
+  if edit @drag is some(drag) {
+    if drag.grip == :paper {
+      camera.follow(motion)
+    } else {
+      drag.to = camera.point_under(event.x, event.y)
+    }
+  }
+}
+
+pub fn lift(event: PointerEvent) {
+  is_tap = @pointers.lift(event)
+  ended = @drag.take() else return
+  if is_tap { tap(ended, @taps.is_double(event)) } else { put_down(ended) }
+}
+
+pub fn cancel(event: PointerEvent) {
+  @pointers.cancel(event)
+  abandon()
+}
+
+pub fn abandon() { @drag = none }
+
+fn tap(ended: Drag, is_double: Bool) {
+  match ended.grip {
+    :paper if is_double => editor.open(:state(StateForm { at: ended.to.snapped(grid) }))
+    :paper => editor.select(none)
+    :state(id) if is_double => editor.begin_editing(:state(id))
+    :state(id) => editor.select(:state(id))
+    :label(id) if is_double => editor.begin_editing(:arrow(id))
+    :label(id) => editor.select(:arrow(id))
+    :handle(from) => editor.open(:arrow(ArrowForm { from }))
+  }
+}
+
+fn put_down(ended: Drag) {
+  if ended.grip is :handle(from) {
+    to = @drawn.node_at(ended.to)?.id
+    editor.open(:arrow(ArrowForm { from, to, new_at: ended.to.snapped(grid) }))
+  } else {
+    document.change((edit it) => it = moved(it, ended))
+  }
+}
+
+fn origin_of(grip: Grip) -> Point? {
+  match grip {
+    :state(id) => @drawn.node(id)?.frame.center
+    :label(id) => @drawn.link(id)?.bend
+    else => none
+  }
+}
+
+fn moved(take diagram: Diagram, held: Drag) -> Diagram {
+  if held.to == held.from { return diagram }
+  place = held.origin.plus(held.to.minus(held.from))
+  match held.grip {
+    :state(id) => diagram.move_state(id, place.snapped(grid))
+    :label(id) => diagram.bend_arrow(id, place.snapped(1.0))
+    else => {}
+  }
+
+  diagram
+}

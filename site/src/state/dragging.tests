@@ -1,0 +1,112 @@
+import test_tabs { BrowserTab, css, open_blank_tab, open_tab }
+import ../views/steps { arrow, label_arrow, state, state_names }
+
+with test_tabs
+
+fn box_of(name: Str) -> Text { css("[aria-label='State {name}'] > rect") }
+
+// The middle of an element, in the canvas's pixels.
+fn middle_of(tab: BrowserTab, target: Str) -> (F64, F64) {
+  (box, canvas) = (tab.bounding_box(target), tab.bounding_box(css("#canvas")))
+  (box.x + box.width / 2.0 - canvas.x, box.y + box.height / 2.0 - canvas.y)
+}
+
+// Presses on an element and moves away, without letting go.
+fn pull(tab: BrowserTab, target: Str, dx: F64, dy: F64) {
+  (x, y) = middle_of(tab, target)
+  tab.point_at(css("#canvas"), x, y)
+  tab.pointer_down()
+  tab.point_at(css("#canvas"), x + dx / 2.0, y + dy / 2.0)
+  tab.point_at(css("#canvas"), x + dx, y + dy)
+}
+
+test "a box follows a drag, which is one step of Undo" {
+  tab = open_tab("/")
+  (x, y) = middle_of(tab, box_of("Refunded"))
+  pull(tab, box_of("Refunded"), 200.0, 40.0)
+  tab.pointer_up()
+  (new_x, new_y) = middle_of(tab, box_of("Refunded"))
+  expect (new_x - x - 200.0).abs() <= 12.0 and (new_y - y - 40.0).abs() <= 12.0
+  tab.click("Undo")
+  expect middle_of(tab, box_of("Refunded")) == (x, y) and tab.is_disabled("Undo")
+}
+
+test "a click selects without changing anything, and a click on the paper lets go" {
+  tab = open_tab("/")
+  tab.click(arrow("ship from Paid to Shipped"))
+  expect tab.texts(css(".selection strong")) == ["ship"] and tab.is_disabled("Undo")
+  tab.point_at(css("#canvas"), 700.0, 620.0)
+  tab.pointer_down()
+  tab.pointer_up()
+  expect tab.count(css(".selection")) == 0
+}
+
+test "a knob that's dropped on a box draws an arrow to it, even to its own" {
+  target = each("Basket", "Shipped")
+  tab = open_tab("/")
+  tab.click(state("Shipped"))
+  (knob, goal) = (middle_of(tab, css(".selected .handle")), middle_of(tab, box_of(target)))
+  pull(tab, css(".selected .handle"), goal.0 - knob.0, goal.1 - knob.1)
+  tab.pointer_up()
+  label_arrow(tab, "reorder", "items copied")
+  expect tab.count(arrow("reorder from Shipped to {target}")) == 1
+}
+
+test "a knob that's dropped on the paper makes a new state there" {
+  tab = open_tab("/")
+  tab.click(state("Refunded"))
+  (x, _) = middle_of(tab, css(".selected .handle"))
+  pull(tab, css(".selected .handle"), 220.0, 0.0)
+  tab.pointer_up()
+  tab.type("New state's name", "Archived")
+  label_arrow(tab, "archive", "hidden")
+  expect tab.count(arrow("archive from Refunded to Archived")) == 1
+  expect (middle_of(tab, box_of("Archived")).0 - x - 220.0).abs() <= 12.0
+}
+
+test "a label can be dragged aside, and put back" {
+  tab = open_tab("/")
+  label = arrow("ship from Paid to Shipped")
+  (x, y) = middle_of(tab, label)
+  pull(tab, label, 0.0, 60.0)
+  tab.pointer_up()
+  expect (middle_of(tab, label).1 - y - 60.0).abs() <= 1.0
+  tab.click("Unbend")
+  expect middle_of(tab, label) == (x, y)
+}
+
+test "a double click renames a box, or adds one on the paper" {
+  tab = open_tab("/")
+  tab.double_click(state("Paid"))
+  expect tab.value("Name") == "Paid" and tab.is_focused("Name")
+  tab.press("escape")
+  tab.point_at(css("#canvas"), 700.0, 620.0)
+  for _ in 0..2 {
+    tab.pointer_down()
+    tab.pointer_up()
+  }
+
+  tab.type("Name", "Lost")
+  tab.press("enter")
+  expect state_names(tab).size == 9
+  expect (middle_of(tab, box_of("Lost")).0 - 700.0).abs() <= 12.0
+}
+
+test "a finger's drag that's canceled, or joined by a second finger, moves nothing" {
+  tab = open_blank_tab()
+  tab.add_touch_screen()
+  tab.visit("/")
+  (x, y) = middle_of(tab, box_of("Paid"))
+  tab.finger_down(css("#canvas"), x, y)
+  tab.finger_move(css("#canvas"), x + 80.0, y + 80.0)
+  expect middle_of(tab, box_of("Paid")) != (x, y)
+  if each(true, false) {
+    tab.cancel_touch()
+  } else {
+    tab.finger_down(css("#canvas"), 700.0, 620.0, finger: 2)
+    tab.finger_up()
+    tab.finger_up(finger: 2)
+  }
+
+  expect middle_of(tab, box_of("Paid")) == (x, y) and tab.is_disabled("Undo")
+}
