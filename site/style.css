@@ -31,3 +31,37 @@
   background: var(--card);
   box-shadow: 0 2px 8px rgb(0 0 0 / 7%);
 }
+
+.panel { display: flex; flex-direction: column; height: 100%; background: var(--card); }
+.panel :is(h2, h3, p) { margin: 0; }
+.panel h2 { font-size: 1.05rem; }
+.panel [role="tablist"] { flex: none; margin: 0; padding: 0.3rem 1rem 0; }
+
+.panel [role="tabpanel"] {
+  display: grid;
+  grid-template-columns: minmax(0, 1fr);
+  grid-auto-rows: max-content;
+  gap: 0.85rem;
+  margin: 0;
+  padding: 1rem;
+  overflow-y: auto;
+  overflow-wrap: anywhere;
+}
+
+/* A card for something that the page has noticed, edged in the color that it has on the diagram. */
+.finding {
+  display: grid;
+  gap: 0.5rem;
+  padding: 0.75rem;
+  border: 1px solid color-mix(in srgb, var(--tone, var(--line)) 40%, var(--card));
+  border-radius: 10px;
+  background: color-mix(in srgb, var(--tone, var(--line)) 5%, var(--card));
+}
+
+.finding.conflict { --tone: var(--conflict-color); }
+
+.panel .compact { border: 0; border-radius: 0; }
+.panel .compact :is(th, td) { height: auto; min-width: 0; padding: 0.4rem 0.5rem; font-size: 0.82rem; }
+
+/* A data table sets its own least width, which is more than the panel has. */
+.panel .compact table { min-width: 0 !important; }

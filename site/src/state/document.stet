@@ -3,11 +3,17 @@ import storage
 import extra/undo { History }
 import ../rules/diagram { Diagram }
 import ../rules/examples { Example }
+import ../rules/machine { Arrow, StateId }
 
 live saved = storage.slot("diagram", Example.order.diagram(), on.outside_change: forget_history())
 var history = History<Diagram>.new(max_steps: 200)
 
 pub live current: Diagram = @saved.value
+
+// The slower analyses read only these, so that moving a box doesn't set them off again.
+pub live arrows: List<Arrow> = @current.arrows
+pub live start: StateId? = @current.start
+
 pub live can_undo = @history.can_undo()
 pub live can_redo = @history.can_redo()
 

@@ -31,3 +31,37 @@ text { text-anchor: middle; dominant-baseline: central; fill: var(--foreground);
 @media (hover: hover) {
   .state:hover .handle { visibility: visible; }
 }
+
+.tone-first { --tone: var(--first); }
+
+rect, .line, .head { transition: fill 0.2s, stroke 0.2s; }
+
+:is(.state, .label):where(:not(.tone-plain)) > rect {
+  fill: color-mix(in srgb, var(--tone) 11%, var(--card));
+  stroke: var(--tone);
+}
+
+.arrow:not(.tone-plain) .line { stroke: var(--tone); stroke-width: 3; }
+.arrow:not(.tone-plain) .head { fill: var(--tone); stroke: var(--tone); stroke-width: 2; }
+
+.state.current > rect, .label.current > rect { fill: var(--tone); }
+.current > text { fill: var(--card); }
+
+.tag rect { fill: var(--tone); stroke: var(--paper); stroke-width: 1.5; }
+.tag text { fill: var(--card); font-size: 11px; font-weight: 700; }
+
+/* One dash of no length has only its round caps, which make a dot that slides along the arrow. */
+.traveler {
+  fill: none;
+  stroke: var(--tone);
+  stroke-width: 13;
+  stroke-linecap: round;
+  stroke-dasharray: 0 2;
+  animation: travel 1.4s ease-in-out infinite;
+}
+
+@keyframes travel { to { stroke-dashoffset: -1; } }
+
+@media (prefers-reduced-motion: reduce) {
+  .traveler { display: none; }
+}

@@ -4,52 +4,69 @@ import ../drawing/scene { Link, Node, shortened }
 import ../state/document
 import ../state/dragging
 import ../state/editor { Piece }
+import ../state/spotlight { Mark }
 
 pub view StateBox(node: Node) {
+  live mark = spotlight.marks.states.get(node.id) else Mark {}
+
   frame = node.frame
 
   <Selectable
     piece={:state(node.id)}
-    class="state"
+    class="state tone-{@mark.tone.name}"
+    class.current={@mark.is_current}
     on.pointerdown={dragging.touch(:state(node.id))}
     aria-label="State {node.name}"
   >
     <title>{node.name}</title>
     <Outline frame={frame} radius={12}/>
     <text class="name" x={frame.center.x} y={frame.center.y}>{shortened(node.name)}</text>
-    if document.current.start == node.id {
-      <g class="start" transform="translate({frame.left()} {frame.center.y})">
-        <circle cx="-32" r="6"/>
-        <path d="M -32 -1 H -11 V -5.5 L -1 0 L -11 5.5 V 1 H -32 Z"/>
-      </g>
-    }
-    <g
-      class="handle"
-      transform="translate({frame.right()} {frame.bottom() - 4.0})"
-      on.pointerdown={dragging.touch(:handle(node.id))}
-    >
-      <title>"Drag to draw an arrow"</title>
-      <circle r="11"/>
-      <path d="M -5 0 H 5 M 1 -4 L 5 0 L 1 4"/>
-    </g>
+    if document.start == node.id { <StartMarker frame={frame}/> }
+    <Handle node={node}/>
   </Selectable>
 }
 
+view StartMarker(frame: Frame) {
+  <g class="start" transform="translate({frame.left()} {frame.center.y})">
+    <circle cx="-32" r="6"/>
+    <path d="M -32 -1 H -11 V -5.5 L -1 0 L -11 5.5 V 1 H -32 Z"/>
+  </g>
+}
+
+view Handle(node: Node) {
+  <g
+    class="handle"
+    transform="translate({node.frame.right()} {node.frame.bottom() - 4.0})"
+    on.pointerdown={dragging.touch(:handle(node.id))}
+  >
+    <title>"Drag to draw an arrow"</title>
+    <circle r="11"/>
+    <path d="M -5 0 H 5 M 1 -4 L 5 0 L 1 4"/>
+  </g>
+}
+
 pub view ArrowLine(link: Link) {
-  <g class="arrow" on.pointerdown={dragging.touch(:label(link.id))}>
-    <path class="reach" d={link.curve.svg()}/>
-    <path class="line" d={link.curve.svg()}/>
+  live mark = spotlight.marks.arrows.get(link.id) else Mark {}
+  live path = link.curve.svg()
+
+  <g class="arrow tone-{@mark.tone.name}" on.pointerdown={dragging.touch(:label(link.id))}>
+    <path class="reach" d={@path}/>
+    <path class="line" d={@path}/>
     <path class="head" d={link.curve.arrowhead()}/>
+    if @mark.is_current { <path class="traveler" d={@path} pathLength="1"/> }
   </g>
 }
 
 pub view ArrowLabel(link: Link) {
+  live mark = spotlight.marks.arrows.get(link.id) else Mark {}
+
   (arrow, center) = (link.arrow, link.label.center)
   (from, to) = (document.current.name_of(arrow.from), document.current.name_of(arrow.to))
 
   <Selectable
     piece={:arrow(link.id)}
-    class="label"
+    class="label tone-{@mark.tone.name}"
+    class.current={@mark.is_current}
     on.pointerdown={dragging.touch(:label(link.id))}
     aria-label="{arrow.event} from {from} to {to}"
   >
@@ -57,6 +74,13 @@ pub view ArrowLabel(link: Link) {
     <Outline frame={link.label} radius={8}/>
     <text class="event" x={center.x} y={center.y - 8.0}>{shortened(arrow.event)}</text>
     <text class="response" x={center.x} y={center.y + 8.0}>{shortened(arrow.response)}</text>
+    if not @mark.steps.is_empty() {
+      <Tag
+        text={@mark.steps.map(step => "{step}").join(", ")}
+        x={link.label.left() + 2.0}
+        y={link.label.top() - 2.0}
+      />
+    }
   </Selectable>
 }
 
@@ -71,6 +95,15 @@ view Selectable(piece: Piece, children: view(), ...g) {
     ...
   >
     children()
+  </g>
+}
+
+// A small pill on the edge of a box or a label.
+view Tag(text: Str, x: F64, y: F64, ...g) {
+  width = max(19.0, F64(text.char_count()) * 6.0 + 12.0)
+  <g class="tag" transform="translate({x} {y})" ...>
+    <rect x={-width / 2.0} y="-9.5" width={width} height="19" rx="9.5"/>
+    <text>{text}</text>
   </g>
 }
 

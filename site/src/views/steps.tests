@@ -26,3 +26,9 @@ pub fn add_arrow(tab: BrowserTab, from: Str, event: Str, response: Str, to: Str)
   tab.type("To", to)
   label_arrow(tab, event, response)
 }
+
+// The rows of the table that's inside `parent`, with a bar between each two cells.
+pub fn table_rows(tab: BrowserTab, parent: Str) -> List<Text> {
+  cells = tab.texts(css("{parent} tbody tr:not([aria-hidden]) > *"))
+  cells.chunks(tab.count(css("{parent} thead th"))).map(row => row.join(" | "))
+}

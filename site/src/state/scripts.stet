@@ -1,0 +1,77 @@
+// The diagram's test scripts, and how far the open one has been replayed.
+import json { Json }
+import storage
+import ../rules/machine { StateId }
+import ../rules/planner { Plan, Script, is_covered, plan }
+import ./document
+
+const step_time = 1.4s
+
+pub table Length | label: Str | max_steps: Size {
+  short          | "Short"    | 3
+  medium         | "Medium"   | 8
+  long           | "Long"     | 30
+}
+
+Length is Json
+
+live saved_length = storage.slot("script_length", Length.medium)
+pub live length: Length = @saved_length.value
+
+pub live planned: Plan = if document.start is some(start) {
+  plan(document.arrows, start, @length.max_steps)
+} else {
+  :scripts([])
+}
+
+pub live all: List<Script> = if @planned is :scripts(scripts) { scripts } else { [] }
+pub live covered_count = document.arrows.count(arrow => is_covered(@all, arrow))
+
+pub var open_index: Int? = 0
+pub live open: Script = if @open_index is some(index) { @all.get(index) else [] } else { [] }
+
+pub var steps_taken = 0
+pub var is_playing = false
+
+// The state that the replay has come to.
+pub live reached: StateId? = if @steps_taken == 0 {
+  document.start
+} else {
+  @open.get(@steps_taken - 1)?.to
+}
+
+task play {
+  run while @is_playing
+
+  while @steps_taken < @open.size {
+    @steps_taken += 1
+    await sleep(step_time)
+  }
+
+  @is_playing = false
+}
+
+task rewind_when_rewritten {
+  restart on @open
+
+  go_to_step(0)
+}
+
+pub fn set_length(chosen: Length) {
+  @saved_length.set(chosen)
+  @open_index = 0
+}
+
+pub fn toggle(index: Int) {
+  @open_index = if @open_index == index { none } else { index }
+}
+
+pub fn go_to_step(count: Int) {
+  @is_playing = false
+  @steps_taken = count
+}
+
+pub fn play_or_pause() {
+  if not @is_playing and @steps_taken == @open.size { @steps_taken = 0 }
+  @is_playing = not @is_playing
+}

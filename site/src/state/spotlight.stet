@@ -1,0 +1,44 @@
+// Which of the side panel's tabs is open, and what that highlights on the diagram.
+import ../rules/machine { Arrow, ArrowId, StateId }
+import ./scripts
+
+pub table Tab | label: Str {
+  scripts     | "Scripts"
+}
+
+pub type Tone = plain | first
+
+// `steps` has the number of each step that takes the arrow.
+pub data Mark { tone: Tone = :plain, steps: List<Int> = [], is_current: Bool = false }
+
+pub data Marks { states: Map<StateId, Mark> = Map(), arrows: Map<ArrowId, Mark> = Map() }
+
+pub var tab = Tab.scripts
+
+pub live marks: Marks = match @tab {
+  :scripts => script_marks()
+}
+
+pub fn show_tab(chosen: Tab) { @tab = chosen }
+
+fn script_marks() -> Marks {
+  var found = Marks {}
+  if scripts.open.is_empty() { return found }
+  for at, arrow in scripts.open { found.add_step(arrow, at + 1, :first) }
+  if scripts.open.get(scripts.steps_taken - 1) is some(arrow) {
+    found.arrows[arrow.id].is_current = true
+  }
+
+  if scripts.reached is some(state) {
+    found.states[state] = Mark { tone: :first, is_current: true }
+  }
+
+  found
+}
+
+fn Marks.add_step(edit self, arrow: Arrow, number: Int, tone: Tone) {
+  @arrows.get_or_insert(arrow.id, Mark { tone }).steps.push(number)
+  for state in [arrow.from, arrow.to] {
+    if not @states.has(state) { @states[state] = Mark { tone } }
+  }
+}

@@ -1,0 +1,94 @@
+import test_tabs { BrowserTab, css, open_tab, wait }
+import ./steps { add_arrow, arrow, state, table_rows }
+
+with test_tabs
+
+fn open_script(tab: BrowserTab, number: Int) {
+  tab.click(css(".script:nth-child({number}) .heading"))
+}
+
+fn current_state(tab: BrowserTab) -> List<Text> { tab.texts(css(".state.current .name")) }
+
+test "the order's scripts are listed, with the first one's steps" {
+  tab = open_tab("/")
+  expect tab.texts(css(".coverage :is(h2, p)"))
+    == ["12 of 12 arrows covered", "5 scripts, 16 steps"]
+  expect tab.texts(css(".ordinal")) == ["1", "2", "3", "4", "5"]
+  expect tab.texts(css(".open .heading strong")) == ["Basket → Refunded"]
+  expect table_rows(tab, ".script") == [
+    "1 | check out | card requested | Awaiting payment",
+    "2 | pay | receipt sent | Paid",
+    "3 | ship | tracking sent | Shipped",
+    "4 | deliver | review invited | Delivered",
+    "5 | send back | money returned | Refunded",
+  ]
+
+  expect tab.texts(css(".events")) == [
+    "check out › decline › decline › pay › cancel",
+    "check out › decline › cancel",
+    "check out › cancel",
+    "add item",
+  ]
+}
+
+test "the open script's arrows are highlighted and numbered, and no others" {
+  tab = open_tab("/")
+  open_script(tab, 3)
+  expect tab.texts(css(".label.tone-first .event")) == ["check out", "decline", "cancel"]
+  expect tab.texts(css(".label .tag")) == ["1", "2", "3"]
+  expect tab.has_text(arrow("cancel from Payment failed to Cancelled"), "3")
+  expect tab.count(css(".arrow.tone-first")) == 3
+  open_script(tab, 3)
+  expect tab.count(css(".tone-first")) == 0
+}
+
+test "a replay walks the diagram, pauses, ends, and starts over" {
+  tab = open_tab("/")
+  expect current_state(tab) == ["Basket"]
+  tab.click("Replay")
+  wait(1.5s)
+  expect current_state(tab) == ["Paid"] and tab.texts(css(".label.current .event")) == ["pay"]
+  tab.click("Pause")
+  wait(3s)
+  expect tab.texts(css(".replay p")) == ["Now in Paid"]
+  tab.click("Replay")
+  wait(5s)
+  expect current_state(tab) == ["Refunded"] and tab.is_disabled("Next step")
+  tab.click("Replay")
+  expect current_state(tab) == ["Awaiting payment"]
+}
+
+test "steps can be taken by hand, and another script begins at the start" {
+  tab = open_tab("/")
+  tab.click("Go to step 4")
+  tab.click("Previous step")
+  expect current_state(tab) == ["Shipped"] and tab.texts(css("[aria-current=step]")) == ["3"]
+  open_script(tab, 5)
+  expect tab.texts(css(".replay p")) == ["Start in Basket"]
+}
+
+test "moving the start in the middle of a replay rewrites the scripts" {
+  tab = open_tab("/")
+  tab.click("Replay")
+  wait(3s)
+  tab.click(state("Shipped"))
+  tab.click("Start here")
+  expect tab.texts(css(".coverage :is(h2, p)")) == ["2 of 12 arrows covered", "1 script, 2 steps"]
+  expect tab.is_visible("The rest can't be reached from the start.")
+  expect tab.texts(css(".replay p")) == ["Start in Shipped"] and tab.is_visible("Replay")
+}
+
+test "short scripts are more in number, and the choice is remembered" {
+  tab = open_tab("/")
+  tab.click("Short")
+  tab.reload()
+  expect tab.texts(css(".coverage :is(h2, p)"))
+    == ["12 of 12 arrows covered", "7 scripts, 20 steps"]
+}
+
+test "a conflict holds up the scripts, and says where it is" {
+  tab = open_tab("/")
+  add_arrow(tab, "Paid", "Ship", "out of stock", "Refunded")
+  expect tab.has_text(css(".finding"), "Paid has more than one arrow for ship")
+  expect tab.count(css(".script")) == 0 and tab.count(css(".tone-first")) == 0
+}

@@ -1,0 +1,30 @@
+// The panel beside the diagram, with what the page has worked out about it.
+import widgets/tabs
+import ../state/scripts
+import ../state/spotlight { Tab }
+import ./scripts_tab { ScriptsTab }
+
+pub view SidePanel() {
+  <aside class="panel" aria-label="Test plan">
+    <tabs.Tabs
+      id="plan"
+      aria-label="Test plan"
+      items={Tab.all}
+      selected={spotlight.tab}
+      on.select={spotlight.show_tab(value)}
+    >
+      view label(tab) { "{tab.label} " <Count tab={tab}/> }
+    </tabs.Tabs>
+    <tabs.Panel id="plan" key={spotlight.tab}>
+      match spotlight.tab {
+        :scripts => <ScriptsTab/>
+      }
+    </tabs.Panel>
+  </aside>
+}
+
+view Count(tab: Tab) {
+  match tab {
+    :scripts => <span class="badge">"{scripts.all.size}"</span>
+  }
+}
