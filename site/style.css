@@ -58,6 +58,8 @@
   background: color-mix(in srgb, var(--tone, var(--line)) 5%, var(--card));
 }
 
+.finding h2 { color: var(--tone, inherit); font-size: 1rem; }
+.finding.gap { --tone: var(--gap-color); }
 .finding.conflict { --tone: var(--conflict-color); }
 
 .panel .compact { border: 0; border-radius: 0; }

@@ -2,6 +2,7 @@
 import ../drawing/geometry { Point }
 import ../drawing/scene { Scene }
 import ../rules/diagram { Refusal, Spot }
+import ../rules/findings { Trigger }
 import ../rules/machine { Arrow, ArrowId, StateId }
 import ./camera
 import ./document
@@ -54,6 +55,11 @@ pub fn begin_arrow() {
   open(:arrow(ArrowForm { from }))
 }
 
+// An overlooked event is most often refused where it arrives, so its arrow starts out as a loop.
+pub fn begin_handling(gap: Trigger) {
+  open(:arrow(ArrowForm { from: gap.state, event: gap.event, to: gap.state }))
+}
+
 pub fn begin_editing(piece: Piece) {
   match piece {
     :state(id) => {
@@ -104,6 +110,14 @@ pub fn remove(piece: Piece) {
   }
 
   @picked = none
+}
+
+pub fn set_ignored(triggers: [Trigger], is_ignored: Bool) {
+  document.change(
+    (edit it) => for trigger in triggers {
+      it.set_ignored(trigger.state, trigger.event, is_ignored)
+    }
+  )
 }
 
 fn show_state(name: Str) {

@@ -1,12 +1,15 @@
 // Which of the side panel's tabs is open, and what that highlights on the diagram.
-import ../rules/machine { Arrow, ArrowId, StateId }
+import ../rules/machine { Arrow, ArrowId, StateId, arrows_for }
+import ./analysis
+import ./document
 import ./scripts
 
 pub table Tab | label: Str {
   scripts     | "Scripts"
+  problems    | "Problems"
 }
 
-pub type Tone = plain | first
+pub type Tone = plain | first | gap | conflict
 
 // `steps` has the number of each step that takes the arrow.
 pub data Mark { tone: Tone = :plain, steps: List<Int> = [], is_current: Bool = false }
@@ -17,12 +20,28 @@ pub var tab = Tab.scripts
 
 pub live marks: Marks = match @tab {
   :scripts => script_marks()
+  :problems => problem_marks()
 }
 
 pub fn show_tab(chosen: Tab) { @tab = chosen }
 
+// Conflicts are marked whichever tab is open.
+fn conflict_marks() -> Marks {
+  rivals = analysis.conflicts.flat_map(
+    conflict => arrows_for(document.arrows, conflict.state, conflict.event)
+  )
+  Marks { arrows: Map.of(rivals, arrow => (arrow.id, Mark { tone: :conflict })) }
+}
+
+fn problem_marks() -> Marks {
+  var found = conflict_marks()
+  for gap in analysis.gaps { found.states[gap.state] = Mark { tone: :gap } }
+  for conflict in analysis.conflicts { found.states[conflict.state] = Mark { tone: :conflict } }
+  found
+}
+
 fn script_marks() -> Marks {
-  var found = Marks {}
+  var found = conflict_marks()
   if scripts.open.is_empty() { return found }
   for at, arrow in scripts.open { found.add_step(arrow, at + 1, :first) }
   if scripts.open.get(scripts.steps_taken - 1) is some(arrow) {

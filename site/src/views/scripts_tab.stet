@@ -6,6 +6,7 @@ import ../rules/planner { Script }
 import ../rules/sheet { Step, steps_of, title_of }
 import ../state/document
 import ../state/scripts { Length }
+import ../state/spotlight
 import ./tools { IconButton }
 
 pub view ScriptsTab() {
@@ -43,6 +44,7 @@ view Blocked(arrow: Arrow) {
       <b>{arrow.event}</b>
       ", so no script could promise what happens there."
     </p>
+    <button on.click={spotlight.show_tab(:problems)}>"Resolve the conflict"</button>
   </div>
 }
 

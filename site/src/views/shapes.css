@@ -33,6 +33,11 @@ text { text-anchor: middle; dominant-baseline: central; fill: var(--foreground);
 }
 
 .tone-first { --tone: var(--first); }
+.tone-gap { --tone: var(--gap-color); }
+.tone-conflict { --tone: var(--conflict-color); }
+
+.unreachable > rect { stroke-dasharray: 5 4; filter: none; }
+.unreachable .name { fill: var(--muted-foreground); }
 
 rect, .line, .head { transition: fill 0.2s, stroke 0.2s; }
 

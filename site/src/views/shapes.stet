@@ -1,6 +1,7 @@
 // The boxes, arrows and labels of the diagram.
 import ../drawing/geometry { Frame }
 import ../drawing/scene { Link, Node, shortened }
+import ../state/analysis
 import ../state/document
 import ../state/dragging
 import ../state/editor { Piece }
@@ -8,6 +9,7 @@ import ../state/spotlight { Mark }
 
 pub view StateBox(node: Node) {
   live mark = spotlight.marks.states.get(node.id) else Mark {}
+  live gap_count = analysis.gaps_by_state.get(node.id)?.size else 0
 
   frame = node.frame
 
@@ -15,6 +17,7 @@ pub view StateBox(node: Node) {
     piece={:state(node.id)}
     class="state tone-{@mark.tone.name}"
     class.current={@mark.is_current}
+    class.unreachable={analysis.unreachable.has(node.id)}
     on.pointerdown={dragging.touch(:state(node.id))}
     aria-label="State {node.name}"
   >
@@ -22,6 +25,14 @@ pub view StateBox(node: Node) {
     <Outline frame={frame} radius={12}/>
     <text class="name" x={frame.center.x} y={frame.center.y}>{shortened(node.name)}</text>
     if document.start == node.id { <StartMarker frame={frame}/> }
+    if @gap_count > 0 {
+      <Tag
+        class="tone-gap"
+        text="{@gap_count} unhandled"
+        x={frame.right() - 4.0}
+        y={frame.top() - 1.0}
+      />
+    }
     <Handle node={node}/>
   </Selectable>
 }

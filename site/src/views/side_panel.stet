@@ -1,7 +1,9 @@
 // The panel beside the diagram, with what the page has worked out about it.
 import widgets/tabs
+import ../state/analysis
 import ../state/scripts
 import ../state/spotlight { Tab }
+import ./problems_tab { ProblemsTab }
 import ./scripts_tab { ScriptsTab }
 
 pub view SidePanel() {
@@ -18,6 +20,7 @@ pub view SidePanel() {
     <tabs.Panel id="plan" key={spotlight.tab}>
       match spotlight.tab {
         :scripts => <ScriptsTab/>
+        :problems => <ProblemsTab/>
       }
     </tabs.Panel>
   </aside>
@@ -26,5 +29,8 @@ pub view SidePanel() {
 view Count(tab: Tab) {
   match tab {
     :scripts => <span class="badge">"{scripts.all.size}"</span>
+    :problems => <span class="badge" class.warning={analysis.problem_count > 0}>
+      "{analysis.problem_count}"
+    </span>
   }
 }

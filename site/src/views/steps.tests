@@ -32,3 +32,9 @@ pub fn table_rows(tab: BrowserTab, parent: Str) -> List<Text> {
   cells = tab.texts(css("{parent} tbody tr:not([aria-hidden]) > *"))
   cells.chunks(tab.count(css("{parent} thead th"))).map(row => row.join(" | "))
 }
+
+pub fn choose_tab(tab: BrowserTab, name: Str) {
+  at = tab.texts(css("[role=tab]")).find_where(label => label.starts_with(name))
+    else panic("there's no such tab")
+  tab.click(css("[role=tab]:nth-child({at + 1})"))
+}

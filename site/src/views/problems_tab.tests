@@ -1,0 +1,62 @@
+import test_tabs { BrowserTab, css, open_tab }
+import ./steps { add_arrow, add_state, arrow, choose_tab, label_arrow }
+
+with test_tabs
+
+fn open_problems() -> BrowserTab {
+  tab = open_tab("/")
+  choose_tab(tab, "Problems")
+  tab
+}
+
+fn headings(tab: BrowserTab) -> List<Text> { tab.texts(css(".finding h2")) }
+
+test "unhandled events are listed by state, and counted on the diagram" {
+  tab = open_problems()
+  expect headings(tab) == ["Paid doesn't handle 1 event", "Shipped doesn't handle 2 events"]
+  expect tab.texts(css(".finding span")) == ["pay", "cancel", "send back"]
+  expect tab.texts(css("[aria-selected=true] .badge")) == ["3"]
+  expect tab.texts(css(".state:has(.tag) :is(.name, .tag)"))
+    == ["Paid", "1 unhandled", "Shipped", "2 unhandled"]
+}
+
+test "a gap is closed by drawing its arrow or by ignoring it" {
+  tab = open_problems()
+  tab.click("Draw arrow for pay in Paid")
+  expect tab.value("Event") == "pay" and tab.is_focused("Response")
+  tab.type("Response", "already paid")
+  tab.press("enter")
+  expect tab.count(arrow("pay from Paid to Paid")) == 1
+  tab.click("Ignore cancel in Shipped")
+  expect tab.texts(css(".finding span")) == ["send back"]
+  tab.click("Undo")
+  tab.click("Ignore all in Shipped")
+  expect tab.is_visible("Nothing to flag")
+}
+
+test "a new event is flagged in every other state" {
+  tab = open_problems()
+  add_arrow(tab, "Basket", "time out", "emptied", "Cancelled")
+  expect tab.texts(css(".finding span")).count(event => event == "time out") == 7
+}
+
+test "a conflict marks both arrows, and deleting one brings the scripts back" {
+  tab = open_tab("/")
+  add_arrow(tab, "Paid", "ship", "out of stock", "Refunded")
+  tab.click("Resolve the conflict")
+  expect headings(tab)[0] == "Paid has 2 arrows for “ship”"
+  expect tab.texts(css(".label.tone-conflict .response")) == ["tracking sent", "out of stock"]
+  tab.click("Delete tracking sent → Shipped")
+  expect headings(tab)[..2] == ["Shipped can't be reached", "Delivered can't be reached"]
+  choose_tab(tab, "Scripts")
+  expect tab.is_visible("10 of 12 arrows covered")
+}
+
+test "a state is flagged until an arrow reaches it" {
+  tab = open_problems()
+  add_state(tab, "Abandoned")
+  expect tab.texts(css(".unreachable .name")) == ["Abandoned"]
+  tab.click("Draw arrow to Abandoned")
+  label_arrow(tab, "cancel", "emptied")
+  expect tab.count(css(".unreachable")) == 0
+}
