@@ -1,5 +1,6 @@
 import site
 import extra/panes { Pane, Panes }
+import widgets/toasts
 import widgets/tooltips
 import ./views/canvas { Canvas }
 import ./views/forms { OpenForm }
@@ -24,6 +25,7 @@ view Page() {
       </Panes>
     </main>
     <OpenForm/>
+    <toasts.ToastList/>
     <tooltips.Tooltips/>
   </div>
 }

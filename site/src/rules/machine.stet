@@ -64,3 +64,20 @@ pub spec fn state_after(arrows: [Arrow], state: StateId, events: [Text]) -> Stat
   if events.size == 0 { return state }
   state_after(arrows, react(arrows, state, events[0]).next(state), events[1..])
 }
+
+// The reaction to each of `events` in turn, for the page to show.
+pub fn follow(arrows: [Arrow], state: StateId, events: [Text]) -> List<Reaction> {
+  claim result.map(reaction => reaction.reply()) == replies(arrows, state, events)
+
+  var reactions = List<Reaction>(), here = state
+  for at, event in events {
+    invariant reactions.map(done => done.reply()) + replies(arrows, here, events[at..])
+      == replies(arrows, state, events)
+
+    reaction = react(arrows, here, event)
+    here = reaction.next(here)
+    reactions.push(reaction)
+  }
+
+  reactions
+}

@@ -1,18 +1,20 @@
 // Which of the side panel's tabs is open, and what that highlights on the diagram.
-import ../rules/machine { Arrow, ArrowId, StateId, arrows_for }
+import ../rules/machine { Arrow, ArrowId, Reaction, StateId, arrows_for }
 import ./analysis
+import ./comparison
 import ./document
 import ./scripts
 
 pub table Tab | label: Str {
   scripts     | "Scripts"
   problems    | "Problems"
+  compare     | "Look-alikes"
 }
 
-pub type Tone = plain | first | gap | conflict
+pub type Tone = plain | first | second | gap | conflict
 
-// `steps` has the number of each step that takes the arrow.
-pub data Mark { tone: Tone = :plain, steps: List<Int> = [], is_current: Bool = false }
+// `steps` names each step that takes the arrow, such as "3" or "B1".
+pub data Mark { tone: Tone = :plain, steps: List<Text> = [], is_current: Bool = false }
 
 pub data Marks { states: Map<StateId, Mark> = Map(), arrows: Map<ArrowId, Mark> = Map() }
 
@@ -21,6 +23,7 @@ pub var tab = Tab.scripts
 pub live marks: Marks = match @tab {
   :scripts => script_marks()
   :problems => problem_marks()
+  :compare => comparison_marks()
 }
 
 pub fn show_tab(chosen: Tab) { @tab = chosen }
@@ -43,7 +46,7 @@ fn problem_marks() -> Marks {
 fn script_marks() -> Marks {
   var found = conflict_marks()
   if scripts.open.is_empty() { return found }
-  for at, arrow in scripts.open { found.add_step(arrow, at + 1, :first) }
+  for at, arrow in scripts.open { found.add_step(arrow, "{at + 1}", :first) }
   if scripts.open.get(scripts.steps_taken - 1) is some(arrow) {
     found.arrows[arrow.id].is_current = true
   }
@@ -55,8 +58,24 @@ fn script_marks() -> Marks {
   found
 }
 
-fn Marks.add_step(edit self, arrow: Arrow, number: Int, tone: Tone) {
-  @arrows.get_or_insert(arrow.id, Mark { tone }).steps.push(number)
+fn comparison_marks() -> Marks {
+  var found = conflict_marks()
+  current = comparison.current else return found
+  found.add_trail(current.from_a, "A", :first)
+  found.add_trail(current.from_b, "B", :second)
+  found.states[current.b] = Mark { tone: :second, is_current: true }
+  found.states[current.a] = Mark { tone: :first, is_current: true }
+  found
+}
+
+fn Marks.add_trail(edit self, reactions: [Reaction], letter: Str, tone: Tone) {
+  for at, reaction in reactions {
+    if reaction is :follows(arrow) { @add_step(arrow, "{letter}{at + 1}", tone) }
+  }
+}
+
+fn Marks.add_step(edit self, arrow: Arrow, name: Str, tone: Tone) {
+  @arrows.get_or_insert(arrow.id, Mark { tone }).steps.push(name)
   for state in [arrow.from, arrow.to] {
     if not @states.has(state) { @states[state] = Mark { tone } }
   }

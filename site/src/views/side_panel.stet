@@ -1,8 +1,10 @@
 // The panel beside the diagram, with what the page has worked out about it.
 import widgets/tabs
 import ../state/analysis
+import ../state/comparison
 import ../state/scripts
 import ../state/spotlight { Tab }
+import ./compare_tab { CompareTab }
 import ./problems_tab { ProblemsTab }
 import ./scripts_tab { ScriptsTab }
 
@@ -21,6 +23,7 @@ pub view SidePanel() {
       match spotlight.tab {
         :scripts => <ScriptsTab/>
         :problems => <ProblemsTab/>
+        :compare => <CompareTab/>
       }
     </tabs.Panel>
   </aside>
@@ -29,6 +32,7 @@ pub view SidePanel() {
 view Count(tab: Tab) {
   match tab {
     :scripts => <span class="badge">"{scripts.all.size}"</span>
+    :compare => <span class="badge">"{comparison.groups.size}"</span>
     :problems => <span class="badge" class.warning={analysis.problem_count > 0}>
       "{analysis.problem_count}"
     </span>

@@ -1,0 +1,66 @@
+import test_tabs { BrowserTab, css, open_tab }
+import ./steps { add_arrow, add_state, arrow, choose_tab, state_names, table_rows }
+
+with test_tabs
+
+fn open_look_alikes() -> BrowserTab {
+  tab = open_tab("/")
+  choose_tab(tab, "Look-alikes")
+  tab
+}
+
+fn verdict(tab: BrowserTab) -> List<Text> { tab.texts(css(".verdict b")) }
+
+test "alike states are offered for merging, which Undo reverses" {
+  tab = open_look_alikes()
+  expect tab.texts(css(".alike h2"))
+    == ["Awaiting payment and Payment failed respond alike", "Refunded and Cancelled respond alike"]
+
+  expect verdict(tab) == ["Alike."] and tab.texts(css("[role=tab] .badge")) == ["5", "3", "2"]
+  tab.click("Merge into Awaiting payment")
+  expect not state_names(tab).has("Payment failed") and tab.count(css(".arrow")) == 9
+  expect tab.count(arrow("decline from Awaiting payment to Awaiting payment")) == 1
+  tab.click("Undo")
+  expect state_names(tab).has("Payment failed") and tab.count(css(".arrow")) == 12
+}
+
+test "three alike states merge into whichever is chosen" {
+  tab = open_look_alikes()
+  add_state(tab, "Closed")
+  expect tab.is_visible("Refunded, Cancelled and Closed respond alike")
+  tab.click("Merge into Closed")
+  expect state_names(tab).size == 7 and tab.count(css(".label[aria-label$='to Closed']")) == 4
+}
+
+test "different states are shown with the events that tell them apart" {
+  tab = open_look_alikes()
+  add_arrow(tab, "Refunded", "deliver", "review invited", "Cancelled")
+  tab.type("State A", "Shipped")
+  tab.type("State B", "Refunded")
+  expect verdict(tab) == ["Different."]
+  expect table_rows(tab, ".verdict") == [
+    "1 | deliver | review invited | review invited",
+    "2 | send back | money returned | no response",
+  ]
+
+  expect tab.texts(css(".label.tone-first .tag")) == ["A1", "A2"]
+  expect tab.texts(css(".label.tone-second .tag")) == ["B1"]
+}
+
+test "states that a conflict hides are called neither alike nor different" {
+  tab = open_look_alikes()
+  add_arrow(tab, "Paid", "ship", "out of stock", "Refunded")
+  tab.type("State A", "Awaiting payment")
+  tab.type("State B", "Payment failed")
+  expect verdict(tab) == ["Can't tell yet."] and tab.count(css(".alike")) == 1
+}
+
+test "the comparison moves on when one of its states is merged away" {
+  tab = open_look_alikes()
+  tab.type("State B", "Cancelled")
+  expect verdict(tab) == ["Different."]
+  tab.click("Merge into Refunded")
+  expect tab.texts(css(".state.current .name")) == ["Awaiting payment", "Payment failed"]
+  tab.type("State B", "Awaiting payment")
+  expect tab.is_visible("That's the same state twice. Choose another.")
+}
