@@ -41,6 +41,10 @@ pub Diagram is Json
 
 pub fn Diagram.new() -> Diagram { Diagram {} }
 
+pub fn Diagram.shown_title(self) -> Str {
+  if @title.is_empty() { "Untitled feature" } else { @title }
+}
+
 pub fn Diagram.name_of(self, id: StateId) -> Text { @states.get(id)?.name else "" }
 
 pub fn Diagram.state_named(self, name: Str) -> StateId? {

@@ -1,7 +1,9 @@
 // Scripts in the words that a tester reads.
+import csv
 import fields
 import ./diagram { Diagram }
 import ./machine { Arrow }
+import ./planner { Script }
 
 pub data Step { number: Int, state: Text, event: Text, response: Text, next: Text }
 pub Step is fields.Fields
@@ -26,4 +28,51 @@ pub fn steps_of(diagram: Diagram, script: [Arrow]) -> List<Step> {
 pub fn title_of(diagram: Diagram, script: [Arrow]) -> Text {
   first = script.first() else return ""
   "{diagram.name_of(first.from)} → {diagram.name_of(script[script.size - 1].to)}"
+}
+
+// A Markdown checklist, to paste into a ticket.
+pub fn checklist(diagram: Diagram, scripts: [Script]) -> Text {
+  var text = "# Test scripts for {escaped(diagram.shown_title())}\n"
+  for index, script in scripts {
+    text.add("\n## Script {index + 1}: {escaped(title_of(diagram, script))}\n\n")
+    for step in steps_of(diagram, script) {
+      if step.number == 1 { text.add("Start in {escaped(step.state)}.\n\n") }
+      text.add("{step.number}. [ ] Send “{escaped(step.event)}”. ")
+      text.add("Expect “{escaped(step.response)}”, and to be in {escaped(step.next)}.\n")
+    }
+  }
+
+  text
+}
+
+// CSV with a row for each step, and an empty column for the tester's results.
+pub fn spreadsheet(diagram: Diagram, scripts: [Script]) -> Text {
+  var writer = csv.Writer.for_people(',', [:general, :general, :words, :words, :words, :words])
+  writer.write_row(["Script", "Step", "In state", "Send", "Expect", "Then in", "Result"])
+  for index, script in scripts {
+    for step in steps_of(diagram, script) {
+      writer.write_row([
+        "{index + 1}",
+        "{step.number}",
+        step.state,
+        step.event,
+        step.response,
+        step.next,
+        "",
+      ])
+    }
+  }
+
+  writer.take_text()
+}
+
+// Keeps Markdown from reading a label such as "<Enter>" or "*#06#" as markup.
+fn escaped(text: Str) -> Text {
+  var plain = ""
+  for char in text.chars {
+    if char is '\\' | '`' | '*' | '_' | '[' | '<' | '&' | '#' | '~' { plain.push('\\') }
+    plain.push_char(char)
+  }
+
+  plain
 }

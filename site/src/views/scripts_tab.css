@@ -1,6 +1,8 @@
 .coverage { display: grid; grid-template-columns: 1fr auto; align-items: baseline; gap: 0.5rem; }
 .coverage progress, .coverage small { grid-column: 1 / -1; width: 100%; }
 
+.options { justify-content: space-between; }
+
 .scripts { display: grid; gap: 0.5rem; margin: 0; padding: 0; list-style: none; }
 .script { overflow: hidden; border: 1px solid var(--border); border-radius: 10px; }
 .script.open { border-color: var(--first); box-shadow: 0 0 0 1px var(--first); }

@@ -1,12 +1,14 @@
 // The numbered test scripts, with the open one's steps and its replay.
 import icons { Icon }
 import extra/data_table
+import widgets/menus
 import ../rules/machine { Arrow }
 import ../rules/planner { Script }
 import ../rules/sheet { Step, steps_of, title_of }
 import ../state/document
 import ../state/scripts { Length }
 import ../state/spotlight
+import ../state/transfer
 import ./tools { IconButton }
 
 pub view ScriptsTab() {
@@ -16,19 +18,7 @@ pub view ScriptsTab() {
     <p class="empty">"Draw an arrow out of the start, and its test script will appear here."</p>
   } else {
     <Coverage/>
-    <div class="row">
-      <div class="segmented" role="group" aria-label="Script length">
-        for length in Length.all {
-          <button
-            aria-pressed={scripts.length == length}
-            data-tip="Up to {length.max_steps} steps, unless an arrow is farther than that"
-            on.click={scripts.set_length(length)}
-          >
-            {length.label}
-          </button>
-        }
-      </div>
-    </div>
+    <div class="row options"><LengthPicker/><ExportMenu/></div>
     <ol class="scripts">
       for index, script in scripts.all key index { <ScriptCard index={index} script={script}/> }
     </ol>
@@ -60,6 +50,29 @@ view Coverage() {
     <progress aria-label="Arrows covered" value={covered} max={total}></progress>
     if covered < total { <small>"The rest can't be reached from the start."</small> }
   </div>
+}
+
+view LengthPicker() {
+  <div class="segmented" role="group" aria-label="Script length">
+    for length in Length.all {
+      <button
+        aria-pressed={scripts.length == length}
+        data-tip="Up to {length.max_steps} steps, unless an arrow is farther than that"
+        on.click={scripts.set_length(length)}
+      >
+        {length.label}
+      </button>
+    }
+  </div>
+}
+
+view ExportMenu() {
+  <menus.Menu>
+    view label() { <Icon name={icons.download}/>"Export" }
+    <menus.MenuItem on.click={transfer.copy_checklist()}>"Copy as a checklist"</menus.MenuItem>
+    <menus.MenuItem on.click={transfer.download_checklist()}>"Download Markdown"</menus.MenuItem>
+    <menus.MenuItem on.click={transfer.download_spreadsheet()}>"Download CSV"</menus.MenuItem>
+  </menus.Menu>
 }
 
 view ScriptCard(index: Int, script: Script) {
