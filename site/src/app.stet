@@ -1,5 +1,6 @@
 import site
 import extra/panes { Pane, Panes }
+import widgets/dialog
 import widgets/toasts
 import widgets/tooltips
 import ./views/canvas { Canvas }
@@ -25,6 +26,7 @@ view Page() {
       </Panes>
     </main>
     <OpenForm/>
+    <dialog.ConfirmDialog/>
     <toasts.ToastList/>
     <tooltips.Tooltips/>
   </div>

@@ -30,6 +30,11 @@ pub fn change<E>(make_edit: fn(edit Diagram) fails E) fails E {
   @saved.set(next)
 }
 
+pub fn replace_with(diagram: Diagram) {
+  change((edit it) => it = copy diagram)
+  @swaps += 1
+}
+
 pub fn undo() {
   var earlier = copy @current
   if @history.undo(edit earlier) { swap_in(earlier) }

@@ -1,9 +1,37 @@
-// What leaves the page, by the clipboard or as a file.
+// What comes into the page or leaves it, as a file or by the clipboard.
 import browser
+import widgets/dialog
 import widgets/toasts
+import ../rules/diagram { Diagram }
+import ../rules/diagram_file
+import ../rules/examples { Example }
 import ../rules/sheet
+import ./camera
 import ./document
 import ./scripts
+
+pub action start_from(diagram: Diagram) {
+  skip if running
+
+  await offer_to_replace(diagram)
+}
+
+pub action open_file(file: File) {
+  queue if running
+
+  text = await Files.read_text(file)
+  opened = diagram_file.parse(text else "") catch problem {
+    return toasts.show(
+      "{Files.name(file)} couldn't be opened. {problem.reason}",
+      kind: :error,
+      duration: 15s,
+    )
+  }
+
+  await offer_to_replace(opened)
+}
+
+pub fn save_file() { download(diagram_file.write(document.current), "json") }
 
 pub action copy_checklist() {
   skip if running
@@ -22,6 +50,25 @@ pub fn download_checklist() {
 // Excel needs the mark at the front to read the file as UTF-8.
 pub fn download_spreadsheet() {
   download("\u{feff}{sheet.spreadsheet(document.current, scripts.all)}", "csv")
+}
+
+// Undo would bring the old diagram back, but only until the page is closed, so this asks first.
+fn offer_to_replace(diagram: Diagram) {
+  if has_own_work() {
+    question = "Replace “{document.current.shown_title()}”?"
+    detail = "This browser keeps one diagram at a time. To keep this one, save it to a file first."
+    if not await dialog.confirm(question, detail: detail, accept: "Replace", is_destructive: true) {
+      return
+    }
+  }
+
+  document.replace_with(diagram)
+  camera.fit()
+}
+
+fn has_own_work() -> Bool {
+  document.start is not none
+    and not Example.all.any(example => example.diagram() == document.current)
 }
 
 fn download(text: Str, extension: Str) {

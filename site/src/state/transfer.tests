@@ -1,4 +1,5 @@
-import test_tabs { open_tab }
+import test_tabs { BrowserTab, css, open_tab }
+import ../views/steps { add_arrow, add_state, choose_tab, state_names, table_rows }
 
 with test_tabs
 
@@ -24,4 +25,60 @@ test "the spreadsheet has a row for each step" {
   text = tab.downloads()[0].text()
   expect text.lines().size == 17
   expect text.contains("2,4,Payment failed,pay,receipt sent,Paid,")
+}
+
+fn pick(tab: BrowserTab, item: Str) {
+  tab.click("File")
+  tab.click(item)
+}
+
+test "a diagram that's saved to a file opens in another browser" {
+  tab = open_tab("/")
+  add_state(tab, "Lost")
+  tab.type("Diagram title", "Parcels")
+  pick(tab, "Save to a file")
+  other = open_tab("/", browser: "colleague")
+  other.add_file("Parcels.json", "application/json", tab.downloads()[0].body)
+  other.type(css("input[type=file]"), "Parcels.json")
+  expect state_names(other) == state_names(tab) and other.value("Diagram title") == "Parcels"
+}
+
+test "a file that isn't a diagram changes nothing" {
+  tab = open_tab("/")
+  tab.add_file("notes.json", "application/json", "hello".bytes)
+  tab.type(css("input[type=file]"), "notes.json")
+  expect tab.has_text(
+    css(".toast"),
+    "notes.json couldn't be opened. It isn't a diagram from this page.",
+  )
+  expect state_names(tab).size == 8
+}
+
+test "the page asks before it replaces someone's own work, but not an example" {
+  tab = open_tab("/")
+  pick(tab, "Example: Turnstile")
+  expect state_names(tab) == ["Locked", "Unlocked"]
+  add_state(tab, "Broken")
+  pick(tab, "New diagram")
+  tab.click("Cancel")
+  expect state_names(tab).size == 3
+  pick(tab, "New diagram")
+  tab.click("Replace")
+  expect state_names(tab).is_empty()
+  tab.click("Undo")
+  expect state_names(tab).size == 3
+}
+
+test "an empty diagram says what to do on every tab, and soon has a script" {
+  tab = open_tab("/")
+  pick(tab, "New diagram")
+  expect tab.is_visible("Where does your feature begin?") and tab.is_disabled("Add arrow")
+  for name in ["Problems", "Look-alikes", "Scripts"] {
+    choose_tab(tab, name)
+    expect tab.count(css(".panel .empty")) == 1
+  }
+
+  add_state(tab, "Off")
+  add_arrow(tab, "Off", "press", "clicks", "Off")
+  expect table_rows(tab, ".script") == ["1 | press | clicks | Off"]
 }

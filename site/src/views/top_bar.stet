@@ -1,6 +1,11 @@
 // The bar along the top, with the diagram's title and what can be done to it as a whole.
 import icons { Icon }
+import uploads
+import widgets/menus
+import ../rules/diagram { Diagram }
+import ../rules/examples { Example }
 import ../state/document
+import ../state/transfer
 import ./tools { IconButton }
 
 pub view TopBar() {
@@ -18,5 +23,29 @@ pub view TopBar() {
     <IconButton label="Redo" disabled={not document.can_redo} on.click={document.redo()}>
       <Icon name={icons.redo_2}/>
     </IconButton>
+    <uploads.FileButton
+      class="ghost"
+      accept=".json"
+      multiple={false}
+      aria-label="Open"
+      on.files={for file in value { transfer.open_file(file) }}
+    >
+      <Icon name={icons.folder_open}/><span class="wide-only">"Open"</span>
+    </uploads.FileButton>
+    <FileMenu/>
   </header>
+}
+
+view FileMenu() {
+  <menus.Menu>
+    view label() { "File" <Icon name={icons.chevron_down}/> }
+    <menus.MenuItem on.click={transfer.start_from(Diagram())}>"New diagram"</menus.MenuItem>
+    <menus.MenuItem on.click={transfer.save_file()}>"Save to a file"</menus.MenuItem>
+    <hr/>
+    for example in Example.all {
+      <menus.MenuItem on.click={transfer.start_from(example.diagram())}>
+        "Example: {example.title}"
+      </menus.MenuItem>
+    }
+  </menus.Menu>
 }

@@ -1,0 +1,26 @@
+import ./examples { Example }
+
+test "a diagram reads back with its start, bends and ignored events" {
+  var diagram = each(Example.order, Example.sign_in, Example.turnstile).diagram()
+  diagram.set_start(2)
+  diagram.bend_arrow(3, Spot { x: -5, y: 40 })
+  expect parse(write(diagram)) == diagram
+}
+
+expect parse(write(Diagram())) == Diagram()
+
+test "a file that breaks the diagram's rules is refused, with the reason" {
+  file = write(Example.turnstile.diagram())
+  expect parse("[1, 2]") fails Unreadable { reason: "It isn't a diagram from this page." }
+  expect parse(file.replace(`"name": "Unlocked"`, `"name": "locked"`)) fails Unreadable {
+    reason: "State “locked”: Another state already has that name.",
+  }
+
+  expect parse(file.replace(`"to": "Unlocked"`, `"to": "Ajar"`)) fails Unreadable {
+    reason: "Arrow from “Locked” to “Ajar”: That state isn't in the diagram.",
+  }
+
+  expect parse(file.replace(`"start": "Locked"`, `"start": "Ajar"`)) fails Unreadable {
+    reason: "Its start isn't one of its states.",
+  }
+}
