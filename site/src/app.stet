@@ -6,6 +6,7 @@ import widgets/tooltips
 import ./views/canvas { Canvas }
 import ./views/forms { OpenForm }
 import ./views/side_panel { SidePanel }
+import ./views/state_table { StateTable }
 import ./views/top_bar { TopBar }
 
 const config = site.Config { base: "./" }
@@ -16,12 +17,14 @@ const side_by_side = [
 ]
 
 view Page() {
+  var shows_table = false
+
   <div class="app">
-    <TopBar/>
+    <TopBar shows_table={edit @shows_table}/>
     <main>
       <Panes panes={side_by_side}>
         view pane(index) {
-          if index == 0 { <Canvas/> } else { <SidePanel/> }
+          if index == 1 { <SidePanel/> } else if @shows_table { <StateTable/> } else { <Canvas/> }
         }
       </Panes>
     </main>

@@ -8,7 +8,7 @@ import ../state/document
 import ../state/transfer
 import ./tools { IconButton }
 
-pub view TopBar() {
+pub view TopBar(edit shows_table: Bool) {
   <header>
     <h1><Icon name={icons.workflow}/><span>"State Machine Test Planner"</span></h1>
     <input
@@ -17,6 +17,14 @@ pub view TopBar() {
       value={document.current.title}
       on.change={document.change((edit it) => it.retitle(value))}
     />
+    <div class="segmented" role="group" aria-label="Show as">
+      <button aria-label="Drawing" aria-pressed={not @shows_table} on.click={@shows_table = false}>
+        <Icon name={icons.workflow}/><span class="wide-only">"Drawing"</span>
+      </button>
+      <button aria-label="Table" aria-pressed={@shows_table} on.click={@shows_table = true}>
+        <Icon name={icons.table_2}/><span class="wide-only">"Table"</span>
+      </button>
+    </div>
     <IconButton label="Undo" disabled={not document.can_undo} on.click={document.undo()}>
       <Icon name={icons.undo_2}/>
     </IconButton>
