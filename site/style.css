@@ -4,8 +4,8 @@
 
 :root {
   --font-size: 14px;
-  --paper: light-dark(#f8f6f1, #161a1a);
-  --dot: light-dark(#dbd6c9, #2b3231);
+  --paper: light-dark(#f8f6f1, #171513);
+  --dot: light-dark(#dbd6c9, #38332d);
   --ink: light-dark(#333c3b, #b4c0be);
   --line: light-dark(#778180, #7f8c8a);
 

@@ -18,7 +18,7 @@ text { text-anchor: middle; dominant-baseline: central; fill: var(--foreground);
 .response { font-size: 11.5px; fill: var(--muted-foreground); }
 
 .state, .label { cursor: pointer; outline: none; }
-.selected > rect { outline: 2px dashed var(--ink); outline-offset: 3px; border-radius: 10px; }
+.selected > rect { outline: 2px solid light-dark(#2563eb, #7db1ff); outline-offset: 3px; border-radius: 10px; }
 
 /* A wide, unseen stroke makes a thin line easy to click. */
 .reach { fill: none; stroke: transparent; stroke-width: 14; cursor: pointer; }
@@ -33,6 +33,7 @@ text { text-anchor: middle; dominant-baseline: central; fill: var(--foreground);
 }
 
 .tone-first { --tone: var(--first); }
+.tone-second { --tone: var(--second); }
 .tone-gap { --tone: var(--gap-color); }
 .tone-conflict { --tone: var(--conflict-color); }
 
