@@ -31,6 +31,25 @@ test "a box follows a drag, which is one step of Undo" {
   expect middle_of(tab, box_of("Refunded")) == (x, y) and tab.is_disabled("Undo")
 }
 
+test "Escape drops a drag where it began" {
+  tab = open_tab("/")
+  before = middle_of(tab, box_of("Paid"))
+  pull(tab, box_of("Paid"), 100.0, 100.0)
+  tab.press("escape")
+  tab.point_at(css("#canvas"), 700.0, 620.0)
+  tab.pointer_up()
+  expect middle_of(tab, box_of("Paid")) == before and tab.is_disabled("Undo")
+}
+
+test "an arrow whose state is deleted while it's being pulled comes to nothing" {
+  tab = open_tab("/")
+  tab.click(state("Refunded"))
+  pull(tab, css(".selected .handle"), 200.0, 0.0)
+  tab.press("delete")
+  tab.pointer_up()
+  expect state_names(tab).size == 7 and tab.count(css("dialog")) == 0
+}
+
 test "a click selects without changing anything, and a click on the paper lets go" {
   tab = open_tab("/")
   tab.click(arrow("ship from Paid to Shipped"))

@@ -112,6 +112,13 @@ pub fn remove(piece: Piece) {
   @picked = none
 }
 
+// Moves a state by some squares of the grid.
+pub fn nudge(id: StateId, across: F64, down: F64) {
+  state = document.current.states.get(id) else return
+  place = Point.of(state.at).plus(Point { x: across * grid, y: down * grid })
+  document.change((edit it) => it.move_state(id, place.snapped(grid)))
+}
+
 pub fn set_ignored(triggers: [Trigger], is_ignored: Bool) {
   document.change(
     (edit it) => for trigger in triggers {

@@ -2,6 +2,7 @@
 import ../drawing/geometry { Frame }
 import ../drawing/scene { Link, Node, shortened }
 import ../state/analysis
+import ../state/camera
 import ../state/document
 import ../state/dragging
 import ../state/editor { Piece }
@@ -19,6 +20,11 @@ pub view StateBox(node: Node) {
     class.current={@mark.is_current}
     class.unreachable={analysis.unreachable.has(node.id)}
     on.pointerdown={dragging.touch(:state(node.id))}
+    on.keydown.left.prevent={editor.nudge(node.id, -1.0, 0.0)}
+    on.keydown.right.prevent={editor.nudge(node.id, 1.0, 0.0)}
+    on.keydown.up.prevent={editor.nudge(node.id, 0.0, -1.0)}
+    on.keydown.down.prevent={editor.nudge(node.id, 0.0, 1.0)}
+    on.keyup={if event.key == "Tab" { camera.keep_in_view(frame.center) }}
     aria-label="State {node.name}"
   >
     <title>{node.name}</title>

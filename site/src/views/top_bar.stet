@@ -4,11 +4,12 @@ import uploads
 import widgets/menus
 import ../rules/diagram { Diagram }
 import ../rules/examples { Example }
+import ../state/commands
 import ../state/document
 import ../state/transfer
 import ./tools { IconButton }
 
-pub view TopBar(edit shows_table: Bool) {
+pub view TopBar() {
   <header>
     <h1><Icon name={icons.workflow}/><span>"State Machine Test Planner"</span></h1>
     <input
@@ -18,10 +19,18 @@ pub view TopBar(edit shows_table: Bool) {
       on.change={document.change((edit it) => it.retitle(value))}
     />
     <div class="segmented" role="group" aria-label="Show as">
-      <button aria-label="Drawing" aria-pressed={not @shows_table} on.click={@shows_table = false}>
+      <button
+        aria-label="Drawing"
+        aria-pressed={not commands.shows_table}
+        on.click={commands.show_table(false)}
+      >
         <Icon name={icons.workflow}/><span class="wide-only">"Drawing"</span>
       </button>
-      <button aria-label="Table" aria-pressed={@shows_table} on.click={@shows_table = true}>
+      <button
+        aria-label="Table"
+        aria-pressed={commands.shows_table}
+        on.click={commands.show_table(true)}
+      >
         <Icon name={icons.table_2}/><span class="wide-only">"Table"</span>
       </button>
     </div>
@@ -41,11 +50,14 @@ pub view TopBar(edit shows_table: Bool) {
       <Icon name={icons.folder_open}/><span class="wide-only">"Open"</span>
     </uploads.FileButton>
     <FileMenu/>
+    <IconButton label="Help" class="wide-only" on.click={commands.show_help(true)}>
+      <Icon name={icons.circle_question_mark}/>
+    </IconButton>
   </header>
 }
 
 view FileMenu() {
-  <menus.Menu>
+  <menus.Menu class="ghost">
     view label() { "File" <Icon name={icons.chevron_down}/> }
     <menus.MenuItem on.click={transfer.start_from(Diagram())}>"New diagram"</menus.MenuItem>
     <menus.MenuItem on.click={transfer.save_file()}>"Save to a file"</menus.MenuItem>
