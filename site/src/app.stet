@@ -18,22 +18,12 @@ const side_by_side = [
   Pane { label: "Test plan", size: 420, least: 340 },
 ]
 
+const stacked = [Pane { label: "Diagram", least: 160 }, Pane { label: "Test plan", least: 48 }]
+
 view Page() {
   <div class="app" on.keydown={commands.press(event)}>
     <TopBar/>
-    <main>
-      <Panes panes={side_by_side}>
-        view pane(index) {
-          if index == 1 {
-            <SidePanel/>
-          } else if commands.shows_table {
-            <StateTable/>
-          } else {
-            <Canvas/>
-          }
-        }
-      </Panes>
-    </main>
+    <Workspace/>
     <OpenForm/>
     if commands.shows_help { <Help/> }
     <dialog.ConfirmDialog/>
@@ -41,3 +31,35 @@ view Page() {
     <tooltips.Tooltips/>
   </div>
 }
+
+// The panel is beside the diagram, or under it in a narrow window.
+view Workspace() {
+  var is_narrow = window_is_narrow()
+
+  task follow_window {
+    loop {
+      await Window.wait_for(["resize"])
+      @is_narrow = window_is_narrow()
+    }
+  }
+
+  <main>
+    <Panes
+      key={@is_narrow}
+      panes={if @is_narrow { stacked } else { side_by_side }}
+      is_stacked={@is_narrow}
+    >
+      view pane(index) {
+        if index == 1 {
+          <SidePanel/>
+        } else if commands.shows_table {
+          <StateTable/>
+        } else {
+          <Canvas/>
+        }
+      }
+    </Panes>
+  </main>
+}
+
+fn window_is_narrow() -> Bool { Window.size().0 < 760 }

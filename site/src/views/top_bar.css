@@ -20,7 +20,12 @@ h1 :global(svg) {
 input { flex: 0 1 22rem; min-width: 0; margin-right: auto; font-size: 1rem; text-overflow: ellipsis; }
 input:not(:hover, :focus) { border-color: transparent; background: none; box-shadow: none; }
 
-@media (max-width: 820px) {
+@media (max-width: 940px) {
   h1 { margin: 0; }
   h1 span { position: absolute; clip-path: inset(50%); }
+}
+
+@media (max-width: 480px) {
+  header { gap: 0; padding-inline: 0.25rem; }
+  h1 { position: absolute; clip-path: inset(50%); }
 }
