@@ -1,5 +1,7 @@
-import test_tabs { css, open_blank_tab, open_tab }
-import ./views/steps { state }
+import test_tabs { css, open_blank_tab, open_tab, wait }
+import ./rules/diagram { Diagram, Spot }
+import ./rules/diagram_file
+import ./views/steps { choose_tab, state, table_rows }
 
 with test_tabs
 
@@ -21,4 +23,38 @@ test "on a phone, the whole diagram fits above the panel, and a tap selects" {
 test "clicking and typing at random never breaks the page" {
   set_time_limit(120s)
   open_tab("/").run_random_steps(80)
+}
+
+// A ring of 60 states, with 120 arrows. Only the last state's response sets it apart, so it takes
+// many events to tell the others apart.
+fn large_diagram() -> Diagram {
+  var diagram = Diagram()
+  for n in 0..60 {
+    _ = diagram.add_state("S{n}", Spot { x: i32(n % 8 * 300), y: i32(n / 8 * 220) })
+  }
+
+  for n in 0..60 {
+    diagram.connect("S{n}", "next", if n == 59 { "wraps" } else { "ok" }, "S{(n + 1) % 60}")
+    diagram.connect("S{n}", "back", "ok", "S{n / 2}")
+  }
+
+  diagram
+}
+
+test "a large diagram is planned, compared and dragged" {
+  set_time_limit(120s)
+  tab = open_tab("/")
+  tab.add_file("large.json", "application/json", diagram_file.write(large_diagram()).bytes)
+  tab.type(css("input[type=file]"), "large.json")
+  expect tab.is_visible("120 of 120 arrows covered")
+  tab.drag(css("[aria-label='State S59'] > rect"), css("[aria-label='State S55'] > rect"))
+  expect tab.count(css(".script")) > 50
+  tab.click("Long")
+  expect tab.count(css(".script")) < 10 and tab.is_visible("120 of 120 arrows covered")
+  expect tab.texts(css(".label .tag")).all(steps => steps.size <= 16)
+  choose_tab(tab, "Look-alikes")
+  expect tab.has_text(css(".verdict"), "These 59 events tell them apart.")
+  tab.scroll_by(css("[role=tabpanel]"), 0.0, 5000.0)
+  wait(1s)
+  expect table_rows(tab, ".verdict").last() == "59 | next | ok | wraps"
 }

@@ -10,7 +10,7 @@ const step_time = 1.4s
 pub table Length | label: Str | max_steps: Size {
   short          | "Short"    | 3
   medium         | "Medium"   | 8
-  long           | "Long"     | 30
+  long           | "Long"     | 200
 }
 
 Length is Json

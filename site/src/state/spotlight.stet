@@ -16,6 +16,11 @@ pub type Tone = plain | first | second | gap | conflict
 // `steps` names each step that takes the arrow, such as "3" or "B1".
 pub data Mark { tone: Tone = :plain, steps: List<Text> = [], is_current: Bool = false }
 
+// A long script may take one arrow dozens of times, so only the first few are named.
+pub fn Mark.step_list(self) -> Text {
+  if @steps.size > 3 { "{@steps[..3].join(", ")}…" } else { @steps.join(", ") }
+}
+
 pub data Marks { states: Map<StateId, Mark> = Map(), arrows: Map<ArrowId, Mark> = Map() }
 
 pub var tab = Tab.scripts

@@ -20,7 +20,7 @@
 
 .heading:hover { background: var(--muted); }
 .heading small { color: var(--muted-foreground); }
-.events { grid-column: 2 / -1; }
+.events { grid-column: 2 / -1; overflow: hidden; text-overflow: ellipsis; white-space: nowrap; }
 
 .ordinal {
   min-width: 1.6rem;
@@ -38,8 +38,7 @@
   display: flex;
   align-items: center;
   gap: 0.25rem;
-  padding: 0.6rem 0.75rem;
-  border-top: 1px solid var(--border);
+  padding: 0.2rem 0.75rem 0.6rem;
 }
 
 .replay .primary { flex: none; min-width: 6rem; }

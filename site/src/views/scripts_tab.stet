@@ -88,8 +88,8 @@ view ScriptCard(index: Int, script: Script) {
       }
     </button>
     if is_open {
-      <StepTable steps={steps_of(document.current, script)}/>
       <Replay/>
+      <StepTable steps={steps_of(document.current, script)}/>
     }
   </li>
 }

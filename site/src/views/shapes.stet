@@ -92,11 +92,7 @@ pub view ArrowLabel(link: Link) {
     <text class="event" x={center.x} y={center.y - 8.0}>{shortened(arrow.event)}</text>
     <text class="response" x={center.x} y={center.y + 8.0}>{shortened(arrow.response)}</text>
     if not @mark.steps.is_empty() {
-      <Tag
-        text={@mark.steps.map(step => "{step}").join(", ")}
-        x={link.label.left() + 2.0}
-        y={link.label.top() - 2.0}
-      />
+      <Tag text={@mark.step_list()} x={link.label.left() + 2.0} y={link.label.top() - 2.0}/>
     }
   </Selectable>
 }
