@@ -4,6 +4,7 @@ import widgets/dialog
 import widgets/toasts
 import widgets/tooltips
 import ./state/commands
+import ./state/document
 import ./views/canvas { Canvas }
 import ./views/forms { OpenForm }
 import ./views/help { Help }
@@ -23,6 +24,11 @@ const stacked = [Pane { label: "Diagram", least: 160 }, Pane { label: "Test plan
 view Page() {
   <div class="app" on.keydown={commands.press(event)}>
     <TopBar/>
+    if document.is_unreadable {
+      <p class="alert warning" role="alert">
+        "The diagram that this browser had saved couldn't be read, so this is an example."
+      </p>
+    }
     <Workspace/>
     <OpenForm/>
     if commands.shows_help { <Help/> }

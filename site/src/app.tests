@@ -1,7 +1,7 @@
 import test_tabs { css, open_blank_tab, open_tab, wait }
 import ./rules/diagram { Diagram, Spot }
 import ./rules/diagram_file
-import ./views/steps { choose_tab, state, table_rows }
+import ./views/steps { add_state, choose_tab, state, state_names, table_rows }
 
 with test_tabs
 
@@ -18,6 +18,28 @@ test "on a phone, the whole diagram fits above the panel, and a tap selects" {
 
   tab.tap(state("Paid"))
   expect tab.texts(css(".selection strong")) == ["Paid"]
+
+  // The tap that opens a form mustn't go on to press whatever appears under the finger.
+  tab.tap(css(".selected .handle"))
+  expect tab.is_focused("Event")
+}
+
+test "a saved diagram that's damaged is reported, and isn't written over" {
+  tab = open_tab("/")
+  damaged = `{"start": 7}`
+  tab.store(:local, "diagram", damaged)
+  tab.reload()
+  expect tab.has_text(css(".alert"), "couldn't be read")
+  add_state(tab, "Lost")
+  expect tab.stored(:local, "diagram.unread") == damaged and tab.count(css(".alert")) == 0
+}
+
+test "editing goes on when the browser's storage is full" {
+  tab = open_tab("/")
+  tab.set_storage_full(true)
+  add_state(tab, "Lost")
+  add_state(tab, "Found")
+  expect state_names(tab)[8..] == ["Lost", "Found"]
 }
 
 test "clicking and typing at random never breaks the page" {

@@ -14,6 +14,7 @@ pub live current: Diagram = @saved.value
 pub live arrows: List<Arrow> = @current.arrows
 pub live start: StateId? = @current.start
 
+pub live is_unreadable = @saved.is_unreadable
 pub live can_undo = @history.can_undo()
 pub live can_redo = @history.can_redo()
 

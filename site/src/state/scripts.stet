@@ -27,7 +27,10 @@ pub live planned: Plan = if document.start is some(start) {
 pub live all: List<Script> = if @planned is :scripts(scripts) { scripts } else { [] }
 pub live covered_count = document.arrows.count(arrow => is_covered(@all, arrow))
 
-pub var open_index: Int? = 0
+var chosen_index: Int? = 0
+
+// If an edit leaves too few scripts for the chosen one, the first is opened.
+pub live open_index: Int? = @chosen_index.map(index => if index < @all.size { index } else { 0 })
 pub live open: Script = if @open_index is some(index) { @all.get(index) else [] } else { [] }
 
 pub var steps_taken = 0
@@ -59,11 +62,11 @@ task rewind_when_rewritten {
 
 pub fn set_length(chosen: Length) {
   @saved_length.set(chosen)
-  @open_index = 0
+  @chosen_index = 0
 }
 
 pub fn toggle(index: Int) {
-  @open_index = if @open_index == index { none } else { index }
+  @chosen_index = if @open_index == index { none } else { index }
 }
 
 pub fn go_to_step(count: Int) {

@@ -23,6 +23,8 @@ pub view Canvas() {
       on.pointermove={dragging.move(event)}
       on.pointerup={dragging.lift(event)}
       on.pointercancel={dragging.cancel(event)}
+      // A tap would otherwise go on to click whatever it had just opened under the finger.
+      on.touchend={event.prevent_default()}
       on.wheel.prevent={camera.follow(gestures.wheel(event))}
     >
       <g transform="translate({camera.place.x} {camera.place.y}) scale({camera.place.scale})">

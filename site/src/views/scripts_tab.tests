@@ -69,6 +69,7 @@ test "steps can be taken by hand, and another script begins at the start" {
 
 test "moving the start in the middle of a replay rewrites the scripts" {
   tab = open_tab("/")
+  open_script(tab, 2)
   tab.click("Replay")
   wait(3s)
   tab.click(state("Shipped"))
