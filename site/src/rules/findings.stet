@@ -10,11 +10,18 @@ pub data Trigger { state: StateId, event: Text }
 
 // The events that some state has no arrow for, unless the tester has said that's on purpose.
 pub fn gaps(diagram: Diagram) -> List<Trigger> {
-  claim every gap in result { is_gap(diagram, gap) }
-  claim every state, _ in diagram.states {
+  claim every gap in result {
+    diagram.states.get(gap.state) is some(state)
+      and not state.ignored.has(gap.event)
+      and react(diagram.arrows, gap.state, gap.event) is :unhandled
+  }
+
+  // Nothing is overlooked: in every state, each event is handled, ignored on purpose or flagged.
+  claim every id, state in diagram.states {
     every arrow in diagram.arrows {
-      trigger = Trigger { state, event: arrow.event }
-      if is_gap(diagram, trigger) { result.has(trigger) }
+      react(diagram.arrows, id, arrow.event) is not :unhandled
+        or state.ignored.has(arrow.event)
+        or result.has(Trigger { state: id, event: arrow.event })
     }
   }
 

@@ -19,6 +19,9 @@ pub fn arrows_for(arrows: [Arrow], state: StateId, event: Str) -> List<Arrow> {
 pub fn react(arrows: [Arrow], state: StateId, event: Str) -> Reaction {
   claim (result is :unhandled)
     == every arrow in arrows { arrow.from != state or arrow.event != event }
+  claim (result is :conflict)
+    == (arrows.count(arrow => arrow.from == state and arrow.event == event) > 1)
+
   claim if result is :follows(taken) {
     arrows.has(taken) and taken.from == state and taken.event == event
   }
