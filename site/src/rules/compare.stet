@@ -34,6 +34,8 @@ pub fn compare(arrows: [Arrow], a: StateId, b: StateId) -> Verdict {
   claim if result is :alike { respond_alike(arrows, a, b) }
   claim if result is :unclear { has_conflict(arrows) }
 
+  // `pairs` is the search's queue, and `sent` has the events that lead to each pair in it. The
+  // pairs that are done agree on every event, and lead only to pairs that are in the queue.
   var sent = Map<Pair, List<Text>>()
   sent[(a, b)] = []
   var pairs: List<Pair> = [(a, b)], done = 0, met_conflict = false
@@ -151,7 +153,6 @@ proof fn always_agree(
   claim agree_on(arrows, a, b, events)
 
   if events.size > 0 {
-    prove is_settled(arrows, (a, b), events[0], found)
     (on_a, on_b) = (react(arrows, a, events[0]), react(arrows, b, events[0]))
     always_agree(arrows, on_a.next(a), on_b.next(b), events[1..], found)
   }

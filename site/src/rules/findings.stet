@@ -25,7 +25,14 @@ pub fn gaps(diagram: Diagram) -> List<Trigger> {
     }
   }
 
-  triggers(diagram.states.keys(), diagram.events()).filter(trigger => is_gap(diagram, trigger))
+  possible = triggers(diagram.states.keys(), diagram.events())
+
+  // Every state is tried with every event.
+  prove every id, _ in diagram.states {
+    every arrow in diagram.arrows { possible.has(Trigger { state: id, event: arrow.event }) }
+  }
+
+  possible.filter(trigger => is_gap(diagram, trigger))
 }
 
 fn triggers(states: [StateId], events: [Text]) -> List<Trigger> {

@@ -106,8 +106,6 @@ fn extend(
   claim is_route(arrows, start, script)
 
   while script.size < max_steps {
-    invariant is_route(arrows, start, script)
-
     wanted = untested.filter(arrow => not script.has(arrow))
     onward = route_to_nearest(arrows, script.last()?.to else start, wanted) else return
     if script.size + onward.size > max_steps { return }

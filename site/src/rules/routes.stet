@@ -29,14 +29,9 @@ pub fn routes_from(arrows: [Arrow], start: StateId) -> Map<StateId, List<Arrow>>
   var found: List<StateId> = [start], done = 0
   while done < found.size {
     invariant every known, _ in routes { found.has(known) }
-    invariant every arrow in arrows {
-      if found[..done].has(arrow.from) { routes.has(arrow.to) }
-    }
 
     state = found[done]
     for at, arrow in arrows {
-      invariant every known, _ in routes { found.has(known) }
-      invariant done < found.size and found[done] == state
       invariant every other in arrows {
         if found[..done].has(other.from) { routes.has(other.to) }
       }
