@@ -129,3 +129,15 @@ test "a finger's drag that's canceled, or joined by a second finger, moves nothi
 
   expect middle_of(tab, box_of("Paid")) == (x, y) and tab.is_disabled("Undo")
 }
+
+test "dragging the paper pans it, and isn't an edit" {
+  tab = open_tab("/")
+  (x, y) = middle_of(tab, box_of("Paid"))
+  tab.point_at(css("#canvas"), 700.0, 620.0)
+  tab.pointer_down()
+  tab.point_at(css("#canvas"), 640.0, 590.0)
+  tab.pointer_up()
+  (new_x, new_y) = middle_of(tab, box_of("Paid"))
+  expect (x - new_x - 60.0).abs() < 1.0 and (y - new_y - 30.0).abs() < 1.0
+  expect tab.is_disabled("Undo")
+}
