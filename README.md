@@ -54,7 +54,7 @@ These are **proved** for every diagram, of calls that return. The files are in s
 These are **only tested**:
 
 - That the searches end, that a telling sequence is the shortest, that every group of alike states is
-  offered for merging, and that the right states are listed as unreachable.
+  offered and can be merged, and that the right states are listed as unreachable.
 - That scripts keep to their length, and that none is redundant.
 - All that the page shows and does: the drawing, highlights, tables and counts, gestures, forms, Undo,
   storage, files and exports. Colors have only been looked at.
