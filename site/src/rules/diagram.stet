@@ -1,7 +1,7 @@
 // The document that a tester draws, and the edits that can be made to it.
 import json { Json }
-import unicode
 import ./compare { compare }
+import ./labels { is_same_name, name_key, tidy }
 import ./machine { Arrow, ArrowId, StateId, replies }
 import ./merge { keeps_replies, merged, survivor }
 
@@ -10,6 +10,16 @@ pub data Spot is Json { x: i32, y: i32 }
 
 // `ignored` has the events that the tester has said this state leaves unhandled on purpose.
 pub data State is Json { name: Text, at: Spot, ignored: List<Text> = [] }
+
+// A mark counts however it's spelled, since its event may have been respelled after it was made.
+pub spec fn State.ignores(self, event: Str) -> Bool {
+  any mark in @ignored { is_same_name(mark, event) }
+}
+
+fn State.stop_ignoring(edit self, event: Str) {
+  key = name_key(event)
+  @ignored.retain(mark => name_key(mark) != key)
+}
 
 pub table Refusal | message: Str {
   blank_name      | "Give the state a name."
@@ -48,8 +58,9 @@ pub fn Diagram.shown_title(self) -> Str {
 pub fn Diagram.name_of(self, id: StateId) -> Text { @states.get(id)?.name else "" }
 
 pub fn Diagram.state_named(self, name: Str) -> StateId? {
+  key = name_key(name)
   for id, state in @states {
-    if is_same_name(state.name, name) { return id }
+    if name_key(state.name) == key { return id }
   }
 
   none
@@ -99,7 +110,7 @@ pub fn Diagram.set_start(edit self, id: StateId) {
 
 pub fn Diagram.set_ignored(edit self, id: StateId, event: Str, is_ignored: Bool) {
   if edit @states.get(id) is some(state) {
-    state.ignored.retain(other => other != event)
+    state.stop_ignoring(event)
     if is_ignored { state.ignored.push(event) }
   }
 }
@@ -156,8 +167,8 @@ pub fn Diagram.unused_arrow_id(self) -> ArrowId {
 // in its capitals or spaces is spelled as that one is, so that a slip can't hide a conflict.
 pub fn Diagram.put_arrow(edit self, typed: Arrow) {
   if not @states.has(typed.from) or not @states.has(typed.to) { fail Refusal.missing_state }
-  known =
-    @arrows.first_where(other => other.id != typed.id and is_same_name(other.event, typed.event))
+  key = name_key(typed.event)
+  known = @arrows.first_where(other => other.id != typed.id and name_key(other.event) == key)
   arrow = Arrow {
     ..typed,
     event: known?.event else tidy(typed.event),
@@ -168,7 +179,7 @@ pub fn Diagram.put_arrow(edit self, typed: Arrow) {
   if arrow.response.is_empty() { fail Refusal.blank_response }
 
   // If the arrow is deleted later, its event should be flagged again.
-  @states[arrow.from].ignored.retain(event => event != arrow.event)
+  @states[arrow.from].stop_ignoring(arrow.event)
   keeps_its_ends = @arrow(arrow.id) is some(was) and was.from == arrow.from and was.to == arrow.to
   if not keeps_its_ends { _ = @bends.swap_remove(arrow.id) }
   if @arrows.find_where(other => other.id == arrow.id) is some(at) {
@@ -204,13 +215,6 @@ fn Diagram.checked_name(self, id: StateId, name: Str) -> Text {
   if tidy(name).is_empty() { fail Refusal.blank_name }
   if @state_named(name) is some(owner) and owner != id { fail Refusal.name_taken }
   tidy(name)
-}
-
-// Puts text on one line, with single spaces between its words.
-fn tidy(text: Str) -> Text { unicode.trim(text).words().list().join(" ") }
-
-pub fn is_same_name(a: Str, b: Str) -> Bool {
-  unicode.name_key(tidy(a)) == unicode.name_key(tidy(b))
 }
 
 fn unused_id(used: Set<Int>) -> Int {

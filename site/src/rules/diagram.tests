@@ -48,7 +48,7 @@ test "removing the start takes its arrows, and passes the start on" {
 
 test "an event that gets an arrow is no longer ignored" {
   var diagram = door()
-  diagram.set_ignored(1, "push hard", true)
+  diagram.set_ignored(1, each("push hard", " Push  HARD"), true)
   diagram.put_arrow(Arrow { id: 4, from: 1, event: "push hard", response: "thuds", to: 1 })
   expect diagram.states[1].ignored.is_empty()
 }

@@ -1,4 +1,5 @@
 import ./examples { Example }
+import ./findings { Trigger, gaps }
 
 test "a diagram reads back with its start, bends and ignored events" {
   var diagram = each(Example.order, Example.sign_in, Example.turnstile).diagram()
@@ -23,4 +24,18 @@ test "a file that breaks the diagram's rules is refused, with the reason" {
   expect parse(file.replace(`"start": "Locked"`, `"start": "Ajar"`)) fails Unreadable {
     reason: "Its start isn't one of its states.",
   }
+}
+
+test "a file may spell an ignored event differently from its arrow" {
+  at = Spot { x: 0, y: 0 }
+  file = json.encode(Contents {
+    states: [
+      State { name: "Due", at },
+      State { name: "Paid", at, ignored: [each("Pay", " pay ")] },
+      State { name: "Void", at, ignored: ["repay"] },
+    ],
+    arrows: [NamedArrow { from: "Due", event: "pay", response: "thanks", to: "Paid" }],
+  })
+
+  expect gaps(parse(file)) == [Trigger { state: 3, event: "pay" }]
 }

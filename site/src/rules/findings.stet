@@ -1,7 +1,8 @@
 // What the page flags in a diagram: missing and conflicting events, and states that are cut off
 // or that respond alike.
 import ./compare { compare, respond_alike }
-import ./diagram { Diagram }
+import ./diagram { Diagram, State }
+import ./labels { name_key }
 import ./machine { Arrow, StateId, react }
 import ./routes { routes_from }
 
@@ -12,41 +13,67 @@ pub data Trigger { state: StateId, event: Text }
 pub fn gaps(diagram: Diagram) -> List<Trigger> {
   claim every gap in result {
     diagram.states.get(gap.state) is some(state)
-      and not state.ignored.has(gap.event)
+      and not state.ignores(gap.event)
       and react(diagram.arrows, gap.state, gap.event) is :unhandled
+      and any arrow in diagram.arrows { arrow.event == gap.event }
   }
 
   // Nothing is overlooked: in every state, each event is handled, ignored on purpose or flagged.
   claim every id, state in diagram.states {
     every arrow in diagram.arrows {
       react(diagram.arrows, id, arrow.event) is not :unhandled
-        or state.ignored.has(arrow.event)
+        or state.ignores(arrow.event)
         or result.has(Trigger { state: id, event: arrow.event })
     }
   }
 
-  possible = triggers(diagram.states.keys(), diagram.events())
+  // This runs after every edit, so each key is worked out just once.
+  events = diagram.events()
+  keys = events.map(event => name_key(event))
+  var found = List<Trigger>()
+  for id, state in diagram.states {
+    invariant every done, its in diagram.states {
+      _rest.has(done) or every event in events {
+        react(diagram.arrows, done, event) is not :unhandled
+          or its.ignores(event)
+          or found.has(Trigger { state: done, event })
+      }
+    }
 
-  // Every state is tried with every event.
-  prove every id, _ in diagram.states {
-    every arrow in diagram.arrows { possible.has(Trigger { state: id, event: arrow.event }) }
+    found.extend(unhandled(diagram.arrows, id, not_ignored(state, events, keys)))
   }
 
-  possible.filter(trigger => is_gap(diagram, trigger))
+  found
 }
 
-fn triggers(states: [StateId], events: [Text]) -> List<Trigger> {
-  claim every state in states {
-    every event in events { result.has(Trigger { state, event }) }
+fn not_ignored(state: State, events: [Text], keys: [Text?]) -> List<Text> {
+  proved require keys.size == events.size and every at, key in keys { key == name_key(events[at]) }
+  claim every event in result { events.has(event) and not state.ignores(event) }
+  claim every event in events { state.ignores(event) or result.has(event) }
+
+  ignored = state.ignored.map(mark => name_key(mark))
+  var left = List<Text>()
+  for at, event in events {
+    invariant every done in events[..at] { state.ignores(done) or left.has(done) }
+
+    if not ignored.has(keys[at]) { left.push(event) }
   }
 
-  states.flat_map(state => events.map(event => Trigger { state, event }))
+  left
 }
 
-pub fn is_gap(diagram: Diagram, trigger: Trigger) -> Bool {
-  diagram.states.get(trigger.state) is some(state)
-    and not state.ignored.has(trigger.event)
-    and react(diagram.arrows, trigger.state, trigger.event) is :unhandled
+fn unhandled(arrows: [Arrow], state: StateId, events: [Text]) -> List<Trigger> {
+  claim every gap in result {
+    gap.state == state and events.has(gap.event) and react(arrows, state, gap.event) is :unhandled
+  }
+
+  claim every event in events {
+    react(arrows, state, event) is not :unhandled or result.has(Trigger { state, event })
+  }
+
+  events
+    .filter(event => react(arrows, state, event) is :unhandled)
+    .map(event => Trigger { state, event })
 }
 
 // The events that some state has more than one arrow for.

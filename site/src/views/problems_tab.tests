@@ -40,6 +40,18 @@ test "a new event is flagged in every other state" {
   expect tab.texts(css(".finding span")).count(event => event == "time out") == 7
 }
 
+test "changing an event's capitals doesn't flag the states that ignore it" {
+  tab = open_problems()
+  tab.press_in(arrow("ship from Paid to Shipped"), "enter")
+  label_arrow(tab, "Ship", "tracking sent")
+  expect tab.count(arrow("Ship from Paid to Shipped")) == 1
+  expect tab.texts(css("[aria-selected=true] .badge")) == ["3"]
+  tab.click("Table")
+  tab.click("Ship in Basket: ignored")
+  tab.click("Flag it as unhandled")
+  expect tab.texts(css(".finding span")) == ["Ship", "pay", "cancel", "send back"]
+}
+
 test "a conflict marks both arrows, and deleting one brings the scripts back" {
   tab = open_tab("/")
   add_arrow(tab, "Paid", "ship", "out of stock", "Refunded")

@@ -2,8 +2,9 @@
 import fields
 import extra/data_table
 import widgets/menus
-import ../rules/findings { Trigger, is_gap }
+import ../rules/findings { Trigger }
 import ../rules/machine { StateId, arrows_for }
+import ../state/analysis
 import ../state/document
 import ../state/editor
 
@@ -64,7 +65,7 @@ view Cell(trigger: Trigger) {
 }
 
 view EmptyCell(trigger: Trigger) {
-  live is_flagged = is_gap(document.current, trigger)
+  live is_flagged = analysis.gaps_by_state.get(trigger.state)?.has(trigger) else false
   live status = if @is_flagged { "unhandled" } else { "ignored" }
 
   <menus.Menu
