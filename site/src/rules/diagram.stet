@@ -175,8 +175,8 @@ pub fn Diagram.put_arrow(edit self, typed: Arrow) {
     response: tidy(typed.response),
   }
 
-  if arrow.event.is_empty() { fail Refusal.blank_event }
-  if arrow.response.is_empty() { fail Refusal.blank_response }
+  if arrow.event.is_blank() { fail Refusal.blank_event }
+  if arrow.response.is_blank() { fail Refusal.blank_response }
 
   // If the arrow is deleted later, its event should be flagged again.
   @states[arrow.from].stop_ignoring(arrow.event)
@@ -212,7 +212,7 @@ pub fn Diagram.bend_arrow(edit self, id: ArrowId, bend: Spot?) {
 }
 
 fn Diagram.checked_name(self, id: StateId, name: Str) -> Text {
-  if tidy(name).is_empty() { fail Refusal.blank_name }
+  if tidy(name).is_blank() { fail Refusal.blank_name }
   if @state_named(name) is some(owner) and owner != id { fail Refusal.name_taken }
   tidy(name)
 }

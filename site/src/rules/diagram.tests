@@ -37,6 +37,20 @@ test "an event has one spelling, which its only arrow can change" {
   expect diagram.arrows.size == 4
 }
 
+test "a label that shows nothing is blank" {
+  var diagram = door()
+  unseen = "\u{200b}"
+  expect diagram.add_state(unseen, origin) fails Refusal.blank_name
+  expect diagram.connect("Shut", unseen, "thuds", "Shut") fails Refusal.blank_event
+  expect diagram.connect("Shut", "kick", unseen, "Shut") fails Refusal.blank_response
+}
+
+test "a no-break space can't hide a conflict" {
+  var diagram = door()
+  diagram.connect("Open", "push\u{a0}hard", "bounces", "Open")
+  expect diagram.events() == ["pull", "push hard"]
+}
+
 test "removing the start takes its arrows, and passes the start on" {
   var diagram = door()
   expect diagram.start == 1
