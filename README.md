@@ -30,6 +30,8 @@ It's written in Stet, whose pages are experimental. It has only been tried in Ch
   clears its flag. Scripts don't send such events.
 - Every arrow needs a response, since that's all that a tester can see. States' names don't count,
   so any two states with no arrows out are alike.
+- After a merge, the kept state ignores on purpose just what it did before. The other states' marks
+  go with them, so an event that only they ignored is still flagged.
 - If a conflict hides part of what two states do, and nothing else separates them, the page says
   "Can't tell yet".
 - Capitals and extra spaces don't make a different state name or event. Responses are compared

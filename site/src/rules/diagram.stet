@@ -83,10 +83,27 @@ pub fn Diagram.events(self) -> List<Text> {
   events
 }
 
-pub fn Diagram.retitle(edit self, title: Str) { @title = tidy(title) }
+pub fn Diagram.retitle(edit self, title: Str) {
+  claim identical(self, Diagram { ..old self, title: tidy(title) })
+
+  @title = tidy(title)
+}
 
 // The first state becomes the start.
 pub fn Diagram.add_state(edit self, name: Str, at: Spot) -> StateId {
+  claim succeeds
+    == (not tidy(name).is_blank()
+      and every _, state in old @states { not is_same_name(state.name, tidy(name)) })
+  claim if fails { identical(self, old self) }
+  claim if succeeds {
+    not (old @states).has(result) and @states.get(result) == State { name: tidy(name), at }
+  }
+
+  claim if succeeds { @states.keys() == (old @states).keys() + [result] }
+  claim if succeeds { @start == (old @start else result) }
+  claim every id, state in old @states { @states.get(id) == state }
+  claim identical(self, Diagram { ..old self, states: @states, start: @start })
+
   id = unused_id(Set.of(@states.keys()))
   state = State { name: @checked_name(id, name), at }
   @states[id] = state
@@ -95,20 +112,44 @@ pub fn Diagram.add_state(edit self, name: Str, at: Spot) -> StateId {
 }
 
 pub fn Diagram.rename_state(edit self, id: StateId, name: Str) {
+  claim succeeds
+    == ((old @states).has(id) and not tidy(name).is_blank() and every other, state in old @states {
+      other == id or not is_same_name(state.name, tidy(name))
+    })
+
+  claim if fails { identical(self, old self) }
+  claim if succeeds {
+    @states.get(id) == State { ..old @states[id], name: tidy(name) }
+  }
+
+  claim changes_only_state(old self, self, id)
+
   if not @states.has(id) { fail Refusal.missing_state }
   checked = @checked_name(id, name)
   @states[id].name = checked
 }
 
 pub fn Diagram.move_state(edit self, id: StateId, to: Spot) {
+  claim if (old @states).get(id) is some(was) { @states.get(id) == State { ..was, at: to } }
+  claim changes_only_state(old self, self, id)
+
   if edit @states.get(id) is some(state) { state.at = to }
 }
 
 pub fn Diagram.set_start(edit self, id: StateId) {
+  claim @start == if @states.has(id) { some(id) } else { old @start }
+  claim identical(self, Diagram { ..old self, start: @start })
+
   if @states.has(id) { @start = id }
 }
 
 pub fn Diagram.set_ignored(edit self, id: StateId, event: Str, is_ignored: Bool) {
+  claim if (old @states).get(id) is some(was) {
+    @states.get(id) is some(now) and sets_only_mark(was, now, event, is_ignored)
+  }
+
+  claim changes_only_state(old self, self, id)
+
   if edit @states.get(id) is some(state) {
     state.stop_ignoring(event)
     if is_ignored { state.ignored.push(event) }
@@ -117,6 +158,11 @@ pub fn Diagram.set_ignored(edit self, id: StateId, event: Str, is_ignored: Bool)
 
 // Its arrows go with it. If it was the start, the oldest state takes over.
 pub fn Diagram.remove_state(edit self, id: StateId) {
+  claim loses_only_state(old self, self, id)
+  claim @arrows == (old @arrows).filter(arrow => arrow.from != id and arrow.to != id)
+  claim @start == if old @start == id { @states.keys().first() } else { old @start }
+  claim identical(self, Diagram { ..old self, states: @states, arrows: @arrows, start: @start })
+
   @arrows.retain(arrow => arrow.from != id and arrow.to != id)
   @states.retain((other, _) => other != id)
   if @start == id { @start = @states.keys().first() }
@@ -127,6 +173,16 @@ pub fn Diagram.merge(edit self, kept: StateId, gone: StateId) {
   claim if fails { identical(self, old self) }
   claim if succeeds {
     every id: StateId { @states.has(id) == (id != gone and (old @states).has(id)) }
+  }
+
+  // The kept state ignores just what it did, so the other's marks go with it.
+  claim if succeeds { loses_only_state(old self, self, gone) }
+  claim if succeeds {
+    @arrows == merged(old @arrows, kept, gone) and @title == old @title
+  }
+
+  claim every arrow in old @arrows {
+    arrow.to == gone or @bends.get(arrow.id) == (old @bends).get(arrow.id)
   }
 
   // No tester could notice a merge, whatever state they began in and whatever events they sent.
@@ -160,23 +216,50 @@ pub fn Diagram.merge(edit self, kept: StateId, gone: StateId) {
 }
 
 pub fn Diagram.unused_arrow_id(self) -> ArrowId {
+  claim every arrow in @arrows { arrow.id != result }
+
   unused_id(Set.of(@arrows.map(arrow => arrow.id)))
 }
 
-// Adds an arrow, or replaces the one that has its id. An event that differs from a known one only
-// in its capitals or spaces is spelled as that one is, so that a slip can't hide a conflict.
+// Adds an arrow, or replaces the one that has its id.
 pub fn Diagram.put_arrow(edit self, typed: Arrow) {
-  if not @states.has(typed.from) or not @states.has(typed.to) { fail Refusal.missing_state }
-  key = name_key(typed.event)
-  known = @arrows.first_where(other => other.id != typed.id and name_key(other.event) == key)
-  arrow = Arrow {
-    ..typed,
-    event: known?.event else tidy(typed.event),
-    response: tidy(typed.response),
+  claim succeeds
+    == ((old @states).has(typed.from)
+      and (old @states).has(typed.to)
+      and not tidy(typed.event).is_blank()
+      and not tidy(typed.response).is_blank())
+  claim if fails { identical(self, old self) }
+
+  // It takes the old one's place in the list, or else goes last.
+  claim if succeeds and as_stored(old @arrows, typed) returns arrow {
+    match (old @arrows).find_where(other => other.id == typed.id) {
+      some(at) => @arrows == (old @arrows).with_item_at(at, arrow)
+      none => @arrows == old @arrows + [arrow]
+    }
   }
 
-  if arrow.event.is_blank() { fail Refusal.blank_event }
-  if arrow.response.is_blank() { fail Refusal.blank_response }
+  // Beyond that, its state stops ignoring the event, and it loses its bend if an end has moved.
+  claim if succeeds {
+    sets_only_mark((old @states)[typed.from], @states[typed.from], tidy(typed.event), false)
+  }
+
+  claim keeps_other_states(old self, self, typed.from) and @states.keys() == (old @states).keys()
+  spec stays_put = any was in old @arrows {
+    was.id == typed.id and was.from == typed.from and was.to == typed.to
+  }
+
+  claim if succeeds {
+    every id: ArrowId {
+      @bends.get(id) == if id != typed.id or stays_put { (old @bends).get(id) } else { none }
+    }
+  }
+
+  claim @title == old @title and @start == old @start
+
+  if not @states.has(typed.from) or not @states.has(typed.to) { fail Refusal.missing_state }
+  if tidy(typed.event).is_blank() { fail Refusal.blank_event }
+  if tidy(typed.response).is_blank() { fail Refusal.blank_response }
+  arrow = as_stored(@arrows, typed)
 
   // If the arrow is deleted later, its event should be flagged again.
   @states[arrow.from].stop_ignoring(arrow.event)
@@ -187,6 +270,20 @@ pub fn Diagram.put_arrow(edit self, typed: Arrow) {
   } else {
     @arrows.push(arrow)
   }
+}
+
+// An event that differs from another arrow's only in its capitals or spaces is spelled as that one
+// is, so that a slip can't hide a conflict.
+pub fn as_stored(arrows: [Arrow], typed: Arrow) -> Arrow {
+  claim result == Arrow { ..typed, event: result.event, response: tidy(typed.response) }
+  claim is_same_name(result.event, tidy(typed.event))
+  claim result.event == tidy(typed.event)
+    or any other in arrows { other.id != typed.id and other.event == result.event }
+
+  event = tidy(typed.event)
+  key = name_key(event)
+  known = arrows.first_where(other => other.id != typed.id and name_key(other.event) == key)
+  Arrow { ..typed, event: known?.event else event, response: tidy(typed.response) }
 }
 
 // Adds an arrow between the states that have these names.
@@ -204,17 +301,57 @@ pub fn Diagram.connect(
   id
 }
 
-pub fn Diagram.remove_arrow(edit self, id: ArrowId) { @arrows.retain(arrow => arrow.id != id) }
+pub fn Diagram.remove_arrow(edit self, id: ArrowId) {
+  claim @arrows == (old @arrows).filter(arrow => arrow.id != id)
+  claim identical(self, Diagram { ..old self, arrows: @arrows })
+
+  @arrows.retain(arrow => arrow.id != id)
+}
 
 // With no bend, an arrow finds its own way round the boxes.
 pub fn Diagram.bend_arrow(edit self, id: ArrowId, bend: Spot?) {
+  claim @bends.get(id) == bend
+  claim every other: ArrowId { other == id or @bends.get(other) == (old @bends).get(other) }
+  claim identical(self, Diagram { ..old self, bends: @bends })
+
   if bend is some(offset) { @bends[id] = offset } else { _ = @bends.swap_remove(id) }
 }
 
 fn Diagram.checked_name(self, id: StateId, name: Str) -> Text {
   if tidy(name).is_blank() { fail Refusal.blank_name }
-  if @state_named(name) is some(owner) and owner != id { fail Refusal.name_taken }
+  key = name_key(tidy(name))
+  for other, state in @states {
+    if other != id and name_key(state.name) == key { fail Refusal.name_taken }
+  }
+
   tidy(name)
+}
+
+pub spec fn keeps_other_states(before: Diagram, after: Diagram, id: StateId) -> Bool {
+  every other: StateId {
+    other == id or after.states.get(other) == before.states.get(other)
+  }
+}
+
+pub spec fn changes_only_state(before: Diagram, after: Diagram, id: StateId) -> Bool {
+  keeps_other_states(before, after, id)
+    and after.states.keys() == before.states.keys()
+    and after.title == before.title
+    and after.arrows == before.arrows
+    and after.start == before.start
+    and identical(after.bends, before.bends)
+}
+
+pub spec fn loses_only_state(before: Diagram, after: Diagram, id: StateId) -> Bool {
+  keeps_other_states(before, after, id)
+    and after.states.keys() == before.states.keys().filter(other => other != id)
+}
+
+pub spec fn sets_only_mark(before: State, after: State, event: Str, is_ignored: Bool) -> Bool {
+  after.name == before.name and after.at == before.at and every other: Text {
+    after.ignores(other)
+      == if is_same_name(other, event) { is_ignored } else { before.ignores(other) }
+  }
 }
 
 fn unused_id(used: Set<Int>) -> Int {

@@ -92,3 +92,13 @@ test "a merge redirects the arrows into a state, and passes the start on" {
   expect diagram.start == closed and diagram.states.keys() == [2, closed]
   expect diagram.arrows.map(arrow => (arrow.from, arrow.to)) == [(2, closed), (2, 2), (closed, 2)]
 }
+
+test "a merge keeps the kept state's marks, and drops the other's" {
+  var diagram = door()
+  (jammed, bricked) = (diagram.add_state("Jammed", origin), diagram.add_state("Bricked", origin))
+  diagram.set_ignored(jammed, "pull", true)
+  diagram.set_ignored(bricked, "push hard", true)
+  (kept, gone, mark) = each((jammed, bricked, "pull"), (bricked, jammed, "push hard"))
+  diagram.merge(kept, gone)
+  expect diagram.states[kept].ignored == [mark]
+}

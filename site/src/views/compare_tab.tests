@@ -32,6 +32,14 @@ test "three alike states merge into whichever is chosen" {
   expect state_names(tab).size == 7 and tab.count(css(".label[aria-label$='to Closed']")) == 4
 }
 
+test "after a merge, only what the kept state left unhandled is flagged" {
+  (kept, flag_count) = each(("Closed", "11"), ("Refunded", "3"))
+  tab = open_look_alikes()
+  add_state(tab, "Closed")
+  tab.click("Merge into {kept}")
+  expect tab.texts(css(".badge.warning")) == [flag_count]
+}
+
 test "different states are shown with the events that tell them apart" {
   tab = open_look_alikes()
   add_arrow(tab, "Refunded", "deliver", "review invited", "Cancelled")
