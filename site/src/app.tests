@@ -34,6 +34,32 @@ test "a saved diagram that's damaged is reported, and isn't written over" {
   expect tab.stored(:local, "diagram.unread") == damaged and tab.count(css(".alert")) == 0
 }
 
+const first_version_save = [
+  `{"title":"Door","states":[[1,{"name":"Shut","at":{"x":0,"y":0},"ignored":[]}],`,
+  `[2,{"name":"Wide open","at":{"x":400,"y":0},"ignored":["pull"]}],`,
+  `[3,{"name":"Wide\u00a0open","at":{"x":400,"y":200},"ignored":[]}]],`,
+  `"arrows":[{"id":1,"from":1,"event":"Pull","response":"\u200b","to":2},`,
+  `{"id":2,"from":2,"event":"push hard","response":"slams","to":1},`,
+  `{"id":3,"from":2,"event":"push\u00a0hard","response":"sticks","to":3}],`,
+  `"start":2,"bends":[[2,{"x":0,"y":80}]]}`,
+].join("")
+
+test "a diagram that was saved under the first version's looser rules is mended, and not lost" {
+  tab = open_tab("/")
+  tab.store(:local, "diagram", first_version_save)
+  tab.reload()
+  expect tab.value("Diagram title") == "Door"
+  expect state_names(tab) == ["Shut", "Wide open", "Wide open (another)"]
+  expect tab.texts(css(".state:has(.start) .name")) == ["Wide open"]
+  expect tab.texts(css(".label .response")) == ["(blank)", "slams", "sticks"]
+  choose_tab(tab, "Problems")
+  expect tab.texts(css(".finding h2")) == [
+    "Wide open has 2 arrows for “push hard”",
+    "Shut doesn't handle 1 event",
+    "Wide open (another) doesn't handle 2 events",
+  ]
+}
+
 test "editing goes on when the browser's storage is full" {
   tab = open_tab("/")
   tab.set_storage_full(true)

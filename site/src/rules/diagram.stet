@@ -4,6 +4,7 @@ import ./compare { compare }
 import ./labels { is_same_name, name_key, tidy }
 import ./machine { Arrow, ArrowId, StateId, replies }
 import ./merge { keeps_replies, merged, survivor }
+import ./saved { Saved }
 
 // Whole pixels, so that a saved position can't be infinite or not a number.
 pub data Spot is Json { x: i32, y: i32 }
@@ -40,14 +41,32 @@ pub type Diagram {
 }
   // No arrow dangles, and no two share an id.
   claim every arrow in @arrows { @states.has(arrow.from) and @states.has(arrow.to) }
-  // allow(slow-guard): A diagram that's drawn by hand has a few hundred arrows at most.
   claim every later in 0..@arrows.size {
     every earlier in 0..later { @arrows[earlier].id != @arrows[later].id }
   }
   // There's a start whenever there's a state.
   claim if @start is some(start) { @states.has(start) } else { @states.size == 0 }
+  // No label is blank.
+  claim every _, state in @states { not state.name.is_blank() }
+  claim every arrow in @arrows { not arrow.event.is_blank() and not arrow.response.is_blank() }
+  // Each state has a name of its own, which a file and an exported script go by.
+  claim every id, state in @states {
+    every other_id, other in @states { id == other_id or not is_same_name(state.name, other.name) }
+  }
+  // Each event has one spelling, so the analyses can compare arrows' events exactly.
+  claim every arrow in @arrows {
+    every other in @arrows {
+      arrow.event == other.event or not is_same_name(arrow.event, other.event)
+    }
+  }
 
-pub Diagram is Json
+pub Diagram is StandIn {
+  fn stand_in(self) -> Saved {
+    Saved { title: @title, states: @states, arrows: @arrows, start: @start, bends: @bends }
+  }
+
+  fn from_stand_in(take saved: Saved) -> Diagram? { saved.restored() }
+}
 
 pub fn Diagram.new() -> Diagram { Diagram {} }
 
@@ -58,6 +77,10 @@ pub fn Diagram.shown_title(self) -> Str {
 pub fn Diagram.name_of(self, id: StateId) -> Text { @states.get(id)?.name else "" }
 
 pub fn Diagram.state_named(self, name: Str) -> StateId? {
+  // So a state's own name always leads back to it.
+  claim every id, state in @states { (result == id) == is_same_name(state.name, name) }
+  claim if result is some(id) { @states.has(id) }
+
   key = name_key(name)
   for id, state in @states {
     if name_key(state.name) == key { return id }
@@ -105,10 +128,19 @@ pub fn Diagram.add_state(edit self, name: Str, at: Spot) -> StateId {
   claim identical(self, Diagram { ..old self, states: @states, start: @start })
 
   id = unused_id(Set.of(@states.keys()))
-  state = State { name: @checked_name(id, name), at }
+  @put_state(id, State { name, at })
+  id
+}
+
+// Adds a state, or replaces the one that has its id.
+pub fn Diagram.put_state(edit self, id: StateId, typed: State) {
+  claim if fails { identical(self, old self) }
+  claim if succeeds { @states.get(id) == State { ..typed, name: tidy(typed.name) } }
+  claim keeps_other_states(old self, self, id)
+
+  state = State { ..typed, name: @checked_name(id, typed.name) }
   @states[id] = state
   if @start is none { @start = id }
-  id
 }
 
 pub fn Diagram.rename_state(edit self, id: StateId, name: Str) {

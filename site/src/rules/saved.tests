@@ -1,0 +1,73 @@
+import ./examples { Example }
+import ./labels { name_key, tidy }
+import ./samples { Sketch }
+
+const odd_labels: List<Text> = [
+  "a b",
+  "A\u{a0}b",
+  "a \u{3000}b",
+  "a b (another)",
+  "\u{200b}",
+  "(blank)",
+  "c",
+]
+
+type OddLabel = Int where 0 <= it < 7
+
+test "an old save keeps all its states and arrows, whatever their labels" (
+  names: [OddLabel; 5],
+  rows: List<(Sketch, OddLabel, OddLabel)>,
+) {
+  var states = Map<StateId, State>(), arrows = List<Arrow>()
+  for id, name in names {
+    states[id] = State { name: odd_labels[name], at: Spot { x: i32(id), y: 0 } }
+  }
+
+  for id, (sketch, event, response) in rows {
+    arrows.push(Arrow {
+      id,
+      from: sketch.from,
+      event: odd_labels[event],
+      response: odd_labels[response],
+      to: sketch.to,
+    })
+  }
+
+  bends = Map.of(arrows, arrow => (arrow.id, Spot { x: i32(arrow.id), y: 9 }))
+  saved = json.encode(Saved { states, arrows, start: 3, bends })
+  diagram = json.decode<Diagram>(saved)
+  expect diagram.bends == bends
+
+  // A state's position gives the id that it had.
+  expect diagram.states.values().map(state => state.at.x) == [0, 1, 2, 3, 4]
+  expect diagram.start is some(start) and diagram.states[start].at.x == 3
+  expect diagram.arrows.size == arrows.size
+  for at, arrow in diagram.arrows {
+    was = arrows[at]
+    expect diagram.states[arrow.from].at.x == was.from and diagram.states[arrow.to].at.x == was.to
+    expect name_key(arrow.event) == (name_key(was.event) else "(blank)")
+    expect arrow.response == if was.response.is_blank() { "(blank)" } else { tidy(was.response) }
+  }
+}
+
+test "a save with a dangling arrow, a repeated id or no proper start is refused" {
+  arrow = Arrow { id: 1, from: 4, event: "poke", response: "ouch", to: 4 }
+  states = Map.of([4], id => (id, State { name: "Idle", at: Spot { x: 0, y: 0 } }))
+  sound = Saved { states, arrows: [arrow], start: 4 }
+  expect sound.restored() is not none
+  damaged = each(
+    Saved { ..sound, arrows: [Arrow { ..arrow, to: 5 }] },
+    Saved { ..sound, arrows: [arrow, arrow] },
+    Saved { ..sound, start: 5 },
+    Saved { ..sound, start: none },
+  )
+
+  expect damaged.restored() is none
+}
+
+test "a save reads back with its ids" {
+  var diagram = Example.order.diagram()
+  diagram.remove_state(1)
+  diagram.set_start(4)
+  expect json.decode<Diagram>(json.encode(diagram)) == diagram
+}
