@@ -175,16 +175,21 @@ pub fn Diagram.set_start(edit self, id: StateId) {
   if @states.has(id) { @start = id }
 }
 
+// A state can't ignore a blank event, or one that it has an arrow for.
 pub fn Diagram.set_ignored(edit self, id: StateId, event: Str, is_ignored: Bool) {
+  spec is_allowed = not event.is_blank()
+    and every arrow in old @arrows { arrow.from != id or not is_same_name(arrow.event, event) }
   claim if (old @states).get(id) is some(was) {
-    @states.get(id) is some(now) and sets_only_mark(was, now, event, is_ignored)
+    @states.get(id) is some(now) and sets_only_mark(was, now, event, is_ignored and is_allowed)
   }
 
   claim changes_only_state(old self, self, id)
 
+  key = name_key(event)
+  is_handled = @arrows.any(arrow => arrow.from == id and name_key(arrow.event) == key)
   if edit @states.get(id) is some(state) {
     state.stop_ignoring(event)
-    if is_ignored { state.ignored.push(event) }
+    if is_ignored and not is_handled and not event.is_blank() { state.ignored.push(event) }
   }
 }
 

@@ -67,6 +67,12 @@ test "an event that gets an arrow is no longer ignored" {
   expect diagram.states[1].ignored.is_empty()
 }
 
+test "a state can't ignore a blank event, or one that it handles" {
+  var diagram = door()
+  diagram.set_ignored(1, each("", "Pull"), true)
+  expect diagram == door()
+}
+
 test "a new arrow doesn't inherit the bend of a deleted one" {
   var diagram = door()
   diagram.bend_arrow(1, Spot { x: 5, y: 90 })

@@ -1,5 +1,6 @@
 import ./examples { Example }
 import ./findings { Trigger, gaps }
+import ./sessions { Session }
 
 test "a diagram reads back with its start, bends and ignored events" {
   var diagram = each(Example.order, Example.sign_in, Example.turnstile).diagram()
@@ -38,4 +39,22 @@ test "a file may spell an ignored event differently from its arrow" {
   })
 
   expect gaps(parse(file)) == [Trigger { state: 3, event: "pay" }]
+}
+
+// A file has no ids, so states are matched by their places in the list.
+fn place_of(diagram: Diagram, id: Int?) -> Int? { diagram.states.keys().find(try id) }
+
+test "whatever is drawn reads back from its file" (session: Session) {
+  drawn = session.diagram()
+  opened = parse(write(drawn))
+  expect opened.title == drawn.title and opened.states.values() == drawn.states.values()
+  expect place_of(opened, opened.start) == place_of(drawn, drawn.start)
+  expect opened.arrows.size == drawn.arrows.size
+  for at, arrow in opened.arrows {
+    original = drawn.arrows[at]
+    expect arrow.event == original.event and arrow.response == original.response
+    expect place_of(opened, arrow.from) == place_of(drawn, original.from)
+    expect place_of(opened, arrow.to) == place_of(drawn, original.to)
+    expect opened.bends.get(arrow.id) == drawn.bends.get(original.id)
+  }
 }

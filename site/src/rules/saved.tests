@@ -1,6 +1,7 @@
 import ./examples { Example }
 import ./labels { name_key, tidy }
 import ./samples { Sketch }
+import ./sessions { Session }
 
 const odd_labels: List<Text> = [
   "a b",
@@ -70,4 +71,10 @@ test "a save reads back with its ids" {
   diagram.remove_state(1)
   diagram.set_start(4)
   expect json.decode<Diagram>(json.encode(diagram)) == diagram
+}
+
+test "whatever is drawn reads back from a save, in the same order" (session: Session) {
+  diagram = session.diagram()
+  loaded = json.decode<Diagram>(json.encode(diagram))
+  expect loaded == diagram and loaded.states.keys() == diagram.states.keys()
 }
