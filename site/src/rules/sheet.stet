@@ -16,6 +16,14 @@ pub fn steps_of(diagram: Diagram, script: [Arrow]) -> List<Step> {
       and step.response == script[at].response
   }
 
+  // A step names the state that it's sent in, and the one that it leads to.
+  claim every at, step in result {
+    if diagram.arrows.has(script[at]) {
+      step.state == diagram.states[script[at].from].name
+        and step.next == diagram.states[script[at].to].name
+    }
+  }
+
   var steps = List<Step>()
   for at, arrow in script {
     (state, next) = (diagram.name_of(arrow.from), diagram.name_of(arrow.to))

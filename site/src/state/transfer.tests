@@ -1,5 +1,7 @@
 import test_tabs { BrowserTab, css, open_tab }
-import ../views/steps { add_arrow, add_state, choose_tab, state_names, table_rows }
+import ../rules/diagram_file
+import ../rules/tester { follow_checklist, follow_spreadsheet }
+import ../views/steps { add_arrow, add_state, choose_tab, state, state_names, table_rows }
 
 with test_tabs
 
@@ -30,6 +32,32 @@ test "the spreadsheet has a row for each step" {
 fn pick(tab: BrowserTab, item: Str) {
   tab.click("File")
   tab.click(item)
+}
+
+test "the downloads of an edited diagram replay on its file, at each length" {
+  tab = open_tab("/")
+  add_arrow(tab, "Refunded", "buy *again*", `says "hi", twice`, "Awaiting payment")
+  tab.focus(state("Paid"))
+  tab.click("Start here")
+  pick(tab, "Save to a file")
+  diagram = diagram_file.parse(last_download(tab))
+  expect diagram.arrows.size == 13 and diagram.start == diagram.state_named("Paid")
+  for length in ["Short", "Medium", "Long"] {
+    tab.click(length)
+    tab.click("Export")
+    tab.click("Download Markdown")
+    follow_checklist(diagram, last_download(tab))
+    tab.click("Export")
+    tab.click("Download CSV")
+    follow_spreadsheet(
+      diagram,
+      last_download(tab).strip_prefix("\u{feff}") else panic("Excel needs the mark"),
+    )
+  }
+}
+
+fn last_download(tab: BrowserTab) -> Text {
+  tab.downloads().last()?.text() else panic("there's a download")
 }
 
 test "a diagram that's saved to a file opens in another browser" {
