@@ -4,7 +4,7 @@ import ./compare { compare, respond_alike }
 import ./diagram { Diagram, State }
 import ./labels { name_key }
 import ./machine { Arrow, StateId, react }
-import ./routes { routes_from }
+import ./routes { end_of, is_reachable, is_route, routes_from, stays_within }
 
 // An event arriving in a state.
 pub data Trigger { state: StateId, event: Text }
@@ -94,7 +94,21 @@ pub fn conflicts(arrows: [Arrow]) -> List<Trigger> {
 }
 
 pub fn unreachable(diagram: Diagram) -> List<StateId> {
-  routes = routes_from(diagram.arrows, diagram.start else return [])
+  claim every state: StateId {
+    result.has(state)
+      == (diagram.states.has(state)
+        and diagram.start is some(first)
+        and not is_reachable(diagram.arrows, first, state))
+  }
+
+  start = diagram.start else return []
+  routes = routes_from(diagram.arrows, start)
+  prove every route: List<Arrow> {
+    if is_route(diagram.arrows, start, route) { routes.has(end_of(route, start)) }
+  } by {
+    stays_within(diagram.arrows, start, route, routes)
+  }
+
   diagram.states.keys().filter(state => not routes.has(state))
 }
 

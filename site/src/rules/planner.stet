@@ -1,6 +1,6 @@
 // Writes test scripts that between them travel every arrow that can be reached.
 import ./machine { Arrow, Reply, StateId, react, replies }
-import ./routes { end_of, is_route, routes_from }
+import ./routes { end_of, is_route, routes_from, stays_within }
 
 // A script begins at the start. Each step sends an arrow's event, and expects its response.
 pub type Script = List<Arrow>
@@ -156,21 +156,4 @@ pub proof fn tester_sees_what_is_written(arrows: [Arrow], start: StateId, script
   if script.size > 0 {
     tester_sees_what_is_written(arrows, script[0].to, script[1..])
   }
-}
-
-// A route can't leave a group of states that no arrow leads out of.
-proof fn stays_within(
-  arrows: [Arrow],
-  start: StateId,
-  route: [Arrow],
-  found: Map<StateId, List<Arrow>>,
-) {
-  require is_route(arrows, start, route) and found.has(start)
-  require every arrow in arrows {
-    if found.has(arrow.from) { found.has(arrow.to) }
-  }
-
-  claim every arrow in route { found.has(arrow.from) }
-
-  if route.size > 0 { stays_within(arrows, start, route[..route.size - 1], found) }
 }

@@ -12,6 +12,12 @@ pub spec fn end_of(route: [Arrow], start: StateId) -> StateId {
   if route.size == 0 { start } else { route[route.size - 1].to }
 }
 
+pub spec fn is_reachable(arrows: [Arrow], start: StateId, state: StateId) -> Bool {
+  any route: List<Arrow> {
+    is_route(arrows, start, route) and end_of(route, start) == state
+  }
+}
+
 // A shortest route to each state that can be reached from `start`, with the nearest first.
 pub fn routes_from(arrows: [Arrow], start: StateId) -> Map<StateId, List<Arrow>> {
   claim every state, route in result {
@@ -49,4 +55,21 @@ pub fn routes_from(arrows: [Arrow], start: StateId) -> Map<StateId, List<Arrow>>
   }
 
   routes
+}
+
+// A route can't leave a group of states that no arrow leads out of.
+pub proof fn stays_within(
+  arrows: [Arrow],
+  start: StateId,
+  route: [Arrow],
+  found: Map<StateId, List<Arrow>>,
+) {
+  require is_route(arrows, start, route) and found.has(start)
+  require every arrow in arrows {
+    if found.has(arrow.from) { found.has(arrow.to) }
+  }
+
+  claim every arrow in route { found.has(arrow.from) }
+
+  if route.size > 0 { stays_within(arrows, start, route[..route.size - 1], found) }
 }
