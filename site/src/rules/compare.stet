@@ -8,6 +8,8 @@ pub type Verdict =
 
 // Whatever events are sent, however many, both states reply the same, and never by a conflict.
 pub spec fn respond_alike(arrows: [Arrow], a: StateId, b: StateId) -> Bool {
+  opaque
+
   every events: List<Text> { agree_on(arrows, a, b, events) }
 }
 
@@ -31,7 +33,7 @@ type Pair = (StateId, StateId)
 // The search is breadth first, so the events that it finds are as few as can be.
 pub fn compare(arrows: [Arrow], a: StateId, b: StateId) -> Verdict {
   claim if result is :different(events) { tells_apart(arrows, a, b, events) }
-  claim if result is :alike { respond_alike(arrows, a, b) }
+  claim (result is :alike) == respond_alike(arrows, a, b)
   claim if result is :unclear { has_conflict(arrows) }
 
   // `pairs` is the search's queue, and `sent` has the events that lead to each pair in it. The
@@ -41,6 +43,9 @@ pub fn compare(arrows: [Arrow], a: StateId, b: StateId) -> Verdict {
   var pairs: List<Pair> = [(a, b)], done = 0, met_conflict = false
   while done < pairs.size {
     invariant sent.has((a, b)) and (not met_conflict or has_conflict(arrows))
+    invariant not met_conflict or not respond_alike(arrows, a, b)
+    invariant every _, earlier in sent { earlier.size < sent.size }
+    invariant every known in pairs { sent.has(known) }
     invariant every known, events in sent {
       pairs.has(known) and leads_to(arrows, a, b, events, known)
     }
@@ -53,6 +58,9 @@ pub fn compare(arrows: [Arrow], a: StateId, b: StateId) -> Verdict {
     events = events_out_of(arrows, left, right)
     for at, event in events {
       invariant sent.has((a, b)) and (not met_conflict or has_conflict(arrows))
+      invariant not met_conflict or not respond_alike(arrows, a, b)
+      invariant every _, earlier in sent { earlier.size < sent.size }
+      invariant every known in pairs { sent.has(known) }
       invariant done < pairs.size and pairs[done] == (left, right)
       invariant every known, earlier in sent {
         pairs.has(known) and leads_to(arrows, a, b, earlier, known)
@@ -65,14 +73,18 @@ pub fn compare(arrows: [Arrow], a: StateId, b: StateId) -> Verdict {
       invariant met_conflict
         or every other in events[..at] { is_settled(arrows, (left, right), other, sent) }
 
+      spec lead_up = sent.get((left, right)) else []
+      prove sent.has((left, right))
+      prove leads_to(arrows, a, b, lead_up, (left, right))
       (on_left, on_right) = (react(arrows, left, event), react(arrows, right, event))
       if on_left is :conflict or on_right is :conflict {
+        proof conflict_is_not_alike(arrows, a, b, lead_up, (left, right), event)
         met_conflict = true
         continue
       }
 
-      proof one_more(arrows, a, sent.get((left, right)) else [], event)
-      proof one_more(arrows, b, sent.get((left, right)) else [], event)
+      proof one_more(arrows, a, lead_up, event)
+      proof one_more(arrows, b, lead_up, event)
       if on_left.reply() != on_right.reply() { return :different(sent[(left, right)] + [event]) }
       next = (on_left.next(left), on_right.next(right))
       if sent.has(next) { continue }
@@ -135,6 +147,24 @@ proof fn one_more(arrows: [Arrow], state: StateId, events: [Text], event: Text) 
   if events.size > 0 {
     one_more(arrows, react(arrows, state, events[0]).next(state), events[1..], event)
   }
+}
+
+// The limit on size leaves room in a list for one more event.
+proof fn conflict_is_not_alike(
+  arrows: [Arrow],
+  a: StateId,
+  b: StateId,
+  events: [Text],
+  pair: Pair,
+  event: Text,
+) {
+  require leads_to(arrows, a, b, events, pair) and events.size < 1 << 32
+  require react(arrows, pair.0, event) is :conflict or react(arrows, pair.1, event) is :conflict
+  claim not respond_alike(arrows, a, b)
+
+  one_more(arrows, a, events, event)
+  one_more(arrows, b, events, event)
+  prove not agree_on(arrows, a, b, events + [event])
 }
 
 // If every pair that was found is settled, no sequence of events can lead to a disagreement.

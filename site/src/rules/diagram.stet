@@ -1,6 +1,6 @@
 // The document that a tester draws, and the edits that can be made to it.
 import json { Json }
-import ./compare { compare }
+import ./compare { compare, respond_alike }
 import ./labels { is_same_name, name_key, tidy }
 import ./machine { Arrow, ArrowId, StateId, replies }
 import ./merge { keeps_replies, merged, survivor }
@@ -207,6 +207,11 @@ pub fn Diagram.remove_state(edit self, id: StateId) {
 
 // Folds `gone` into `kept`, if they respond alike.
 pub fn Diagram.merge(edit self, kept: StateId, gone: StateId) {
+  claim succeeds
+    == ((old @states).has(kept)
+      and (old @states).has(gone)
+      and kept != gone
+      and respond_alike(old @arrows, kept, gone))
   claim if fails { identical(self, old self) }
   claim if succeeds {
     every id: StateId { @states.has(id) == (id != gone and (old @states).has(id)) }
@@ -229,6 +234,13 @@ pub fn Diagram.merge(edit self, kept: StateId, gone: StateId) {
       every events: List<Text> {
         replies(@arrows, survivor(state, kept, gone), events) == replies(old @arrows, state, events)
       }
+    }
+  }
+
+  // So the rest of a group can be merged in after it.
+  claim every other: StateId {
+    if other != gone and respond_alike(old @arrows, kept, other) {
+      respond_alike(@arrows, kept, other)
     }
   }
 

@@ -116,9 +116,35 @@ pub fn unreachable(diagram: Diagram) -> List<StateId> {
 pub fn alike_groups(arrows: [Arrow], states: [StateId]) -> List<List<StateId>> {
   claim every group in result { group.size > 1 and is_alike_group(arrows, group) }
 
+  claim every group in result {
+    every state in group { states.has(state) }
+  }
+
+  // No merge is missed.
+  claim every a in states {
+    every b in states {
+      if a != b and respond_alike(arrows, a, b) {
+        any group in result { group.has(a) and group.has(b) }
+      }
+    }
+  }
+
   var groups = List<List<StateId>>()
-  for state in states {
+  for done, state in states {
     invariant every group in groups { is_alike_group(arrows, group) }
+    invariant every group in groups {
+      every member in group { states.has(member) }
+    }
+
+    invariant every earlier in states[..done] {
+      any group in groups { group.has(earlier) }
+    }
+
+    invariant every later in 0..groups.size {
+      every earlier in 0..later {
+        not respond_alike(arrows, groups[earlier][0], groups[later][0])
+      }
+    }
 
     if groups.find_where(group => compare(arrows, group[0], state) is :alike) is some(at) {
       groups[at].push(state)
@@ -127,9 +153,34 @@ pub fn alike_groups(arrows: [Arrow], states: [StateId]) -> List<List<StateId>> {
     }
   }
 
+  // Alike states can't be in two groups, since those groups' first states would be alike too.
+  prove every i, first in groups {
+    every j, second in groups {
+      every a in first {
+        every b in second {
+          if respond_alike(arrows, a, b) { i == j }
+        }
+      }
+    }
+  } by {
+    leaders_are_alike(arrows, first, second, a, b)
+  }
+
   groups.filter(group => group.size > 1)
 }
 
 pub spec fn is_alike_group(arrows: [Arrow], group: [StateId]) -> Bool {
   group.size > 0 and every i in 1..group.size { respond_alike(arrows, group[0], group[i]) }
+}
+
+proof fn leaders_are_alike(
+  arrows: [Arrow],
+  first: [StateId],
+  second: [StateId],
+  a: StateId,
+  b: StateId,
+) {
+  require is_alike_group(arrows, first) and is_alike_group(arrows, second)
+  require first.has(a) and second.has(b) and respond_alike(arrows, a, b)
+  claim respond_alike(arrows, first[0], second[0]) and respond_alike(arrows, second[0], first[0])
 }
