@@ -1,4 +1,4 @@
-import ./samples { Sketch, arrows_of, flood, sketched }
+import ./samples { Sketch, arrows_of, distance, flood, sketched }
 
 fn events_in(result: Plan) -> List<Text> {
   :scripts(scripts) = result else return ["blocked"]
@@ -55,7 +55,7 @@ test "scripts replay, cover what a flood reaches, keep to the limit and are all 
       state = step.to
     }
 
-    shortest = routes_from(arrows, 0)[script[script.size - 1].from].size + 1
+    shortest = distance(arrows, 0, script[script.size - 1].from) + 1
     expect script.size <= max(limit, shortest)
     expect script.any(step => scripts.count(other => other.has(step)) == 1)
   }

@@ -40,3 +40,14 @@ pub fn flood(arrows: [Arrow], start: Int) -> Set<Int> {
 
   reached
 }
+
+// The fewest arrows that lead from `start` to `goal`, which has to be reachable.
+pub fn distance(arrows: [Arrow], start: Int, goal: Int) -> Int {
+  var ends = Set.of([start]), count = 0
+  while not ends.has(goal) {
+    ends = Set.of(arrows.filter(arrow => ends.has(arrow.from)).map(arrow => arrow.to))
+    count += 1
+  }
+
+  count
+}
