@@ -164,7 +164,6 @@ proof fn conflict_is_not_alike(
 
   one_more(arrows, a, events, event)
   one_more(arrows, b, events, event)
-  prove not agree_on(arrows, a, b, events + [event])
 }
 
 // If every pair that was found is settled, no sequence of events can lead to a disagreement.

@@ -247,6 +247,9 @@ pub fn Diagram.merge(edit self, kept: StateId, gone: StateId) {
   if not @states.has(kept) or not @states.has(gone) { fail Refusal.missing_state }
   if kept == gone or compare(@arrows, kept, gone) is not :alike { fail Refusal.not_alike }
   arrows = merged(@arrows, kept, gone)
+
+  // Each arrow that's left starts at a state that's left.
+  prove every arrow in arrows { arrow.from != gone and @states.has(arrow.from) }
   prove every state: StateId {
     every events: List<Text> {
       replies(arrows, survivor(state, kept, gone), events) == replies(@arrows, state, events)

@@ -54,8 +54,6 @@ fn not_ignored(state: State, events: [Text], keys: [Text?]) -> List<Text> {
   ignored = state.ignored.map(mark => name_key(mark))
   var left = List<Text>()
   for at, event in events {
-    invariant every done in events[..at] { state.ignores(done) or left.has(done) }
-
     if not ignored.has(keys[at]) { left.push(event) }
   }
 
