@@ -137,6 +137,9 @@ pub fn Diagram.put_state(edit self, id: StateId, typed: State) {
   claim if fails { identical(self, old self) }
   claim if succeeds { @states.get(id) == State { ..typed, name: tidy(typed.name) } }
   claim keeps_other_states(old self, self, id)
+  claim if succeeds {
+    identical(self, Diagram { ..old self, states: @states, start: old @start else id })
+  }
 
   state = State { ..typed, name: @checked_name(id, typed.name) }
   @states[id] = state
@@ -346,6 +349,17 @@ pub fn Diagram.connect(
   response: Str,
   to_name: Str,
 ) -> ignorable ArrowId {
+  claim if fails { identical(self, old self) }
+  claim if succeeds {
+    @arrows.last() is some(added)
+      and @arrows == old @arrows + [added]
+      and added.id == result
+      and is_same_name(@states[added.from].name, from_name)
+      and is_same_name(added.event, tidy(event))
+      and added.response == tidy(response)
+      and is_same_name(@states[added.to].name, to_name)
+  }
+
   from = @state_named(from_name) else fail Refusal.missing_state
   to = @state_named(to_name) else fail Refusal.missing_state
   id = @unused_arrow_id()
