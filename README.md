@@ -35,7 +35,14 @@ It's written in Stet, whose pages are experimental. It has only been tried in Ch
 - If a conflict hides part of what two states do, and nothing else separates them, the page says
   "Can't tell yet".
 - Capitals and extra spaces don't make a different state name or event. Responses are compared
-  exactly, apart from extra spaces.
+  exactly, apart from extra spaces. A no-break space counts as a space, and a label that has only
+  spaces or zero-width characters is blank.
+- An event is spelled as its other arrows spell it, so only an event with one arrow can be respelled.
+  The states that ignore it go on ignoring it. Another word is another event, and is flagged afresh.
+- Drawing an arrow for an ignored event clears that state's mark, so deleting it flags the event again.
+- The first version of the page accepted zero-width labels, and names that differed only by a no-break
+  space. In the browser's save they become "(blank)" and "Name (another)". A file that has them is
+  refused, with the reason.
 - Scripts are at most 3, 8 or 200 steps long, as you choose, unless an arrow is farther from the
   start than that. None is redundant, but they may not be the fewest possible.
 
@@ -48,18 +55,31 @@ These are **proved** for every diagram, of calls that return. The files are in s
 | Together the scripts cover every arrow that can be reached from the start. They're withheld only for a conflict that can really be reached. | planner.stet |
 | Each script replays exactly as written. From the start, each event has just one arrow to follow, and gets the response that's listed. | planner.stet |
 | Two states are called different only with a sequence of events that gets different responses from them, and meets no conflict. | compare.stet |
-| Two states are called alike only if every sequence gets the same responses from both. In a diagram with no conflict, a comparison says one or the other. | compare.stet |
-| Merging two states removes just the one, and changes the responses to no sequence of events, from the start or from any state. | diagram.stet, merge.stet |
-| In every state, each of the diagram's events is handled, ignored on purpose or flagged, and one that's handled or ignored isn't flagged as missing. A conflict is flagged exactly when a state has several arrows for one event. | findings.stet, machine.stet |
-| No edit leaves an arrow without a state at each end, or leaves states without a start. | diagram.stet |
+| Two states are called alike exactly when every sequence gets the same responses from both, and meets no conflict. In a diagram with no conflict, a comparison says alike or different. | compare.stet |
+| Any two alike states are offered for merging in the same group, and a group has only alike states. Merging two of them always goes through, and the rest stay alike. | findings.stet, diagram.stet |
+| Merging two states removes just the one, and changes the responses to no sequence of events, from the start or from any state. The kept state and all the others keep their names, places and ignored events. | diagram.stet, merge.stet |
+| In every state, each of the diagram's events is handled, ignored on purpose or flagged. One that's handled, or ignored under any spelling, isn't flagged as missing. A conflict is flagged exactly when a state has several arrows for one event. | findings.stet, machine.stet |
+| A state is listed as unreachable exactly when no route leads to it from the start. | findings.stet |
+| However a diagram was edited or loaded, each arrow has a state at each end, and there's a start if there's a state. States' names differ, each event has one spelling on its arrows, and no name, event or response is blank. | diagram.stet |
+| Adding, editing or removing a state or an arrow does just that, and leaves the rest as it was, apart from this: a removed state takes its arrows and passes the start on, and a saved arrow clears its state's mark for the event, and loses its bend if an end moved. | diagram.stet |
+| Adding or renaming a state, or saving an arrow, is refused exactly when a label is blank, the name is taken or a state is missing. A refusal changes nothing. | diagram.stet |
+| Each step of a script is numbered, and has its arrow's event and response, and the names of the states that it's sent in and leads to. | sheet.stet |
+
+The proofs stop at those functions' answers, and take as given the two functions in labels.stet that
+tidy a label and decide which spellings are one name. No rule rests on a check at run time.
 
 These are **only tested**:
 
-- That the searches end, that a telling sequence is the shortest, that every group of alike states is
-  offered and can be merged, and that the right states are listed as unreachable.
+- That those two functions overlook capitals and extra spaces, and keep other names apart.
+- That a diagram reads back from its file, and from the browser's save. That's tried on generated
+  editing sessions with awkward labels, and on saves from the first version.
+- That the checklist and the CSV say what the steps do. Whole exports of generated diagrams, and
+  downloads from the page, are replayed on their diagrams and checked for coverage. The tests read
+  them, and no spreadsheet or Markdown viewer has.
+- That the searches end, and that a telling sequence is the shortest.
 - That scripts keep to their length, and that none is redundant.
-- All that the page shows and does: the drawing, highlights, tables and counts, gestures, forms, Undo,
-  storage, files and exports. Colors have only been looked at.
+- All that the page shows and does, including which edit a control makes: the drawing, highlights,
+  tables and counts, gestures, forms, Undo and storage. Colors have only been looked at.
 
 The largest diagram that's tested has 60 states and 120 arrows, and takes about a second to open. The
 analysis runs after each edit to the arrows or the states, so a far larger one will be slow.
