@@ -40,9 +40,9 @@ It's written in Stet, whose pages are experimental. It has only been tried in Ch
 - An event is spelled as its other arrows spell it, so only an event with one arrow can be respelled.
   The states that ignore it go on ignoring it. Another word is another event, and is flagged afresh.
 - Drawing an arrow for an ignored event clears that state's mark, so deleting it flags the event again.
-- The first version of the page accepted zero-width labels, and names that differed only by a no-break
-  space. In the browser's save they become "(blank)" and "Name (another)". A file that has them is
-  refused, with the reason.
+- The first version of the page accepted zero-width labels, and states whose names differed only by a
+  no-break space. In the browser's save they become "(blank)" and "Name (another)". A file that has
+  them is refused, with the reason.
 - Scripts are at most 3, 8 or 200 steps long, as you choose, unless an arrow is farther from the
   start than that. None is redundant, but they may not be the fewest possible.
 
