@@ -39,7 +39,7 @@ test "an event has one spelling, which its only arrow can change" {
 
 test "a label that shows nothing is blank" {
   var diagram = door()
-  unseen = "\u{200b}"
+  unseen = each("\u{200b}", "\u{200e}")
   expect diagram.add_state(unseen, origin) fails Refusal.blank_name
   expect diagram.connect("Shut", unseen, "thuds", "Shut") fails Refusal.blank_event
   expect diagram.connect("Shut", "kick", unseen, "Shut") fails Refusal.blank_response

@@ -93,3 +93,9 @@ test "a conflict holds up the scripts, and says where it is" {
   expect tab.has_text(css(".finding"), "Paid has more than one arrow for ship")
   expect tab.count(css(".script")) == 0 and tab.count(css(".tone-first")) == 0
 }
+
+test "an invisible character in a pasted event doesn't hide its conflict" {
+  tab = open_tab("/")
+  add_arrow(tab, "Paid", "ship\u{200b}", "out of stock", "Refunded")
+  expect tab.texts(css(".panel h2")) == ["A conflict is holding up the scripts"]
+}
