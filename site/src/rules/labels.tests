@@ -25,3 +25,25 @@ test "tidying keeps a name the same name, and tidying again changes nothing" (te
   expect name_key(tidy(text)) == name_key(text)
   expect tidy(tidy(text)) == tidy(text)
 }
+
+test "no character that Unicode calls invisible makes a name, or another name, wherever it is" {
+  for code in 0..0x110000 {
+    unseen = Char.of(u32(code)) else continue
+    if not unicode.is_default_ignorable(unseen) { continue }
+    expect name_key("{unseen} {unseen}") is none
+    for (before, after) in [("", "é b"), ("e", "\u{301} b"), ("é ", " b"), ("é b", "")] {
+      expect name_key("{before}{unseen}{after}") == name_key("é b")
+    }
+  }
+}
+
+test "flags that differ only by invisible letters are different names" {
+  scotland = "🏴\u{e0067}\u{e0062}\u{e0073}\u{e0063}\u{e0074}\u{e007f}"
+  wales = "🏴\u{e0067}\u{e0062}\u{e0077}\u{e006c}\u{e0073}\u{e007f}"
+  expect name_key(scotland) != name_key(wales)
+}
+
+test "a label keeps the invisible characters that shape an emoji or a word" {
+  label = each("👩\u{200d}💻", "می\u{200c}خواهم")
+  expect tidy(label) == label
+}
