@@ -34,15 +34,14 @@ It's written in Stet, whose pages are experimental. It has only been tried in Ch
   go with them, so an event that only they ignored is still flagged.
 - If a conflict hides part of what two states do, and nothing else separates them, the page says
   "Can't tell yet".
-- Capitals and extra spaces don't make a different state name or event. Responses are compared
-  exactly, apart from extra spaces. A no-break space counts as a space, and a label that has only
-  spaces or zero-width characters is blank.
+- Capitals, extra spaces and invisible characters don't make a different state name or event.
+  Responses are compared exactly, apart from extra spaces. A no-break space counts as a space, and a
+  label that has only spaces or invisible characters is blank.
 - An event is spelled as its other arrows spell it, so only an event with one arrow can be respelled.
   The states that ignore it go on ignoring it. Another word is another event, and is flagged afresh.
 - Drawing an arrow for an ignored event clears that state's mark, so deleting it flags the event again.
-- The first version of the page accepted zero-width labels, and states whose names differed only by a
-  no-break space. In the browser's save they become "(blank)" and "Name (another)". A file that has
-  them is refused, with the reason.
+- Earlier versions of the page accepted invisible labels, and states whose names looked the same. In
+  the browser's save they become "(blank)" and "Name (another)". A file that has them is refused.
 - Scripts are at most 3, 8 or 200 steps long, as you choose, unless an arrow is farther from the
   start than that. None is redundant, but they may not be the fewest possible.
 

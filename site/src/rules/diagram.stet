@@ -1,7 +1,7 @@
 // The document that a tester draws, and the edits that can be made to it.
 import json { Json }
 import ./compare { compare, respond_alike }
-import ./labels { is_same_name, name_key, tidy }
+import ./labels { is_same_name, looks_blank, name_key, tidy }
 import ./machine { Arrow, ArrowId, StateId, replies }
 import ./merge { keeps_replies, merged, survivor }
 import ./saved { Saved }
@@ -47,8 +47,10 @@ pub type Diagram {
   // There's a start whenever there's a state.
   claim if @start is some(start) { @states.has(start) } else { @states.size == 0 }
   // No label is blank.
-  claim every _, state in @states { not state.name.is_blank() }
-  claim every arrow in @arrows { not arrow.event.is_blank() and not arrow.response.is_blank() }
+  claim every _, state in @states { not looks_blank(state.name) }
+  claim every arrow in @arrows {
+    not looks_blank(arrow.event) and not looks_blank(arrow.response)
+  }
   // Each state has a name of its own, which a file and an exported script go by.
   claim every id, state in @states {
     every other_id, other in @states { id == other_id or not is_same_name(state.name, other.name) }
@@ -115,7 +117,7 @@ pub fn Diagram.retitle(edit self, title: Str) {
 // The first state becomes the start.
 pub fn Diagram.add_state(edit self, name: Str, at: Spot) -> StateId {
   claim succeeds
-    == (not tidy(name).is_blank()
+    == (not looks_blank(tidy(name))
       and every _, state in old @states { not is_same_name(state.name, tidy(name)) })
   claim if fails { identical(self, old self) }
   claim if succeeds {
@@ -148,9 +150,11 @@ pub fn Diagram.put_state(edit self, id: StateId, typed: State) {
 
 pub fn Diagram.rename_state(edit self, id: StateId, name: Str) {
   claim succeeds
-    == ((old @states).has(id) and not tidy(name).is_blank() and every other, state in old @states {
-      other == id or not is_same_name(state.name, tidy(name))
-    })
+    == ((old @states).has(id)
+      and not looks_blank(tidy(name))
+      and every other, state in old @states {
+        other == id or not is_same_name(state.name, tidy(name))
+      })
 
   claim if fails { identical(self, old self) }
   claim if succeeds {
@@ -180,7 +184,7 @@ pub fn Diagram.set_start(edit self, id: StateId) {
 
 // A state can't ignore a blank event, or one that it has an arrow for.
 pub fn Diagram.set_ignored(edit self, id: StateId, event: Str, is_ignored: Bool) {
-  spec is_allowed = not event.is_blank()
+  spec is_allowed = not looks_blank(event)
     and every arrow in old @arrows { arrow.from != id or not is_same_name(arrow.event, event) }
   claim if (old @states).get(id) is some(was) {
     @states.get(id) is some(now) and sets_only_mark(was, now, event, is_ignored and is_allowed)
@@ -192,7 +196,7 @@ pub fn Diagram.set_ignored(edit self, id: StateId, event: Str, is_ignored: Bool)
   is_handled = @arrows.any(arrow => arrow.from == id and name_key(arrow.event) == key)
   if edit @states.get(id) is some(state) {
     state.stop_ignoring(event)
-    if is_ignored and not is_handled and not event.is_blank() { state.ignored.push(event) }
+    if is_ignored and not is_handled and not looks_blank(event) { state.ignored.push(event) }
   }
 }
 
@@ -281,8 +285,8 @@ pub fn Diagram.put_arrow(edit self, typed: Arrow) {
   claim succeeds
     == ((old @states).has(typed.from)
       and (old @states).has(typed.to)
-      and not tidy(typed.event).is_blank()
-      and not tidy(typed.response).is_blank())
+      and not looks_blank(tidy(typed.event))
+      and not looks_blank(tidy(typed.response)))
   claim if fails { identical(self, old self) }
 
   // It takes the old one's place in the list, or else goes last.
@@ -312,8 +316,8 @@ pub fn Diagram.put_arrow(edit self, typed: Arrow) {
   claim @title == old @title and @start == old @start
 
   if not @states.has(typed.from) or not @states.has(typed.to) { fail Refusal.missing_state }
-  if tidy(typed.event).is_blank() { fail Refusal.blank_event }
-  if tidy(typed.response).is_blank() { fail Refusal.blank_response }
+  if looks_blank(tidy(typed.event)) { fail Refusal.blank_event }
+  if looks_blank(tidy(typed.response)) { fail Refusal.blank_response }
   arrow = as_stored(@arrows, typed)
 
   // If the arrow is deleted later, its event should be flagged again.
@@ -384,7 +388,7 @@ pub fn Diagram.bend_arrow(edit self, id: ArrowId, bend: Spot?) {
 }
 
 fn Diagram.checked_name(self, id: StateId, name: Str) -> Text {
-  if tidy(name).is_blank() { fail Refusal.blank_name }
+  if looks_blank(tidy(name)) { fail Refusal.blank_name }
   key = name_key(tidy(name))
   for other, state in @states {
     if other != id and name_key(state.name) == key { fail Refusal.name_taken }

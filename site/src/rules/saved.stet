@@ -2,6 +2,7 @@
 // same rules hold.
 import json { Json }
 import ./diagram { Diagram, Refusal, Spot, State }
+import ./labels { looks_blank }
 import ./machine { Arrow, ArrowId, StateId }
 
 pub data Saved is Json {
@@ -19,8 +20,8 @@ pub fn Saved.restored(self) -> Diagram? {
   diagram
 }
 
-// The first version of the page accepted invisible labels, and names that differed only by a
-// no-break space. Those are relabeled, so that nobody loses a diagram over one.
+// Earlier versions of the page accepted invisible labels, and names that looked the same.
+// Those are relabeled, so that nobody loses a diagram over one.
 fn Saved.redrawn(self) -> Diagram fails Refusal {
   var diagram = Diagram()
   diagram.retitle(@title)
@@ -48,5 +49,5 @@ fn Saved.redrawn(self) -> Diagram fails Refusal {
 }
 
 fn visible(label: Str) -> Text {
-  if label.is_blank() { "(blank)" } else { label }
+  if looks_blank(label) { "(blank)" } else { label }
 }

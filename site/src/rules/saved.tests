@@ -9,11 +9,13 @@ const odd_labels: List<Text> = [
   "a \u{3000}b",
   "a b (another)",
   "\u{200b}",
+  "\u{200e}",
+  "a\u{ad} b",
   "(blank)",
   "c",
 ]
 
-type OddLabel = Int where 0 <= it < 7
+type OddLabel = Int where 0 <= it < 9
 
 test "an old save keeps all its states and arrows, whatever their labels" (
   names: [OddLabel; 5],
@@ -47,7 +49,7 @@ test "an old save keeps all its states and arrows, whatever their labels" (
     was = arrows[at]
     expect diagram.states[arrow.from].at.x == was.from and diagram.states[arrow.to].at.x == was.to
     expect name_key(arrow.event) == (name_key(was.event) else "(blank)")
-    expect arrow.response == if was.response.is_blank() { "(blank)" } else { tidy(was.response) }
+    expect arrow.response == if looks_blank(was.response) { "(blank)" } else { tidy(was.response) }
   }
 }
 

@@ -25,9 +25,11 @@ const awkward: List<Text> = [
   "two\nlines",
   "支払う 💳",
   "\u{200b}",
+  "\u{200e}",
+  "pay\u{ad} now",
 ]
 
-pub type Pick = Int where 0 <= it < 18
+pub type Pick = Int where 0 <= it < 20
 pub type Label = picked(Pick) | typed(Text)
 
 fn Label.text(self) -> Text {
