@@ -72,3 +72,12 @@ test "the comparison moves on when one of its states is merged away" {
   tab.type("State B", "Awaiting payment")
   expect tab.is_visible("That's the same state twice. Choose another.")
 }
+
+test "responses that read the same don't tell two states apart" {
+  tab = open_look_alikes()
+  add_arrow(tab, "Refunded", "ask", "café", "Refunded")
+  add_arrow(tab, "Cancelled", "ask", "cafe\u{301}", "Cancelled")
+  tab.type("State A", "Refunded")
+  tab.type("State B", "Cancelled")
+  expect verdict(tab) == ["Alike."]
+}
