@@ -1,7 +1,7 @@
 // The document that a tester draws, and the edits that can be made to it.
 import json { Json }
 import ./compare { compare, respond_alike }
-import ./labels { is_same_name, looks_blank, name_key, tidy }
+import ./labels { is_same_name, looks_blank, looks_same, name_key, tidy }
 import ./machine { Arrow, ArrowId, StateId, replies }
 import ./merge { keeps_replies, merged, survivor }
 import ./saved { Saved }
@@ -59,6 +59,12 @@ pub type Diagram {
   claim every arrow in @arrows {
     every other in @arrows {
       arrow.event == other.event or not is_same_name(arrow.event, other.event)
+    }
+  }
+  // Responses that differ look different, so a tester can see what tells two states apart.
+  claim every arrow in @arrows {
+    every other in @arrows {
+      arrow.response == other.response or not looks_same(arrow.response, other.response)
     }
   }
 

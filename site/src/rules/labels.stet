@@ -21,6 +21,7 @@ pub fn appearance(label: Str) -> Text? {
 }
 
 pub fn looks_blank(label: Str) -> Bool { appearance(label) is none }
+pub spec fn looks_same(a: Str, b: Str) -> Bool { appearance(a) == appearance(b) }
 
 // What every spelling of a name has in common: how it looks, whatever its capitals.
 pub fn name_key(name: Str) -> Text? { unicode.name_key(try appearance(name)) }
