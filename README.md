@@ -35,7 +35,7 @@ It's written in Stet, whose pages are experimental. It has only been tried in Ch
 - If a conflict hides part of what two states do, and nothing else separates them, the page says
   "Can't tell yet".
 - Capitals, extra spaces and invisible characters don't make a different state name or event.
-  Responses are compared exactly, apart from extra spaces. A no-break space counts as a space, and a
+  The same goes for responses, except that their capitals count. A no-break space is a space, and a
   label that has only spaces or invisible characters is blank.
 - An event is spelled as its other arrows spell it, so only an event with one arrow can be respelled.
   The states that ignore it go on ignoring it. Another word is another event, and is flagged afresh.

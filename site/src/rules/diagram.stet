@@ -1,7 +1,7 @@
 // The document that a tester draws, and the edits that can be made to it.
 import json { Json }
 import ./compare { compare, respond_alike }
-import ./labels { is_same_name, looks_blank, looks_same, name_key, tidy }
+import ./labels { appearance, is_same_name, looks_blank, looks_same, name_key, tidy }
 import ./machine { Arrow, ArrowId, StateId, replies }
 import ./merge { keeps_replies, merged, survivor }
 import ./saved { Saved }
@@ -18,6 +18,8 @@ pub spec fn State.ignores(self, event: Str) -> Bool {
 }
 
 fn State.stop_ignoring(edit self, event: Str) {
+  claim sets_only_mark(old self, self, event, false)
+
   key = name_key(event)
   @ignored.retain(mark => name_key(mark) != key)
 }
@@ -337,18 +339,27 @@ pub fn Diagram.put_arrow(edit self, typed: Arrow) {
   }
 }
 
-// An event that differs from another arrow's only in its capitals or spaces is spelled as that one
-// is, so that a slip can't hide a conflict.
+// An event or a response that another arrow has is spelled as it is there, so that a slip can't
+// hide a conflict, or tell two states apart.
 pub fn as_stored(arrows: [Arrow], typed: Arrow) -> Arrow {
-  claim result == Arrow { ..typed, event: result.event, response: tidy(typed.response) }
+  claim result == Arrow { ..typed, event: result.event, response: result.response }
   claim is_same_name(result.event, tidy(typed.event))
   claim result.event == tidy(typed.event)
     or any other in arrows { other.id != typed.id and other.event == result.event }
+  claim looks_same(result.response, tidy(typed.response))
+  claim result.response == tidy(typed.response)
+    or any other in arrows { other.id != typed.id and other.response == result.response }
 
-  event = tidy(typed.event)
-  key = name_key(event)
-  known = arrows.first_where(other => other.id != typed.id and name_key(other.event) == key)
-  Arrow { ..typed, event: known?.event else event, response: tidy(typed.response) }
+  (event, response) = (tidy(typed.event), tidy(typed.response))
+  (key, look) = (name_key(event), appearance(response))
+  with_event = arrows.first_where(other => other.id != typed.id and name_key(other.event) == key)
+  with_response =
+    arrows.first_where(other => other.id != typed.id and appearance(other.response) == look)
+  Arrow {
+    ..typed,
+    event: with_event?.event else event,
+    response: with_response?.response else response,
+  }
 }
 
 // Adds an arrow between the states that have these names.
@@ -366,7 +377,7 @@ pub fn Diagram.connect(
       and added.id == result
       and is_same_name(@states[added.from].name, from_name)
       and is_same_name(added.event, tidy(event))
-      and added.response == tidy(response)
+      and looks_same(added.response, tidy(response))
       and is_same_name(@states[added.to].name, to_name)
   }
 

@@ -37,6 +37,13 @@ test "an event has one spelling, which its only arrow can change" {
   expect diagram.arrows.size == 4
 }
 
+test "responses that look the same get one spelling, but their capitals count" {
+  var diagram = door()
+  diagram.connect("Shut", "kick", "\u{200e}sla\u{ad}ms", "Shut")
+  diagram.connect("Open", "kick", "Slams", "Shut")
+  expect diagram.arrows[3..].map(arrow => arrow.response) == ["slams", "Slams"]
+}
+
 test "a label that shows nothing is blank" {
   var diagram = door()
   unseen = each("\u{200b}", "\u{200e}")

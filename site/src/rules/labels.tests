@@ -8,6 +8,8 @@ test tidy {
   " \u{a0}"                         => ""
 }
 
+expect appearance(" Cafe\u{301}\u{a0} o\u{ad}pen") == "Café open"
+
 test "capitals, extra spaces and the way that an accent was typed don't make another name" {
   spelling = each("CAFÉ OPEN", "  café   open ", "café \u{a0}open", "cafe\u{301} open")
   expect name_key(spelling) == name_key("Café open")

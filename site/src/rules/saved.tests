@@ -1,5 +1,5 @@
 import ./examples { Example }
-import ./labels { name_key, tidy }
+import ./labels { appearance, name_key, tidy }
 import ./samples { Sketch }
 import ./sessions { Session }
 
@@ -49,7 +49,12 @@ test "an old save keeps all its states and arrows, whatever their labels" (
     was = arrows[at]
     expect diagram.states[arrow.from].at.x == was.from and diagram.states[arrow.to].at.x == was.to
     expect name_key(arrow.event) == (name_key(was.event) else "(blank)")
-    expect arrow.response == if looks_blank(was.response) { "(blank)" } else { tidy(was.response) }
+
+    // Responses that look the same are all spelled as the first is.
+    first =
+      arrows.first_where(other => appearance(other.response) == appearance(was.response)) else was
+    expect arrow.response
+      == if looks_blank(was.response) { "(blank)" } else { tidy(first.response) }
   }
 }
 
