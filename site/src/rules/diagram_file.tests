@@ -58,3 +58,16 @@ test "whatever is drawn reads back from its file" (session: Session) {
     expect opened.bends.get(arrow.id) == drawn.bends.get(original.id)
   }
 }
+
+test "a file from an earlier version opens, though two of its states' names look the same" {
+  at = Spot { x: 0, y: 0 }
+  opened = parse(json.encode(Contents {
+    states: [State { name: "Wide open", at }, State { name: "Wide\u{a0}open", at }],
+    arrows: [
+      NamedArrow { from: "Wide\u{a0}open", event: "push", response: "\u{200b}", to: "Wide open" },
+    ],
+  }))
+
+  expect opened.states.values().map(state => state.name) == ["Wide open", "Wide open (another)"]
+  expect opened.arrows.map(arrow => (arrow.from, arrow.response, arrow.to)) == [(2, "(blank)", 1)]
+}
