@@ -1,5 +1,7 @@
 import ./examples { Example }
 import ./findings { Trigger, gaps }
+import ./labels { appearance, name_key }
+import ./samples { OddLabel, odd_labels }
 import ./sessions { Session }
 
 test "a diagram reads back with its start, bends and ignored events" {
@@ -20,6 +22,14 @@ test "a file that breaks the diagram's rules is refused, with the reason" {
 
   expect parse(file.replace(`"to": "Unlocked"`, `"to": "Ajar"`)) fails Unreadable {
     reason: "Arrow from “Locked” to “Ajar”: That state isn't in the diagram.",
+  }
+
+  expect parse(file.replace(`"name": "Locked"`, `"name": " "`)) fails Unreadable {
+    reason: "State “ ”: Give the state a name.",
+  }
+
+  expect parse(file.replace(`"unlocks"`, `""`)) fails Unreadable {
+    reason: "Arrow from “Locked” to “Unlocked”: Say what response a tester should see.",
   }
 
   expect parse(file.replace(`"start": "Locked"`, `"start": "Ajar"`)) fails Unreadable {
@@ -70,4 +80,33 @@ test "a file from an earlier version opens, though two of its states' names look
 
   expect opened.states.values().map(state => state.name) == ["Wide open", "Wide open (another)"]
   expect opened.arrows.map(arrow => (arrow.from, arrow.response, arrow.to)) == [(2, "(blank)", 1)]
+}
+
+test "an old file keeps all its states and arrows, whatever their labels" (
+  first: OddLabel,
+  start: OddLabel,
+  rows: List<(OddLabel, OddLabel, OddLabel, OddLabel)>,
+) {
+  // A state's position says which name it had.
+  places = List.filled_by(odd_labels.size, n => (first + n) % odd_labels.size)
+  opened = parse(json.encode(Contents {
+    start: odd_labels[start],
+    states: places.map(n => State { name: odd_labels[n], at: Spot { x: i32(n), y: 0 } }),
+    arrows: rows.map(((from, event, response, to)) => NamedArrow {
+      from: odd_labels[from],
+      event: odd_labels[event],
+      response: odd_labels[response],
+      to: odd_labels[to],
+    }),
+  }))
+
+  expect opened.states.values().map(state => Int(state.at.x)) == places
+  expect opened.start is some(id) and opened.states[id].at.x == start
+  expect opened.arrows.size == rows.size
+  for at, (from, event, response, to) in rows {
+    arrow = opened.arrows[at]
+    expect opened.states[arrow.from].at.x == from and opened.states[arrow.to].at.x == to
+    expect name_key(arrow.event) == (name_key(odd_labels[event]) else "(blank)")
+    expect appearance(arrow.response) == (appearance(odd_labels[response]) else "(blank)")
+  }
 }

@@ -51,3 +51,18 @@ pub fn distance(arrows: [Arrow], start: Int, goal: Int) -> Int {
 
   count
 }
+
+// The first version of the page accepted all of these, and took each for a different name.
+pub const odd_labels: List<Text> = [
+  "a b",
+  "A\u{a0}b",
+  "a \u{3000}b",
+  "a b (another)",
+  "\u{200b}",
+  "\u{200e}",
+  "a\u{ad} b",
+  "(blank)",
+  "c",
+]
+
+pub type OddLabel = Int where 0 <= it < 9

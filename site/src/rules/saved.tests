@@ -1,21 +1,7 @@
 import ./examples { Example }
 import ./labels { appearance, name_key, tidy }
-import ./samples { Sketch }
+import ./samples { OddLabel, Sketch, odd_labels }
 import ./sessions { Session }
-
-const odd_labels: List<Text> = [
-  "a b",
-  "A\u{a0}b",
-  "a \u{3000}b",
-  "a b (another)",
-  "\u{200b}",
-  "\u{200e}",
-  "a\u{ad} b",
-  "(blank)",
-  "c",
-]
-
-type OddLabel = Int where 0 <= it < 9
 
 test "an old save keeps all its states and arrows, whatever their labels" (
   names: [OddLabel; 5],
