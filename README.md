@@ -41,7 +41,7 @@ It's written in Stet, whose pages are experimental. It has only been tried in Ch
   The states that ignore it go on ignoring it. Another word is another event, and is flagged afresh.
 - Drawing an arrow for an ignored event clears that state's mark, so deleting it flags the event again.
 - Earlier versions of the page accepted invisible labels, and states whose names looked the same. In
-  the browser's save they become "(blank)" and "Name (another)". A file that has them is refused.
+  a save or a file, they become "(blank)" and "Name (another)".
 - Scripts are at most 3, 8 or 200 steps long, as you choose, unless an arrow is farther from the
   start than that. None is redundant, but they may not be the fewest possible.
 

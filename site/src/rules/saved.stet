@@ -2,8 +2,8 @@
 // same rules hold.
 import json { Json }
 import ./diagram { Diagram, Refusal, Spot, State }
-import ./labels { looks_blank }
 import ./machine { Arrow, ArrowId, StateId }
+import ./old_labels { free_name, visible }
 
 pub data Saved is Json {
   title: Text = "",
@@ -20,16 +20,12 @@ pub fn Saved.restored(self) -> Diagram? {
   diagram
 }
 
-// Earlier versions of the page accepted invisible labels, and names that looked the same.
-// Those are relabeled, so that nobody loses a diagram over one.
 fn Saved.redrawn(self) -> Diagram fails Refusal {
   var diagram = Diagram()
   diagram.retitle(@title)
   for id, state in @states {
-    var name = visible(state.name)
-    while diagram.state_named(name) is not none { name.add(" (another)") }
     diagram.put_state(id, State {
-      name,
+      name: free_name(diagram, state.name),
       at: state.at,
       ignored: state.ignored.map(event => visible(event)),
     })
@@ -46,8 +42,4 @@ fn Saved.redrawn(self) -> Diagram fails Refusal {
 
   for id, bend in @bends { diagram.bend_arrow(id, bend) }
   diagram
-}
-
-fn visible(label: Str) -> Text {
-  if looks_blank(label) { "(blank)" } else { label }
 }

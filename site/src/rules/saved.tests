@@ -1,5 +1,5 @@
 import ./examples { Example }
-import ./labels { appearance, name_key, tidy }
+import ./labels { appearance, looks_blank, name_key, tidy }
 import ./samples { OddLabel, Sketch, odd_labels }
 import ./sessions { Session }
 
