@@ -1,4 +1,4 @@
-import test_tabs { css, open_blank_tab, open_tab, wait }
+import test_tabs { TabStorageArea, css, open_blank_tab, open_tab, wait }
 import ./rules/diagram { Diagram, Spot }
 import ./rules/diagram_file
 import ./views/steps { add_state, choose_tab, state, state_names, table_rows }
@@ -27,11 +27,15 @@ test "on a phone, the whole diagram fits above the panel, and a tap selects" {
 test "a saved diagram that's damaged is reported, and isn't written over" {
   tab = open_tab("/")
   damaged = `{"start": 7}`
-  tab.store(:local, "diagram", damaged)
+
+  // Nothing is written where earlier versions kept it, so there it needs no copy.
+  (area, kept_under) =
+    each((TabStorageArea.unsent, "diagram.unread"), (TabStorageArea.local, "diagram"))
+  tab.store(area, "diagram", damaged)
   tab.reload()
   expect tab.has_text(css(".alert"), "couldn't be read")
   add_state(tab, "Lost")
-  expect tab.stored(:local, "diagram.unread") == damaged and tab.count(css(".alert")) == 0
+  expect tab.stored(area, kept_under) == damaged and tab.count(css(".alert")) == 0
 }
 
 const first_version_save = [

@@ -5,16 +5,27 @@ import ../rules/diagram { Diagram }
 import ../rules/examples { Example }
 import ../rules/machine { Arrow, StateId }
 
-live saved = storage.slot("diagram", Example.order.diagram(), on.outside_change: forget_history())
+// This area outlasts a crash, which can cost the usual one its last minute of saves.
+live saved = storage.slot(
+  "diagram",
+  Example.order.diagram(),
+  area: :unsent,
+  on.outside_change: forget_history(),
+)
+
+// Earlier versions used the usual area, so that's where the diagram is until it's next edited.
+live old_save = storage.slot("diagram", Example.order.diagram())
+live uses_old_save = @saved.found is none and not @saved.is_unreadable
+
 var history = History<Diagram>.new(max_steps: 200)
 
-pub live current: Diagram = @saved.value
+pub live current: Diagram = if @uses_old_save { @old_save.value } else { @saved.value }
 
 // The slower analyses read only these, so that moving a box doesn't set them off again.
 pub live arrows: List<Arrow> = @current.arrows
 pub live start: StateId? = @current.start
 
-pub live is_unreadable = @saved.is_unreadable
+pub live is_unreadable = if @uses_old_save { @old_save.is_unreadable } else { @saved.is_unreadable }
 pub live can_undo = @history.can_undo()
 pub live can_redo = @history.can_redo()
 

@@ -1,6 +1,6 @@
 import json
-import test_tabs { open_tab }
-import ../views/steps { add_state }
+import test_tabs { open_blank_tab, open_tab }
+import ../views/steps { add_state, state_names }
 
 with test_tabs
 
@@ -10,4 +10,13 @@ test "an edit is saved in the area that outlasts a crash" {
   add_state(tab, "Lost")
   kept = json.decode<Diagram>(tab.stored(:unsent, "diagram") else "\{}")
   expect kept.state_named("Lost") is not none
+}
+
+test "an earlier version's save is carried over by the first edit" {
+  tab = open_blank_tab()
+  tab.store(:local, "diagram", json.encode(Example.turnstile.diagram()))
+  tab.visit("/")
+  add_state(tab, "Broken")
+  tab.reload()
+  expect state_names(tab) == ["Locked", "Unlocked", "Broken"]
 }
