@@ -20,3 +20,11 @@ test "an earlier version's save is carried over by the first edit" {
   tab.reload()
   expect state_names(tab) == ["Locked", "Unlocked", "Broken"]
 }
+
+test "a tab that hasn't heard of another's save doesn't write over it" {
+  tab = open_tab("/")
+  tab.store(:unsent, "diagram", json.encode(Example.turnstile.diagram()), is_heard: false)
+  add_state(tab, "Lost")
+  tab.reload()
+  expect state_names(tab) == ["Locked", "Unlocked"]
+}
