@@ -1,6 +1,6 @@
 import json
-import test_tabs { open_blank_tab, open_tab }
-import ../views/steps { add_state, state_names }
+import test_tabs { BrowserTab, css, open_blank_tab, open_tab }
+import ../views/steps { add_state, choose_tab, state, state_names }
 
 with test_tabs
 
@@ -27,4 +27,38 @@ test "a tab that hasn't heard of another's save doesn't write over it" {
   add_state(tab, "Lost")
   tab.reload()
   expect state_names(tab) == ["Locked", "Unlocked"]
+}
+
+// Between them, these take each of this file's ways of saving.
+type Deed = add | delete | merge | undo | redo | start_over
+
+fn perform(tab: BrowserTab, deed: Deed) {
+  match deed {
+    :add => add_state(tab, "Late")
+    :delete => tab.press_in(state("Basket"), "delete")
+    :merge => {
+      choose_tab(tab, "Look-alikes")
+      tab.click("Merge into Refunded")
+    }
+    :undo => tab.click("Undo")
+    :redo => tab.click("Redo")
+    :start_over => {
+      tab.click("File")
+      tab.click("New diagram")
+      tab.click("Replace")
+    }
+  }
+}
+
+test "whatever is done to a diagram that's out of date, the newer one is kept and shown" {
+  tab = open_tab("/")
+  add_state(tab, "Lost")
+  add_state(tab, "Found")
+  tab.click("Undo")
+  newer = json.encode(Example.turnstile.diagram())
+  tab.store(:unsent, "diagram", newer, is_heard: false)
+  perform(tab, Deed.all[each(0..Deed.all.size)])
+  expect tab.stored(:unsent, "diagram") == newer and state_names(tab) == ["Locked", "Unlocked"]
+  expect tab.count(css(".toast")) == 1 and tab.has_text(css(".toast"), "Another tab")
+  expect tab.is_disabled("Undo") and tab.is_disabled("Redo")
 }
