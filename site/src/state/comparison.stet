@@ -30,11 +30,15 @@ pub fn choose(a: StateId, b: StateId) { @chosen = (a, b) }
 
 pub fn merge(group: [StateId], kept: StateId) {
   others = group.filter(state => state != kept)
-  document.change((edit it) => for gone in others { it.merge(kept, gone) }) catch refusal {
+  is_done = document.change(
+    (edit it) => for gone in others { it.merge(kept, gone) }
+  ) catch refusal {
     return toasts.show(refusal.message, kind: :error)
   }
 
-  toasts.show("Merged into {document.current.name_of(kept)}.", kind: :success)
+  if is_done {
+    toasts.show("Merged into {document.current.name_of(kept)}.", kind: :success)
+  }
 }
 
 // Until a pair is chosen, it's two states that are alike, or else the first two.

@@ -1,6 +1,7 @@
 // The diagram that's open, which is saved in the browser at every change, and its Undo history.
 import storage
 import extra/undo { History }
+import widgets/toasts
 import ../rules/diagram { Diagram }
 import ../rules/examples { Example }
 import ../rules/machine { Arrow, StateId }
@@ -14,7 +15,9 @@ live saved = storage.slot(
 )
 
 // Earlier versions used the usual area, so that's where the diagram is until it's next edited.
-live old_save = storage.slot("diagram", Example.order.diagram())
+live old_save =
+  storage.slot("diagram", Example.order.diagram(), on.outside_change: forget_history())
+
 live uses_old_save = @saved.found is none and not @saved.is_unreadable
 
 var history = History<Diagram>.new(max_steps: 200)
@@ -33,13 +36,14 @@ pub live can_redo = @history.can_redo()
 // holding may stand for something else.
 pub var swaps = 0
 
-// Makes an edit as one step of Undo. If the edit fails partway, none of it is kept.
-pub fn change<E>(make_edit: fn(edit Diagram) fails E) fails E {
+// Makes an edit as one step of Undo. If the edit fails partway, none of it is kept. Returns false
+// if it was dropped for another tab's.
+pub fn change<E>(make_edit: fn(edit Diagram) fails E) -> ignorable Bool fails E {
   var next = copy @current
   make_edit(edit next)
-  if next == @current { return }
+  if next == @current { return true }
   @history.record(@current)
-  @saved.set(next)
+  save(next)
 }
 
 pub fn replace_with(diagram: Diagram) {
@@ -58,8 +62,25 @@ pub fn redo() {
 }
 
 fn swap_in(diagram: Diagram) {
-  @saved.set(diagram)
+  _ = save(diagram)
   @swaps += 1
+}
+
+// A tab that was asleep may not have heard of another's saves. Then its own is dropped, since it
+// was made from an older diagram.
+fn save(diagram: Diagram) -> Bool {
+  shown = copy @current
+  @saved.read_again()
+  if @current != shown {
+    toasts.show(
+      "Another tab had changed the diagram, so that wasn't done. This is the latest.",
+      kind: :error,
+    )
+    return false
+  }
+
+  @saved.set(diagram)
+  true
 }
 
 // Another tab has changed the diagram, and an Undo here would erase its work.
