@@ -110,3 +110,10 @@ test "a large diagram is planned, compared and dragged" {
   wait(1s)
   expect table_rows(tab, ".verdict").last() == "59 | next | ok | wraps"
 }
+
+test "a reload doesn't silently lose a title that has just been typed" {
+  tab = open_tab("/")
+  tab.type("Diagram title", "Parcels")
+  tab.reload()
+  expect tab.browser_messages() == ["Leave site?"]
+}

@@ -110,3 +110,11 @@ test "an empty diagram says what to do on every tab, and soon has a script" {
   add_arrow(tab, "Off", "press", "clicks", "Off")
   expect table_rows(tab, ".script") == ["1 | press | clicks | Off"]
 }
+
+test "a title is someone's own work, even before there's a state" {
+  tab = open_tab("/")
+  pick(tab, "New diagram")
+  tab.type("Diagram title", "Parcels")
+  pick(tab, "Example: Turnstile")
+  expect tab.is_visible("Replace “Parcels”?")
+}
