@@ -117,3 +117,30 @@ test "a reload doesn't silently lose a title that has just been typed" {
   tab.reload()
   expect tab.browser_messages() == ["Leave site?"]
 }
+
+test "the browser asks before leaving exactly when a form holds something new, in any field" {
+  set_time_limit(120s)
+  opener = each("Add state", "Add arrow")
+  tab = open_tab("/")
+  tab.click(opener)
+  field_count = tab.count(css("dialog input"))
+  tab.reload()
+  expect field_count > 0 and tab.browser_messages().is_empty()
+  for number in 1..=field_count {
+    tab.click(opener)
+    tab.type(css("dialog :nth-child({number} of label:has(input)) input"), "Half done")
+    tab.reload()
+    expect tab.browser_messages().size == number
+  }
+}
+
+test "the browser asks before leaving finished edits exactly when they couldn't be saved" {
+  is_full = each(false, true)
+  tab = open_tab("/")
+  tab.set_storage_full(is_full)
+  add_state(tab, "Lost")
+  tab.type("Diagram title", " Lost  parcels ")
+  tab.press("enter")
+  tab.reload()
+  expect tab.browser_messages().has("Leave site?") == is_full
+}
