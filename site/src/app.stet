@@ -11,6 +11,7 @@ import ./views/help { Help }
 import ./views/side_panel { SidePanel }
 import ./views/state_table { StateTable }
 import ./views/top_bar { TopBar }
+import ./views/unsaved { AskBeforeLeaving }
 
 const config = site.Config { base: "./" }
 
@@ -31,6 +32,7 @@ view Page() {
     }
     <Workspace/>
     <OpenForm/>
+    <AskBeforeLeaving is_unsaved={document.is_unsaved}/>
     if commands.shows_help { <Help/> }
     <dialog.ConfirmDialog/>
     <toasts.ToastList/>

@@ -29,6 +29,7 @@ pub live arrows: List<Arrow> = @current.arrows
 pub live start: StateId? = @current.start
 
 pub live is_unreadable = if @uses_old_save { @old_save.is_unreadable } else { @saved.is_unreadable }
+pub live is_unsaved = @saved.has_failed
 pub live can_undo = @history.can_undo()
 pub live can_redo = @history.can_redo()
 

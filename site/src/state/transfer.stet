@@ -67,7 +67,7 @@ fn offer_to_replace(diagram: Diagram) {
 }
 
 fn has_own_work() -> Bool {
-  document.start is not none
+  (document.start is not none or not document.current.title.is_empty())
     and not Example.all.any(example => example.diagram() == document.current)
 }
 

@@ -4,6 +4,7 @@ import widgets/combobox
 import widgets/dialog
 import ../state/document
 import ../state/editor { ArrowForm, StateForm }
+import ./unsaved { AskBeforeLeaving }
 
 pub view OpenForm() {
   match editor.form {
@@ -20,6 +21,7 @@ view StateDialog(initial: StateForm) {
   <FormDialog
     title={if initial.id is none { "New state" } else { "Rename state" }}
     problem={@problem}
+    is_changed={@form != initial}
     on.save={editor.save_state(@form) catch refusal { @problem = refusal.message }}
   >
     <label>"Name" <input autofocus autocomplete="off" value={edit @form.name}/></label>
@@ -35,6 +37,7 @@ view ArrowDialog(initial: ArrowForm) {
   <FormDialog
     title={if initial.id is none { "New arrow" } else { "Edit arrow" }}
     problem={@problem}
+    is_changed={@form != initial}
     on.save={editor.save_arrow(@form) catch refusal { @problem = refusal.message }}
   >
     <label>"From" <select value={edit @form.from}><StateOptions/></select></label>
@@ -65,7 +68,7 @@ pub view StateOptions() {
 }
 
 // A click outside doesn't close it, since that would lose what has been typed.
-view FormDialog(title: Str, problem: Str, on.save, children: view()) {
+view FormDialog(title: Str, problem: Str, is_changed: Bool, on.save, children: view()) {
   <dialog.AlertDialog aria-label={title} on.close={editor.close_form()}>
     <form on.submit={on.save()}>
       <h2>{title}</h2>
@@ -77,6 +80,7 @@ view FormDialog(title: Str, problem: Str, on.save, children: view()) {
       </footer>
     </form>
   </dialog.AlertDialog>
+  <AskBeforeLeaving is_unsaved={is_changed}/>
 }
 
 // A field that offers the wordings that the diagram already uses.

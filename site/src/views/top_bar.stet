@@ -8,16 +8,12 @@ import ../state/commands
 import ../state/document
 import ../state/transfer
 import ./tools { IconButton }
+import ./unsaved { AskBeforeLeaving }
 
 pub view TopBar() {
   <header>
     <h1><Icon name={icons.workflow}/><span>"State Machine Test Planner"</span></h1>
-    <input
-      aria-label="Diagram title"
-      placeholder="Untitled feature"
-      value={document.current.title}
-      on.change={document.change((edit it) => it.retitle(value))}
-    />
+    <TitleField/>
     <div class="segmented" role="group" aria-label="Show as">
       <button
         aria-label="Drawing"
@@ -54,6 +50,24 @@ pub view TopBar() {
       <Icon name={icons.circle_question_mark}/>
     </IconButton>
   </header>
+}
+
+// A title is saved when it's finished, so that it's one step of Undo.
+view TitleField() {
+  var draft: Text? = none
+
+  <input
+    aria-label="Diagram title"
+    placeholder="Untitled feature"
+    value={@draft else document.current.title}
+    on.input={@draft = value}
+    on.change={
+      document.change((edit it) => it.retitle(value))
+      @draft = none
+    }
+    on.blur={@draft = none}
+  />
+  <AskBeforeLeaving is_unsaved={@draft is not none}/>
 }
 
 view FileMenu() {
