@@ -1,5 +1,5 @@
 import test_tabs { css, open_tab }
-import ../views/steps { state, state_names }
+import ../views/steps { arrow, state, state_names }
 
 with test_tabs
 
@@ -35,4 +35,21 @@ test "the help lists the shortcuts" {
   expect tab.is_visible("Delete what's selected")
   tab.click("Close")
   expect tab.count(css("dialog")) == 0
+}
+
+test "the start is moved with keys alone" {
+  tab = open_tab("/")
+  tab.press_in(state("Paid"), "h")
+  expect tab.texts(css(".state:has(.start) .name")) == ["Paid"]
+}
+
+test "a label is moved aside, and put back, with keys alone" {
+  tab = open_tab("/")
+  label = arrow("ship from Paid to Shipped")
+  before = tab.bounding_box(label)
+  tab.press_in(label, "down")
+  after = tab.bounding_box(label)
+  expect after.y > before.y + 10.0 and (after.x - before.x).abs() < 1.0
+  tab.press("u")
+  expect tab.bounding_box(label) == before
 }
