@@ -1,4 +1,7 @@
-import test_tabs { css, open_tab }
+import json
+import test_tabs { BrowserTab, css, open_tab }
+import ../rules/diagram { Spot }
+import ../rules/examples { Example }
 import ../views/steps { arrow, state, state_names }
 
 with test_tabs
@@ -52,4 +55,30 @@ test "a label is moved aside, and put back, with keys alone" {
   expect after.y > before.y + 10.0 and (after.x - before.x).abs() < 1.0
   tab.press("u")
   expect tab.bounding_box(label) == before
+}
+
+// Selects a state, or else a label that has been bent.
+fn open_with_selection(is_state: Bool, browser: Str) -> BrowserTab {
+  var diagram = Example.turnstile.diagram()
+  diagram.bend_arrow(1, Spot { x: 0, y: -90 })
+  tab = open_tab("/", browser: browser)
+  tab.store(:unsent, "diagram", json.encode(diagram))
+  tab.focus(if is_state { state("Unlocked") } else { arrow("coin from Locked to Unlocked") })
+  tab
+}
+
+// Tab selects each piece that it passes, so it's no way to get to these buttons.
+test "each of the selection's buttons names a key, which does the same" {
+  set_time_limit(120s)
+  is_state = each(true, false)
+  for number in 1..=open_with_selection(is_state, "count").count(css(".selection button")) {
+    button = css(".selection button:nth-of-type({number})")
+    mouse = open_with_selection(is_state, "mouse {number}")
+    keyboard = open_with_selection(is_state, "keyboard {number}")
+    key = mouse.attribute(button, "aria-keyshortcuts") else panic("the button names a key")
+    mouse.click(button)
+    keyboard.press(key.lower_ascii())
+    expect keyboard.stored(:unsent, "diagram") == mouse.stored(:unsent, "diagram")
+    expect keyboard.texts(css("dialog h2")) == mouse.texts(css("dialog h2"))
+  }
 }
