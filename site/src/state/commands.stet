@@ -5,11 +5,23 @@ import ./document
 import ./dragging
 import ./editor
 
-pub type Action = add_state | add_arrow | delete | let_go | undo | redo | fit | help
+pub type Action =
+  | add_state
+  | add_arrow
+  | start_here
+  | unbend
+  | delete
+  | let_go
+  | undo
+  | redo
+  | fit
+  | help
 
 pub const all: List<Command<Action>> = [
   Command { id: Action.add_state, label: "Add a state", keys: "s" },
   Command { id: Action.add_arrow, label: "Add an arrow", keys: "a" },
+  Command { id: Action.start_here, label: "Start here, at the selected state", keys: "h" },
+  Command { id: Action.unbend, label: "Unbend the selected arrow", keys: "u" },
   Command { id: Action.delete, label: "Delete what's selected", keys: "delete" },
   Command { id: Action.let_go, label: "Let go of a drag or a selection", keys: "escape" },
   Command { id: Action.undo, label: "Undo", keys: "mod+z" },
@@ -35,10 +47,13 @@ pub fn show_help(is_shown: Bool) { @shows_help = is_shown }
 pub fn press(key: KeyEvent) {
   chosen = @listener.press(key, all + [mac_delete]) else return
   dragging.abandon()
+  selected = if @shows_table { none } else { editor.selected }
   match chosen {
     :add_state => editor.begin_state()
     :add_arrow => editor.begin_arrow()
-    :delete => if not @shows_table and editor.selected is some(piece) { editor.remove(piece) }
+    :start_here => if selected is some(:state(id)) { editor.set_start(id) }
+    :unbend => if selected is some(:arrow(id)) { editor.unbend(id) }
+    :delete => if selected is some(piece) { editor.remove(piece) }
     :let_go => editor.select(none)
     :undo => document.undo()
     :redo => document.redo()

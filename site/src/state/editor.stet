@@ -112,11 +112,23 @@ pub fn remove(piece: Piece) {
   @picked = none
 }
 
-// Moves a state by some squares of the grid.
-pub fn nudge(id: StateId, across: F64, down: F64) {
-  state = document.current.states.get(id) else return
-  place = Point.of(state.at).plus(Point { x: across * grid, y: down * grid })
-  document.change((edit it) => it.move_state(id, place.snapped(grid)))
+pub fn set_start(id: StateId) { document.change((edit it) => it.set_start(id)) }
+pub fn unbend(id: ArrowId) { document.change((edit it) => it.bend_arrow(id, none)) }
+
+// Moves a state, or an arrow's label, by some squares of the grid.
+pub fn nudge(piece: Piece, across: F64, down: F64) {
+  step = Point { x: across * grid, y: down * grid }
+  match piece {
+    :state(id) => {
+      state = document.current.states.get(id) else return
+      place = Point.of(state.at).plus(step)
+      document.change((edit it) => it.move_state(id, place.snapped(grid)))
+    }
+    :arrow(id) => {
+      link = Scene(document.current).link(id) else return
+      document.change((edit it) => it.bend_arrow(id, link.bend.plus(step).snapped(1.0)))
+    }
+  }
 }
 
 pub fn set_ignored(triggers: [Trigger], is_ignored: Bool) {

@@ -10,7 +10,8 @@ pub view Help() {
       <p>
         <b>"Draw. "</b>
         "Double-click the paper for a state. Drag a state's knob to another state, or to the paper, "
-        "for an arrow. Drag or use the arrow keys to move a state, and double-click anything to edit it."
+        "for an arrow. Drag or use the arrow keys to move a state or a label. To edit one, "
+        "double-click it or press Enter."
       </p>
       <p>
         <b>"Check. "</b>

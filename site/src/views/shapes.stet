@@ -20,10 +20,6 @@ pub view StateBox(node: Node) {
     class.current={@mark.is_current}
     class.unreachable={analysis.unreachable.has(node.id)}
     on.pointerdown={dragging.touch(:state(node.id))}
-    on.keydown.left.prevent={editor.nudge(node.id, -1.0, 0.0)}
-    on.keydown.right.prevent={editor.nudge(node.id, 1.0, 0.0)}
-    on.keydown.up.prevent={editor.nudge(node.id, 0.0, -1.0)}
-    on.keydown.down.prevent={editor.nudge(node.id, 0.0, 1.0)}
     on.keyup={if event.key == "Tab" { camera.keep_in_view(frame.center) }}
     aria-label="State {node.name}"
   >
@@ -98,7 +94,8 @@ pub view ArrowLabel(link: Link) {
   </Selectable>
 }
 
-// A piece is selected by a click or by the Tab key, and Enter opens its form.
+// A piece is selected by a click or by the Tab key. Enter opens its form, and the arrow keys move
+// it.
 view Selectable(piece: Piece, children: view(), ...g) {
   <g
     role="button"
@@ -106,6 +103,10 @@ view Selectable(piece: Piece, children: view(), ...g) {
     class.selected={editor.selected == piece}
     on.focus={editor.select(piece)}
     on.keydown.enter.prevent={editor.begin_editing(piece)}
+    on.keydown.left.prevent={editor.nudge(piece, -1.0, 0.0)}
+    on.keydown.right.prevent={editor.nudge(piece, 1.0, 0.0)}
+    on.keydown.up.prevent={editor.nudge(piece, 0.0, -1.0)}
+    on.keydown.down.prevent={editor.nudge(piece, 0.0, 1.0)}
     ...
   >
     children()

@@ -27,7 +27,7 @@ pub view Tools() {
         :state(id) => <StateTools id={id}/>
         :arrow(id) => <ArrowTools id={id}/>
       }
-      <button class="ghost" on.click={editor.remove(piece)}>
+      <button class="ghost" aria-keyshortcuts="Delete" on.click={editor.remove(piece)}>
         <Icon name={icons.trash_2}/>"Delete"
       </button>
     </div>
@@ -36,13 +36,14 @@ pub view Tools() {
 
 view StateTools(id: StateId) {
   <strong>{document.current.name_of(id)}</strong>
-  <button class="ghost" on.click={editor.begin_editing(:state(id))}>
+  <button class="ghost" aria-keyshortcuts="Enter" on.click={editor.begin_editing(:state(id))}>
     <Icon name={icons.pencil}/>"Rename"
   </button>
   <button
     class="ghost"
     disabled={document.current.start == id}
-    on.click={document.change((edit it) => it.set_start(id))}
+    aria-keyshortcuts="H"
+    on.click={editor.set_start(id)}
   >
     <Icon name={icons.flag}/>"Start here"
   </button>
@@ -50,11 +51,11 @@ view StateTools(id: StateId) {
 
 view ArrowTools(id: ArrowId) {
   <strong>{document.current.arrow(id)?.event else ""}</strong>
-  <button class="ghost" on.click={editor.begin_editing(:arrow(id))}>
+  <button class="ghost" aria-keyshortcuts="Enter" on.click={editor.begin_editing(:arrow(id))}>
     <Icon name={icons.pencil}/>"Edit"
   </button>
   if document.current.bends.has(id) {
-    <button class="ghost" on.click={document.change((edit it) => it.bend_arrow(id, none))}>
+    <button class="ghost" aria-keyshortcuts="U" on.click={editor.unbend(id)}>
       <Icon name={icons.spline}/>"Unbend"
     </button>
   }
