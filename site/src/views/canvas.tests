@@ -1,4 +1,4 @@
-import test_tabs { css, open_tab }
+import test_tabs { BrowserTab, css, open_tab }
 
 with test_tabs
 
@@ -33,4 +33,22 @@ test "an arrow's line spans the gap between its boxes, and its head is at the on
   head = tab.bounding_boxes(css(".arrow.tone-first .head"))[0]
   expect (line.x - from.x - from.width).abs() < 3.0 and (line.x + line.width - to.x).abs() < 8.0
   expect (head.x + head.width - to.x).abs() < 3.0 and head.width < 15.0
+}
+
+fn open_zoomed_in() -> BrowserTab {
+  tab = open_tab("/")
+  for _ in 0..4 { tab.click("Zoom in") }
+  tab
+}
+
+fn shows_focus(tab: BrowserTab) -> Bool {
+  (box, canvas) = (tab.bounding_box(css(":focus > rect")), tab.bounding_box(css("#canvas")))
+  canvas.x <= box.x <= canvas.x + canvas.width - box.width
+    and canvas.y <= box.y <= canvas.y + canvas.height - box.height
+}
+
+test "Tab brings a label into view" {
+  tab = open_zoomed_in()
+  tab.press_in(css("[aria-label='State Cancelled']"), "tab")
+  expect tab.texts(css(":focus .event")) == ["check out"] and shows_focus(tab)
 }
