@@ -52,3 +52,32 @@ test "Tab brings a label into view" {
   tab.press_in(css("[aria-label='State Cancelled']"), "tab")
   expect tab.texts(css(":focus .event")) == ["check out"] and shows_focus(tab)
 }
+
+// No key pans, so this is how someone with no mouse reads a large diagram.
+test "Tab shows every piece in turn, without changing the zoom" {
+  tab = open_zoomed_in()
+  basket = css("[aria-label='State Basket'] > rect")
+  width = tab.bounding_box(basket).width
+  tab.focus("Add state")
+  for _ in 0..tab.count(css("#canvas [tabindex]")) {
+    tab.press("shift+tab")
+    expect shows_focus(tab) and (tab.bounding_box(basket).width - width).abs() < 1.0
+  }
+}
+
+test "a piece stays in view as the arrow keys move it" {
+  tab = open_zoomed_in()
+  tab.focus(css("[aria-label='{each("State Paid", "ship from Paid to Shipped")}']"))
+  for key in ["left", "up", "right", "down"] {
+    for _ in 0..18 { tab.press(key) }
+    expect shows_focus(tab)
+  }
+}
+
+test "Tab doesn't move a diagram that's all in view" {
+  tab = open_tab("/")
+  before = tab.bounding_boxes(css(".state > rect"))
+  tab.focus("Add state")
+  for _ in 0..tab.count(css("#canvas [tabindex]")) { tab.press("shift+tab") }
+  expect tab.bounding_boxes(css(".state > rect")) == before
+}
