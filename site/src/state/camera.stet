@@ -60,3 +60,16 @@ pub fn keep_in_view(point: Point) {
 
   if not in_view.padded(-60.0).has(point) { fit() }
 }
+
+// Pans just far enough to show this frame, clear of the buttons along the canvas's top and bottom.
+pub fn pan_to(frame: Frame) {
+  offset = middle().minus(frame.center).times(@place.scale)
+  dx = beyond(offset.x, (@size.x - frame.width * @place.scale) / 2.0 - 16.0)
+  dy = beyond(offset.y, (@size.y - frame.height * @place.scale) / 2.0 - 60.0)
+  if dx != 0.0 or dy != 0.0 { follow(Motion { x: 0.0, y: 0.0, dx, dy }) }
+}
+
+// The part of an offset that's more than `slack` either way.
+fn beyond(offset: F64, slack: F64) -> F64 {
+  if slack <= 0.0 { offset } else { offset - offset.clamp(-slack, slack) }
+}

@@ -18,7 +18,15 @@ text { text-anchor: middle; dominant-baseline: central; fill: var(--foreground);
 .response { font-size: 11.5px; fill: var(--muted-foreground); }
 
 .state, .label { cursor: pointer; outline: none; }
-.selected > rect { outline: 2px solid light-dark(#2563eb, #7db1ff); outline-offset: 3px; border-radius: 10px; }
+
+.selected > rect, :focus-visible > rect {
+  outline: 2px solid light-dark(#2563eb, #7db1ff);
+  outline-offset: 3px;
+  border-radius: 10px;
+}
+
+/* After Escape, a piece still has the focus, and the arrow keys still move it. */
+:focus-visible:not(.selected) > rect { outline-style: dashed; }
 
 /* A wide, unseen stroke makes a thin line easy to click. */
 .reach { fill: none; stroke: transparent; stroke-width: 14; cursor: pointer; }

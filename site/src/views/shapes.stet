@@ -16,11 +16,11 @@ pub view StateBox(node: Node) {
 
   <Selectable
     piece={:state(node.id)}
+    frame={frame}
     class="state tone-{@mark.tone.name}"
     class.current={@mark.is_current}
     class.unreachable={analysis.unreachable.has(node.id)}
     on.pointerdown={dragging.touch(:state(node.id))}
-    on.keyup={if event.key == "Tab" { camera.keep_in_view(frame.center) }}
     aria-label="State {node.name}"
   >
     <title>{node.name}</title>
@@ -79,6 +79,7 @@ pub view ArrowLabel(link: Link) {
 
   <Selectable
     piece={:arrow(link.id)}
+    frame={link.label}
     class="label tone-{@mark.tone.name}"
     class.current={@mark.is_current}
     on.pointerdown={dragging.touch(:label(link.id))}
@@ -96,7 +97,7 @@ pub view ArrowLabel(link: Link) {
 
 // A piece is selected by a click or by the Tab key. Enter opens its form, and the arrow keys move
 // it.
-view Selectable(piece: Piece, children: view(), ...g) {
+view Selectable(piece: Piece, frame: Frame, children: view(), ...g) {
   <g
     role="button"
     tabindex="0"
@@ -107,6 +108,7 @@ view Selectable(piece: Piece, children: view(), ...g) {
     on.keydown.right.prevent={editor.nudge(piece, 1.0, 0.0)}
     on.keydown.up.prevent={editor.nudge(piece, 0.0, -1.0)}
     on.keydown.down.prevent={editor.nudge(piece, 0.0, 1.0)}
+    on.keyup={if event.key == "Tab" or event.key.starts_with("Arrow") { camera.pan_to(frame) }}
     ...
   >
     children()
