@@ -1,5 +1,5 @@
 import ./examples { Example }
-import ./samples { Sketch, sketched }
+import ./samples { Sketch, arrows_of, sketched }
 
 fn described(diagram: Diagram, found: [Trigger]) -> List<Text> {
   found.map(trigger => "{diagram.name_of(trigger.state)}: {trigger.event}")
@@ -36,4 +36,16 @@ test "two states share a group exactly when they're alike" (
       expect groups.any(group => group.has(a) and group.has(b)) == (compare(arrows, a, b) is :alike)
     }
   }
+}
+
+// A ring in which every `period`th state responds differently.
+fn counter(size: Int, period: Int) -> List<Arrow> {
+  arrows_of(List.filled_by(size, n => n).flat_map(n => [
+    (n, "next", if (n + 1) % period == 0 { "wraps" } else { "ok" }, (n + 1) % size),
+    (n, "back", "ok", (n + size - 1) % size),
+  ]))
+}
+
+test "a long counter's states are sorted out in good time" {
+  expect alike_groups(counter(300, 300), List.filled_by(300, n => n)).is_empty()
 }
