@@ -1,4 +1,5 @@
 import ./examples { Example }
+import ./planner { plan }
 import ./samples { Sketch, arrows_of, sketched }
 
 fn described(diagram: Diagram, found: [Trigger]) -> List<Text> {
@@ -48,4 +49,28 @@ fn counter(size: Int, period: Int) -> List<Arrow> {
 
 test "a long counter's states are sorted out in good time" {
   expect alike_groups(counter(300, 300), List.filled_by(300, n => n)).is_empty()
+}
+
+test "a large diagram is analyzed in good time, however many states are alike or in doubt" {
+  (period, has_conflict) = (each(1, 100, 200), each(false, true))
+  var arrows = counter(200, period)
+  if has_conflict {
+    for n in 0..200 {
+      arrows.push(Arrow { id: 1000 + n, from: n, event: "quit", response: "bye", to: 200 })
+    }
+
+    for n in 0..2 {
+      arrows.push(Arrow { id: 2000 + n, from: 200, event: "wake", response: "hi", to: n })
+    }
+  }
+
+  expected = if has_conflict or period == 200 {
+    List<List<Int>>()
+  } else {
+    List.filled_by(period, first => List.filled_by(200 / period, lap => first + lap * period))
+  }
+
+  expect alike_groups(arrows, List.filled_by(201, n => n)) == expected
+  expect conflicts(arrows).is_empty() != has_conflict
+  expect (plan(arrows, 0, 8) is :blocked(_)) == has_conflict
 }
