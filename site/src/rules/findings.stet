@@ -2,6 +2,7 @@
 // or that respond alike.
 import ./compare { compare, respond_alike }
 import ./diagram { Diagram, State }
+import ./kinds { Kinds, keeps_alike_together, kinds_of }
 import ./labels { name_key }
 import ./machine { Arrow, StateId, react }
 import ./routes { end_of, is_reachable, is_route, routes_from, stays_within }
@@ -127,6 +128,7 @@ pub fn alike_groups(arrows: [Arrow], states: [StateId]) -> List<List<StateId>> {
     }
   }
 
+  kinds = kinds_of(arrows)
   var groups = List<List<StateId>>()
   for done, state in states {
     invariant every group in groups { is_alike_group(arrows, group) }
@@ -144,7 +146,7 @@ pub fn alike_groups(arrows: [Arrow], states: [StateId]) -> List<List<StateId>> {
       }
     }
 
-    if groups.find_where(group => compare(arrows, group[0], state) is :alike) is some(at) {
+    if group_for(arrows, kinds, groups, state) is some(at) {
       groups[at].push(state)
     } else {
       groups.push([state])
@@ -165,6 +167,25 @@ pub fn alike_groups(arrows: [Arrow], states: [StateId]) -> List<List<StateId>> {
   }
 
   groups.filter(group => group.size > 1)
+}
+
+fn group_for(arrows: [Arrow], kinds: Kinds, groups: [List<StateId>], state: StateId) -> Int? {
+  proved require keeps_alike_together(arrows, kinds) and every group in groups { group.size > 0 }
+  claim match result {
+    some(at) => 0 <= at < groups.size and respond_alike(arrows, groups[at][0], state)
+    none => every group in groups { not respond_alike(arrows, group[0], state) }
+  }
+
+  kind = kinds.get(state)
+  for at, group in groups {
+    if kinds.get(group[0]) != kind { continue }
+    if compare(arrows, group[0], state) is :alike { return at }
+
+    // A state that leads to a conflict is like no state, not even itself.
+    if compare(arrows, state, state) is not :alike { return none }
+  }
+
+  none
 }
 
 pub spec fn is_alike_group(arrows: [Arrow], group: [StateId]) -> Bool {
