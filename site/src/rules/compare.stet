@@ -1,5 +1,5 @@
 // Decides whether two states respond alike, or finds the events that tell them apart.
-import ./machine { Arrow, Reply, StateId, react, replies, state_after }
+import ./machine { Arrow, Reply, StateId, one_more, react, replies, state_after }
 
 pub type Verdict =
   | alike
@@ -135,18 +135,6 @@ spec fn is_settled(arrows: [Arrow], pair: Pair, event: Str, found: Map<Pair, Lis
   on_left.reply() == on_right.reply()
     and on_left is not :conflict
     and (next == pair or found.has(next))
-}
-
-proof fn one_more(arrows: [Arrow], state: StateId, events: [Text], event: Text) {
-  spec reached = state_after(arrows, state, events)
-  spec reaction = react(arrows, reached, event)
-  claim replies(arrows, state, events + [event])
-    == replies(arrows, state, events) + [reaction.reply()]
-  claim state_after(arrows, state, events + [event]) == reaction.next(reached)
-
-  if events.size > 0 {
-    one_more(arrows, react(arrows, state, events[0]).next(state), events[1..], event)
-  }
 }
 
 // The limit on size leaves room in a list for one more event.

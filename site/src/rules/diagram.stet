@@ -239,6 +239,12 @@ pub fn Diagram.merge(edit self, kept: StateId, gone: StateId) {
   }
 
   claim every arrow in old @arrows {
+    fails
+      or arrow.from == gone
+      or @arrows.has(Arrow { ..arrow, to: if arrow.to == gone { kept } else { arrow.to } })
+  }
+
+  claim every arrow in old @arrows {
     arrow.to == gone or @bends.get(arrow.id) == (old @bends).get(arrow.id)
   }
 

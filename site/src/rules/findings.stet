@@ -119,6 +119,13 @@ pub fn alike_groups(arrows: [Arrow], states: [StateId]) -> List<List<StateId>> {
     every state in group { states.has(state) }
   }
 
+  // No state is offered for merging with itself.
+  claim every group in result {
+    every state: StateId {
+      group.count(id => id == state) <= states.count(id => id == state)
+    }
+  }
+
   // No merge is missed.
   claim every a in states {
     every b in states {
@@ -134,6 +141,12 @@ pub fn alike_groups(arrows: [Arrow], states: [StateId]) -> List<List<StateId>> {
     invariant every group in groups { is_alike_group(arrows, group) }
     invariant every group in groups {
       every member in group { states.has(member) }
+    }
+
+    invariant every group in groups {
+      every member: StateId {
+        group.count(id => id == member) <= states[..done].count(id => id == member)
+      }
     }
 
     invariant every earlier in states[..done] {

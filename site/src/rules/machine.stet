@@ -68,15 +68,43 @@ pub spec fn state_after(arrows: [Arrow], state: StateId, events: [Text]) -> Stat
   state_after(arrows, react(arrows, state, events[0]).next(state), events[1..])
 }
 
+// The other claims share `reply` and `next` with the code, so this ties those to the arrows.
+pub proof fn only_a_lone_arrow_responds(arrows: [Arrow], state: StateId, event: Text) {
+  spec seen = replies(arrows, state, [event])
+  spec reached = state_after(arrows, state, [event])
+  claim match arrows.filter(arrow => arrow.from == state and arrow.event == event) {
+    [] => seen == [Reply.unhandled] and reached == state
+    [only] => seen == [Reply.response(only.response)] and reached == only.to
+    else => seen == [Reply.conflict]
+  }
+}
+
+pub proof fn one_more(arrows: [Arrow], state: StateId, events: [Text], event: Text) {
+  spec reached = state_after(arrows, state, events)
+  spec reaction = react(arrows, reached, event)
+  claim replies(arrows, state, events + [event])
+    == replies(arrows, state, events) + [reaction.reply()]
+  claim state_after(arrows, state, events + [event]) == reaction.next(reached)
+
+  if events.size > 0 {
+    one_more(arrows, react(arrows, state, events[0]).next(state), events[1..], event)
+  }
+}
+
 // The reaction to each of `events` in turn, for the page to show.
 pub fn follow(arrows: [Arrow], state: StateId, events: [Text]) -> List<Reaction> {
   claim result.map(reaction => reaction.reply()) == replies(arrows, state, events)
+  claim every at, reaction in result {
+    reaction == react(arrows, state_after(arrows, state, events[..at]), events[at])
+  }
 
   var reactions = List<Reaction>(), here = state
   for at, event in events {
     invariant reactions.map(done => done.reply()) + replies(arrows, here, events[at..])
       == replies(arrows, state, events)
+    invariant reactions.size == at and here == state_after(arrows, state, events[..at])
 
+    proof one_more(arrows, state, events[..at], event)
     reaction = react(arrows, here, event)
     here = reaction.next(here)
     reactions.push(reaction)
