@@ -2,7 +2,7 @@
 import ./compare { agree_on, respond_alike }
 import ./machine { Arrow, Reaction, Reply, StateId, react }
 
-// States that have no arrows out are left out, and so are of one kind.
+// Each state's kind. Those with no arrows out are left out, and so are of one kind.
 pub type Kinds = Map<StateId, Int>
 
 // How each state that has an arrow out reacts to each event.
@@ -27,6 +27,7 @@ pub fn kinds_of(arrows: [Arrow]) -> Kinds {
   reactions = tabulated(arrows, events)
   var kinds = Kinds()
   for depth in 0..reactions.size {
+    // Two states are kept together unless `depth` events are enough to separate them.
     invariant keeps_alike_together(arrows, kinds) and keeps_together_within(arrows, kinds, depth)
 
     finer = split(reactions, kinds)
