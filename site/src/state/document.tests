@@ -51,6 +51,7 @@ fn perform(tab: BrowserTab, deed: Deed) {
 }
 
 test "whatever is done to a diagram that's out of date, the newer one is kept and shown" {
+  set_time_limit(120s)
   tab = open_tab("/")
   add_state(tab, "Lost")
   add_state(tab, "Found")

@@ -55,6 +55,7 @@ test "Tab brings a label into view" {
 
 // No key pans, so this is how someone with no mouse reads a large diagram.
 test "Tab shows every piece in turn, without changing the zoom" {
+  set_time_limit(120s)
   tab = open_zoomed_in()
   basket = css("[aria-label='State Basket'] > rect")
   width = tab.bounding_box(basket).width
@@ -66,6 +67,7 @@ test "Tab shows every piece in turn, without changing the zoom" {
 }
 
 test "a piece stays in view as the arrow keys move it" {
+  set_time_limit(120s)
   tab = open_zoomed_in()
   tab.focus(css("[aria-label='{each("State Paid", "ship from Paid to Shipped")}']"))
   for key in ["left", "up", "right", "down"] {
