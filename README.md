@@ -11,11 +11,27 @@ It's written in Stet, whose pages are experimental. It has only been tried in Ch
     stet prove
     stet release        # writes the site to site/dist
 
+## Questions for the owner
+
+- **Should an arrow be allowed to be silent?** Each needs a response, and any words count as one. So
+  an arrow labeled "no response" tells its state apart from one that has no arrow for that event,
+  though a tester would see nothing from either. A silent kind of arrow would mend that.
+- **Should one conflict hold up all the scripts?** It does, so that they never look complete when
+  they aren't. They could instead cover what can be reached without it.
+- **Should a state go on ignoring an event whose last arrow has gone?** It does, unseen, so if the
+  same word is drawn again, that state isn't flagged. The marks could go with the arrow instead.
+- **Should a form outlast another tab's edit?** It closes and loses what was typed, since its states
+  may have changed. It could stay open when they haven't.
+- **Should a save that can't be read be offered as a download?** It's reported, and its text is kept,
+  but only the browser's developer tools can get at it.
+
 ## Using it
 
 - **Draw.** Double-click the paper to add a state. Select a state, and drag its knob to a state or to
   the paper to add an arrow. Boxes and labels can be dragged, and double-clicked to edit. **Table**
-  shows the same diagram as states against events, and `?` lists the keys.
+  shows the same diagram as states against events.
+- **Keys.** Tab selects each box and label, and brings it into view. The arrow keys move it, Enter
+  edits it, and `?` lists the rest.
 - **Problems** lists unhandled events, conflicts and states that can't be reached. Give an unhandled
   event an arrow, or say that it's ignored on purpose.
 - **Look-alikes** offers the merges, and shows the events that tell any other two states apart.
@@ -42,6 +58,11 @@ It's written in Stet, whose pages are experimental. It has only been tried in Ch
 - Drawing an arrow for an ignored event clears that state's mark, so deleting it flags the event again.
 - Earlier versions of the page accepted invisible labels, and states whose names looked the same. In
   a save or a file, they become "(blank)" and "Name (another)".
+- Each edit is saved at once, and outlasts a crash. The browser asks before leaving a title or a form
+  that's half typed, or edits that it had no room to save.
+- If a tab has missed another's save, its next edit is dropped. It says so, and shows the newer diagram.
+- An earlier version's save is read until the first edit, and is never changed. So going back to that
+  version would show the diagram as it was then.
 - Scripts are at most 3, 8 or 200 steps long, as you choose, unless an arrow is farther from the
   start than that. None is redundant, but they may not be the fewest possible.
 
@@ -55,33 +76,38 @@ These are **proved** for every diagram, of calls that return. The files are in s
 | Each script replays exactly as written. From the start, each event has just one arrow to follow, and gets the response that's listed. | planner.stet |
 | Two states are called different only with a sequence of events that gets different responses from them, and meets no conflict. | compare.stet |
 | Two states are called alike exactly when every sequence gets the same responses from both, and meets no conflict. In a diagram with no conflict, a comparison says alike or different. | compare.stet |
-| Any two alike states are offered for merging in the same group, and a group has only alike states. Merging two of them always goes through, and the rest stay alike. | findings.stet, diagram.stet |
+| Any two alike states are offered for merging in the same group, and a group has only alike states, once each. Merging two of them always goes through, and the rest stay alike. | findings.stet, diagram.stet |
 | Merging two states removes just the one, and changes the responses to no sequence of events, from the start or from any state. The kept state and all the others keep their names, places and ignored events. | diagram.stet, merge.stet |
 | In every state, each of the diagram's events is handled, ignored on purpose or flagged. One that's handled, or ignored under any spelling, isn't flagged as missing. A conflict is flagged exactly when a state has several arrows for one event. | findings.stet, machine.stet |
 | A state is listed as unreachable exactly when no route leads to it from the start. | findings.stet |
-| However a diagram was edited or loaded, each arrow has a state at each end, and there's a start if there's a state. States' names differ, each event has one spelling on its arrows, and no name, event or response is blank. | diagram.stet |
+| However a diagram was edited or loaded, each arrow has a state at each end, and there's a start if there's a state. States' names differ, each event has one spelling on its arrows, responses that look the same are the same, and no name, event or response is blank. | diagram.stet |
 | Adding, editing or removing a state or an arrow does just that, and leaves the rest as it was, apart from this: a removed state takes its arrows and passes the start on, and a saved arrow clears its state's mark for the event, and loses its bend if an end moved. | diagram.stet |
 | Adding or renaming a state, or saving an arrow, is refused exactly when a label is blank, the name is taken or a state is missing. A refusal changes nothing. | diagram.stet |
 | Each step of a script is numbered, and has its arrow's event and response, and the names of the states that it's sent in and leads to. | sheet.stet |
 
-The proofs stop at those functions' answers, and take as given the two functions in labels.stet that
-tidy a label and decide which spellings are one name. No rule rests on a check at run time.
+The proofs stop at those functions' answers, and take as given the functions in labels.stet that tidy
+a label, say how it looks and decide which spellings are one name. No rule rests on a check at run
+time.
 
 These are **only tested**:
 
-- That those two functions overlook capitals and extra spaces, and keep other names apart.
+- That those functions overlook capitals, extra spaces and each character that Unicode calls
+  invisible, and keep other names apart. Characters that merely resemble each other, such as straight
+  and curly quotes, count as different.
 - That a diagram reads back from its file, and from the browser's save. That's tried on generated
-  editing sessions with awkward labels, and on saves from the first version.
+  editing sessions with awkward labels, and on saves and files with earlier versions' labels.
 - That the checklist and the CSV say what the steps do. Whole exports of generated diagrams, and
   downloads from the page, are replayed on their diagrams and checked for coverage. The tests read
   them, and no spreadsheet or Markdown viewer has.
 - That the searches end, and that a telling sequence is the shortest.
 - That scripts keep to their length, and that none is redundant.
 - All that the page shows and does, including which edit a control makes: the drawing, highlights,
-  tables and counts, gestures, forms, Undo and storage. Colors have only been looked at.
+  tables and counts, gestures, forms, Undo and storage. Colors and outlines have only been looked at,
+  and a crash was tried by hand.
 
-The largest diagram that's tested has 60 states and 120 arrows, and takes about a second to open. The
-analysis runs after each edit to the arrows or the states, so a far larger one will be slow.
+The page is tested with 60 states, and the search for alike states with 300. A ring of 200 states and
+400 arrows takes about two seconds to open. The analysis runs after each edit to the arrows or the
+states, so a far larger diagram will be slow.
 
 ## The code
 
