@@ -390,7 +390,12 @@ pub fn Diagram.connect(
   from = @state_named(from_name) else fail Refusal.missing_state
   to = @state_named(to_name) else fail Refusal.missing_state
   id = @unused_arrow_id()
+
+  // So the arrow goes last, and replaces none.
+  prove @arrows.find_where(other => other.id == id) is none
+  spec before = @arrows
   @put_arrow(Arrow { id, from, event, response, to })
+  prove @arrows.size == before.size + 1 and @arrows[..before.size] == before
   id
 }
 
