@@ -1,5 +1,5 @@
 import test_tabs { BrowserTab, css, open_tab }
-import ./steps { add_arrow, add_state, arrow, choose_tab, state_names, table_rows }
+import ./steps { add_arrow, add_state, arrow, choose_tab, draw, state_names, table_rows }
 
 with test_tabs
 
@@ -80,4 +80,27 @@ test "responses that read the same don't tell two states apart" {
   tab.type("State A", "Refunded")
   tab.type("State B", "Cancelled")
   expect verdict(tab) == ["Alike."]
+}
+
+// Compares Paid, which gives this response to cancel, with Cancelled, which has no arrows out.
+fn open_paid_and_cancelled(response: Str) -> BrowserTab {
+  tab = open_look_alikes()
+  draw(tab, [
+    ("Open", "pay", "receipt", "Paid"),
+    ("Open", "cancel", "notice", "Cancelled"),
+    ("Paid", "cancel", response, "Paid"),
+  ])
+
+  tab.type("State A", "Paid")
+  tab.type("State B", "Cancelled")
+  tab
+}
+
+test "a silent arrow doesn't tell its state apart from one that has no arrow" {
+  tab = open_paid_and_cancelled(each("no response", "No  Response"))
+  expect verdict(tab) == ["Alike."]
+  expect tab.texts(css(".alike h2")) == ["Paid and Cancelled respond alike"]
+  tab.click("Merge into Cancelled")
+  expect state_names(tab) == ["Open", "Cancelled"] and tab.count(css(".arrow")) == 2
+  expect tab.count(css(".label[aria-label$='from Open to Cancelled']")) == 2
 }

@@ -38,3 +38,21 @@ pub fn choose_tab(tab: BrowserTab, name: Str) {
     else panic("there's no such tab")
   tab.click(css("[role=tab]:nth-child({at + 1})"))
 }
+
+// Draws a new diagram by the forms, and lets the page place each state. Each row is a state, an
+// event, a response and the next state.
+pub fn draw(tab: BrowserTab, rows: [(Str, Str, Str, Str)]) {
+  tab.click("File")
+  tab.click("New diagram")
+  add_state(tab, rows[0].0)
+  for (from, event, response, to) in rows {
+    if state_names(tab).has(to) {
+      add_arrow(tab, from, event, response, to)
+    } else {
+      tab.click("Add arrow")
+      tab.type("From", from)
+      tab.type("New state's name", to)
+      label_arrow(tab, event, response)
+    }
+  }
+}
