@@ -1,4 +1,5 @@
 // Decides whether two states respond alike, or finds the events that tell them apart.
+import ./labels { is_silent }
 import ./machine { Arrow, Reply, StateId, one_more, react, replies, state_after }
 
 pub type Verdict =
@@ -27,12 +28,27 @@ pub spec fn is_certain(arrows: [Arrow], state: StateId, events: [Text]) -> Bool 
   not replies(arrows, state, events).has(Reply.conflict)
 }
 
+// The words that a tester sees at the last of `events`, if any. It goes by the arrows and not by
+// `reply`, so that a slip there can't pass for a difference.
+pub spec fn last_seen(arrows: [Arrow], state: StateId, events: [Text]) -> Text? {
+  if events.size == 0 { return none }
+  last = events.size - 1
+  match react(arrows, state_after(arrows, state, events[..last]), events[last]) {
+    :follows(arrow) if not is_silent(arrow.response) => some(arrow.response)
+    else => none
+  }
+}
+
 // Where two copies of the machine are, after both have been sent the same events.
 type Pair = (StateId, StateId)
 
 // The search is breadth first, so the events that it finds are as few as can be.
 pub fn compare(arrows: [Arrow], a: StateId, b: StateId) -> Verdict {
   claim if result is :different(events) { tells_apart(arrows, a, b, events) }
+  claim if result is :different(events) {
+    last_seen(arrows, a, events) != last_seen(arrows, b, events)
+  }
+
   claim (result is :alike) == respond_alike(arrows, a, b)
   claim if result is :unclear { has_conflict(arrows) }
 

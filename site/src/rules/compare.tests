@@ -1,4 +1,4 @@
-import ./samples { Sketch, SmallEvent, SmallState, arrows_of, sketched }
+import ./samples { Sketch, SmallEvent, SmallState, arrows_of, observe, sketched }
 
 test "a difference may take several events to show" {
   arrows =
@@ -31,10 +31,10 @@ fn fewest_events(arrows: [Arrow]) -> Map<(Int, Int), Int> {
     for cell in 0..25 {
       (a, b) = (cell / 5, cell % 5)
       for event in SmallEvent.all {
-        from_a = arrows.first_where(arrow => arrow.from == a and arrow.event == event.name)
-        from_b = arrows.first_where(arrow => arrow.from == b and arrow.event == event.name)
-        onward = fewest.get((from_a?.to else a, from_b?.to else b)) else round
-        is_apart = from_a?.response != from_b?.response or onward < round
+        (from_a, after_a) = observe(arrows, a, event.name)
+        (from_b, after_b) = observe(arrows, b, event.name)
+        onward = fewest.get((after_a, after_b)) else round
+        is_apart = from_a != from_b or onward < round
         if is_apart and not fewest.has((a, b)) { fewest[(a, b)] = round }
       }
     }

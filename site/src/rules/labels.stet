@@ -27,3 +27,8 @@ pub spec fn looks_same(a: Str, b: Str) -> Bool { appearance(a) == appearance(b) 
 pub fn name_key(name: Str) -> Text? { unicode.name_key(try appearance(name)) }
 
 pub spec fn is_same_name(a: Str, b: Str) -> Bool { name_key(a) == name_key(b) }
+
+// An arrow with this response gives a tester nothing to see.
+pub const no_response = "no response"
+
+pub fn is_silent(response: Str) -> Bool { name_key(response) == name_key(no_response) }

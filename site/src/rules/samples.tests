@@ -14,7 +14,14 @@ pub fn arrows_of(rows: [(Int, Str, Str, Int)]) -> List<Arrow> {
 // A generated arrow. There are few states and labels, so that arrows often meet and agree.
 pub type SmallState = Int where 0 <= it < 5
 pub type SmallEvent = a | b | c
-pub data Sketch { from: SmallState, event: SmallEvent, says_yes: Bool, to: SmallState }
+pub data Sketch { from: SmallState, event: SmallEvent, response: SmallResponse, to: SmallState }
+
+pub table SmallResponse | words: Str {
+  yes                   | "yes"
+  no                    | "no"
+  silent                | "no response"
+  silent_in_capitals    | "No Response"
+}
 
 // Unless `with_conflicts`, a state keeps only its first arrow for each event.
 pub fn sketched(sketches: [Sketch], with_conflicts: Bool) -> List<Arrow> {
@@ -22,11 +29,19 @@ pub fn sketched(sketches: [Sketch], with_conflicts: Bool) -> List<Arrow> {
   for id, sketch in sketches {
     is_taken = arrows.any(arrow => arrow.from == sketch.from and arrow.event == sketch.event.name)
     if is_taken and not with_conflicts { continue }
-    response = if sketch.says_yes { "yes" } else { "no" }
+    response = sketch.response.words
     arrows.push(Arrow { id, from: sketch.from, event: sketch.event.name, response, to: sketch.to })
   }
 
   arrows
+}
+
+// What a tester sees on sending an event to a sketched machine, if anything, and the next state.
+pub fn observe(arrows: [Arrow], state: Int, event: Str) -> (Text?, Int) {
+  taken = arrows.first_where(arrow => arrow.from == state and arrow.event == event)
+    else return (none, state)
+  if taken.response.lower_ascii() == "no response" { return (none, taken.to) }
+  (taken.response, taken.to)
 }
 
 // The states that can be reached, found the slow and obvious way.
