@@ -101,9 +101,10 @@ pub fn compare(arrows: [Arrow], a: StateId, b: StateId) -> Verdict {
 
       proof one_more(arrows, a, lead_up, event)
       proof one_more(arrows, b, lead_up, event)
-      if on_left.reply() != on_right.reply() { return :different(sent[(left, right)] + [event]) }
+      if not on_left.replies_like(on_right) { return :different(sent[(left, right)] + [event]) }
       next = (on_left.next(left), on_right.next(right))
       if sent.has(next) { continue }
+      prove leads_to(arrows, a, b, lead_up + [event], next)
       sent[next] = sent[(left, right)] + [event]
       pairs.push(next)
     }

@@ -6,7 +6,7 @@ test "a difference may take several events to show" {
   expect compare(arrows, 1, 2) == :different(["go", "ask"])
 }
 
-test "handling an event differs from not handling it" {
+test "responding to an event differs from not handling it" {
   arrows = arrows_of([(2, "poke", "ouch", 2)])
   expect compare(arrows, 1, 2) == :different(["poke"])
   expect compare(arrows, 1, 3) == :alike

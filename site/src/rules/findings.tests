@@ -74,3 +74,14 @@ test "a large diagram is analyzed in good time, however many states are alike or
   expect conflicts(arrows).is_empty() != has_conflict
   expect (plan(arrows, 0, 8) is :blocked(_)) == has_conflict
 }
+
+test "silent arrows that lead to no response are like no arrows at all" {
+  arrows = arrows_of([
+    (1, "wait", "no response", 2),
+    (2, "poke", "NO RESPONSE", 3),
+    (4, "wait", "no response", 5),
+    (5, "poke", "ouch", 3),
+  ])
+
+  expect alike_groups(arrows, [1, 2, 3, 4, 5]) == [[1, 2, 3]]
+}

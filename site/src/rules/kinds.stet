@@ -1,12 +1,16 @@
 // Sorts all the states into kinds at once, so that only those of one kind need to be compared.
 import ./compare { agree_on, respond_alike }
-import ./machine { Arrow, Reaction, Reply, StateId, react }
+import ./machine { Arrow, Reply, StateId, react }
 
-// Each state's kind. Those with no arrows out are left out, and so are of one kind.
+// Each state's kind. Those that only ever give silence are left out, and so are of one kind,
+// whether they have silent arrows or none.
 pub type Kinds = Map<StateId, Int>
 
-// How each state that has an arrow out reacts to each event.
-type Reactions = Map<StateId, List<Reaction>>
+// What each state that has an arrow out does with each event.
+type Reactions = Map<StateId, List<Outcome>>
+
+// A reply, and the state that follows it.
+type Outcome = (Reply, StateId)
 
 // For each event, a state's reply and the kind of state that it goes on to.
 type Outlook = List<(Reply, Int?)>
@@ -29,6 +33,7 @@ pub fn kinds_of(arrows: [Arrow]) -> Kinds {
   for depth in 0..reactions.size {
     // Two states are kept together unless `depth` events are enough to separate them.
     invariant keeps_alike_together(arrows, kinds) and keeps_together_within(arrows, kinds, depth)
+    invariant every state, _ in kinds { reactions.has(state) }
 
     finer = split(reactions, kinds)
     prove every a: StateId {
@@ -48,9 +53,7 @@ pub fn kinds_of(arrows: [Arrow]) -> Kinds {
 
 spec fn is_table(arrows: [Arrow], events: [Text], reactions: Reactions) -> Bool {
   (every arrow in arrows { reactions.has(arrow.from) }) and every state, row in reactions {
-    (any arrow in arrows { arrow.from == state })
-      and row.size == events.size
-      and every at, reaction in row { reaction == react(arrows, state, events[at]) }
+    (any arrow in arrows { arrow.from == state }) and is_row(arrows, state, events, row)
   }
 }
 
@@ -58,41 +61,77 @@ fn tabulated(arrows: [Arrow], events: [Text]) -> Reactions {
   claim is_table(arrows, events, result)
 
   var reactions = Reactions()
-  for arrow in arrows {
+  for at, arrow in arrows {
+    invariant every done in arrows[..at] { reactions.has(done.from) }
+    invariant every state, row in reactions {
+      (any other in arrows { other.from == state }) and is_row(arrows, state, events, row)
+    }
+
     if reactions.has(arrow.from) { continue }
-    reactions[arrow.from] = events.map(event => react(arrows, arrow.from, event))
+    reactions[arrow.from] = row_for(arrows, arrow.from, events)
   }
 
   reactions
 }
 
-fn outlook(state: StateId, row: [Reaction], kinds: Kinds) -> Outlook {
-  row.map(reaction => (reaction.reply(), kinds.get(reaction.next(state))))
+fn row_for(arrows: [Arrow], state: StateId, events: [Text]) -> List<Outcome> {
+  claim is_row(arrows, state, events, result)
+
+  var row = List<Outcome>()
+  for event in events {
+    reaction = react(arrows, state, event)
+    row.push((reaction.seen(), reaction.next(state)))
+  }
+
+  row
+}
+
+spec fn is_row(arrows: [Arrow], state: StateId, events: [Text], row: [Outcome]) -> Bool {
+  row.size == events.size and every at, cell in row {
+    cell.0 == react(arrows, state, events[at]).reply()
+      and cell.1 == react(arrows, state, events[at]).next(state)
+  }
+}
+
+fn outlook(row: [Outcome], kinds: Kinds) -> Outlook {
+  row.map(((reply, next)) => (reply, kinds.get(next)))
+}
+
+// Whether it's the outlook of a state that has no arrows out.
+fn is_all_silence(ahead: Outlook) -> Bool {
+  ahead.all(((reply, kind)) => reply is :silence and kind is none)
 }
 
 // A kind is named after the first state that has its outlook.
 fn split(reactions: Reactions, kinds: Kinds) -> Kinds {
-  claim every state: StateId { result.has(state) == reactions.has(state) }
+  claim every state: StateId { result.has(state) == has_kind(reactions, kinds, state) }
   claim every a, from_a in reactions {
     every b, from_b in reactions {
-      if outlook(a, from_a, kinds) == outlook(b, from_b, kinds) { result.get(a) == result.get(b) }
+      if outlook(from_a, kinds) == outlook(from_b, kinds) { result.get(a) == result.get(b) }
     }
   }
 
   var firsts = Map<Outlook, StateId>(), finer = Kinds()
   for state, row in reactions {
     invariant every done: StateId {
-      finer.has(done) == (reactions.has(done) and not _rest.has(done))
+      finer.has(done) == (has_kind(reactions, kinds, done) and not _rest.has(done))
     }
 
     invariant every done, its in reactions {
-      _rest.has(done) or finer.get(done) == firsts.get(outlook(done, its, kinds))
+      _rest.has(done) or finer.get(done) == firsts.get(outlook(its, kinds))
     }
 
-    finer[state] = firsts.get_or_insert(outlook(state, row, kinds), state)
+    invariant every known, _ in firsts { not is_all_silence(known) }
+
+    ahead = outlook(row, kinds)
+    if not is_all_silence(ahead) { finer[state] = firsts.get_or_insert(ahead, state) }
   }
 
   finer
+}
+
+spec fn has_kind(reactions: Reactions, kinds: Kinds, state: StateId) -> Bool {
+  reactions.has(state) and not is_all_silence(outlook(reactions[state], kinds))
 }
 
 spec fn keeps_together_within(arrows: [Arrow], kinds: Kinds, depth: Int) -> Bool {
@@ -120,16 +159,44 @@ proof fn same_outlook(
 ) {
   require is_table(arrows, events, reactions) and 0 <= depth < 1 << 32
   require keeps_together_within(arrows, kinds, depth) and agree_within(arrows, a, b, depth + 1)
-  claim reactions.has(a) == reactions.has(b)
-  claim if reactions.has(a) {
-    outlook(a, reactions[a], kinds) == outlook(b, reactions[b], kinds)
+  require every state, _ in kinds { reactions.has(state) }
+  claim has_kind(reactions, kinds, a) == has_kind(reactions, kinds, b)
+  claim if reactions.has(a) and reactions.has(b) {
+    outlook(reactions[a], kinds) == outlook(reactions[b], kinds)
   }
 
   prove every event: Text { agree_after(arrows, a, b, event, depth) } by {
     one_event_on(arrows, a, b, event, depth)
   }
 
-  prove every arrow in arrows { agree_after(arrows, a, b, arrow.event, depth) }
+  prove every event in events { agree_after(arrows, a, b, event, depth) }
+
+  kind_needs_a_sign(arrows, events, reactions, kinds, a)
+  kind_needs_a_sign(arrows, events, reactions, kinds, b)
+}
+
+// A state has a kind just when some event gets a reply from it, or leads to a state that has one.
+proof fn kind_needs_a_sign(
+  arrows: [Arrow],
+  events: [Text],
+  reactions: Reactions,
+  kinds: Kinds,
+  state: StateId,
+) {
+  require is_table(arrows, events, reactions) and (reactions.has(state) or not kinds.has(state))
+  claim has_kind(reactions, kinds, state) == any event in events {
+    react(arrows, state, event).reply() != Reply.silence
+      or kinds.has(react(arrows, state, event).next(state))
+  }
+
+  if reactions.has(state) {
+    prove is_row(arrows, state, events, reactions[state])
+    prove every at, cell in outlook(reactions[state], kinds) {
+      events.has(events[at])
+        and cell.0 == react(arrows, state, events[at]).reply()
+        and cell.1 == kinds.get(react(arrows, state, events[at]).next(state))
+    }
+  }
 }
 
 spec fn agree_after(arrows: [Arrow], a: StateId, b: StateId, event: Str, depth: Int) -> Bool {

@@ -31,4 +31,8 @@ pub spec fn is_same_name(a: Str, b: Str) -> Bool { name_key(a) == name_key(b) }
 // An arrow with this response gives a tester nothing to see.
 pub const no_response = "no response"
 
-pub fn is_silent(response: Str) -> Bool { name_key(response) == name_key(no_response) }
+pub spec fn is_silent(response: Str) -> Bool {
+  opaque
+
+  is_same_name(response, no_response)
+}

@@ -49,14 +49,3 @@ test "a label keeps the invisible characters that shape an emoji or a word" {
   label = each("👩\u{200d}💻", "می\u{200c}خواهم")
   expect tidy(label) == label
 }
-
-test is_silent {
-  "no response"               => true
-  " No \u{a0}RESPONSE "       => true
-  "\u{200e}no re\u{ad}sponse" => true
-  "none"                      => false
-  "noresponse"                => false
-  "no response."              => false
-  "no response from the bank" => false
-  ""                          => false
-}

@@ -1,5 +1,6 @@
 // What a diagram's arrows mean: how a state reacts to an event, and to a sequence of them.
 import json { Json }
+import ./labels { is_silent, name_key, no_response }
 
 pub type StateId = Int
 pub type ArrowId = Int
@@ -9,8 +10,9 @@ pub data Arrow is Json { key id: ArrowId, from: StateId, event: Text, response: 
 // What a state does with an event, by whether it has no arrow for it, one, or several.
 pub type Reaction = unhandled | follows(Arrow) | conflict
 
-// The part of a reaction that a tester can see, which leaves out where the arrow leads.
-pub type Reply = unhandled | response(Text) | conflict
+// The part of a reaction that a tester can see, which leaves out where the arrow leads. Silence is
+// the same whether it comes from a silent arrow or from no arrow.
+pub type Reply = silence | response(Text) | conflict
 
 pub fn arrows_for(arrows: [Arrow], state: StateId, event: Str) -> List<Arrow> {
   arrows.filter(arrow => arrow.from == state and arrow.event == event)
@@ -40,12 +42,36 @@ pub fn react(arrows: [Arrow], state: StateId, event: Str) -> Reaction {
   }
 }
 
-pub fn Reaction.reply(self) -> Reply {
+pub spec fn Arrow.reply(self) -> Reply {
+  if is_silent(@response) { :silence } else { :response(@response) }
+}
+
+pub spec fn Reaction.reply(self) -> Reply {
   match self {
-    :unhandled => :unhandled
-    :follows(arrow) => :response(arrow.response)
+    :unhandled => :silence
+    :follows(arrow) => arrow.reply()
     :conflict => :conflict
   }
+}
+
+// The claims can't call this one, since a proof doesn't know that it returns.
+pub fn Reaction.seen(self) -> Reply {
+  claim result == @reply()
+
+  match self {
+    :follows(arrow) if name_key(arrow.response) != name_key(no_response) =>
+      :response(arrow.response)
+    :follows(_) | :unhandled => :silence
+    :conflict => :conflict
+  }
+}
+
+// Telling whether an arrow is silent is slow, so this doesn't ask when two have the same words.
+pub fn Reaction.replies_like(self, other: Reaction) -> Bool {
+  claim result == (@reply() == other.reply())
+
+  if self is :follows(a) and other is :follows(b) and a.response == b.response { return true }
+  @seen() == other.seen()
 }
 
 // Without a single arrow to follow, the machine stays where it is.
@@ -68,12 +94,13 @@ pub spec fn state_after(arrows: [Arrow], state: StateId, events: [Text]) -> Stat
   state_after(arrows, react(arrows, state, events[0]).next(state), events[1..])
 }
 
-// The other claims share `reply` and `next` with the code, so this ties those to the arrows.
+// The other claims all go by `reply` and `next`, so this ties those to the arrows.
 pub proof fn only_a_lone_arrow_responds(arrows: [Arrow], state: StateId, event: Text) {
   spec seen = replies(arrows, state, [event])
   spec reached = state_after(arrows, state, [event])
   claim match arrows.filter(arrow => arrow.from == state and arrow.event == event) {
-    [] => seen == [Reply.unhandled] and reached == state
+    [] => seen == [Reply.silence] and reached == state
+    [only] if is_silent(only.response) => seen == [Reply.silence] and reached == only.to
     [only] => seen == [Reply.response(only.response)] and reached == only.to
     else => seen == [Reply.conflict]
   }

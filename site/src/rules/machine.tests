@@ -12,3 +12,15 @@ test "an event that isn't handled leaves the machine where it is" {
   expect react(arrows, 1, "pay").next(1) == 2
   expect react(arrows, 1, "ship").next(1) == 1
 }
+
+fn seen_from(response: Str) -> Reply { react(arrows_of([(1, "go", response, 2)]), 1, "go").seen() }
+
+test "“no response” is silent, whatever its capitals, extra spaces or invisible characters" {
+  response = each("no response", " No \u{a0}RESPONSE ", "\u{200e}no re\u{ad}sponse")
+  expect seen_from(response) == :silence
+}
+
+test "no other words are" {
+  response = each("none", "noresponse", "no response.", "no response from the bank", "(blank)")
+  expect seen_from(response) == :response(response)
+}

@@ -147,11 +147,11 @@ fn without_spares(scripts: [Script]) -> List<Script> {
   kept
 }
 
-// A tester who sends only a script's events sees exactly the responses that it lists.
+// A tester who sends only a script's events sees exactly the responses that it lists, and silence
+// where it lists a silent one.
 pub proof fn tester_sees_what_is_written(arrows: [Arrow], start: StateId, script: [Arrow]) {
   require replays(arrows, start, script)
-  claim replies(arrows, start, script.map(step => step.event))
-    == script.map(step => Reply.response(step.response))
+  claim replies(arrows, start, script.map(step => step.event)) == script.map(step => step.reply())
 
   if script.size > 0 {
     tester_sees_what_is_written(arrows, script[0].to, script[1..])

@@ -2,6 +2,7 @@
 import fields
 import icons { Icon }
 import extra/data_table
+import ../rules/labels { no_response }
 import ../rules/machine { Reaction, StateId }
 import ../state/comparison { Comparison }
 import ../state/document
@@ -27,7 +28,7 @@ view MergeOffer(group: List<StateId>) {
   <section class="finding alike">
     <h2>"{names[..names.size - 1].join(", ")} and {names[names.size - 1]} respond alike"</h2>
     <p class="muted">
-      if document.arrows.any(arrow => arrow.from == group[0]) {
+      if document.arrows.any(arrow => group.has(arrow.from)) {
         "No sequence of events tells them apart. "
       } else {
         "No arrow leaves them, so nothing tells them apart. "
@@ -106,10 +107,10 @@ view Evidence(events: [Text], current: Comparison) {
 
 view Response(reactions: [Reaction], number: Int, ...span) {
   <span class.decisive={number == reactions.size} ...>
-    if reactions.get(number - 1) is some(:follows(arrow)) {
-      {arrow.response}
+    if reactions.get(number - 1)?.seen() is some(:response(words)) {
+      {words}
     } else {
-      <i>"no response"</i>
+      <i>{no_response}</i>
     }
   </span>
 }

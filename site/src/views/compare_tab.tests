@@ -104,3 +104,56 @@ test "a silent arrow doesn't tell its state apart from one that has no arrow" {
   expect state_names(tab) == ["Open", "Cancelled"] and tab.count(css(".arrow")) == 2
   expect tab.count(css(".label[aria-label$='from Open to Cancelled']")) == 2
 }
+
+test "no other words make an arrow silent" {
+  tab = open_paid_and_cancelled("none")
+  expect verdict(tab) == ["Different."] and tab.count(css(".alike")) == 0
+  expect table_rows(tab, ".verdict") == ["1 | cancel | none | no response"]
+}
+
+test "a silent arrow handles its event, is in the scripts as typed, and can conflict" {
+  response = each("no response", "No Response")
+  tab = open_paid_and_cancelled(response)
+  choose_tab(tab, "Problems")
+  expect tab.texts(css(".finding :is(h2, span)"))
+    == ["Paid doesn't handle 1 event", "pay", "Cancelled doesn't handle 2 events", "pay", "cancel"]
+  choose_tab(tab, "Scripts")
+  expect tab.is_visible("3 of 3 arrows covered")
+  expect table_rows(tab, ".script")
+    == ["1 | pay | receipt | Paid", "2 | cancel | {response} | Paid"]
+
+  add_arrow(tab, "Paid", "cancel", "refund", "Cancelled")
+  expect tab.has_text(css(".finding"), "Paid has more than one arrow for cancel")
+  expect tab.count(css(".script")) == 0
+  choose_tab(tab, "Look-alikes")
+  tab.type("State A", "Paid")
+  tab.type("State B", "Cancelled")
+  expect verdict(tab) == ["Can't tell yet."]
+}
+
+test "a silent arrow leads on, and reads in the evidence as a missing one does" {
+  tab = open_look_alikes()
+  draw(tab, [
+    ("Out", "sign in", "welcome", "In"),
+    ("In", "view", "page", "In"),
+    ("In", "wait", each("no response", "NO RESPONSE"), "Out"),
+    ("Out", "remember me", "welcome", "Kept"),
+    ("Kept", "view", "page", "Kept"),
+  ])
+
+  tab.type("State A", "In")
+  tab.type("State B", "Kept")
+  expect verdict(tab) == ["Different."] and tab.count(css(".alike")) == 0
+  expect table_rows(tab, ".verdict")
+    == ["1 | wait | no response | no response", "2 | sign in | welcome | no response"]
+  expect tab.count(css(".verdict i")) == 3
+}
+
+test "an offer says that no arrow leaves its states only if none leaves any of them" {
+  tab = open_look_alikes()
+  offer = css(".alike:nth-child(2)")
+  expect tab.has_text(offer, "No arrow leaves them")
+  add_arrow(tab, "Cancelled", "cancel", "no response", "Cancelled")
+  expect tab.has_text(offer, "Refunded and Cancelled respond alike")
+  expect tab.has_text(offer, "No sequence of events tells them apart.")
+}
