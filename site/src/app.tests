@@ -64,6 +64,21 @@ test "a diagram that was saved under the first version's looser rules is mended,
   ]
 }
 
+const save_with_no_response = [
+  `{"title":"","states":[[1,{"name":"Idle","at":{"x":0,"y":0},"ignored":[]}],`,
+  `[2,{"name":"Gone","at":{"x":400,"y":0},"ignored":[]}]],`,
+  `"arrows":[{"id":1,"from":1,"event":"wait","response":"No\u00a0response\u200b","to":2}],`,
+  `"start":1,"bends":[]}`,
+].join("")
+
+test "an arrow that an earlier version saved with “no response” is silent" {
+  tab = open_tab("/")
+  tab.store(each(TabStorageArea.local, TabStorageArea.unsent), "diagram", save_with_no_response)
+  tab.reload()
+  choose_tab(tab, "Look-alikes")
+  expect tab.texts(css(".alike h2")) == ["Idle and Gone respond alike"]
+}
+
 test "editing goes on when the browser's storage is full" {
   tab = open_tab("/")
   tab.set_storage_full(true)

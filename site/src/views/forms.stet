@@ -2,6 +2,7 @@
 import unicode
 import widgets/combobox
 import widgets/dialog
+import ../rules/labels { no_response }
 import ../state/document
 import ../state/editor { ArrowForm, StateForm }
 import ./unsaved { AskBeforeLeaving }
@@ -52,6 +53,7 @@ view ArrowDialog(initial: ArrowForm) {
       text={edit @form.response}
       known={@responses}
       is_first={@knows_event}
+      hint="If a tester would see nothing, write “{no_response}”."
     />
     <label>
       "To"
@@ -84,7 +86,7 @@ view FormDialog(title: Str, problem: Str, is_changed: Bool, on.save, children: v
 }
 
 // A field that offers the wordings that the diagram already uses.
-view Suggesting(label: Str, edit text: Text, known: [Text], is_first: Bool) {
+view Suggesting(label: Str, edit text: Text, known: [Text], is_first: Bool, hint: Str? = none) {
   live matches =
     known.filter(other => other != @text and unicode.lower(other).contains(unicode.lower(@text)))
 
@@ -92,6 +94,7 @@ view Suggesting(label: Str, edit text: Text, known: [Text], is_first: Bool) {
     {label}
     <combobox.Combobox
       aria-label={label}
+      aria-description={hint}
       autofocus={is_first}
       text={@text}
       options={@matches}
@@ -101,5 +104,6 @@ view Suggesting(label: Str, edit text: Text, known: [Text], is_first: Bool) {
     >
       view row(option) { {option} }
     </combobox.Combobox>
+    if hint is some(words) { <small>{words}</small> }
   </label>
 }

@@ -70,3 +70,9 @@ test "another tab's edit shows here, closes the form, and can't be undone from h
   expect state_names(first)[8..] == ["Lost", "Found"]
   expect first.count(css("dialog")) == 0 and first.is_disabled("Undo")
 }
+
+test "the arrow's form says how to make it silent" {
+  tab = open_tab("/")
+  tab.click("Add arrow")
+  expect tab.is_visible("If a tester would see nothing, write “no response”.")
+}
