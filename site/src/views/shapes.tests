@@ -1,0 +1,62 @@
+import test_tabs { BrowserTab, css, open_tab }
+import ../drawing/geometry { Point }
+import ./steps { draw }
+
+with test_tabs
+
+fn open_subscription() -> BrowserTab {
+  tab = open_tab("/")
+  draw(tab, [
+    ("Visitor", "sign up", "welcome email", "Trial"),
+    ("Trial", "add card", "card saved", "Trial"),
+    ("Trial", "payment ok", "invoice sent", "Active"),
+    ("Trial", "cancel", "goodbye email", "Closed"),
+    ("Trial", "payment fails", "warning email", "Past due"),
+    ("Active", "payment ok", "invoice sent", "Active"),
+    ("Active", "payment fails", "warning email", "Past due"),
+    ("Active", "pause", "pause confirmed", "Paused"),
+    ("Active", "cancel", "end date shown", "Ending"),
+    ("Active", "add card", "card saved", "Active"),
+    ("Paused", "resume", "welcome back", "Active"),
+    ("Paused", "cancel", "goodbye email", "Closed"),
+    ("Past due", "payment ok", "invoice sent", "Active"),
+    ("Past due", "payment fails", "access blocked", "Suspended"),
+    ("Past due", "add card", "card saved", "Past due"),
+    ("Past due", "cancel", "goodbye email", "Closed"),
+    ("Suspended", "payment ok", "invoice sent", "Active"),
+    ("Suspended", "period ends", "goodbye email", "Closed"),
+    ("Ending", "resume", "welcome back", "Active"),
+    ("Ending", "period ends", "goodbye email", "Closed"),
+    ("Closed", "sign up", "welcome back", "Active"),
+  ])
+
+  tab
+}
+
+// Where the browser has drawn each element that matches.
+fn frames_of(tab: BrowserTab, selector: Str) -> List<Frame> {
+  tab.bounding_boxes(css(selector)).map(box => Frame {
+    center: Point { x: box.x + box.width / 2.0, y: box.y + box.height / 2.0 },
+    width: box.width,
+    height: box.height,
+  })
+}
+
+fn overlapping_pairs(tab: BrowserTab) -> Int {
+  frames = frames_of(tab, ":is(.state, .label) > rect")
+  frames.sum(frame => frames.count(other => other.overlaps(frame)) - 1) / 2
+}
+
+test "no label hides another in an ordinary diagram, even after one is dropped on another" {
+  set_time_limit(180s)
+  tab = open_subscription()
+  expect tab.count(css(".label")) == 21
+  expect overlapping_pairs(tab) == 0
+
+  pause = "[aria-label='pause from Active to Paused'] > rect"
+  sign_up = "[aria-label='sign up from Visitor to Trial'] > rect"
+  (boxes, target) = (frames_of(tab, ".state > rect"), frames_of(tab, sign_up)[0])
+  tab.drag(css(pause), css(sign_up))
+  expect frames_of(tab, pause)[0].center.minus(target.center).length() <= 2.0
+  expect overlapping_pairs(tab) == 0 and frames_of(tab, ".state > rect") == boxes
+}
