@@ -19,6 +19,8 @@ pub data Scene { nodes: List<Node>, links: List<Link> }
 
 // Each arrow that hasn't been bent by hand takes the course that least crowds what's there so far.
 pub fn Scene.new(diagram: Diagram) -> Scene {
+  claim every link in result.links { diagram.bends.has(link.id) or result.leaves_clear(link) }
+
   nodes = diagram.states.map((id, state) => Node {
     id,
     name: state.name,
@@ -42,6 +44,12 @@ pub fn Scene.new(diagram: Diagram) -> Scene {
   }
 
   scene
+}
+
+// Whether this link's label overlaps no box and no other label.
+pub spec fn Scene.leaves_clear(self, link: Link) -> Bool {
+  (every node in @nodes { not node.frame.overlaps(link.label) })
+    and every other in @links { other.id == link.id or not other.label.overlaps(link.label) }
 }
 
 pub fn Scene.node(self, id: StateId) -> Node? { @nodes.first_where(node => node.id == id) }

@@ -1,3 +1,4 @@
+import random
 import ../rules/diagram { Spot }
 import ../rules/examples { Example }
 
@@ -58,6 +59,104 @@ test "an arrow between boxes in the same place can still be drawn" {
   diagram.connect("A", "go", "ok", "B")
   curve = Scene(diagram).links[0].curve
   expect not "{curve.svg()} {curve.arrowhead()}".lower_ascii().contains("nan")
+}
+
+// The boxes are scattered over a square, whose side is this many pixels.
+table Spread | side: Int {
+  piled      | 1
+  cramped    | 500
+  ordinary   | 1500
+  vast       | 20_000
+}
+
+type Busy = Int where 1 <= it <= 20
+type Wordiness = Int where 1 <= it <= 20
+
+// A diagram of 20 states and 60 arrows. The arrows all join the first `busy` states, and a fifth of
+// their labels have been placed by hand.
+data Crowd { seed: u32, spread: Spread, busy: Busy, most_words: Wordiness }
+
+fn Crowd.diagram(self) -> Diagram {
+  var diagram = Diagram(), dice = random.new(@seed)
+  for n in 0..20 {
+    at = Spot { x: i32(dice.below(@spread.side)), y: i32(dice.below(@spread.side)) }
+    _ = diagram.add_state("{"name ".repeat(dice.below(@most_words))}{n}", at)
+  }
+
+  for _ in 0..60 {
+    id = diagram.connect(
+      diagram.name_of(1 + dice.below(@busy)),
+      "send ".repeat(1 + dice.below(@most_words)),
+      "seen ".repeat(1 + dice.below(@most_words)),
+      diagram.name_of(1 + dice.below(@busy)),
+    )
+
+    bend = Spot { x: i32(dice.below(400) - 200), y: i32(dice.below(400) - 200) }
+    if dice.below(5) == 0 { diagram.bend_arrow(id, bend) }
+  }
+
+  diagram
+}
+
+fn halfway(diagram: Diagram, arrow: Arrow) -> Point {
+  Point.of(diagram.states[arrow.from].at).toward(Point.of(diagram.states[arrow.to].at), 0.5)
+}
+
+// This doesn't use `overlaps`, which the claim shares with the code.
+fn are_apart(a: Frame, b: Frame) -> Bool {
+  a.right() <= b.left() or b.right() <= a.left() or a.bottom() <= b.top() or b.bottom() <= a.top()
+}
+
+test "in a crowd, what was placed by hand stays put, and no other label overlaps anything" (
+  crowd: Crowd,
+) {
+  diagram = crowd.diagram()
+  scene = Scene(diagram)
+  expect scene.nodes.map(node => node.frame.center.snapped(1.0))
+    == diagram.states.values().map(state => state.at)
+  expect scene.links.map(link => link.id).sorted() == diagram.arrows.map(arrow => arrow.id)
+  frames = scene.frames()
+  for link in scene.links {
+    if diagram.bends.get(link.id) is some(bend) {
+      expect link.label.center.minus(halfway(diagram, link.arrow)).snapped(1.0) == bend
+    } else {
+      expect frames.count(frame => not are_apart(frame, link.label)) == 1
+    }
+  }
+}
+
+test "in a crowd, each label is on its arrow, and is far from its states only for lack of room" (
+  crowd: Crowd,
+) {
+  diagram = crowd.diagram()
+  scene = Scene(diagram)
+  frames = scene.frames()
+  for link in scene.links {
+    if diagram.bends.has(link.id) { continue }
+    expect passes_through(link.curve, link.label)
+    middle = halfway(diagram, link.arrow)
+    distance = link.label.center.minus(middle).length()
+    expect not has_room_within(distance - 250.0, middle, link.label.padded(80.0), frames)
+  }
+}
+
+fn passes_through(curve: Curve, frame: Frame) -> Bool {
+  for step in 0..=1000 {
+    if frame.has(curve.at(F64(step) / 1000.0)) { return true }
+  }
+
+  false
+}
+
+// Tries `wanted` at each crossing of a grid that's within `radius` of `middle`.
+fn has_room_within(radius: F64, middle: Point, wanted: Frame, frames: [Frame]) -> Bool {
+  for cell in 0..21 * 21 {
+    offset = Point { x: F64(cell % 21 - 10), y: F64(cell / 21 - 10) }.times(radius / 10.0)
+    tried = Frame { ..wanted, center: middle.plus(offset) }
+    if offset.length() <= radius and frames.all(frame => are_apart(frame, tried)) { return true }
+  }
+
+  false
 }
 
 expect shortened("é".repeat(26)) == "é".repeat(26)
