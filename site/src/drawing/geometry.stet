@@ -5,6 +5,11 @@ pub data Point { x: F64, y: F64 }
 
 pub fn Point.of(spot: Spot) -> Point { Point { x: F64(spot.x), y: F64(spot.y) } }
 
+// A step of one pixel.
+pub fn Point.at_angle(degrees: F64) -> Point {
+  Point { x: degrees.to_radians().cos(), y: degrees.to_radians().sin() }
+}
+
 pub fn Point.plus(self, other: Point) -> Point { Point { x: @x + other.x, y: @y + other.y } }
 pub fn Point.minus(self, other: Point) -> Point { Point { x: @x - other.x, y: @y - other.y } }
 pub fn Point.times(self, factor: F64) -> Point { Point { x: @x * factor, y: @y * factor } }
@@ -43,6 +48,9 @@ pub fn Frame.padded(self, margin: F64) -> Frame {
   Frame { center: @center, width: @width + 2.0 * margin, height: @height + 2.0 * margin }
 }
 
+pub fn Frame.moved(self, offset: Point) -> Frame { Frame { ..self, center: @center.plus(offset) } }
+pub fn Frame.distance_to(self, other: Frame) -> F64 { other.center.minus(@center).length() }
+
 // How far it is from the middle to the edge, along a direction that's one pixel long.
 pub fn Frame.reach(self, direction: Point) -> F64 {
   0.5 / max(direction.x.abs() / @width, direction.y.abs() / @height)
@@ -55,6 +63,34 @@ pub fn Frame.has(self, point: Point) -> Bool {
 pub fn Frame.overlaps(self, other: Frame) -> Bool {
   (other.center.x - @center.x).abs() < (@width + other.width) / 2.0
     and (other.center.y - @center.y).abs() < (@height + other.height) / 2.0
+}
+
+// Whether they overlap, or have less than `gap` between them.
+pub fn Frame.is_within(self, gap: F64, other: Frame) -> Bool {
+  @left() - gap < other.right() and other.left() - gap < @right()
+    and @top() - gap < other.bottom() and other.top() - gap < @bottom()
+}
+
+pub fn Frame.is_clear(self, gap: F64, others: [Frame]) -> Bool {
+  not others.any(other => @is_within(gap, other))
+}
+
+// Moves along a direction that's one pixel long, until it's `gap` clear of all the others. Each step
+// leaves one of them behind for good.
+pub fn Frame.slid_clear(self, direction: Point, gap: F64, others: [Frame]) -> Frame {
+  claim result.is_clear(gap, others)
+
+  var frame = self
+  while others.first_where(other => frame.is_within(gap, other)) is some(blocker) {
+    across = if direction.x > 0.0 { blocker.right() - frame.left() } else { frame.right() - blocker.left() }
+    down = if direction.y > 0.0 { blocker.bottom() - frame.top() } else { frame.bottom() - blocker.top() }
+    step = min((across + gap) / direction.x.abs(), (down + gap) / direction.y.abs())
+
+    // The extra pixel outweighs any rounding.
+    frame = frame.moved(direction.times(step + 1.0))
+  }
+
+  frame
 }
 
 // The smallest frame that holds all of these.

@@ -13,11 +13,20 @@ const loop_places = [
   (190.0, 0.0), (-190.0, 0.0),
 ]
 
+// The room round a label, which the tag that numbers its steps needs.
+const clearance = 12.0
+
+// The ways that a label can slide to find room, and how much farther than it has to it may go, for
+// a less crowded course.
+const directions = List.filled_by(24, turn => Point.at_angle(F64(turn) * 15.0))
+const max_extra_slide = 160.0
+
 pub data Node { key id: StateId, name: Text, frame: Frame }
 pub data Link { key id: ArrowId, arrow: Arrow, curve: Curve, label: Frame, bend: Point }
 pub data Scene { nodes: List<Node>, links: List<Link> }
 
-// Each arrow that hasn't been bent by hand takes the course that least crowds what's there so far.
+// Each arrow that hasn't been bent by hand takes a course that leaves its label clear, and that
+// least crowds what's there so far.
 pub fn Scene.new(diagram: Diagram) -> Scene {
   claim every link in result.links { diagram.bends.has(link.id) or result.leaves_clear(link) }
 
@@ -30,30 +39,57 @@ pub fn Scene.new(diagram: Diagram) -> Scene {
   frames = Map.of(nodes, node => (node.id, node.frame))
   var scene = Scene { nodes, links: [] }
 
-  // Loops have the most choice, so they go last.
-  for arrow in diagram.arrows.sorted_by(arrow => arrow.from == arrow.to) {
-    (from, to) = (frames[arrow.from], frames[arrow.to])
-    bends = if diagram.bends.get(arrow.id) is some(bend) {
-      List.filled(1, Point.of(bend))
-    } else {
-      possible_bends(arrow, diagram.arrows, from, to)
-    }
+  // Labels that were placed by hand go first, so that all the others keep clear of them.
+  for arrow in diagram.arrows {
+    invariant every link in scene.links { diagram.bends.has(link.id) }
 
-    link = scene.least_crowded(bends.map(offset => link_through(arrow, from, to, offset)))
-    scene.links.push(Link { ..link, curve: link.curve.between(from, to.padded(6.0)) })
+    bend = diagram.bends.get(arrow.id) else continue
+    (from, to) = (frames[arrow.from], frames[arrow.to])
+    label = unbent_label(arrow, from, to).moved(Point.of(bend))
+    scene.links.push(link_through(arrow, from, to, label).trimmed(from, to))
   }
 
+  // A label may come right up to a box's tag or to the start's marker, but shouldn't hide it.
+  var trimmings = scene.nodes.map(node => node.tag().padded(-clearance))
+  if diagram.start is some(start) {
+    trimmings.push(start_marker(frames[start]).padded(-clearance))
+  }
+
+  // Loops have the most choice, so they go last.
+  arrows = diagram.arrows.sorted_by(arrow => arrow.from == arrow.to)
+  for arrow in arrows {
+    invariant every link in scene.links { diagram.bends.has(link.id) or scene.leaves_clear(link) }
+
+    if diagram.bends.has(arrow.id) { continue }
+    (from, to) = (frames[arrow.from], frames[arrow.to])
+    scene.links.push(
+      scene.clear_link(arrow, from, to, usual_bends(arrow, arrows, from, to), trimmings)
+    )
+  }
+
+  // Moving a label by hand mustn't change its turn for the Tab key.
+  turns = Map.of(List.filled_by(arrows.size, at => at), at => (arrows[at].id, at))
+  scene.links.sort_by(link => turns[link.id])
   scene
 }
 
-// Whether this link's label overlaps no box and no other label.
+// Whether this link's label is well clear of every box and every other label.
 pub spec fn Scene.leaves_clear(self, link: Link) -> Bool {
-  (every node in @nodes { not node.frame.overlaps(link.label) })
-    and every other in @links { other.id == link.id or not other.label.overlaps(link.label) }
+  (every node in @nodes { not link.label.is_within(clearance, node.frame) })
+    and every other in @links {
+      other.id == link.id or not link.label.is_within(clearance, other.label)
+    }
 }
 
 pub fn Scene.node(self, id: StateId) -> Node? { @nodes.first_where(node => node.id == id) }
 pub fn Scene.link(self, id: ArrowId) -> Link? { @links.first_where(link => link.id == id) }
+
+// Where a box's tag goes, if it has unhandled events. It keeps clear of the middle of the edge,
+// where an arrow is likely to come in.
+pub fn Node.tag(self) -> Frame {
+  x = max(@frame.center.x + 51.0, @frame.right() - 32.0)
+  Frame { center: Point { x, y: @frame.top() - 1.0 }, width: 84.0, height: 19.0 }
+}
 
 // The topmost box that's at this point, or very near it.
 pub fn Scene.node_at(self, point: Point) -> Node? {
@@ -99,7 +135,40 @@ fn Scene.frames(self) -> List<Frame> {
   @nodes.map(node => node.frame) + @links.map(link => link.label)
 }
 
-fn Scene.least_crowded(self, courses: [Link]) -> Link {
+fn Scene.clear_link(
+  self,
+  arrow: Arrow,
+  from: Frame,
+  to: Frame,
+  bends: [Point],
+  trimmings: [Frame],
+) -> Link {
+  claim @leaves_clear(result)
+
+  blocked = @frames() + trimmings
+  labels = clear_places(unbent_label(arrow, from, to), bends, blocked)
+  best = labels[@least_crowded(labels.map(label => link_through(arrow, from, to, label)))]
+  prove every at in 0..blocked.size { not best.is_within(clearance, blocked[at]) }
+  prove every at, node in @nodes { identical(node.frame, blocked[at]) }
+  prove every at, link in @links { identical(link.label, blocked[@nodes.size + at]) }
+  link_through(arrow, from, to, best).trimmed(from, to)
+}
+
+// Some places where a label would be clear of all that's blocked, with the best first. If none of
+// the usual ones is, it slides out in each direction, and the nearer places are kept.
+fn clear_places(label: Frame, bends: [Point], blocked: [Frame]) -> List<Frame> {
+  claim every place in result { place.is_clear(clearance, blocked) }
+
+  usual = bends.map(bend => label.moved(bend)).filter(place => place.is_clear(clearance, blocked))
+  if not usual.is_empty() { return usual }
+  var slid = List<Frame>()
+  for direction in directions { slid.push(label.slid_clear(direction, clearance, blocked)) }
+  slid.sort_by(place => place.distance_to(label))
+  limit = slid[0].distance_to(label) + max_extra_slide
+  slid.filter(place => place.distance_to(label) <= limit)
+}
+
+fn Scene.least_crowded(self, courses: [Link]) -> Int {
   var best = 0, least = Int.max_value()
   for at, course in courses {
     crowding = @crowding(course)
@@ -107,30 +176,27 @@ fn Scene.least_crowded(self, courses: [Link]) -> Link {
     if least == 0 { break }
   }
 
-  courses[best]
+  best
 }
 
-// A hidden label is worst, then a line through a box, and then a line behind a label.
+// A line through a box is worse than a line behind a label.
 fn Scene.crowding(self, link: Link) -> Int {
-  label = link.label.padded(3.0)
   points = List.filled_by(15, i => link.curve.at(F64(i + 1) / 16.0))
   var total = 0
   for node in @nodes {
     is_an_end = node.id == link.arrow.from or node.id == link.arrow.to
     frame = node.frame.padded(10.0)
-    if frame.overlaps(label) { total += 8 }
     if not is_an_end and points.any(point => frame.has(point)) { total += 3 }
   }
 
   for other in @links {
-    if other.label.overlaps(label) { total += 8 }
     if points.any(point => other.label.has(point)) { total += 1 }
   }
 
   total
 }
 
-fn possible_bends(arrow: Arrow, arrows: [Arrow], from: Frame, to: Frame) -> List<Point> {
+fn usual_bends(arrow: Arrow, arrows: [Arrow], from: Frame, to: Frame) -> List<Point> {
   if arrow.from == arrow.to { return loop_places.map(((x, y)) => Point { x, y }) }
 
   // Arrows that join the same two states look best if they all bow.
@@ -145,8 +211,15 @@ fn possible_bends(arrow: Arrow, arrows: [Arrow], from: Frame, to: Frame) -> List
   bows[if is_alone { 0 } else { 1 }..].map(bow => midway.plus(ahead.turned_left().times(bow)))
 }
 
-// A curve between the middles of two boxes, with its label `bend` away from halfway between them.
-fn link_through(arrow: Arrow, from: Frame, to: Frame, bend: Point) -> Link {
+fn unbent_label(arrow: Arrow, from: Frame, to: Frame) -> Frame {
+  width = max(text_width(arrow.event, 13.0), text_width(arrow.response, 11.5)) + 20.0
+  Frame { center: from.center.toward(to.center, 0.5), width, height: 40.0 }
+}
+
+// A curve between the middles of two boxes, by way of the middle of its label.
+fn link_through(arrow: Arrow, from: Frame, to: Frame, label: Frame) -> Link {
+  bend = label.center.minus(from.center.toward(to.center, 0.5))
+
   // The middle of a cubic moves three quarters as far as the points that pull it.
   pull = bend.times(4.0 / 3.0)
   spread = bend.unit().turned_left().times(if arrow.from == arrow.to { 110.0 } else { 0.0 })
@@ -157,18 +230,20 @@ fn link_through(arrow: Arrow, from: Frame, to: Frame, bend: Point) -> Link {
     to: to.center,
   }
 
-  width = max(text_width(arrow.event, 13.0), text_width(arrow.response, 11.5)) + 20.0
-  Link {
-    id: arrow.id,
-    arrow,
-    curve,
-    label: Frame { center: curve.at(0.5), width, height: 40.0 },
-    bend,
-  }
+  Link { id: arrow.id, arrow, curve, label, bend }
+}
+
+// Stops the curve at the edges of its boxes, leaving room for its head.
+fn Link.trimmed(self, from: Frame, to: Frame) -> Link {
+  Link { ..self, curve: @curve.between(from, to.padded(6.0)) }
 }
 
 fn box_for(name: Str, center: Point) -> Frame {
   Frame { center, width: max(text_width(name, 15.0) + 36.0, 110.0), height: 50.0 }
+}
+
+fn start_marker(box: Frame) -> Frame {
+  Frame { center: Point { x: box.left() - 20.0, y: box.center.y }, width: 40.0, height: 14.0 }
 }
 
 // A generous guess, so that a scene can be worked out without a browser.

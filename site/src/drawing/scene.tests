@@ -53,6 +53,20 @@ test "a label stays where it was dragged" {
   expect Scene(diagram).links[0].label.center.snapped(1.0) == Spot { x: 160, y: 90 }
 }
 
+test "dragging a label doesn't change the order that Tab goes in" {
+  var diagram = Example.order.diagram()
+  before = Scene(diagram).links.map(link => link.id)
+  diagram.bend_arrow(9, Spot { x: 10, y: 90 })
+  expect Scene(diagram).links.map(link => link.id) == before
+}
+
+test "labels find room even at the very edge of the paper" {
+  var diagram = Diagram()
+  _ = diagram.add_state("A", Spot { x: i32.max_value(), y: i32.min_value() })
+  for n in 0..60 { diagram.connect("A", "event {n}", "ok", "A") }
+  expect not has_overlap(Scene(diagram))
+}
+
 test "an arrow between boxes in the same place can still be drawn" {
   var diagram = in_a_row(["A", "B"])
   diagram.move_state(2, Spot { x: 0, y: 0 })

@@ -28,12 +28,11 @@ pub view StateBox(node: Node) {
     <text class="name" x={frame.center.x} y={frame.center.y}>{shortened(node.name)}</text>
     if document.start == node.id { <StartMarker frame={frame}/> }
     if @gap_count > 0 {
-      // The tag keeps clear of the middle of the edge, where an arrow is likely to come in.
       <Tag
         class="tone-gap"
         text="{@gap_count} unhandled"
-        x={max(frame.center.x + 51.0, frame.right() - 32.0)}
-        y={frame.top() - 1.0}
+        x={node.tag().center.x}
+        y={node.tag().center.y}
       />
     }
     <Handle node={node}/>

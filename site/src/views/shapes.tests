@@ -52,6 +52,10 @@ test "no label hides another in an ordinary diagram, even after one is dropped o
   tab = open_subscription()
   expect tab.count(css(".label")) == 21
   expect overlapping_pairs(tab) == 0
+  labels = frames_of(tab, ".label > rect")
+  for trimming in frames_of(tab, ".state :is(.tag, .start)") {
+    expect not labels.any(label => label.overlaps(trimming))
+  }
 
   pause = "[aria-label='pause from Active to Paused'] > rect"
   sign_up = "[aria-label='sign up from Visitor to Trial'] > rect"
