@@ -60,6 +60,10 @@ pub fn Frame.has(self, point: Point) -> Bool {
   (point.x - @center.x).abs() <= @width / 2.0 and (point.y - @center.y).abs() <= @height / 2.0
 }
 
+pub fn Frame.holds(self, other: Frame) -> Bool {
+  @has(Point { x: other.left(), y: other.top() }) and @has(Point { x: other.right(), y: other.bottom() })
+}
+
 pub fn Frame.overlaps(self, other: Frame) -> Bool {
   (other.center.x - @center.x).abs() < (@width + other.width) / 2.0
     and (other.center.y - @center.y).abs() < (@height + other.height) / 2.0

@@ -52,13 +52,18 @@ pub fn middle() -> Point { point_under(@size.x / 2.0, @size.y / 2.0) }
 
 // Refits the diagram, unless a box at this point would be well inside the canvas.
 pub fn keep_in_view(point: Point) {
-  in_view = Frame {
-    center: middle(),
-    width: @size.x / @place.scale,
-    height: @size.y / @place.scale,
-  }
+  if not in_view().padded(-60.0).has(point) { fit() }
+}
 
-  if not in_view.padded(-60.0).has(point) { fit() }
+// Refits a diagram that was fitted, if a label has had to go past the canvas's edge to find room.
+pub fn keep_labels_in_view() {
+  if not @is_fitted { return }
+  shown = in_view()
+  if not Scene(document.current).links.all(link => shown.holds(link.label)) { fit() }
+}
+
+fn in_view() -> Frame {
+  Frame { center: middle(), width: @size.x / @place.scale, height: @size.y / @place.scale }
 }
 
 // Pans just far enough to show this frame, clear of the buttons along the canvas's top and bottom.

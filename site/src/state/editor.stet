@@ -100,6 +100,7 @@ pub fn save_arrow(filled: ArrowForm) fails Refusal {
   })
 
   if filled.to is none { show_state(filled.new_name) }
+  camera.keep_labels_in_view()
   close_form()
 }
 

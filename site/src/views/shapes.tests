@@ -53,6 +53,8 @@ test "no label hides another in an ordinary diagram, even after one is dropped o
   expect tab.count(css(".label")) == 21
   expect overlapping_pairs(tab) == 0
   labels = frames_of(tab, ".label > rect")
+  canvas = frames_of(tab, "#canvas")[0]
+  expect labels.all(label => canvas.holds(label))
   for trimming in frames_of(tab, ".state :is(.tag, .start)") {
     expect not labels.any(label => label.overlaps(trimming))
   }
