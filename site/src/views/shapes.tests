@@ -66,3 +66,14 @@ test "no label hides another in an ordinary diagram, even after one is dropped o
   expect frames_of(tab, pause)[0].center.minus(target.center).length() <= 2.0
   expect overlapping_pairs(tab) == 0 and frames_of(tab, ".state > rect") == boxes
 }
+
+test "events that differ only at their ends can be told apart on the drawing" {
+  tab = open_tab("/")
+  draw(tab, [
+    ("Waiting", "payment received from customer [in full]", "receipt", "Paid"),
+    ("Waiting", "payment received from customer [in part]", "receipt", "Waiting"),
+  ])
+
+  expect tab.texts(css(".label .event"))
+    == ["payment received from customer [in full]", "payment received from customer [in part]"]
+}
