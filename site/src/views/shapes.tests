@@ -1,5 +1,7 @@
 import test_tabs { BrowserTab, css, open_tab }
 import ../drawing/geometry { Point }
+import ../rules/diagram { Diagram, Spot }
+import ../rules/diagram_file
 import ./steps { draw }
 
 with test_tabs
@@ -76,4 +78,58 @@ test "events that differ only at their ends can be told apart on the drawing" {
 
   expect tab.texts(css(".label .event"))
     == ["payment received from customer [in full]", "payment received from customer [in part]"]
+}
+
+// Opens a diagram in which each text is a state's name, an event and a response.
+fn open_with_texts(texts: [Text]) -> BrowserTab {
+  var diagram = Diagram()
+  for at, text in texts {
+    _ = diagram.add_state(text, Spot { x: i32(at % 5 * 700), y: i32(at / 5 * 500) })
+    diagram.connect(text, text, text, text)
+  }
+
+  tab = open_tab("/")
+  tab.add_file("texts.json", "application/json", diagram_file.write(diagram).bytes)
+  tab.type(css("input[type=file]"), "texts.json")
+  tab
+}
+
+// Each text reads as expected and is inside its outline, and no event runs into its response.
+fn expect_shown(tab: BrowserTab, expected: [Text]) {
+  for (piece, part) in [(".state", ".name"), (".label", ".event"), (".label", ".response")] {
+    expect tab.texts(css("{piece} {part}")) == expected
+    outlines = frames_of(tab, "{piece} > rect")
+    for at, words in frames_of(tab, "{piece} {part}") { expect outlines[at].holds(words) }
+  }
+
+  responses = frames_of(tab, ".label .response")
+  for at, event in frames_of(tab, ".label .event") {
+    expect event.bottom() <= responses[at].top() + 1.0
+  }
+}
+
+test "a text of up to 80 characters is drawn in full, inside its outline, whatever it's made of" {
+  set_time_limit(120s)
+  var texts = List<Text>()
+  for char in ["i", "n", "W", "@", "%", "Ж", "ш", "œ", "支", "💳", "e\u{301}", "👩\u{200d}💻"] {
+    texts.push(char.repeat(80))
+  }
+
+  for length in [1, 3, 12, 13, 25, 26, 27, 39] {
+    texts.push("{"b".repeat(length)} ".repeat(80).first_bytes(79) + "!")
+  }
+
+  for length in [1, 26, 27, 52, 53] { texts.push("O".repeat(length)) }
+  expect_shown(open_with_texts(texts), texts)
+}
+
+test "a longer text is cut in the middle, so that both ends show" {
+  payment = "payment {"of the sum ".repeat(9)}due [in part]"
+  expect payment.size == 120
+  coder = "👩\u{200d}💻"
+  expect_shown(open_with_texts([payment, "a".repeat(41) + "z".repeat(40), coder.repeat(500)]), [
+    "payment of the sum of the sum of the sum…sum of the sum of the sum due [in part]",
+    "{"a".repeat(40)}…{"z".repeat(39)}",
+    "{coder.repeat(40)}…{coder.repeat(39)}",
+  ])
 }
