@@ -2,8 +2,7 @@
 import ../rules/diagram { Diagram }
 import ../rules/machine { Arrow, ArrowId, StateId }
 import ./geometry { Curve, Frame, Point, frame_around }
-
-const max_shown_chars = 26
+import ./lettering { Font, lines_of }
 
 // How far to its side an arrow may bow, and where a loop's label may go, with the best first.
 const bows = [0.0, 34.0, -34.0, 68.0, -68.0, 110.0, -110.0, 160.0, -160.0]
@@ -119,18 +118,6 @@ pub fn Scene.free_place(self, wanted: Point) -> Point {
   free.min_by(place => place.minus(wanted).length()) else wanted
 }
 
-// A box or a label shows only the beginning of a long text.
-pub fn shortened(text: Str) -> Text {
-  if text.char_count() <= max_shown_chars { return text }
-  var shown = ""
-  for char in text.chars {
-    if shown.char_count() == max_shown_chars - 1 { break }
-    shown.push_char(char)
-  }
-
-  "{shown.trim()}…"
-}
-
 fn Scene.frames(self) -> List<Frame> {
   @nodes.map(node => node.frame) + @links.map(link => link.label)
 }
@@ -212,8 +199,12 @@ fn usual_bends(arrow: Arrow, arrows: [Arrow], from: Frame, to: Frame) -> List<Po
 }
 
 fn unbent_label(arrow: Arrow, from: Frame, to: Frame) -> Frame {
-  width = max(text_width(arrow.event, 13.0), text_width(arrow.response, 11.5)) + 20.0
-  Frame { center: from.center.toward(to.center, 0.5), width, height: 40.0 }
+  (event, response) = (lines_of(arrow.event), lines_of(arrow.response))
+  Frame {
+    center: from.center.toward(to.center, 0.5),
+    width: max(Font.event.width_of(event), Font.response.width_of(response)) + 20.0,
+    height: Font.event.height_of(event) + Font.response.height_of(response) + 8.0,
+  }
 }
 
 // A curve between the middles of two boxes, by way of the middle of its label.
@@ -239,25 +230,11 @@ fn Link.trimmed(self, from: Frame, to: Frame) -> Link {
 }
 
 fn box_for(name: Str, center: Point) -> Frame {
-  Frame { center, width: max(text_width(name, 15.0) + 36.0, 110.0), height: 50.0 }
+  lines = lines_of(name)
+  width = max(Font.state.width_of(lines) + 36.0, 110.0)
+  Frame { center, width, height: Font.state.height_of(lines) + 31.0 }
 }
 
 fn start_marker(box: Frame) -> Frame {
   Frame { center: Point { x: box.left() - 20.0, y: box.center.y }, width: 40.0, height: 14.0 }
-}
-
-// A generous guess, so that a scene can be worked out without a browser.
-fn text_width(text: Str, font_size: F64) -> F64 {
-  var ems = 0.0
-  for char in shortened(text).chars {
-    ems += match char {
-      ' ' | 'i' | 'j' | 'l' | 't' | 'f' | 'r' | '.' | ',' => 0.4
-      'm' | 'w' | 'M' | 'W' => 0.98
-      'A'..='Z' => 0.76
-      '!'..='\u{52f}' => 0.64
-      else => 1.1
-    }
-  }
-
-  ems * font_size
 }

@@ -172,6 +172,3 @@ fn has_room_within(radius: F64, middle: Point, wanted: Frame, frames: [Frame]) -
 
   false
 }
-
-expect shortened("é".repeat(26)) == "é".repeat(26)
-expect shortened("é".repeat(27)) == "é".repeat(25) + "…"

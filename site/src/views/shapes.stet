@@ -1,6 +1,7 @@
 // The boxes, arrows and labels of the diagram.
 import ../drawing/geometry { Frame }
-import ../drawing/scene { Link, Node, shortened }
+import ../drawing/lettering { Font, lines_of }
+import ../drawing/scene { Link, Node }
 import ../state/analysis
 import ../state/camera
 import ../state/document
@@ -11,6 +12,7 @@ import ../state/spotlight { Mark }
 pub view StateBox(node: Node) {
   live mark = spotlight.marks.states.get(node.id) else Mark {}
   live gap_count = analysis.gaps_by_state.get(node.id)?.size else 0
+  live name = lines_of(node.name)
 
   frame = node.frame
 
@@ -25,7 +27,7 @@ pub view StateBox(node: Node) {
   >
     <title>{node.name}</title>
     <Outline frame={frame} radius={12}/>
-    <text class="name" x={frame.center.x} y={frame.center.y}>{shortened(node.name)}</text>
+    <Lines class="name" lines={@name} font={:state} x={frame.center.x} y={frame.center.y}/>
     if document.start == node.id { <StartMarker frame={frame}/> }
     if @gap_count > 0 {
       <Tag
@@ -72,6 +74,8 @@ pub view ArrowLine(link: Link) {
 
 pub view ArrowLabel(link: Link) {
   live mark = spotlight.marks.arrows.get(link.id) else Mark {}
+  live event_lines = lines_of(link.arrow.event)
+  live response_lines = lines_of(link.arrow.response)
 
   (arrow, center) = (link.arrow, link.label.center)
   (from, to) = (document.current.name_of(arrow.from), document.current.name_of(arrow.to))
@@ -86,12 +90,34 @@ pub view ArrowLabel(link: Link) {
   >
     <title>"{arrow.event} / {arrow.response}"</title>
     <Outline frame={link.label} radius={8}/>
-    <text class="event" x={center.x} y={center.y - 8.0}>{shortened(arrow.event)}</text>
-    <text class="response" x={center.x} y={center.y + 8.0}>{shortened(arrow.response)}</text>
+    <Lines
+      class="event"
+      lines={@event_lines}
+      font={:event}
+      x={center.x}
+      y={center.y - Font.response.height_of(@response_lines) / 2.0}
+    />
+    <Lines
+      class="response"
+      lines={@response_lines}
+      font={:response}
+      x={center.x}
+      y={center.y + Font.event.height_of(@event_lines) / 2.0}
+    />
     if not @mark.steps.is_empty() {
       <Tag text={@mark.step_list()} x={link.label.left() + 2.0} y={link.label.top() - 2.0}/>
     }
   </Selectable>
+}
+
+// The lines are centered on the point, as a block.
+view Lines(lines: [Text], font: Font, x: F64, y: F64, ...text) {
+  top = y - font.height_of(lines) / 2.0
+  <text ...>
+    for at, line in lines key at {
+      <tspan x={x} y={top + (F64(at) + 0.5) * font.line_height}>{line}</tspan>
+    }
+  </text>
 }
 
 // A piece is selected by a click or by the Tab key. Enter opens its form, and the arrow keys move

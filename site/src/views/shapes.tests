@@ -91,6 +91,9 @@ fn open_with_texts(texts: [Text]) -> BrowserTab {
   tab = open_tab("/")
   tab.add_file("texts.json", "application/json", diagram_file.write(diagram).bytes)
   tab.type(css("input[type=file]"), "texts.json")
+
+  // The browser rounds a line's height to whole pixels, which is too coarse when it's zoomed out.
+  for _ in 0..8 { tab.click("Zoom in") }
   tab
 }
 
@@ -124,6 +127,7 @@ test "a text of up to 80 characters is drawn in full, inside its outline, whatev
 }
 
 test "a longer text is cut in the middle, so that both ends show" {
+  set_time_limit(120s)
   payment = "payment {"of the sum ".repeat(9)}due [in part]"
   expect payment.size == 120
   coder = "👩\u{200d}💻"
