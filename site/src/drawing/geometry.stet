@@ -76,7 +76,14 @@ pub fn Frame.is_within(self, gap: F64, other: Frame) -> Bool {
 }
 
 pub fn Frame.is_clear(self, gap: F64, others: [Frame]) -> Bool {
-  not others.any(other => @is_within(gap, other))
+  claim result == every other in others { not @is_within(gap, other) }
+
+  // In a browser, this loop is much faster than `any`.
+  for other in others {
+    if @is_within(gap, other) { return false }
+  }
+
+  true
 }
 
 // Moves along a direction that's one pixel long, until it's `gap` clear of all the others. Each step
@@ -85,16 +92,21 @@ pub fn Frame.slid_clear(self, direction: Point, gap: F64, others: [Frame]) -> Fr
   claim result.is_clear(gap, others)
 
   var frame = self
-  while others.first_where(other => frame.is_within(gap, other)) is some(blocker) {
-    across = if direction.x > 0.0 { blocker.right() - frame.left() } else { frame.right() - blocker.left() }
-    down = if direction.y > 0.0 { blocker.bottom() - frame.top() } else { frame.bottom() - blocker.top() }
-    step = min((across + gap) / direction.x.abs(), (down + gap) / direction.y.abs())
-
-    // The extra pixel outweighs any rounding.
-    frame = frame.moved(direction.times(step + 1.0))
+  while not frame.is_clear(gap, others) {
+    for other in others {
+      if frame.is_within(gap, other) { frame = frame.slid_past(direction, other.padded(gap)) }
+    }
   }
 
   frame
+}
+
+fn Frame.slid_past(self, direction: Point, other: Frame) -> Frame {
+  across = if direction.x > 0.0 { other.right() - @left() } else { @right() - other.left() }
+  down = if direction.y > 0.0 { other.bottom() - @top() } else { @bottom() - other.top() }
+
+  // The extra pixel outweighs any rounding.
+  @moved(direction.times(min(across / direction.x.abs(), down / direction.y.abs()) + 1.0))
 }
 
 // The smallest frame that holds all of these.
@@ -116,6 +128,17 @@ pub fn frame_around(frames: [Frame]) -> Frame? {
 pub data Curve { from: Point, first_pull: Point, second_pull: Point, to: Point }
 
 pub fn Curve.at(self, share: F64) -> Point { @blossom(share, share, share) }
+
+// A frame that has all of the curve.
+pub fn Curve.span(self) -> Frame {
+  center = @from.toward(@to, 0.5)
+  (a, b, c) = (@from.minus(center), @first_pull.minus(center), @second_pull.minus(center))
+  Frame {
+    center,
+    width: 2.0 * max(a.x.abs(), max(b.x.abs(), c.x.abs())),
+    height: 2.0 * max(a.y.abs(), max(b.y.abs(), c.y.abs())),
+  }
+}
 
 // The part of the curve that's outside the frames at its ends, or all of it if its middle isn't.
 pub fn Curve.between(self, first: Frame, last: Frame) -> Curve {

@@ -169,15 +169,19 @@ fn Scene.least_crowded(self, courses: [Link]) -> Int {
 // A line through a box is worse than a line behind a label.
 fn Scene.crowding(self, link: Link) -> Int {
   points = List.filled_by(15, i => link.curve.at(F64(i + 1) / 16.0))
+
+  // This runs at each step of a drag, so it passes over whatever is nowhere near the curve.
+  span = link.curve.span().padded(11.0)
   var total = 0
   for node in @nodes {
+    if not span.overlaps(node.frame) { continue }
     is_an_end = node.id == link.arrow.from or node.id == link.arrow.to
     frame = node.frame.padded(10.0)
     if not is_an_end and points.any(point => frame.has(point)) { total += 3 }
   }
 
   for other in @links {
-    if points.any(point => other.label.has(point)) { total += 1 }
+    if span.overlaps(other.label) and points.any(point => other.label.has(point)) { total += 1 }
   }
 
   total
