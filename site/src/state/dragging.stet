@@ -1,7 +1,7 @@
 // What the pointer does on the canvas. A drag changes the diagram only when it's dropped, so one
 // that's interrupted leaves nothing behind.
 import extra/gestures
-import ../drawing/geometry { Point }
+import ../drawing/geometry { Frame, Point }
 import ../drawing/scene { Scene }
 import ../rules/diagram { Diagram }
 import ../rules/machine { ArrowId, StateId }
@@ -21,14 +21,15 @@ var taps = gestures.Taps.new()
 var touched = Grip.paper
 pub var drag: Drag? = none
 
-// The diagram as it would be if the drag were dropped now.
+// The diagram, with whatever is being dragged where it would be if it were dropped now.
 live preview: Diagram = if @drag is some(drag) {
-  moved(document.current, drag)
+  steadied(moved(document.current, drag), drag)
 } else {
   document.current
 }
 
-pub live drawn = Scene(@preview)
+live at_rest = Scene(document.current)
+pub live drawn = if @preview == document.current { @at_rest } else { Scene(@preview) }
 
 task drop_old_ids {
   restart on document.swaps
@@ -116,4 +117,27 @@ fn moved(take diagram: Diagram, held: Drag) -> Diagram {
   }
 
   diagram
+}
+
+// In a crowd, one label that moves sets off many others. So until the drop, only those that are on
+// the carried box's arrows, or in the drag's way, look for a new place.
+fn steadied(take diagram: Diagram, held: Drag) -> Diagram {
+  if held.to == held.from { return diagram }
+  picked_up = frame_of(held.grip) else return diagram
+  way = picked_up.moved(held.to.minus(held.from)).padded(grid)
+  for link in @at_rest.links {
+    is_carried = held.grip == :state(link.arrow.from) or held.grip == :state(link.arrow.to)
+    if is_carried or link.label.overlaps(way) or diagram.bends.has(link.id) { continue }
+    diagram.bend_arrow(link.id, link.bend.snapped(1.0))
+  }
+
+  diagram
+}
+
+fn frame_of(grip: Grip) -> Frame? {
+  match grip {
+    :state(id) => @at_rest.node(id)?.frame
+    :label(id) => @at_rest.link(id)?.label
+    else => none
+  }
 }

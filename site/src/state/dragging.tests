@@ -1,5 +1,5 @@
 import test_tabs { BrowserTab, css, open_blank_tab, open_tab }
-import ../views/steps { arrow, label_arrow, state, state_names }
+import ../views/steps { add_arrow, arrow, label_arrow, state, state_names }
 
 with test_tabs
 
@@ -92,6 +92,23 @@ test "a label can be dragged aside, and put back" {
   expect (middle_of(tab, label).1 - y - 60.0).abs() <= 1.0
   tab.click("Unbend")
   expect middle_of(tab, label) == (x, y)
+}
+
+test "during a drag, a label that's in the way steps aside, and the rest hold still" {
+  tab = open_tab("/")
+  add_arrow(tab, "Paid", "collect", "handed over", "Shipped")
+  add_arrow(tab, "Paid", "post", "stamped", "Shipped")
+  (carried, in_way) =
+    (arrow("ship from Paid to Shipped"), arrow("send back from Delivered to Refunded"))
+
+  // This one would rather have the place that's being left.
+  bystander = arrow("post from Paid to Shipped")
+  (from, to, aside) = (middle_of(tab, carried), middle_of(tab, in_way), middle_of(tab, bystander))
+  pull(tab, carried, to.0 - from.0, to.1 - from.1)
+  expect (middle_of(tab, in_way).1 - to.1).abs() > 40.0
+  expect (middle_of(tab, bystander).1 - aside.1).abs() <= 1.0
+  tab.pointer_up()
+  expect (middle_of(tab, bystander).1 - aside.1).abs() > 40.0
 }
 
 test "a double click renames a box, or adds one on the paper" {
