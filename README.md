@@ -11,20 +11,6 @@ It's written in Stet, whose pages are experimental. It has only been tried in Ch
     stet prove
     stet release        # writes the site to site/dist
 
-## Questions for the owner
-
-- **Should an arrow be allowed to be silent?** Each needs a response, and any words count as one. So
-  an arrow labeled "no response" tells its state apart from one that has no arrow for that event,
-  though a tester would see nothing from either. A silent kind of arrow would mend that.
-- **Should one conflict hold up all the scripts?** It does, so that they never look complete when
-  they aren't. They could instead cover what can be reached without it.
-- **Should a state go on ignoring an event whose last arrow has gone?** It does, unseen, so if the
-  same word is drawn again, that state isn't flagged. The marks could go with the arrow instead.
-- **Should a form outlast another tab's edit?** It closes and loses what was typed, since its states
-  may have changed. It could stay open when they haven't.
-- **Should a save that can't be read be offered as a download?** It's reported, and its text is kept,
-  but only the browser's developer tools can get at it.
-
 ## Using it
 
 - **Draw.** Double-click the paper to add a state. Select a state, and drag its knob to a state or to
@@ -46,6 +32,10 @@ It's written in Stet, whose pages are experimental. It has only been tried in Ch
   clears its flag. Scripts don't send such events.
 - Every arrow needs a response, since that's all that a tester can see. States' names don't count,
   so any two states with no arrows out are alike.
+- **An arrow is silent if its response is "no response",** whatever its capitals, extra spaces or
+  invisible characters, and in older saves and files too. No other words make it so. A tester sees
+  just what an event with no arrow gives, so comparisons and merges take the two for the same, but it
+  still leads to its next state. In all else it's an ordinary arrow, and the scripts cover it.
 - After a merge, the kept state ignores on purpose just what it did before. The other states' marks
   go with them, so an event that only they ignored is still flagged.
 - If a conflict hides part of what two states do, and nothing else separates them, the page says
@@ -56,25 +46,44 @@ It's written in Stet, whose pages are experimental. It has only been tried in Ch
 - An event is spelled as its other arrows spell it, so only an event with one arrow can be respelled.
   The states that ignore it go on ignoring it. Another word is another event, and is flagged afresh.
 - Drawing an arrow for an ignored event clears that state's mark, so deleting it flags the event again.
+- An ignore mark outlives its event's last arrow, so that redrawing an arrow loses no decisions.
 - Earlier versions of the page accepted invisible labels, and states whose names looked the same. In
   a save or a file, they become "(blank)" and "Name (another)".
 - Each edit is saved at once, and outlasts a crash. The browser asks before leaving a title or a form
   that's half typed, or edits that it had no room to save.
 - If a tab has missed another's save, its next edit is dropped. It says so, and shows the newer diagram.
+- Another tab's edit closes a form, and what was typed in it is lost.
+- A save that can't be read is reported and kept, with no download.
 - An earlier version's save is read until the first edit, and is never changed. So going back to that
   version would show the diagram as it was then.
 - Scripts are at most 3, 8 or 200 steps long, as you choose, unless an arrow is farther from the
   start than that. None is redundant, but they may not be the fewest possible.
 
+## The drawing
+
+- **A label that the page places overlaps no box and no other label, and sits on its own arrow, near
+  its states. The limit for that is 20 states and 60 arrows.** Beyond it labels still don't overlap,
+  but they may be far out, and dragging slows. At any size, a label goes as far as it must to find
+  room, so spreading crowded boxes out brings their labels closer.
+- Boxes, and labels placed by hand, stay where they were put, even on top of each other. Such a label's
+  place is measured from its arrow's states, so it goes along when one of them is moved.
+- During a drag, the page moves only the labels on the dragged box's arrows and those in the way. The
+  rest settle at the drop.
+- If saving an arrow pushes a label off the canvas, the view is refitted, unless you've panned or zoomed.
+- A name, an event or a response of up to 80 characters is shown in full, on lines of up to 26. A longer
+  one shows its first 40 and last 39, with "…" between, and all of it on hover. A letter with its
+  accents, or an emoji, is one character.
+
 ## The rules that it keeps
 
-These are **proved** for every diagram, of calls that return. The files are in site/src/rules.
+These are **proved** for every diagram, of calls that return. The files are in site/src/rules, apart
+from the last, which is in site/src/drawing. Silence counts as one response, from an arrow or from none.
 
 | Rule | File |
 |-|-|
 | Together the scripts cover every arrow that can be reached from the start. They're withheld only for a conflict that can really be reached. | planner.stet |
 | Each script replays exactly as written. From the start, each event has just one arrow to follow, and gets the response that's listed. | planner.stet |
-| Two states are called different only with a sequence of events that gets different responses from them, and meets no conflict. | compare.stet |
+| Two states are called different only with a sequence of events that gets different responses from them, and meets no conflict. At its last event a tester sees words from just one, or different words from each. | compare.stet |
 | Two states are called alike exactly when every sequence gets the same responses from both, and meets no conflict. In a diagram with no conflict, a comparison says alike or different. | compare.stet |
 | Any two alike states are offered for merging in the same group, and a group has only alike states, once each. Merging two of them always goes through, and the rest stay alike. | findings.stet, diagram.stet |
 | Merging two states removes just the one, and changes the responses to no sequence of events, from the start or from any state. The kept state and all the others keep their names, places and ignored events. | diagram.stet, merge.stet |
@@ -84,10 +93,11 @@ These are **proved** for every diagram, of calls that return. The files are in s
 | Adding, editing or removing a state or an arrow does just that, and leaves the rest as it was, apart from this: a removed state takes its arrows and passes the start on, and a saved arrow clears its state's mark for the event, and loses its bend if an end moved. | diagram.stet |
 | Adding or renaming a state, or saving an arrow, is refused exactly when a label is blank, the name is taken or a state is missing. A refusal changes nothing. | diagram.stet |
 | Each step of a script is numbered, and has its arrow's event and response, and the names of the states that it's sent in and leads to. | sheet.stet |
+| A label that the page places is at least 12 pixels from every box and every other label. | scene.stet |
 
 The proofs stop at those functions' answers, and take as given the functions in labels.stet that tidy
-a label, say how it looks and decide which spellings are one name. No rule rests on a check at run
-time.
+a label, say how it looks and decide which spellings are one name, and the one in geometry.stet that
+says whether two frames are too near. No rule rests on a check that could give up at run time.
 
 These are **only tested**:
 
@@ -101,6 +111,10 @@ These are **only tested**:
   them, and no spreadsheet or Markdown viewer has.
 - That the searches end, and that a telling sequence is the shortest.
 - That scripts keep to their length, and that none is redundant.
+- That every arrow gets a label, which is on the arrow and strays only for lack of room, and that what
+  was placed by hand stays put. That's tried on generated diagrams of 20 states and 60 arrows.
+- That text is shown in full, inside its outline. Its width is a generous guess, tried with one set of
+  fonts, so a line of unusually wide characters, or a much wider font, could stick out.
 - All that the page shows and does, including which edit a control makes: the drawing, highlights,
   tables and counts, gestures, forms, Undo and storage. Colors and outlines have only been looked at,
   and a crash was tried by hand.
