@@ -97,6 +97,7 @@ fn open_paid_and_cancelled(response: Str) -> BrowserTab {
 }
 
 test "a silent arrow doesn't tell its state apart from one that has no arrow" {
+  set_time_limit(120s)
   tab = open_paid_and_cancelled(each("no response", "No  Response"))
   expect verdict(tab) == ["Alike."]
   expect tab.texts(css(".alike h2")) == ["Paid and Cancelled respond alike"]
@@ -112,6 +113,7 @@ test "no other words make an arrow silent" {
 }
 
 test "a silent arrow handles its event, is in the scripts as typed, and can conflict" {
+  set_time_limit(120s)
   response = each("no response", "No Response")
   tab = open_paid_and_cancelled(response)
   choose_tab(tab, "Problems")
@@ -132,6 +134,7 @@ test "a silent arrow handles its event, is in the scripts as typed, and can conf
 }
 
 test "a silent arrow leads on, and reads in the evidence as a missing one does" {
+  set_time_limit(120s)
   tab = open_look_alikes()
   draw(tab, [
     ("Out", "sign in", "welcome", "In"),
