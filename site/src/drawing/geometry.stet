@@ -61,7 +61,8 @@ pub fn Frame.has(self, point: Point) -> Bool {
 }
 
 pub fn Frame.holds(self, other: Frame) -> Bool {
-  @has(Point { x: other.left(), y: other.top() }) and @has(Point { x: other.right(), y: other.bottom() })
+  @has(Point { x: other.left(), y: other.top() })
+    and @has(Point { x: other.right(), y: other.bottom() })
 }
 
 pub fn Frame.overlaps(self, other: Frame) -> Bool {
@@ -71,8 +72,10 @@ pub fn Frame.overlaps(self, other: Frame) -> Bool {
 
 // Whether they overlap, or have less than `gap` between them.
 pub fn Frame.is_within(self, gap: F64, other: Frame) -> Bool {
-  @left() - gap < other.right() and other.left() - gap < @right()
-    and @top() - gap < other.bottom() and other.top() - gap < @bottom()
+  @left() - gap < other.right()
+    and other.left() - gap < @right()
+    and @top() - gap < other.bottom()
+    and other.top() - gap < @bottom()
 }
 
 pub fn Frame.is_clear(self, gap: F64, others: [Frame]) -> Bool {
@@ -86,8 +89,8 @@ pub fn Frame.is_clear(self, gap: F64, others: [Frame]) -> Bool {
   true
 }
 
-// Moves along a direction that's one pixel long, until it's `gap` clear of all the others. Each step
-// leaves one of them behind for good.
+// Moves along a direction that's one pixel long, until it's `gap` clear of all the others. Each
+// step leaves one of them behind for good.
 pub fn Frame.slid_clear(self, direction: Point, gap: F64, others: [Frame]) -> Frame {
   claim result.is_clear(gap, others)
 

@@ -136,8 +136,6 @@ fn Scene.clear_link(
   labels = clear_places(unbent_label(arrow, from, to), bends, blocked)
   best = labels[@least_crowded(labels.map(label => link_through(arrow, from, to, label)))]
   prove every at in 0..blocked.size { not best.is_within(clearance, blocked[at]) }
-  prove every at, node in @nodes { identical(node.frame, blocked[at]) }
-  prove every at, link in @links { identical(link.label, blocked[@nodes.size + at]) }
   link_through(arrow, from, to, best).trimmed(from, to)
 }
 
@@ -149,7 +147,13 @@ fn clear_places(label: Frame, bends: [Point], blocked: [Frame]) -> List<Frame> {
   usual = bends.map(bend => label.moved(bend)).filter(place => place.is_clear(clearance, blocked))
   if not usual.is_empty() { return usual }
   var slid = List<Frame>()
-  for direction in directions { slid.push(label.slid_clear(direction, clearance, blocked)) }
+  for direction in directions {
+    // Each slide ends in the clear, so any of them may be kept.
+    invariant every place in slid { place.is_clear(clearance, blocked) }
+
+    slid.push(label.slid_clear(direction, clearance, blocked))
+  }
+
   slid.sort_by(place => place.distance_to(label))
   limit = slid[0].distance_to(label) + max_extra_slide
   slid.filter(place => place.distance_to(label) <= limit)

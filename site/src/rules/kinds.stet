@@ -33,7 +33,6 @@ pub fn kinds_of(arrows: [Arrow]) -> Kinds {
   for depth in 0..reactions.size {
     // Two states are kept together unless `depth` events are enough to separate them.
     invariant keeps_alike_together(arrows, kinds) and keeps_together_within(arrows, kinds, depth)
-    invariant every state, _ in kinds { reactions.has(state) }
 
     finer = split(reactions, kinds)
     prove every a: StateId {
@@ -63,9 +62,6 @@ fn tabulated(arrows: [Arrow], events: [Text]) -> Reactions {
   var reactions = Reactions()
   for at, arrow in arrows {
     invariant every done in arrows[..at] { reactions.has(done.from) }
-    invariant every state, row in reactions {
-      (any other in arrows { other.from == state }) and is_row(arrows, state, events, row)
-    }
 
     if reactions.has(arrow.from) { continue }
     reactions[arrow.from] = row_for(arrows, arrow.from, events)
@@ -171,6 +167,7 @@ proof fn same_outlook(
 
   prove every event in events { agree_after(arrows, a, b, event, depth) }
 
+  // One may have silent arrows where the other has none, and so be alone in the table.
   kind_needs_a_sign(arrows, events, reactions, kinds, a)
   kind_needs_a_sign(arrows, events, reactions, kinds, b)
 }
@@ -187,15 +184,6 @@ proof fn kind_needs_a_sign(
   claim has_kind(reactions, kinds, state) == any event in events {
     react(arrows, state, event).reply() != Reply.silence
       or kinds.has(react(arrows, state, event).next(state))
-  }
-
-  if reactions.has(state) {
-    prove is_row(arrows, state, events, reactions[state])
-    prove every at, cell in outlook(reactions[state], kinds) {
-      events.has(events[at])
-        and cell.0 == react(arrows, state, events[at]).reply()
-        and cell.1 == kinds.get(react(arrows, state, events[at]).next(state))
-    }
   }
 }
 
