@@ -22,6 +22,7 @@ It's written in Stet, whose pages are experimental. It has only been tried in Ch
   event an arrow, or say that it's ignored on purpose.
 - **Look-alikes** offers the merges, and shows the events that tell any other two states apart.
 - **Scripts** highlights and replays each script, and exports them as a checklist or as CSV.
+  **Thorough** makes them try ignored events and catch wrong turns too.
 - **File** starts a new diagram, saves this one as JSON for **Open** to read, and has three examples.
 
 ## Where the brief was silent
@@ -29,7 +30,7 @@ It's written in Stet, whose pages are experimental. It has only been tried in Ch
 - **A conflict that can be reached holds up all the scripts** until it's resolved. No script could
   both cover its arrows and be sure to replay as written. Two identical arrows are a conflict too.
 - An event with no arrow gets no response, and the state stays as it is. Ignoring it on purpose only
-  clears its flag. Scripts don't send such events.
+  clears its flag, and has Thorough scripts send it. Ordinary scripts don't send such events.
 - Every arrow needs a response, since that's all that a tester can see. States' names don't count,
   so any two states with no arrows out are alike.
 - **An arrow is silent if its response is "no response",** whatever its capitals, extra spaces or
@@ -59,6 +60,27 @@ It's written in Stet, whose pages are experimental. It has only been tried in Ch
 - Scripts are at most 3, 8 or 200 steps long, as you choose, unless an arrow is farther from the
   start than that. None is redundant, but they may not be the fewest possible.
 
+## Thorough scripts
+
+The switch is off at first, and is remembered. With it on:
+
+- The scripts cover every reachable arrow, and send each event that a reachable state ignores on
+  purpose. Such a step expects "no response", and stays where it is. They never send a flagged event.
+  A mark for an event that's on no arrow isn't sent or counted.
+- **They catch every wrong turn that any script could.** In a wrong turn, one reachable arrow or ignored
+  event gives the right response, but always leads to one wrong state, among those that can be reached.
+  From there the feature follows the diagram. A script catches it if some step's response would differ.
+- The rest are listed by their right state and wrong state. Either the two are look-alikes, or it
+  would take a flagged event.
+- **Nothing is promised about several faults at once, or about states that the diagram lacks.**
+- A script is longer than you chose only if it alone sends or catches something that no shorter script
+  could. Each sends or catches something that no other does, but the total may not be the least possible.
+- **The limit is 30 reachable states and 20 events.** Beyond either, the page says so and shows the
+  ordinary scripts. Every event that's on an arrow counts, even if that arrow can't be reached.
+- A conflict that can be reached holds these up too, whatever the diagram's size.
+- An ignored step's number is on its state's box, where three or more in a row read "2–5". If a Long
+  script has more than fit, they end in "…". The replay names the step and its event beside the box.
+
 ## The drawing
 
 - **A label that the page places overlaps no box and no other label, and sits on its own arrow, near
@@ -67,6 +89,8 @@ It's written in Stet, whose pages are experimental. It has only been tried in Ch
   room, so spreading crowded boxes out brings their labels closer.
 - Boxes, and labels placed by hand, stay where they were put, even on top of each other. Such a label's
   place is measured from its arrow's states, so it goes along when one of them is moved.
+- **Nothing on a box hides an arrowhead.** A box's tags are inside its outline, and arrowheads are drawn
+  over the boxes, their knobs and the start's marker.
 - During a drag, the page moves only the labels on the dragged box's arrows and those in the way. The
   rest settle at the drop.
 - If saving an arrow pushes a label off the canvas, the view is refitted, unless you've panned or zoomed.
