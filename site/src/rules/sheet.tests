@@ -1,4 +1,5 @@
 import ./diagram { Spot }
+import ./moves { along, ignoring }
 import ./planner { plan }
 import ./sessions { Session }
 import ./tester { follow_checklist, follow_spreadsheet }
@@ -12,7 +13,7 @@ fn one_loop(event: Str, response: Str) -> Diagram {
 
 test "a checklist keeps labels that look like markup" {
   diagram = one_loop("<Enter>", "shows *")
-  expect checklist(diagram, [diagram.arrows]).lines() == [
+  expect checklist(diagram, [diagram.arrows.map(along)]).lines() == [
     "# Test scripts for Untitled feature",
     "",
     "## Script 1: Idle → Idle",
@@ -25,8 +26,19 @@ test "a checklist keeps labels that look like markup" {
 
 test "a spreadsheet keeps commas and quotes, and doesn't run formulas" {
   diagram = one_loop("=1+1", `says "hi", twice`)
-  expect csv.rows(spreadsheet(diagram, [diagram.arrows]), ',')[1]
+  expect csv.rows(spreadsheet(diagram, [diagram.arrows.map(along)]), ',')[1]
     == ["1", "1", "Idle", "'=1+1", `says "hi", twice`, "Idle", ""]
+}
+
+test "a checklist marks an ignored step but not a silent arrow, and a spreadsheet keeps its columns" {
+  diagram = one_loop("wait", "no response")
+  script: Walk = [along(diagram.arrows[0]), ignoring(1, "pay")]
+  expect checklist(diagram, [script]).lines()[6..] == [
+    "1. [ ] Send “wait”. Expect “no response”, and to be in Idle.",
+    "2. [ ] Send “pay”. It's ignored on purpose. Expect “no response”, and to be in Idle.",
+  ]
+
+  expect spreadsheet(diagram, [script]).lines()[2] == "1,2,Idle,pay,no response,Idle,"
 }
 
 test "both exports replay on whatever is drawn, and cover all that can be reached" (
@@ -35,6 +47,7 @@ test "both exports replay on whatever is drawn, and cover all that can be reache
   diagram = session.diagram()
   start = diagram.start else return
   :scripts(scripts) = plan(diagram.arrows, start, each(3, 200)) else return
-  follow_checklist(diagram, checklist(diagram, scripts))
-  follow_spreadsheet(diagram, spreadsheet(diagram, scripts))
+  walks = scripts.map(script => script.map(along))
+  follow_checklist(diagram, checklist(diagram, walks))
+  follow_spreadsheet(diagram, spreadsheet(diagram, walks))
 }

@@ -2,7 +2,8 @@
 import json { Json }
 import storage
 import ../rules/machine { StateId }
-import ../rules/planner { Plan, Script, is_covered, plan }
+import ../rules/moves { Walk, along }
+import ../rules/planner { Plan, plan }
 import ./document
 
 const step_time = 1.4s
@@ -24,14 +25,15 @@ pub live planned: Plan = if document.start is some(start) {
   :scripts([])
 }
 
-pub live all: List<Script> = if @planned is :scripts(scripts) { scripts } else { [] }
-pub live covered_count = document.arrows.count(arrow => is_covered(@all, arrow))
+pub live all: List<Walk> = if @planned is :scripts(scripts) { scripts.map(script => script.map(along)) } else { [] }
+
+pub live covered_count = Set.of(@all.flat_map(script => script.filter_map(move => move.arrow))).size
 
 var chosen_index: Int? = 0
 
 // If an edit leaves too few scripts for the chosen one, the first is opened.
 pub live open_index: Int? = @chosen_index.map(index => if index < @all.size { index } else { 0 })
-pub live open: Script = if @open_index is some(index) { @all.get(index) else [] } else { [] }
+pub live open: Walk = if @open_index is some(index) { @all.get(index) else [] } else { [] }
 
 pub var steps_taken = 0
 pub var is_playing = false

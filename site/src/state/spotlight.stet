@@ -1,5 +1,6 @@
 // Which of the side panel's tabs is open, and what that highlights on the diagram.
-import ../rules/machine { Arrow, ArrowId, Reaction, StateId, arrows_for }
+import ../rules/machine { ArrowId, Reaction, StateId, arrows_for }
+import ../rules/moves { Move, along }
 import ./analysis
 import ./comparison
 import ./document
@@ -51,9 +52,9 @@ fn problem_marks() -> Marks {
 fn script_marks() -> Marks {
   var found = conflict_marks()
   if scripts.open.is_empty() { return found }
-  for at, arrow in scripts.open { found.add_step(arrow, "{at + 1}", :first) }
-  if scripts.open.get(scripts.steps_taken - 1) is some(arrow) {
-    found.arrows[arrow.id].is_current = true
+  for at, move in scripts.open { found.add_step(move, "{at + 1}", :first) }
+  if scripts.open.get(scripts.steps_taken - 1) is some(move) and move.arrow is some(id) {
+    found.arrows[id].is_current = true
   }
 
   if scripts.reached is some(state) {
@@ -75,13 +76,13 @@ fn comparison_marks() -> Marks {
 
 fn Marks.add_trail(edit self, reactions: [Reaction], letter: Str, tone: Tone) {
   for at, reaction in reactions {
-    if reaction is :follows(arrow) { @add_step(arrow, "{letter}{at + 1}", tone) }
+    if reaction is :follows(arrow) { @add_step(along(arrow), "{letter}{at + 1}", tone) }
   }
 }
 
-fn Marks.add_step(edit self, arrow: Arrow, name: Str, tone: Tone) {
-  @arrows.get_or_insert(arrow.id, Mark { tone }).steps.push(name)
-  for state in [arrow.from, arrow.to] {
+fn Marks.add_step(edit self, move: Move, name: Str, tone: Tone) {
+  if move.arrow is some(id) { @arrows.get_or_insert(id, Mark { tone }).steps.push(name) }
+  for state in [move.from, move.to] {
     if not @states.has(state) { @states[state] = Mark { tone } }
   }
 }

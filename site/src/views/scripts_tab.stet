@@ -3,7 +3,7 @@ import icons { Icon }
 import extra/data_table
 import widgets/menus
 import ../rules/machine { Arrow }
-import ../rules/planner { Script }
+import ../rules/moves { Walk }
 import ../rules/sheet { Step, steps_of, title_of }
 import ../state/document
 import ../state/scripts { Length }
@@ -75,7 +75,7 @@ view ExportMenu() {
   </menus.Menu>
 }
 
-view ScriptCard(index: Int, script: Script) {
+view ScriptCard(index: Int, script: Walk) {
   is_open = scripts.open_index == index
 
   <li class="script" class.open={is_open}>
