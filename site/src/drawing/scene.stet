@@ -48,8 +48,8 @@ pub fn Scene.new(diagram: Diagram) -> Scene {
     scene.links.push(link_through(arrow, from, to, label).trimmed(from, to))
   }
 
-  // A label may come right up to a box's tag or to the start's marker, but shouldn't hide it.
-  var trimmings = scene.nodes.map(node => node.tag().padded(-clearance))
+  // A label may come right up to the start's marker, but shouldn't hide it.
+  var trimmings = List<Frame>()
   if diagram.start is some(start) {
     trimmings.push(start_marker(frames[start]).padded(-clearance))
   }
@@ -82,13 +82,6 @@ pub spec fn Scene.leaves_clear(self, link: Link) -> Bool {
 
 pub fn Scene.node(self, id: StateId) -> Node? { @nodes.first_where(node => node.id == id) }
 pub fn Scene.link(self, id: ArrowId) -> Link? { @links.first_where(link => link.id == id) }
-
-// Where a box's tag goes, if it has unhandled events. It keeps clear of the middle of the edge,
-// where an arrow is likely to come in.
-pub fn Node.tag(self) -> Frame {
-  x = max(@frame.center.x + 51.0, @frame.right() - 32.0)
-  Frame { center: Point { x, y: @frame.top() - 1.0 }, width: 84.0, height: 19.0 }
-}
 
 // The topmost box that's at this point, or very near it.
 pub fn Scene.node_at(self, point: Point) -> Node? {

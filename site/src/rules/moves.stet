@@ -10,7 +10,13 @@ pub data Move { from: StateId, event: Text, response: Text, to: StateId, arrow: 
 pub type Walk = List<Move>
 
 pub fn along(arrow: Arrow) -> Move {
-  Move { from: arrow.from, event: arrow.event, response: arrow.response, to: arrow.to, arrow: arrow.id }
+  Move {
+    from: arrow.from,
+    event: arrow.event,
+    response: arrow.response,
+    to: arrow.to,
+    arrow: arrow.id,
+  }
 }
 
 pub fn ignoring(state: StateId, event: Str) -> Move {

@@ -11,6 +11,31 @@ pub fn arrows_of(rows: [(Int, Str, Str, Int)]) -> List<Arrow> {
   arrows
 }
 
+// Each row is a state, an event, a response and the next state.
+pub const subscription: List<(Str, Str, Str, Str)> = [
+  ("Visitor", "sign up", "welcome email", "Trial"),
+  ("Trial", "add card", "card saved", "Trial"),
+  ("Trial", "payment ok", "invoice sent", "Active"),
+  ("Trial", "cancel", "goodbye email", "Closed"),
+  ("Trial", "payment fails", "warning email", "Past due"),
+  ("Active", "payment ok", "invoice sent", "Active"),
+  ("Active", "payment fails", "warning email", "Past due"),
+  ("Active", "pause", "pause confirmed", "Paused"),
+  ("Active", "cancel", "end date shown", "Ending"),
+  ("Active", "add card", "card saved", "Active"),
+  ("Paused", "resume", "welcome back", "Active"),
+  ("Paused", "cancel", "goodbye email", "Closed"),
+  ("Past due", "payment ok", "invoice sent", "Active"),
+  ("Past due", "payment fails", "access blocked", "Suspended"),
+  ("Past due", "add card", "card saved", "Past due"),
+  ("Past due", "cancel", "goodbye email", "Closed"),
+  ("Suspended", "payment ok", "invoice sent", "Active"),
+  ("Suspended", "period ends", "goodbye email", "Closed"),
+  ("Ending", "resume", "welcome back", "Active"),
+  ("Ending", "period ends", "goodbye email", "Closed"),
+  ("Closed", "sign up", "welcome back", "Active"),
+]
+
 // A generated arrow. There are few states and labels, so that arrows often meet and agree.
 pub type SmallState = Int where 0 <= it < 5
 pub type SmallEvent = a | b | c

@@ -25,7 +25,11 @@ pub live planned: Plan = if document.start is some(start) {
   :scripts([])
 }
 
-pub live all: List<Walk> = if @planned is :scripts(scripts) { scripts.map(script => script.map(along)) } else { [] }
+pub live all: List<Walk> = if @planned is :scripts(scripts) {
+  scripts.map(script => script.map(along))
+} else {
+  []
+}
 
 pub live covered_count = Set.of(@all.flat_map(script => script.filter_map(move => move.arrow))).size
 

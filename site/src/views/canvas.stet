@@ -5,7 +5,7 @@ import ../drawing/geometry { Point }
 import ../state/camera
 import ../state/dragging
 import ../state/editor
-import ./shapes { ArrowLabel, ArrowLine, Outline, StateBox }
+import ./shapes { ArrowHead, ArrowLabel, ArrowLine, Outline, StateBox }
 import ./tools { Tools }
 
 pub view Canvas() {
@@ -30,6 +30,8 @@ pub view Canvas() {
       <g transform="translate({camera.place.x} {camera.place.y}) scale({camera.place.scale})">
         for link in dragging.drawn.links { <ArrowLine link={link}/> }
         for node in dragging.drawn.nodes { <StateBox node={node}/> }
+        // The heads go over the boxes, so that nothing on a box can hide one.
+        for link in dragging.drawn.links { <ArrowHead link={link}/> }
         for link in dragging.drawn.links { <ArrowLabel link={link}/> }
         if dragging.drag is some(drag) and drag.grip is :handle(_) {
           <PulledArrow from={drag.from} to={drag.to}/>

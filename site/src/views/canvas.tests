@@ -30,7 +30,7 @@ test "an arrow's line spans the gap between its boxes, and its head is at the on
   from = tab.bounding_box(css("[aria-label='State Basket'] > rect"))
   to = tab.bounding_box(css("[aria-label='State Awaiting payment'] > rect"))
   line = tab.bounding_boxes(css(".arrow.tone-first .line"))[0]
-  head = tab.bounding_boxes(css(".arrow.tone-first .head"))[0]
+  head = tab.bounding_boxes(css(".head.tone-first"))[0]
   expect (line.x - from.x - from.width).abs() < 3.0 and (line.x + line.width - to.x).abs() < 8.0
   expect (head.x + head.width - to.x).abs() < 3.0 and head.width < 15.0
 }

@@ -11,7 +11,7 @@ text { text-anchor: middle; dominant-baseline: central; fill: var(--foreground);
 .start { fill: var(--ink); }
 
 .line { fill: none; stroke: var(--line); stroke-width: 1.6; }
-.head { fill: var(--line); }
+.head { fill: var(--line); pointer-events: none; }
 
 .label > rect { fill: var(--paper); stroke: var(--dot); }
 .event { font-size: 13px; font-weight: 600; }
@@ -56,13 +56,15 @@ rect, .line, .head { transition: fill 0.2s, stroke 0.2s; }
 }
 
 .arrow:not(.tone-plain) .line { stroke: var(--tone); stroke-width: 3; }
-.arrow:not(.tone-plain) .head { fill: var(--tone); stroke: var(--tone); stroke-width: 2; }
+.head:not(.tone-plain) { fill: var(--tone); stroke: var(--tone); stroke-width: 2; }
 
 .state.current > rect, .label.current > rect { fill: var(--tone); }
 .current > text { fill: var(--card); }
 
 .tag rect { fill: var(--tone); stroke: var(--paper); stroke-width: 1.5; }
 .tag text { fill: var(--card); font-size: 11px; font-weight: 700; }
+.slim rect { stroke-width: 1; }
+.slim text { font-size: 10px; }
 
 /* One dash of no length has only its round caps, which make a dot that slides along the arrow. */
 .traveler {

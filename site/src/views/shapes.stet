@@ -9,6 +9,10 @@ import ../state/dragging
 import ../state/editor { Piece }
 import ../state/spotlight { Mark }
 
+// A box's tags are inside its outline, since an arrow may come in anywhere round it.
+const box_tag_height = 13.0
+const box_tag_inset = 2.0
+
 pub view StateBox(node: Node) {
   live mark = spotlight.marks.states.get(node.id) else Mark {}
   live gap_count = analysis.gaps_by_state.get(node.id)?.size else 0
@@ -30,11 +34,11 @@ pub view StateBox(node: Node) {
     <Lines class="name" lines={@name} font={:state} x={frame.center.x} y={frame.center.y}/>
     if document.start == node.id { <StartMarker frame={frame}/> }
     if @gap_count > 0 {
-      <Tag
+      <BoxTag
         class="tone-gap"
         text="{@gap_count} unhandled"
-        x={node.tag().center.x}
-        y={node.tag().center.y}
+        x={frame.center.x}
+        top={frame.bottom() - box_tag_height - box_tag_inset}
       />
     }
     <Handle node={node}/>
@@ -67,9 +71,14 @@ pub view ArrowLine(link: Link) {
   <g class="arrow tone-{@mark.tone.name}" on.pointerdown={dragging.touch(:label(link.id))}>
     <path class="reach" d={@path}/>
     <path class="line" d={@path}/>
-    <path class="head" d={link.curve.arrowhead()}/>
     if @mark.is_current { <path class="traveler" d={@path} pathLength="1"/> }
   </g>
+}
+
+pub view ArrowHead(link: Link) {
+  live mark = spotlight.marks.arrows.get(link.id) else Mark {}
+
+  <path class="head tone-{@mark.tone.name}" d={link.curve.arrowhead()}/>
 }
 
 pub view ArrowLabel(link: Link) {
@@ -140,10 +149,20 @@ view Selectable(piece: Piece, frame: Frame, children: view(), ...g) {
   </g>
 }
 
-// A small pill on the edge of a box or a label.
-view Tag(text: Str, x: F64, y: F64, ...g) {
+// A slim pill that fits between a box's name and its edge.
+view BoxTag(text: Str, x: F64, top: F64, ...g) {
+  width = F64(text.char_count()) * 5.6 + 12.0
+  <g class="tag slim" transform="translate({x} {top})" ...>
+    <rect x={-width / 2.0} width={width} height={box_tag_height} rx={box_tag_height / 2.0}/>
+    <text y={box_tag_height / 2.0}>{text}</text>
+  </g>
+}
+
+// A small pill on the edge of a label.
+view Tag(text: Str, x: F64, y: F64) {
   width = max(19.0, F64(text.char_count()) * 6.0 + 12.0)
-  <g class="tag" transform="translate({x} {y})" ...>
+
+  <g class="tag" transform="translate({x} {y})">
     <rect x={-width / 2.0} y="-9.5" width={width} height="19" rx="9.5"/>
     <text>{text}</text>
   </g>

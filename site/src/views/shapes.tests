@@ -2,36 +2,14 @@ import test_tabs { BrowserTab, css, open_tab }
 import ../drawing/geometry { Point }
 import ../rules/diagram { Diagram, Spot }
 import ../rules/diagram_file
+import ../rules/samples { subscription }
 import ./steps { draw }
 
 with test_tabs
 
 fn open_subscription() -> BrowserTab {
   tab = open_tab("/")
-  draw(tab, [
-    ("Visitor", "sign up", "welcome email", "Trial"),
-    ("Trial", "add card", "card saved", "Trial"),
-    ("Trial", "payment ok", "invoice sent", "Active"),
-    ("Trial", "cancel", "goodbye email", "Closed"),
-    ("Trial", "payment fails", "warning email", "Past due"),
-    ("Active", "payment ok", "invoice sent", "Active"),
-    ("Active", "payment fails", "warning email", "Past due"),
-    ("Active", "pause", "pause confirmed", "Paused"),
-    ("Active", "cancel", "end date shown", "Ending"),
-    ("Active", "add card", "card saved", "Active"),
-    ("Paused", "resume", "welcome back", "Active"),
-    ("Paused", "cancel", "goodbye email", "Closed"),
-    ("Past due", "payment ok", "invoice sent", "Active"),
-    ("Past due", "payment fails", "access blocked", "Suspended"),
-    ("Past due", "add card", "card saved", "Past due"),
-    ("Past due", "cancel", "goodbye email", "Closed"),
-    ("Suspended", "payment ok", "invoice sent", "Active"),
-    ("Suspended", "period ends", "goodbye email", "Closed"),
-    ("Ending", "resume", "welcome back", "Active"),
-    ("Ending", "period ends", "goodbye email", "Closed"),
-    ("Closed", "sign up", "welcome back", "Active"),
-  ])
-
+  draw(tab, subscription)
   tab
 }
 
@@ -64,9 +42,27 @@ test "no label hides another in an ordinary diagram, even after one is dropped o
   pause = "[aria-label='pause from Active to Paused'] > rect"
   sign_up = "[aria-label='sign up from Visitor to Trial'] > rect"
   (boxes, target) = (frames_of(tab, ".state > rect"), frames_of(tab, sign_up)[0])
-  tab.drag(css(pause), css(sign_up))
+
+  // `drag` aims off center if a label's words cover its middle, which depends on the zoom.
+  corner = Point { x: canvas.left(), y: canvas.top() }
+  (from, to) = (frames_of(tab, pause)[0].center.minus(corner), target.center.minus(corner))
+  tab.point_at(css("#canvas"), from.x, from.y)
+  tab.pointer_down()
+  tab.point_at(css("#canvas"), to.x, to.y)
+  tab.pointer_up()
   expect frames_of(tab, pause)[0].center.minus(target.center).length() <= 2.0
   expect overlapping_pairs(tab) == 0 and frames_of(tab, ".state > rect") == boxes
+}
+
+test "no tag on a box touches an arrowhead, not even that of Trial's loop" {
+  set_time_limit(180s)
+  tab = open_subscription()
+  (tags, heads) = (frames_of(tab, ".state .tag rect"), frames_of(tab, ".head"))
+  expect tags.size == 8 and heads.size == 21
+  for tag in tags { expect not heads.any(head => head.overlaps(tag)) }
+
+  // What's later in the drawing is on top, so a knob or the start's marker is under the heads.
+  expect tab.count(css(".state ~ .head")) == 21 and tab.count(css(".head ~ .state")) == 0
 }
 
 test "events that differ only at their ends can be told apart on the drawing" {
