@@ -47,6 +47,29 @@ pub fn gaps(diagram: Diagram) -> List<Trigger> {
   found
 }
 
+// The events that some state has no arrow for, and ignores on purpose. Each is spelled as it is on
+// the arrows, so a mark for an event that's on no arrow is left out.
+pub fn ignored(diagram: Diagram) -> List<Trigger> {
+  claim every trigger: Trigger { result.has(trigger) == is_ignored(diagram, trigger) }
+
+  events = diagram.events()
+  keys = events.map(event => name_key(event))
+  var found = List<Trigger>()
+  for id, state in diagram.states {
+    unmarked = not_ignored(state, events, keys)
+    found.extend(unhandled(diagram.arrows, id, events.filter(event => not unmarked.has(event))))
+  }
+
+  found
+}
+
+pub spec fn is_ignored(diagram: Diagram, trigger: Trigger) -> Bool {
+  diagram.states.get(trigger.state) is some(state)
+    and state.ignores(trigger.event)
+    and react(diagram.arrows, trigger.state, trigger.event) is :unhandled
+    and any arrow in diagram.arrows { arrow.event == trigger.event }
+}
+
 fn not_ignored(state: State, events: [Text], keys: [Text?]) -> List<Text> {
   proved require keys.size == events.size and every at, key in keys { key == name_key(events[at]) }
   claim every event in result { events.has(event) and not state.ignores(event) }

@@ -1,3 +1,4 @@
+import ./diagram { Spot }
 import ./examples { Example }
 import ./planner { plan }
 import ./samples { Sketch, arrows_of, sketched }
@@ -84,4 +85,15 @@ test "silent arrows that lead to no response are like no arrows at all" {
   ])
 
   expect alike_groups(arrows, [1, 2, 3, 4, 5]) == [[1, 2, 3]]
+}
+
+test "an ignored event is spelled as its arrow is, and isn't listed while it has no arrow" {
+  var diagram = Diagram()
+  for name in ["Open", "Paid"] { _ = diagram.add_state(name, Spot { x: 0, y: 0 }) }
+  pay = diagram.connect("Open", "pay", "receipt", "Paid")
+  diagram.set_ignored(2, "PAY", true)
+  diagram.set_ignored(2, "refund", true)
+  expect ignored(diagram) == [Trigger { state: 2, event: "pay" }]
+  diagram.remove_arrow(pay)
+  expect ignored(diagram).is_empty()
 }
