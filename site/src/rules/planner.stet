@@ -44,10 +44,7 @@ pub fn plan(arrows: [Arrow], start: StateId, max_steps: Size) -> Plan {
   }
 
   routes = routes_from(arrows, start)
-  for arrow in arrows {
-    route = routes.get(arrow.from) else continue
-    if react(arrows, arrow.from, arrow.event) is :conflict { return :blocked(route + [arrow]) }
-  }
+  if route_to_conflict(arrows, routes) is some(route) { return :blocked(route) }
 
   prove every route: List<Arrow> {
     if is_route(arrows, start, route) {
@@ -58,6 +55,16 @@ pub fn plan(arrows: [Arrow], start: StateId, max_steps: Size) -> Plan {
   }
 
   :scripts(without_spares(cover(arrows, start, routes, max_steps)))
+}
+
+// One of these routes, carried on along an arrow that's in a conflict.
+pub fn route_to_conflict(arrows: [Arrow], routes: Map<StateId, List<Arrow>>) -> List<Arrow>? {
+  for arrow in arrows {
+    route = routes.get(arrow.from) else continue
+    if react(arrows, arrow.from, arrow.event) is :conflict { return route + [arrow] }
+  }
+
+  none
 }
 
 // Each script heads for the farthest arrow that's still untested, so the first tells the longest

@@ -1,4 +1,5 @@
 // Small machines for the tests of the rules.
+import ./diagram { Diagram, Spot }
 import ./machine { Arrow }
 
 // Each row is a state, an event, a response and the next state. Arrows are numbered from 1.
@@ -11,7 +12,28 @@ pub fn arrows_of(rows: [(Int, Str, Str, Int)]) -> List<Arrow> {
   arrows
 }
 
-// Each row is a state, an event, a response and the next state.
+// The same with states by name. The first is the start.
+pub fn diagram_of(rows: [(Str, Str, Str, Str)]) -> Diagram {
+  var diagram = Diagram()
+  for (from, event, response, to) in rows {
+    for name in [from, to] {
+      count = diagram.states.size
+      at = Spot { x: i32(count % 5 * 340), y: i32(count / 5 * 240) }
+      if diagram.state_named(name) is none { _ = diagram.add_state(name, at) }
+    }
+
+    diagram.connect(from, event, response, to)
+  }
+
+  diagram
+}
+
+// Each state ticks on to the next, and the last completes a lap.
+pub fn ring(size: Int) -> Diagram {
+  rows = List.filled_by(size, n => ("S{n}", if n + 1 == size { "lap" } else { "tick" }, "S{(n + 1) % size}"))
+  diagram_of(rows.map(row => (row.0[..], "next", row.1[..], row.2[..])))
+}
+
 pub const subscription: List<(Str, Str, Str, Str)> = [
   ("Visitor", "sign up", "welcome email", "Trial"),
   ("Trial", "add card", "card saved", "Trial"),

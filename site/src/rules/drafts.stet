@@ -1,0 +1,156 @@
+// Packs faults into few steps. Nothing here decides which faults count as caught.
+import ./faults { Fault }
+import ./grid { Cell, Grid, Path, Row, max_events, max_states }
+
+// How many of the nearest cells are weighed for each leg. More would be slower, and no shorter.
+const cells_weighed = 3
+
+// A fault that can be exposed, and the shortest script that does it.
+pub data Goal { fault: Fault, shortest: Path }
+
+// The pieces that scripts are put together from.
+pub type Legs {
+  // From each state, the shortest way to send each cell, with the nearest first.
+  approaches: List<List<Path>>,
+  // The steps that tell an expected state from an actual one. It's empty if there are none.
+  checks: List<List<Path>>,
+}
+
+pub fn Legs.new(grid: Grid) -> Legs {
+  cells = grid.sendable()
+  approaches = List.filled_by(max_states, here => cells
+    .filter_map(cell => Fault { from: cell.from, event: cell.event, to: none }.shortest_exposure(grid, here, here))
+    .sorted_by(path => path.size))
+
+  harmless = Fault { from: 0, event: 0, to: grid.cells[0][0].to }
+  checks = List.filled_by(max_states, expected => List.filled_by(max_states, actual => {
+    harmless.shortest_exposure(grid, expected, actual) else []
+  }))
+
+  Legs { approaches, checks }
+}
+
+// Scripts of at most `room` steps that expose all these goals, which each have to fit in that. A
+// script heads for the farthest goal that's left, and goes on by whichever leg exposes the most
+// faults for each of its steps.
+pub fn drafts(grid: Grid, legs: Legs, goals: [Goal], room: Int) -> List<Path> {
+  var hunt = Hunt(goals), scripts = List<Path>()
+  for goal in goals.sorted_by(goal => -goal.shortest.size) {
+    if not hunt.waiting[goal.fault.from][goal.fault.event].has(goal.fault) { continue }
+    var script = copy goal.shortest
+    hunt.follow(grid, script)
+    while hunt.best_leg(grid, legs, end_of(script), room - script.size) is some(leg) {
+      hunt.follow(grid, leg)
+      script.extend(leg)
+    }
+
+    hunt.start_over()
+    scripts.push(script)
+  }
+
+  trimmed(grid, goals, scripts)
+}
+
+fn end_of(script: [Cell]) -> Row { script.last()?.to else 0 }
+
+// The faults that haven't been exposed yet. A feature that has one is either `astray`, in some
+// other state than the script expects, or `waiting` for the script to send its cell.
+type Hunt { waiting: List<List<List<Fault>>>, astray: List<(Fault, Row)> = [] }
+
+fn Hunt.new(goals: [Goal]) -> Hunt {
+  var hunt = Hunt { waiting: List.filled(max_states, List.filled(max_events, List<Fault>())) }
+  for goal in goals { hunt.wait_for(goal.fault) }
+  hunt
+}
+
+fn Hunt.wait_for(edit self, fault: Fault) { @waiting[fault.from][fault.event].push(fault) }
+
+fn Hunt.start_over(edit self) {
+  for (fault, _) in @astray.take() { @wait_for(fault) }
+}
+
+fn Hunt.follow(edit self, grid: Grid, leg: [Cell]) {
+  for step in leg {
+    woken = @waiting[step.from][step.event].take().map(fault => (fault, step.from))
+    for (fault, actual) in @astray.take() + woken {
+      next = fault.after(grid, actual, step) else continue
+      if next == step.to { @wait_for(fault) } else { @astray.push((fault, next)) }
+    }
+  }
+}
+
+// It's none if no leg that fits would expose anything.
+fn Hunt.best_leg(self, grid: Grid, legs: Legs, here: Row, room: Int) -> Path? {
+  options = @options(legs, here, room)
+  yields = options.map(leg => F64(@exposed_count(grid, here, leg)) / F64(leg.size))
+  best = try yields.max()
+  if best == 0.0 { none } else { options[try yields.find(best)] }
+}
+
+// The legs that check on a feature that's astray, or that send a nearby cell and then check on it.
+fn Hunt.options(self, legs: Legs, here: Row, room: Int) -> List<Path> {
+  var options = List<Path>(), weighed = 0
+  for (_, actual) in @astray {
+    check = legs.checks[here][actual]
+    if 0 < check.size <= room and not options.has(check) { options.push(check) }
+  }
+
+  for approach in legs.approaches[here] {
+    if approach.size > room or weighed == cells_weighed { break }
+    cell = approach.last() else continue
+    known = options.size
+    for fault in @waiting[cell.from][cell.event] {
+      leg = approach + legs.checks[cell.to][fault.to else cell.to]
+      if leg.size <= room { options.push_unique(leg) }
+    }
+
+    if options.size > known { weighed += 1 }
+  }
+
+  options
+}
+
+fn Hunt.exposed_count(self, grid: Grid, here: Row, leg: [Cell]) -> Int {
+  var count = @astray.count(((fault, actual)) => fault.exposed_after(grid, actual, leg) is not none)
+  for at, step in leg {
+    if leg[..at].has(step) { continue }
+    count += @waiting[step.from][step.event]
+      .count(fault => fault.exposed_after(grid, step.from, leg[at..]) is not none)
+  }
+
+  count
+}
+
+// Cuts each script off after its last step that exposes something that no other script does, and
+// drops one that has no such step.
+fn trimmed(grid: Grid, goals: [Goal], scripts: [Path]) -> List<Path> {
+  exposed = scripts.map(script => exposures(grid, goals, script))
+  var times_exposed = List.filled(goals.size, 0), kept = List<Path>()
+  for found in exposed {
+    for (goal, _) in found { times_exposed[goal] += 1 }
+  }
+
+  for at, script in scripts {
+    needed = exposed[at].filter(((goal, _)) => times_exposed[goal] == 1).map(((_, steps)) => steps).max() else 0
+    for (goal, steps) in exposed[at] {
+      if steps > needed { times_exposed[goal] -= 1 }
+    }
+
+    if needed > 0 { kept.push(script[..needed]) }
+  }
+
+  kept
+}
+
+// The place of each goal that a script exposes, and how many steps that takes.
+pub fn exposures(grid: Grid, goals: [Goal], script: [Cell]) -> List<(Int, Int)> {
+  // Most faults are in cells that the script never sends.
+  var is_sent = [[false; max_events]; max_states], found = List<(Int, Int)>()
+  for step in script { is_sent[step.from][step.event] = true }
+  for at, goal in goals {
+    if not is_sent[goal.fault.from][goal.fault.event] { continue }
+    if goal.fault.exposed_after(grid, 0, script) is some(steps) { found.push((at, steps)) }
+  }
+
+  found
+}
