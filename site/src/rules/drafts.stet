@@ -18,9 +18,16 @@ pub type Legs {
 
 pub fn Legs.new(grid: Grid) -> Legs {
   cells = grid.sendable()
-  approaches = List.filled_by(max_states, here => cells
-    .filter_map(cell => Fault { from: cell.from, event: cell.event, to: none }.shortest_exposure(grid, here, here))
-    .sorted_by(path => path.size))
+  approaches = List.filled_by(
+    max_states,
+    here => cells
+      .filter_map(
+        cell => Fault { from: cell.from, event: cell.event, to: none }.shortest_exposure(
+          grid, here, here,
+        )
+      )
+      .sorted_by(path => path.size),
+  )
 
   harmless = Fault { from: 0, event: 0, to: grid.cells[0][0].to }
   checks = List.filled_by(max_states, expected => List.filled_by(max_states, actual => {
@@ -82,7 +89,7 @@ fn Hunt.follow(edit self, grid: Grid, leg: [Cell]) {
 // It's none if no leg that fits would expose anything.
 fn Hunt.best_leg(self, grid: Grid, legs: Legs, here: Row, room: Int) -> Path? {
   options = @options(legs, here, room)
-  yields = options.map(leg => F64(@exposed_count(grid, here, leg)) / F64(leg.size))
+  yields = options.map(leg => F64(@exposed_count(grid, leg)) / F64(leg.size))
   best = try yields.max()
   if best == 0.0 { none } else { options[try yields.find(best)] }
 }
@@ -110,12 +117,13 @@ fn Hunt.options(self, legs: Legs, here: Row, room: Int) -> List<Path> {
   options
 }
 
-fn Hunt.exposed_count(self, grid: Grid, here: Row, leg: [Cell]) -> Int {
+fn Hunt.exposed_count(self, grid: Grid, leg: [Cell]) -> Int {
   var count = @astray.count(((fault, actual)) => fault.exposed_after(grid, actual, leg) is not none)
   for at, step in leg {
     if leg[..at].has(step) { continue }
-    count += @waiting[step.from][step.event]
-      .count(fault => fault.exposed_after(grid, step.from, leg[at..]) is not none)
+    count += @waiting[step.from][step.event].count(
+      fault => fault.exposed_after(grid, step.from, leg[at..]) is not none
+    )
   }
 
   count
@@ -131,7 +139,11 @@ fn trimmed(grid: Grid, goals: [Goal], scripts: [Path]) -> List<Path> {
   }
 
   for at, script in scripts {
-    needed = exposed[at].filter(((goal, _)) => times_exposed[goal] == 1).map(((_, steps)) => steps).max() else 0
+    needed = exposed[at]
+        .filter(((goal, _)) => times_exposed[goal] == 1)
+        .map(((_, steps)) => steps)
+        .max()
+      else 0
     for (goal, steps) in exposed[at] {
       if steps > needed { times_exposed[goal] -= 1 }
     }

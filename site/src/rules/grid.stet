@@ -57,7 +57,12 @@ fn move_for(arrows: [Arrow], ignored: [Trigger], state: StateId, event: Str) -> 
 
 fn cell_for(arrows: [Arrow], states: [StateId], from: Row, event: Column, move: Move?) -> Cell {
   sent = move else return Cell { from, event, reply: none, to: from, may_send: false }
-  reply = if name_key(sent.response) == name_key(no_response) { none } else { arrows.find_where(arrow => arrow.response == sent.response) }
+  reply = if name_key(sent.response) == name_key(no_response) {
+    none
+  } else {
+    arrows.find_where(arrow => arrow.response == sent.response)
+  }
+
   to = states.find(sent.to) else panic("no arrow leads out of the states that can be reached")
   Cell { from, event, reply, to, may_send: true }
 }

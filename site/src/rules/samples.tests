@@ -30,7 +30,10 @@ pub fn diagram_of(rows: [(Str, Str, Str, Str)]) -> Diagram {
 
 // Each state ticks on to the next, and the last completes a lap.
 pub fn ring(size: Int) -> Diagram {
-  rows = List.filled_by(size, n => ("S{n}", if n + 1 == size { "lap" } else { "tick" }, "S{(n + 1) % size}"))
+  rows = List.filled_by(
+    size,
+    n => ("S{n}", if n + 1 == size { "lap" } else { "tick" }, "S{(n + 1) % size}"),
+  )
   diagram_of(rows.map(row => (row.0[..], "next", row.1[..], row.2[..])))
 }
 

@@ -1,9 +1,13 @@
 // The diagram's test scripts, and how far the open one has been replayed.
 import json { Json }
 import storage
-import ../rules/machine { StateId }
+import ../rules/machine { Arrow, StateId }
+import ../rules/misses { Miss, misses }
 import ../rules/moves { Walk, along }
 import ../rules/planner { Plan, plan }
+import ../rules/thorough { Suite, ThoroughPlan, plan_thorough }
+import ./analysis
+import ./comparison
 import ./document
 
 const step_time = 1.4s
@@ -19,19 +23,50 @@ Length is Json
 live saved_length = storage.slot("script_length", Length.medium)
 pub live length: Length = @saved_length.value
 
-pub live planned: Plan = if document.start is some(start) {
+live saved_switch = storage.slot("thorough", false)
+pub live is_thorough: Bool = @saved_switch.value
+
+live ordinary: Plan = if document.start is some(start) {
   plan(document.arrows, start, @length.max_steps)
 } else {
   :scripts([])
 }
 
-pub live all: List<Walk> = if @planned is :scripts(scripts) {
+live thorough: ThoroughPlan? = if @is_thorough and document.start is some(start) {
+  plan_thorough(document.arrows, analysis.ignored, start, @length.max_steps)
+} else {
+  none
+}
+
+pub live is_too_large = @thorough is some(:too_large)
+
+// The Thorough scripts, if those are the ones that are shown.
+pub live suite: Suite? = if @thorough is some(:ready(found)) { found } else { none }
+
+// An arrow of the conflict that's holding up the scripts.
+pub live blocker: Arrow? = match @thorough {
+  some(:ready(_)) => none
+  some(:blocked(route)) => route.last()
+  else => if @ordinary is :blocked(route) { route.last() } else { none }
+}
+
+pub live all: List<Walk> = if @suite is some(suite) {
+  suite.scripts
+} else if @ordinary is :scripts(scripts) {
   scripts.map(script => script.map(along))
 } else {
   []
 }
 
-pub live covered_count = Set.of(@all.flat_map(script => script.filter_map(move => move.arrow))).size
+live sent = Set.of(@all.flatten()).keys()
+pub live covered_count = @sent.count(move => move.arrow is not none)
+pub live ignored_count = @sent.count(move => move.arrow is none)
+
+pub live missed: List<Miss> = if @suite is some(suite) {
+  misses(suite.missed.keys(), comparison.groups)
+} else {
+  []
+}
 
 var chosen_index: Int? = 0
 
@@ -68,6 +103,11 @@ task rewind_when_rewritten {
 
 pub fn set_length(chosen: Length) {
   @saved_length.set(chosen)
+  @chosen_index = 0
+}
+
+pub fn set_thorough(is_on: Bool) {
+  @saved_switch.set(is_on)
   @chosen_index = 0
 }
 

@@ -19,7 +19,8 @@ pub view Help() {
       </p>
       <p>
         <b>"Test. "</b>
-        "The scripts travel every arrow that can be reached, and are rewritten as you draw."
+        "The scripts travel every arrow that can be reached, and are rewritten as you draw. "
+        "Thorough ones also try each ignored event, and catch an arrow that leads to the wrong state."
       </p>
       <shortcuts.Sheet commands={commands.all}/>
       <button on.click={commands.show_help(false)}>"Close"</button>

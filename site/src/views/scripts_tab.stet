@@ -9,15 +9,18 @@ import ../state/document
 import ../state/scripts { Length }
 import ../state/spotlight
 import ../state/transfer
+import ./thorough_summary { ThoroughSummary, ThoroughSwitch }
 import ./tools { IconButton }
 
 pub view ScriptsTab() {
-  if scripts.planned is :blocked(route) and route.last() is some(arrow) {
+  <ThoroughSwitch/>
+  if scripts.blocker is some(arrow) {
     <Blocked arrow={arrow}/>
   } else if scripts.all.is_empty() {
     <p class="empty">"Draw an arrow out of the start, and its test script will appear here."</p>
   } else {
     <Coverage/>
+    if scripts.suite is some(suite) { <ThoroughSummary suite={suite}/> }
     <div class="row options"><LengthPicker/><ExportMenu/></div>
     <ol class="scripts">
       for index, script in scripts.all key index { <ScriptCard index={index} script={script}/> }
@@ -53,11 +56,17 @@ view Coverage() {
 }
 
 view LengthPicker() {
+  exception = if scripts.suite is none {
+    "an arrow is farther than that"
+  } else {
+    "something takes more to send or catch"
+  }
+
   <div class="segmented" role="group" aria-label="Script length">
     for length in Length.all {
       <button
         aria-pressed={scripts.length == length}
-        data-tip="Up to {length.max_steps} steps, unless an arrow is farther than that"
+        data-tip="Up to {length.max_steps} steps, unless {exception}"
         on.click={scripts.set_length(length)}
       >
         {length.label}

@@ -1,5 +1,7 @@
 // What the page tests do again and again.
 import test_tabs { BrowserTab, css }
+import ../rules/diagram { Diagram }
+import ../rules/diagram_file
 
 pub fn state(name: Str) -> Text { css("[aria-label='State {name}']") }
 
@@ -37,6 +39,18 @@ pub fn choose_tab(tab: BrowserTab, name: Str) {
   at = tab.texts(css("[role=tab]")).find_where(label => label.starts_with(name))
     else panic("there's no such tab")
   tab.click(css("[role=tab]:nth-child({at + 1})"))
+}
+
+// This is much quicker than drawing it. The diagram that it replaces has to be an example.
+pub fn load(tab: BrowserTab, diagram: Diagram) {
+  tab.add_file("loaded.json", "application/json", diagram_file.write(diagram).bytes)
+  tab.type(css("input[type=file]"), "loaded.json")
+}
+
+pub fn download(tab: BrowserTab, item: Str) -> Text {
+  tab.click("Export")
+  tab.click(item)
+  tab.downloads().last()?.text() else panic("there's a download")
 }
 
 // Draws a new diagram by the forms, and lets the page place each state. Each row is a state, an
