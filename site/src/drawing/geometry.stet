@@ -132,6 +132,9 @@ pub data Curve { from: Point, first_pull: Point, second_pull: Point, to: Point }
 
 pub fn Curve.at(self, share: F64) -> Point { @blossom(share, share, share) }
 
+// Enough points along it to tell what it passes through.
+pub fn Curve.points(self) -> List<Point> { List.filled_by(15, i => @at(F64(i + 1) / 16.0)) }
+
 // A frame that has all of the curve.
 pub fn Curve.span(self) -> Frame {
   center = @from.toward(@to, 0.5)
@@ -159,6 +162,9 @@ pub fn Curve.arrowhead(self) -> Text {
   (base, wing) = (@to.minus(ahead.times(6.0)), ahead.turned_left().times(5.5))
   "M {@to.plus(ahead.times(5.0)).svg()} L {base.plus(wing).svg()} L {base.minus(wing).svg()} Z"
 }
+
+// A frame that has all of the head, whichever way it points.
+pub fn Curve.head_frame(self) -> Frame { Frame { center: @to, width: 17.0, height: 17.0 } }
 
 // De Casteljau's construction, with its own share at each of the three levels.
 fn Curve.blossom(self, a: F64, b: F64, c: F64) -> Point {

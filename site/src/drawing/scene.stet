@@ -20,6 +20,10 @@ const clearance = 12.0
 const directions = List.filled_by(24, turn => Point.at_angle(F64(turn) * 15.0))
 const max_extra_slide = 160.0
 
+// The ways that a note can go from its box, with the best first, and the room that it leaves.
+const note_angles = [-90.0, 90.0, -45.0, 45.0, -135.0, 135.0, 0.0, 180.0]
+const note_gap = 6.0
+
 pub data Node { key id: StateId, name: Text, frame: Frame }
 pub data Link { key id: ArrowId, arrow: Arrow, curve: Curve, label: Frame, bend: Point }
 pub data Scene { nodes: List<Node>, links: List<Link> }
@@ -111,6 +115,23 @@ pub fn Scene.free_place(self, wanted: Point) -> Point {
   free.min_by(place => place.minus(wanted).length()) else wanted
 }
 
+// A place beside a box for a note, which is set like a label. It's only there for one step of a
+// replay, so it would rather cover a label than stray from its box.
+pub fn Scene.note_beside(self, box: Frame, event: Str, remark: Str) -> Frame {
+  claim every link in @links { not result.is_within(note_gap, link.curve.head_frame()) }
+
+  blocked = @links.map(link => link.curve.head_frame()) + @nodes.map(node => node.frame)
+  note = label_at(box.center, event, remark)
+  places = note_angles.map(angle => note.slid_clear(Point.at_angle(angle), note_gap, blocked))
+  places.sorted_by(place => @links.sum(link => link.hidden_by(place)))[0]
+}
+
+// Covering a label is worse than covering a line.
+fn Link.hidden_by(self, note: Frame) -> Int {
+  if @label.overlaps(note) { return 3 }
+  if note.overlaps(@curve.span()) and @curve.points().any(point => note.has(point)) { 1 } else { 0 }
+}
+
 fn Scene.frames(self) -> List<Frame> {
   @nodes.map(node => node.frame) + @links.map(link => link.label)
 }
@@ -165,7 +186,7 @@ fn Scene.least_crowded(self, courses: [Link]) -> Int {
 
 // A line through a box is worse than a line behind a label.
 fn Scene.crowding(self, link: Link) -> Int {
-  points = List.filled_by(15, i => link.curve.at(F64(i + 1) / 16.0))
+  points = link.curve.points()
 
   // This runs at each step of a drag, so it passes over whatever is nowhere near the curve.
   span = link.curve.span().padded(11.0)
@@ -200,9 +221,13 @@ fn usual_bends(arrow: Arrow, arrows: [Arrow], from: Frame, to: Frame) -> List<Po
 }
 
 fn unbent_label(arrow: Arrow, from: Frame, to: Frame) -> Frame {
-  (event, response) = (lines_of(arrow.event), lines_of(arrow.response))
+  label_at(from.center.toward(to.center, 0.5), arrow.event, arrow.response)
+}
+
+fn label_at(center: Point, event_text: Str, response_text: Str) -> Frame {
+  (event, response) = (lines_of(event_text), lines_of(response_text))
   Frame {
-    center: from.center.toward(to.center, 0.5),
+    center,
     width: max(Font.event.width_of(event), Font.response.width_of(response)) + 20.0,
     height: Font.event.height_of(event) + Font.response.height_of(response) + 8.0,
   }

@@ -172,3 +172,14 @@ fn has_room_within(radius: F64, middle: Point, wanted: Frame, frames: [Frame]) -
 
   false
 }
+
+test "in a crowd, a note covers no box, and no corner of an arrowhead" (crowd: Crowd) {
+  scene = Scene(crowd.diagram())
+  note = scene.note_beside(scene.nodes[0].frame, "send ".repeat(crowd.most_words), "ignored")
+  expect scene.nodes.all(node => are_apart(node.frame, note))
+  for link in scene.links {
+    numbers = link.curve.arrowhead().words().list().filter_map(word => word.to_float())
+    expect numbers.size == 6
+    for corner in numbers.chunks(2) { expect not note.has(Point { x: corner[0], y: corner[1] }) }
+  }
+}

@@ -14,8 +14,9 @@ pub table Tab | label: Str {
 
 pub type Tone = plain | first | second | gap | conflict
 
-// `steps` names each step that takes the arrow, such as "3" or "B1".
-pub data Mark { tone: Tone = :plain, steps: List<Text> = [], is_current: Bool = false }
+// `steps` names each step that takes the arrow, such as "3" or "B1". A state has the numbers of the
+// steps that it ignores.
+pub data Mark { tone: Tone = :plain, steps: List<Text> = [], ignored_steps: List<Int> = [], is_current: Bool = false }
 
 // A long script may take one arrow dozens of times, so only the first few are named.
 pub fn Mark.step_list(self) -> Text {
@@ -30,6 +31,13 @@ pub live marks: Marks = match @tab {
   :scripts => script_marks()
   :problems => problem_marks()
   :compare => comparison_marks()
+}
+
+// The step that the replay has just taken, if it's an ignored event.
+pub live ignoring: Move? = if @tab == :scripts and scripts.open.get(scripts.steps_taken - 1) is some(move) and move.arrow is none {
+  move
+} else {
+  none
 }
 
 pub fn show_tab(chosen: Tab) { @tab = chosen }
@@ -59,6 +67,10 @@ fn script_marks() -> Marks {
 
   if scripts.reached is some(state) {
     found.states[state] = Mark { tone: :first, is_current: true }
+  }
+
+  for at, move in scripts.open {
+    if move.arrow is none { found.states[move.from].ignored_steps.push(at + 1) }
   }
 
   found

@@ -16,6 +16,8 @@
 .pulled path { stroke-dasharray: 6 5; }
 .pulled circle { fill: var(--first); }
 
+.tether { stroke: var(--first); stroke-width: 3; stroke-dasharray: 3 2; }
+
 .hint, .blank {
   position: absolute;
   margin: 0;

@@ -1,14 +1,21 @@
 // The sheet that the diagram is drawn on.
 import page
 import extra/gestures
-import ../drawing/geometry { Point }
+import ../drawing/geometry { Frame, Point }
 import ../state/camera
 import ../state/dragging
 import ../state/editor
-import ./shapes { ArrowHead, ArrowLabel, ArrowLine, Outline, StateBox }
+import ../state/scripts
+import ../state/spotlight
+import ./shapes { ArrowHead, ArrowLabel, ArrowLine, NoteLabel, Outline, StateBox }
 import ./tools { Tools }
 
+// What the replay says beside a box that's ignoring an event.
+data Note { event: Text, remark: Text, frame: Frame, box: Frame }
+
 pub view Canvas() {
+  live note = current_note()
+
   task follow_size {
     await page.watch_rect("#canvas", found => if found is some(box) {
       camera.resize(box.width, box.height)
@@ -29,10 +36,14 @@ pub view Canvas() {
     >
       <g transform="translate({camera.place.x} {camera.place.y}) scale({camera.place.scale})">
         for link in dragging.drawn.links { <ArrowLine link={link}/> }
+        if @note is some(note) {
+          <path class="tether" d="M {note.box.center.svg()} L {note.frame.center.svg()}"/>
+        }
         for node in dragging.drawn.nodes { <StateBox node={node}/> }
         // The heads go over the boxes, so that nothing on a box can hide one.
         for link in dragging.drawn.links { <ArrowHead link={link}/> }
         for link in dragging.drawn.links { <ArrowLabel link={link}/> }
+        if @note is some(note) { <NoteLabel event={note.event} remark={note.remark} frame={note.frame}/> }
         if dragging.drag is some(drag) and drag.grip is :handle(_) {
           <PulledArrow from={drag.from} to={drag.to}/>
         }
@@ -41,6 +52,13 @@ pub view Canvas() {
     <Advice/>
     <Tools/>
   </section>
+}
+
+fn current_note() -> Note? {
+  move = try spotlight.ignoring
+  box = try dragging.drawn.node(move.from)?.frame
+  remark = "ignored at step {scripts.steps_taken}"
+  Note { event: move.event, remark, frame: dragging.drawn.note_beside(box, move.event, remark), box }
 }
 
 // The arrow that's being drawn, and a ring round the box that it would join.

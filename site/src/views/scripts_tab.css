@@ -43,3 +43,5 @@
 
 .replay .primary { flex: none; min-width: 6rem; }
 .replay p { margin-left: auto; text-align: end; }
+
+.on-purpose { display: block; color: var(--muted-foreground); font-size: 0.7rem; }

@@ -125,6 +125,9 @@ view StepTable(steps: List<Step>) {
         </button>
       } else {
         {@table.cell_text(step, field)}
+        if field == "response" and step.is_ignored {
+          " " <small class="on-purpose">"ignored on purpose"</small>
+        }
       }
     }
   </data_table.Table>

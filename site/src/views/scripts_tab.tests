@@ -1,5 +1,6 @@
 import test_tabs { BrowserTab, css, open_tab, wait }
-import ./steps { add_arrow, arrow, state, table_rows }
+import ../rules/samples { diagram_of }
+import ./steps { add_arrow, arrow, choose_tab, load, state, table_rows }
 
 with test_tabs
 
@@ -98,4 +99,36 @@ test "an invisible character in a pasted event doesn't hide its conflict" {
   tab = open_tab("/")
   add_arrow(tab, "Paid", "ship\u{200b}", "out of stock", "Refunded")
   expect tab.texts(css(".panel h2")) == ["A conflict is holding up the scripts"]
+}
+
+test "an ignored step is marked in the table, numbered on its box, and named there by the replay" {
+  set_time_limit(120s)
+  var diagram =
+    diagram_of([("Open", "pay", "receipt", "Paid"), ("Paid", "refund", "money back", "Refunded")])
+  diagram.set_ignored(2, "pay", true)
+  tab = open_tab("/")
+  load(tab, diagram)
+  tab.click("Thorough")
+  tab.click("Short")
+  expect table_rows(tab, ".script") == [
+    "1 | pay | receipt | Paid",
+    "2 | pay | no response ignored on purpose | Paid",
+    "3 | refund | money back | Refunded",
+  ]
+
+  expect tab.texts(css(".label .tag")) == ["1", "3"] and tab.count(css(".steps")) == 1
+  expect tab.texts(css("[aria-label='State Paid'] .steps")) == ["2"]
+  tab.click("Next step")
+  expect tab.count(css(".note")) == 0
+  tab.click("Next step")
+  expect current_state(tab) == ["Paid"] and tab.count(css(".label.current")) == 0
+  expect tab.texts(css(".note text")) == ["pay", "ignored at step 2"]
+  (note, box) =
+    (tab.bounding_box(css(".note rect")), tab.bounding_box(css(".state.current > rect")))
+  expect 0.0 < box.y - note.y - note.height < 15.0 and (note.x - box.x).abs() < 15.0
+  choose_tab(tab, "Problems")
+  expect tab.count(css(".note, .steps")) == 0
+  choose_tab(tab, "Scripts")
+  tab.click("Next step")
+  expect current_state(tab) == ["Refunded"] and tab.count(css(".note")) == 0
 }

@@ -61,10 +61,16 @@ rect, .line, .head { transition: fill 0.2s, stroke 0.2s; }
 .state.current > rect, .label.current > rect { fill: var(--tone); }
 .current > text { fill: var(--card); }
 
+.note { pointer-events: none; }
+.note rect { fill: var(--first); stroke: var(--paper); stroke-width: 2; }
+.note text { fill: var(--card); }
+
 .tag rect { fill: var(--tone); stroke: var(--paper); stroke-width: 1.5; }
 .tag text { fill: var(--card); font-size: 11px; font-weight: 700; }
 .slim rect { stroke-width: 1; }
 .slim text { font-size: 10px; }
+.current > .steps rect { fill: var(--card); }
+.current > .steps text { fill: var(--tone); }
 
 /* One dash of no length has only its round caps, which make a dot that slides along the arrow. */
 .traveler {

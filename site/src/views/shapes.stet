@@ -1,6 +1,6 @@
 // The boxes, arrows and labels of the diagram.
-import ../drawing/geometry { Frame }
-import ../drawing/lettering { Font, lines_of }
+import ../drawing/geometry { Frame, Point }
+import ../drawing/lettering { Font, lines_of, step_numbers }
 import ../drawing/scene { Link, Node }
 import ../state/analysis
 import ../state/camera
@@ -33,6 +33,9 @@ pub view StateBox(node: Node) {
     <Outline frame={frame} radius={12}/>
     <Lines class="name" lines={@name} font={:state} x={frame.center.x} y={frame.center.y}/>
     if document.start == node.id { <StartMarker frame={frame}/> }
+    if not @mark.ignored_steps.is_empty() {
+      <BoxTag class="steps" text={step_numbers(@mark.ignored_steps)} x={frame.center.x} top={frame.top() + box_tag_inset}/>
+    }
     if @gap_count > 0 {
       <BoxTag
         class="tone-gap"
@@ -83,10 +86,8 @@ pub view ArrowHead(link: Link) {
 
 pub view ArrowLabel(link: Link) {
   live mark = spotlight.marks.arrows.get(link.id) else Mark {}
-  live event_lines = lines_of(link.arrow.event)
-  live response_lines = lines_of(link.arrow.response)
 
-  (arrow, center) = (link.arrow, link.label.center)
+  arrow = link.arrow
   (from, to) = (document.current.name_of(arrow.from), document.current.name_of(arrow.to))
 
   <Selectable
@@ -99,24 +100,38 @@ pub view ArrowLabel(link: Link) {
   >
     <title>"{arrow.event} / {arrow.response}"</title>
     <Outline frame={link.label} radius={8}/>
-    <Lines
-      class="event"
-      lines={@event_lines}
-      font={:event}
-      x={center.x}
-      y={center.y - Font.response.height_of(@response_lines) / 2.0}
-    />
-    <Lines
-      class="response"
-      lines={@response_lines}
-      font={:response}
-      x={center.x}
-      y={center.y + Font.event.height_of(@event_lines) / 2.0}
-    />
+    <LabelText event={arrow.event} response={arrow.response} center={link.label.center}/>
     if not @mark.steps.is_empty() {
       <Tag text={@mark.step_list()} x={link.label.left() + 2.0} y={link.label.top() - 2.0}/>
     }
   </Selectable>
+}
+
+pub view NoteLabel(event: Str, remark: Str, frame: Frame) {
+  <g class="note">
+    <Outline frame={frame} radius={8}/>
+    <LabelText event={event} response={remark} center={frame.center}/>
+  </g>
+}
+
+view LabelText(event: Str, response: Str, center: Point) {
+  live event_lines = lines_of(event)
+  live response_lines = lines_of(response)
+
+  <Lines
+    class="event"
+    lines={@event_lines}
+    font={:event}
+    x={center.x}
+    y={center.y - Font.response.height_of(@response_lines) / 2.0}
+  />
+  <Lines
+    class="response"
+    lines={@response_lines}
+    font={:response}
+    x={center.x}
+    y={center.y + Font.event.height_of(@event_lines) / 2.0}
+  />
 }
 
 // The lines are centered on the point, as a block.
