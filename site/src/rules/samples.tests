@@ -1,5 +1,6 @@
 // Small machines for the tests of the rules.
 import ./diagram { Diagram, Spot }
+import ./findings { gaps }
 import ./machine { Arrow }
 
 // Each row is a state, an event, a response and the next state. Arrows are numbered from 1.
@@ -25,6 +26,11 @@ pub fn diagram_of(rows: [(Str, Str, Str, Str)]) -> Diagram {
     diagram.connect(from, event, response, to)
   }
 
+  diagram
+}
+
+pub fn with_all_ignored(take diagram: Diagram) -> Diagram {
+  for gap in gaps(diagram) { diagram.set_ignored(gap.state, gap.event, true) }
   diagram
 }
 

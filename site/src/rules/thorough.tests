@@ -1,10 +1,10 @@
 import random
 import ./diagram { Diagram }
 import ./examples { Example }
-import ./findings { gaps, ignored }
+import ./findings { ignored }
 import ./samples {
   Sketch, SmallEvent, SmallState, arrows_of, diagram_of, flood, observe, ring, sketched,
-  subscription,
+  subscription, with_all_ignored,
 }
 
 fn suite_of(diagram: Diagram, max_steps: Size) -> Suite {
@@ -12,11 +12,6 @@ fn suite_of(diagram: Diagram, max_steps: Size) -> Suite {
   :ready(suite) =
     plan_thorough(diagram.arrows, ignored(diagram), start, max_steps) else panic("it's ready")
   suite
-}
-
-fn with_all_ignored(take diagram: Diagram) -> Diagram {
-  for gap in gaps(diagram) { diagram.set_ignored(gap.state, gap.event, true) }
-  diagram
 }
 
 fn Suite.tally(self) -> Text { "{@caught.size} of {@caught.size + @missed.size}" }

@@ -12,6 +12,9 @@ import ../state/transfer
 import ./thorough_summary { ThoroughSummary, ThoroughSwitch }
 import ./tools { IconButton }
 
+// There can be thousands of Thorough scripts, and drawing them all would slow every edit and drag.
+const max_drawn_at_once = 200
+
 pub view ScriptsTab() {
   <ThoroughSwitch/>
   if scripts.blocker is some(arrow) {
@@ -23,7 +26,11 @@ pub view ScriptsTab() {
     if scripts.suite is some(suite) { <ThoroughSummary suite={suite}/> }
     <div class="row options"><LengthPicker/><ExportMenu/></div>
     <ol class="scripts">
-      for index, script in scripts.all key index { <ScriptCard index={index} script={script}/> }
+      if scripts.suite is not none and scripts.all.size > max_drawn_at_once {
+        for index, script in scripts.all key index row_height 72 { <ScriptCard index={index} script={script}/> }
+      } else {
+        for index, script in scripts.all key index { <ScriptCard index={index} script={script}/> }
+      }
     </ol>
   }
 }

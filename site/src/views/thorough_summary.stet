@@ -45,13 +45,13 @@ pub view ThoroughSummary(suite: Suite) {
     </li>
     <li>
       <span data-tip="A wrong turn gives the right response, but leads to the wrong state">
-        "{suite.caught.size} of {total.with_noun("wrong turn", "wrong turns")} caught"
+        "{suite.caught.size.with_commas()} of {total.with_noun("wrong turn", "wrong turns")} caught"
       </span>
     </li>
   </ul>
   if not scripts.missed.is_empty() {
     <details class="misses" open>
-      <summary>"{suite.missed.size} can't be caught"</summary>
+      <summary>"{suite.missed.size.with_commas()} can't be caught"</summary>
       <ul tabindex="0" aria-label="Wrong turns that can't be caught">
         for miss in scripts.missed key (miss.right, miss.wrong) { <MissEntry miss={miss}/> }
       </ul>

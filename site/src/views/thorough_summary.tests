@@ -1,7 +1,7 @@
-import test_tabs { BrowserTab, css, open_tab }
+import test_tabs { BrowserTab, css, open_tab, wait }
 import ../rules/diagram { Diagram }
 import ../rules/examples { Example }
-import ../rules/samples { diagram_of, ring, subscription }
+import ../rules/samples { diagram_of, ring, subscription, with_all_ignored }
 import ./steps { add_arrow, add_state, arrow, choose_tab, download, load, state }
 
 with test_tabs
@@ -192,4 +192,26 @@ test "moving a box changes neither the scripts nor the replay" {
   tab.press("down")
   expect not tab.is_disabled("Undo") and tab.texts(css("[aria-current=step]")) == ["2"]
   expect download(tab, "Download CSV") == before
+}
+
+test "with 20 states and 10 events, only the scripts in view are drawn, and the last can be opened" {
+  set_time_limit(120s)
+  var diagram = ring(20)
+  for n in 1..10 { diagram.connect("S{n}", "event {n}", "ok", "S{n * 2}") }
+  tab = open_thorough(with_all_ignored(diagram))
+  tab.click("Short")
+  expect summary(tab)[1..] == [
+    "171 ignored events tried",
+    "0 flagged events not tried",
+    "3,800 of 3,800 wrong turns caught",
+  ]
+  count = size(tab).cut(' ').0
+  expect count.to_int() is some(number) and number > 200 and tab.count(css(".script")) < 100
+  for _ in 0..3 {
+    tab.scroll_by(css("[role=tabpanel]"), 0.0, 100_000.0)
+    wait(1s)
+  }
+
+  tab.click(css(".heading .ordinal", text: count))
+  expect tab.texts(css(".open .ordinal")) == [count] and tab.is_visible("Replay")
 }
