@@ -1,8 +1,10 @@
 import ./diagram { Spot }
+import ./findings { gaps, ignored }
 import ./moves { along, ignoring }
 import ./planner { plan }
 import ./sessions { Session }
 import ./tester { follow_checklist, follow_spreadsheet }
+import ./thorough { plan_thorough }
 
 fn one_loop(event: Str, response: Str) -> Diagram {
   var diagram = Diagram()
@@ -50,4 +52,20 @@ test "both exports replay on whatever is drawn, and cover all that can be reache
   walks = scripts.map(script => script.map(along))
   follow_checklist(diagram, checklist(diagram, walks))
   follow_spreadsheet(diagram, spreadsheet(diagram, walks))
+}
+
+test "both Thorough exports replay too, and send each ignored event but no flagged one" (
+  session: Session,
+  ignores: [Bool; 5],
+) {
+  set_time_limit(120s)
+  var diagram = session.diagram()
+  for at, gap in gaps(diagram) {
+    if ignores[at % 5] { diagram.set_ignored(gap.state, gap.event, true) }
+  }
+
+  start = diagram.start else return
+  :ready(suite) = plan_thorough(diagram.arrows, ignored(diagram), start, each(3, 200)) else return
+  follow_checklist(diagram, checklist(diagram, suite.scripts), is_thorough: true)
+  follow_spreadsheet(diagram, spreadsheet(diagram, suite.scripts), is_thorough: true)
 }

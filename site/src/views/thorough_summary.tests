@@ -2,6 +2,7 @@ import test_tabs { BrowserTab, css, open_tab, wait }
 import ../rules/diagram { Diagram }
 import ../rules/examples { Example }
 import ../rules/samples { diagram_of, ring, subscription, with_all_ignored }
+import ../rules/tester { follow_checklist }
 import ./steps { add_arrow, add_state, arrow, choose_tab, download, load, state }
 
 with test_tabs
@@ -128,6 +129,8 @@ test "the order's look-alikes hide some wrong turns, until they're merged" {
   for flagged in [",Paid,pay,", ",Shipped,cancel,", ",Shipped,send back,"] {
     expect not sheet.contains(flagged)
   }
+
+  follow_checklist(Example.order.diagram(), download(tab, "Download Markdown"), is_thorough: true)
 
   choose_tab(tab, "Look-alikes")
   tab.click("Merge into Awaiting payment")
