@@ -1,6 +1,6 @@
 // Packs faults into few steps. Nothing here decides which faults count as caught.
-import ./faults { Fault }
-import ./grid { Cell, Grid, Path, Row, max_events, max_states }
+import ./faults { Fault, Trial }
+import ./grid { Cell, Grid, Path, Row, end_of, max_events, max_states }
 
 // How many of the nearest cells are weighed for each leg. More would be slower, and no shorter.
 const cells_weighed = 3
@@ -46,7 +46,7 @@ pub fn drafts(grid: Grid, legs: Legs, goals: [Goal], room: Int) -> List<Path> {
     if not hunt.waiting[goal.fault.from][goal.fault.event].has(goal.fault) { continue }
     var script = copy goal.shortest
     hunt.follow(grid, script)
-    while hunt.best_leg(grid, legs, end_of(script), room - script.size) is some(leg) {
+    while hunt.best_leg(grid, legs, end_of(script, 0), room - script.size) is some(leg) {
       hunt.follow(grid, leg)
       script.extend(leg)
     }
@@ -57,8 +57,6 @@ pub fn drafts(grid: Grid, legs: Legs, goals: [Goal], room: Int) -> List<Path> {
 
   trimmed(grid, goals, scripts)
 }
-
-fn end_of(script: [Cell]) -> Row { script.last()?.to else 0 }
 
 // The faults that haven't been exposed yet. A feature that has one is either `astray`, in some
 // other state than the script expects, or `waiting` for the script to send its cell.
@@ -155,13 +153,11 @@ fn trimmed(grid: Grid, goals: [Goal], scripts: [Path]) -> List<Path> {
 }
 
 // The place of each goal that a script exposes, and how many steps that takes.
-pub fn exposures(grid: Grid, goals: [Goal], script: [Cell]) -> List<(Int, Int)> {
-  // Most faults are in cells that the script never sends.
-  var is_sent = [[false; max_events]; max_states], found = List<(Int, Int)>()
-  for step in script { is_sent[step.from][step.event] = true }
+fn exposures(grid: Grid, goals: [Goal], script: [Cell]) -> List<(Int, Int)> {
+  trial = Trial(script)
+  var found = List<(Int, Int)>()
   for at, goal in goals {
-    if not is_sent[goal.fault.from][goal.fault.event] { continue }
-    if goal.fault.exposed_after(grid, 0, script) is some(steps) { found.push((at, steps)) }
+    if trial.steps_to_expose(grid, goal.fault) is some(steps) { found.push((at, steps)) }
   }
 
   found

@@ -1,6 +1,7 @@
 // The steps that scripts are made of.
-import ./labels { no_response }
-import ./machine { Arrow, ArrowId, StateId }
+import ./findings { Trigger }
+import ./labels { is_silent, no_response }
+import ./machine { Arrow, ArrowId, Reply, StateId, react }
 
 // An event that's sent in a state, with the response to expect and the state that follows. It has
 // no arrow if the state ignores the event on purpose.
@@ -21,4 +22,35 @@ pub fn along(arrow: Arrow) -> Move {
 
 pub fn ignoring(state: StateId, event: Str) -> Move {
   Move { from: state, event, response: no_response, to: state, arrow: none }
+}
+
+// The event has one arrow in this state, or else it's on some other arrow and is ignored here.
+pub spec fn may_send(arrows: [Arrow], ignored: [Trigger], state: StateId, event: Text) -> Bool {
+  match react(arrows, state, event) {
+    :follows(_) => true
+    :unhandled => ignored.has(Trigger { state, event })
+      and any arrow in arrows { arrow.event == event }
+    :conflict => false
+  }
+}
+
+// Its event may be sent, and the diagram does just what it says.
+pub spec fn is_move(arrows: [Arrow], ignored: [Trigger], move: Move) -> Bool {
+  may_send(arrows, ignored, move.from, move.event) and match react(arrows, move.from, move.event) {
+    :follows(arrow) =>
+      move.arrow == arrow.id and move.response == arrow.response and move.to == arrow.to
+    else => move.arrow is none and move.response == no_response and move.to == move.from
+  }
+}
+
+// Each move begins where the one before it ended.
+pub spec fn is_walk(arrows: [Arrow], ignored: [Trigger], start: StateId, script: [Move]) -> Bool {
+  every i, move in script {
+    is_move(arrows, ignored, move) and move.from == if i == 0 { start } else { script[i - 1].to }
+  }
+}
+
+// What a tester expects to see.
+pub spec fn Move.reply(self) -> Reply {
+  if is_silent(@response) { :silence } else { :response(@response) }
 }

@@ -43,7 +43,11 @@ pub fn follow_checklist(diagram: Diagram, text: Str, is_thorough: Bool = false) 
 
       // A label may have quotes of its own, so the event is the longest one that fits.
       event = diagram.events()
-          .filter(known => ["Expect “", "It's ignored"].any(rest => step.starts_with("Send “{known}”. {rest}")))
+          .filter(
+            known => ["Expect “", "It's ignored"].any(
+              rest => step.starts_with("Send “{known}”. {rest}")
+            )
+          )
           .max_by(known => known.size)
         else panic("a step names an event")
       sent = send(diagram, state, event)
@@ -88,14 +92,16 @@ fn send(diagram: Diagram, from: Int, event: Str) -> Sent {
   Sent { from, event, response: "no response", to: from, is_ignored: true }
 }
 
-// Every reachable arrow is sent, and so is each ignored event if they're Thorough, but nothing else.
+// Every reachable arrow is sent, and so is each ignored event if they're Thorough, but nothing
+// else.
 fn expect_coverage(diagram: Diagram, traveled: [Sent], is_thorough: Bool) {
   reached = flood(diagram.arrows, start_of(diagram))
   for id, state in diagram.states {
     for event in diagram.events() {
       is_due = diagram.arrows.any(arrow => arrow.from == id and arrow.event == event)
         or (is_thorough and state.ignored.any(mark => name_key(mark) == name_key(event)))
-      expect traveled.any(sent => sent.from == id and sent.event == event) == (is_due and reached.has(id))
+      expect traveled.any(sent => sent.from == id and sent.event == event)
+        == (is_due and reached.has(id))
     }
   }
 }

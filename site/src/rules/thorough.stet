@@ -1,7 +1,7 @@
 // Writes Thorough scripts, which also send ignored events, and catch every wrong turn that any
 // script could.
-import ./drafts { Goal, Legs, drafts, exposures }
-import ./faults { Fault }
+import ./drafts { Goal, Legs, drafts }
+import ./faults { Fault, Trial }
 import ./findings { Trigger }
 import ./grid { Grid, Path, max_events, max_states }
 import ./machine { Arrow, StateId }
@@ -76,7 +76,8 @@ fn expose_all(grid: Grid, goals: [Goal], max_steps: Size) -> List<Path> {
   while left.map(goal => goal.shortest.size).max() is some(longest) {
     due = left.filter(goal => goal.shortest.size == longest or longest <= max_steps)
     for script in drafts(grid, legs, due, max(longest, max_steps)) {
-      for (at, _) in reverse exposures(grid, left, script) { left.remove(at) }
+      trial = Trial(script)
+      left.retain(goal => trial.steps_to_expose(grid, goal.fault) is none)
       scripts.push(script)
     }
   }

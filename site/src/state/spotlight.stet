@@ -16,7 +16,12 @@ pub type Tone = plain | first | second | gap | conflict
 
 // `steps` names each step that takes the arrow, such as "3" or "B1". A state has the numbers of the
 // steps that it ignores.
-pub data Mark { tone: Tone = :plain, steps: List<Text> = [], ignored_steps: List<Int> = [], is_current: Bool = false }
+pub data Mark {
+  tone: Tone = :plain,
+  steps: List<Text> = [],
+  ignored_steps: List<Int> = [],
+  is_current: Bool = false,
+}
 
 // A long script may take one arrow dozens of times, so only the first few are named.
 pub fn Mark.step_list(self) -> Text {
@@ -34,7 +39,9 @@ pub live marks: Marks = match @tab {
 }
 
 // The step that the replay has just taken, if it's an ignored event.
-pub live ignoring: Move? = if @tab == :scripts and scripts.open.get(scripts.steps_taken - 1) is some(move) and move.arrow is none {
+pub live ignoring: Move? = if @tab == :scripts
+    and scripts.open.get(scripts.steps_taken - 1) is some(move)
+    and move.arrow is none {
   move
 } else {
   none

@@ -43,7 +43,9 @@ pub view Canvas() {
         // The heads go over the boxes, so that nothing on a box can hide one.
         for link in dragging.drawn.links { <ArrowHead link={link}/> }
         for link in dragging.drawn.links { <ArrowLabel link={link}/> }
-        if @note is some(note) { <NoteLabel event={note.event} remark={note.remark} frame={note.frame}/> }
+        if @note is some(note) {
+          <NoteLabel event={note.event} remark={note.remark} frame={note.frame}/>
+        }
         if dragging.drag is some(drag) and drag.grip is :handle(_) {
           <PulledArrow from={drag.from} to={drag.to}/>
         }
@@ -58,7 +60,12 @@ fn current_note() -> Note? {
   move = try spotlight.ignoring
   box = try dragging.drawn.node(move.from)?.frame
   remark = "ignored at step {scripts.steps_taken}"
-  Note { event: move.event, remark, frame: dragging.drawn.note_beside(box, move.event, remark), box }
+  Note {
+    event: move.event,
+    remark,
+    frame: dragging.drawn.note_beside(box, move.event, remark),
+    box,
+  }
 }
 
 // The arrow that's being drawn, and a ring round the box that it would join.

@@ -27,7 +27,9 @@ pub view ScriptsTab() {
     <div class="row options"><LengthPicker/><ExportMenu/></div>
     <ol class="scripts">
       if scripts.suite is not none and scripts.all.size > max_drawn_at_once {
-        for index, script in scripts.all key index row_height 72 { <ScriptCard index={index} script={script}/> }
+        for index, script in scripts.all key index row_height 72 {
+          <ScriptCard index={index} script={script}/>
+        }
       } else {
         for index, script in scripts.all key index { <ScriptCard index={index} script={script}/> }
       }

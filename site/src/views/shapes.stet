@@ -34,7 +34,12 @@ pub view StateBox(node: Node) {
     <Lines class="name" lines={@name} font={:state} x={frame.center.x} y={frame.center.y}/>
     if document.start == node.id { <StartMarker frame={frame}/> }
     if not @mark.ignored_steps.is_empty() {
-      <BoxTag class="steps" text={step_numbers(@mark.ignored_steps)} x={frame.center.x} top={frame.top() + box_tag_inset}/>
+      <BoxTag
+        class="steps"
+        text={step_numbers(@mark.ignored_steps)}
+        x={frame.center.x}
+        top={frame.top() + box_tag_inset}
+      />
     }
     if @gap_count > 0 {
       <BoxTag
