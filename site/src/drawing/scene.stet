@@ -122,8 +122,19 @@ pub fn Scene.note_beside(self, box: Frame, event: Str, remark: Str) -> Frame {
 
   blocked = @links.map(link => link.curve.head_frame()) + @nodes.map(node => node.frame)
   note = label_at(box.center, event, remark)
-  places = note_angles.map(angle => note.slid_clear(Point.at_angle(angle), note_gap, blocked))
-  places.sorted_by(place => @links.sum(link => link.hidden_by(place)))[0]
+  var places = List<Frame>()
+  for angle in note_angles {
+    invariant every place in places { place.is_clear(note_gap, blocked) }
+
+    places.push(note.slid_clear(Point.at_angle(angle), note_gap, blocked))
+  }
+
+  best = places.sorted_by(place => @links.sum(link => link.hidden_by(place)))[0]
+  prove every at, link in @links {
+    identical(blocked[at], link.curve.head_frame()) and not best.is_within(note_gap, blocked[at])
+  }
+
+  best
 }
 
 // Covering a label is worse than covering a line.

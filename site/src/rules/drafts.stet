@@ -16,7 +16,20 @@ pub type Legs {
   checks: List<List<Path>>,
 }
 
+// Each leg is a path from the state that it's listed under.
+pub spec fn Legs.are_in(self, grid: Grid) -> Bool {
+  are_paths(grid, @approaches) and are_paths(grid, @checks)
+}
+
+pub spec fn are_paths(grid: Grid, by_state: [List<Path>]) -> Bool {
+  by_state.size == max_states and every here, paths in by_state {
+    every path in paths { grid.is_path(here, path) }
+  }
+}
+
 pub fn Legs.new(grid: Grid) -> Legs {
+  claim result.are_in(grid)
+
   cells = grid.sendable()
   approaches = List.filled_by(
     max_states,
@@ -41,6 +54,9 @@ pub fn Legs.new(grid: Grid) -> Legs {
 // script heads for the farthest goal that's left, and goes on by whichever leg exposes the most
 // faults for each of its steps.
 pub fn drafts(grid: Grid, legs: Legs, goals: [Goal], room: Int) -> List<Path> {
+  proved require legs.are_in(grid) and every goal in goals { grid.is_path(0, goal.shortest) }
+  claim every script in result { grid.is_path(0, script) }
+
   var hunt = Hunt(goals), scripts = List<Path>()
   for goal in goals.sorted_by(goal => -goal.shortest.size) {
     if not hunt.waiting[goal.fault.from][goal.fault.event].has(goal.fault) { continue }
@@ -86,14 +102,20 @@ fn Hunt.follow(edit self, grid: Grid, leg: [Cell]) {
 
 // It's none if no leg that fits would expose anything.
 fn Hunt.best_leg(self, grid: Grid, legs: Legs, here: Row, room: Int) -> Path? {
-  options = @options(legs, here, room)
+  proved require legs.are_in(grid)
+  claim if result is some(leg) { grid.is_path(here, leg) }
+
+  options = @options(grid, legs, here, room)
   yields = options.map(leg => F64(@exposed_count(grid, leg)) / F64(leg.size))
   best = try yields.max()
   if best == 0.0 { none } else { options[try yields.find(best)] }
 }
 
 // The legs that check on a feature that's astray, or that send a nearby cell and then check on it.
-fn Hunt.options(self, legs: Legs, here: Row, room: Int) -> List<Path> {
+fn Hunt.options(self, grid: Grid, legs: Legs, here: Row, room: Int) -> List<Path> {
+  proved require legs.are_in(grid)
+  claim every leg in result { grid.is_path(here, leg) }
+
   var options = List<Path>(), weighed = 0
   for (_, actual) in @astray {
     check = legs.checks[here][actual]
@@ -130,6 +152,9 @@ fn Hunt.exposed_count(self, grid: Grid, leg: [Cell]) -> Int {
 // Cuts each script off after its last step that exposes something that no other script does, and
 // drops one that has no such step.
 fn trimmed(grid: Grid, goals: [Goal], scripts: [Path]) -> List<Path> {
+  proved require every script in scripts { grid.is_path(0, script) }
+  claim every script in result { grid.is_path(0, script) }
+
   exposed = scripts.map(script => exposures(grid, goals, script))
   var times_exposed = List.filled(goals.size, 0), kept = List<Path>()
   for found in exposed {

@@ -5,6 +5,12 @@ import ./grid { Cell, Column, Grid, Path, Row, max_events, max_states }
 // instead, which any script exposes just by sending it.
 pub data Fault { from: Row, event: Column, to: Row? }
 
+// Its cell may be sent, and any wrong state is one of the grid's, other than the right one.
+pub spec fn Fault.is_in(self, grid: Grid) -> Bool {
+  cell = grid.cells[@from][@event]
+  cell.may_send and if @to is some(wrong) { wrong < grid.states.size and wrong != cell.to }
+}
+
 // Takes a step of a script on a feature that has the fault, and is really in the state `actual`.
 // Returns the state that it's left in, or none if its response isn't what the step expects.
 pub fn Fault.after(self, grid: Grid, actual: Row, step: Cell) -> Row? {

@@ -56,6 +56,10 @@ pub fn ignored(diagram: Diagram) -> List<Trigger> {
   keys = events.map(event => name_key(event))
   var found = List<Trigger>()
   for id, state in diagram.states {
+    invariant every trigger: Trigger {
+      found.has(trigger) == (is_ignored(diagram, trigger) and not _rest.has(trigger.state))
+    }
+
     unmarked = not_ignored(state, events, keys)
     found.extend(unhandled(diagram.arrows, id, events.filter(event => not unmarked.has(event))))
   }

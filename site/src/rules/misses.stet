@@ -1,6 +1,6 @@
 // The wrong turns that can't be caught, as the page lists them.
 import ./machine { StateId }
-import ./thorough { WrongTurn }
+import ./wrong_turns { WrongTurn }
 
 pub table Reason | words: Str {
   look_alikes    | "The two states are look-alikes."

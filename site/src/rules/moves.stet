@@ -1,4 +1,5 @@
 // The steps that scripts are made of.
+import ./diagram { Diagram }
 import ./findings { Trigger }
 import ./labels { is_silent, no_response }
 import ./machine { Arrow, ArrowId, Reply, StateId, react }
@@ -31,6 +32,17 @@ pub spec fn may_send(arrows: [Arrow], ignored: [Trigger], state: StateId, event:
     :unhandled => ignored.has(Trigger { state, event })
       and any arrow in arrows { arrow.event == event }
     :conflict => false
+  }
+}
+
+// So of a diagram's events, a script may send just those that Problems doesn't flag.
+pub proof fn sends_what_is_not_flagged(diagram: Diagram, trigger: Trigger) {
+  require diagram.states.has(trigger.state)
+    and any arrow in diagram.arrows { arrow.event == trigger.event }
+  claim if findings.ignored(diagram) returns marks and findings.gaps(diagram) returns flagged {
+    may_send(diagram.arrows, marks, trigger.state, trigger.event)
+      == (not flagged.has(trigger)
+        and react(diagram.arrows, trigger.state, trigger.event) is not :conflict)
   }
 }
 

@@ -59,6 +59,17 @@ pub fn plan(arrows: [Arrow], start: StateId, max_steps: Size) -> Plan {
 
 // One of these routes, carried on along an arrow that's in a conflict.
 pub fn route_to_conflict(arrows: [Arrow], routes: Map<StateId, List<Arrow>>) -> List<Arrow>? {
+  claim match result {
+    some(route) => any arrow in arrows {
+      routes.get(arrow.from) is some(lead_up)
+        and route == lead_up + [arrow]
+        and react(arrows, arrow.from, arrow.event) is :conflict
+    }
+    none => every arrow in arrows {
+      if routes.has(arrow.from) { react(arrows, arrow.from, arrow.event) is not :conflict }
+    }
+  }
+
   for arrow in arrows {
     route = routes.get(arrow.from) else continue
     if react(arrows, arrow.from, arrow.event) is :conflict { return route + [arrow] }

@@ -24,6 +24,8 @@ pub fn routes_from(arrows: [Arrow], start: StateId) -> Map<StateId, List<Arrow>>
     is_route(arrows, start, route) and end_of(route, start) == state
   }
 
+  claim result.keys().first() == start
+
   // No arrow leads out of the states that were found, so there are no more to find.
   claim result.has(start)
   claim every arrow in arrows {

@@ -3,17 +3,51 @@
 import ./drafts { Goal, Legs, drafts }
 import ./faults { Fault, Trial }
 import ./findings { Trigger }
-import ./grid { Grid, Path, max_events, max_states }
-import ./machine { Arrow, StateId }
-import ./moves { Walk }
+import ./grid { Cell, Grid, Path, max_events, max_states }
+import ./machine { Arrow, StateId, react }
+import ./mirror { is_fault_for, is_path_for, mirrors, spans }
+import ./moves { Move, Walk, is_move, is_walk }
 import ./planner { route_to_conflict }
-import ./routes { routes_from }
+import ./routes { end_of, is_reachable, is_route, routes_from, stays_within }
+import ./wrong_turns { WrongTurn, catches, is_wrong_turn }
 
-// A feature that gives the right response to `event` in the state `from`, but is then always in
-// the state `wrong`, and not in `right`.
-pub data WrongTurn { from: StateId, event: Text, right: StateId, wrong: StateId }
+part thorough_proof
 
 pub data Suite { scripts: List<Walk>, caught: Set<WrongTurn>, missed: Set<WrongTurn> }
+
+// Each script replays exactly as written, and sends only what may be sent.
+pub spec fn Suite.replays(self, arrows: [Arrow], ignored: [Trigger], start: StateId) -> Bool {
+  every script in @scripts { is_walk(arrows, ignored, start, script) }
+}
+
+// Every arrow and ignored event of a state that can be reached is in some script.
+pub spec fn Suite.covers(self, arrows: [Arrow], ignored: [Trigger], start: StateId) -> Bool {
+  every move: Move {
+    if is_move(arrows, ignored, move) and is_reachable(arrows, start, move.from) {
+      any script in @scripts { script.has(move) }
+    }
+  }
+}
+
+// Every wrong turn is counted, and nothing else is.
+pub spec fn Suite.counts(self, arrows: [Arrow], ignored: [Trigger], start: StateId) -> Bool {
+  every turn: WrongTurn {
+    is_wrong_turn(arrows, ignored, start, turn) == (@caught.has(turn) or @missed.has(turn))
+  }
+}
+
+// Each that's counted as caught is caught by one of these scripts, and no script at all could catch
+// one that's counted as missed.
+pub spec fn Suite.catches(self, arrows: [Arrow], ignored: [Trigger], start: StateId) -> Bool {
+  (every turn in @caught {
+    any script in @scripts { catches(arrows, script, turn, start) }
+  })
+    and every turn in @missed {
+      every script: Walk {
+        if is_walk(arrows, ignored, start, script) { not catches(arrows, script, turn, start) }
+      }
+    }
+}
 
 // A conflict blocks these scripts as it does the ordinary ones.
 pub type ThoroughPlan = ready(Suite) | blocked(List<Arrow>) | too_large
@@ -24,58 +58,159 @@ pub fn plan_thorough(
   start: StateId,
   max_steps: Size,
 ) -> ThoroughPlan {
-  routes = routes_from(arrows, start)
-  if route_to_conflict(arrows, routes) is some(route) { return :blocked(route) }
-  events = Set.of(arrows.map(arrow => arrow.event)).keys()
-  if routes.size > max_states or events.size > max_events { return :too_large }
-  :ready(suite_for(Grid(arrows, ignored, routes.keys(), events), max_steps))
-}
+  claim if result is :ready(suite) { suite.replays(arrows, ignored, start) }
+  claim if result is :ready(suite) { suite.covers(arrows, ignored, start) }
+  claim if result is :ready(suite) { suite.counts(arrows, ignored, start) }
+  claim if result is :ready(suite) { suite.catches(arrows, ignored, start) }
 
-fn suite_for(grid: Grid, max_steps: Size) -> Suite {
-  var goals = List<Goal>(), caught = Set<WrongTurn>(), missed = Set<WrongTurn>()
-  for fault in faults_of(grid) {
-    shortest = fault.shortest_exposure(grid, 0, 0)
-    if turn_of(grid, fault) is some(turn) {
-      if shortest is none { missed.add(turn) } else { caught.add(turn) }
-    }
-
-    if shortest is some(path) { goals.push(Goal { fault, shortest: path }) }
+  // Scripts are withheld only for a conflict that a tester could really get to, or for their size.
+  claim if result is :blocked(route) {
+    is_route(arrows, start, route)
+      and route.last() is some(last)
+      and react(arrows, last.from, last.event) is :conflict
   }
 
-  scripts = expose_all(grid, goals, max_steps).map(path => path.map(step => grid.move_at(step)))
-  Suite { scripts, caught, missed }
+  claim if result is not :blocked(_) {
+    every arrow in arrows {
+      if is_reachable(arrows, start, arrow.from) {
+        react(arrows, arrow.from, arrow.event) is not :conflict
+      }
+    }
+  }
+
+  claim if result is :too_large {
+    routes_from(arrows, start).size > 30 or Set.of(arrows.map(arrow => arrow.event)).size > 20
+  }
+
+  routes = routes_from(arrows, start)
+  if route_to_conflict(arrows, routes) is some(route) { return :blocked(route) }
+  prove every route: List<Arrow> {
+    if is_route(arrows, start, route) { routes.has(end_of(route, start)) }
+  } by {
+    stays_within(arrows, start, route, routes)
+  }
+
+  events = Set.of(arrows.map(arrow => arrow.event)).keys()
+  if routes.size > max_states or events.size > max_events { return :too_large }
+  grid = Grid(arrows, ignored, routes.keys(), events)
+  prove mirrors(grid, arrows, ignored) and spans(grid, arrows, start)
+  found = hunt(grid, max_steps)
+  suite = Suite {
+    scripts: scripts_for(grid, found.paths),
+    caught: turns_for(grid, found.exposed),
+    missed: turns_for(grid, found.hidden),
+  }
+
+  proof sends_all(grid, arrows, ignored, start, found, suite)
+  proof counts_all(grid, arrows, ignored, start, found, suite)
+  proof catches_all(grid, arrows, ignored, start, found, suite)
+  :ready(suite)
+}
+
+// Every fault of the grid is either `exposed` by one of the paths, or `hidden` from any.
+data Findings { paths: List<Path>, exposed: List<Fault>, hidden: List<Fault> }
+
+spec fn Findings.are_complete(self, grid: Grid) -> Bool {
+  (every path in @paths { grid.is_path(0, path) })
+    and (every fault: Fault {
+      fault.is_in(grid) == (@exposed.has(fault) or @hidden.has(fault))
+    })
+    and (every fault in @exposed {
+      any path in @paths { fault.is_exposed(grid, 0, path) }
+    })
+    and every fault in @hidden { fault.is_hidden(grid, 0, 0) }
+}
+
+fn hunt(grid: Grid, max_steps: Size) -> Findings {
+  claim result.are_complete(grid)
+
+  var goals = List<Goal>(), exposed = List<Fault>(), hidden = List<Fault>()
+  faults = faults_of(grid)
+  for at, fault in faults {
+    invariant every done: Fault {
+      faults[..at].has(done) == (exposed.has(done) or hidden.has(done))
+    }
+
+    invariant exposed == goals.map(goal => goal.fault)
+
+    if fault.shortest_exposure(grid, 0, 0) is some(shortest) {
+      goals.push(Goal { fault, shortest })
+      exposed.push(fault)
+    } else {
+      hidden.push(fault)
+    }
+  }
+
+  Findings { paths: expose_all(grid, goals, max_steps), exposed, hidden }
 }
 
 // For each cell, a wrong response and each wrong turn.
 fn faults_of(grid: Grid) -> List<Fault> {
+  claim every fault: Fault { result.has(fault) == fault.is_in(grid) }
+
   var faults = List<Fault>()
-  for cell in grid.sendable() {
-    faults.push(Fault { from: cell.from, event: cell.event, to: none })
-    for wrong in 0..grid.states.size {
-      if wrong != cell.to {
-        faults.push(Fault { from: cell.from, event: cell.event, to: wrong })
-      }
+  cells = grid.sendable()
+  for at, cell in cells {
+    invariant every fault: Fault {
+      faults.has(fault)
+        == (fault.is_in(grid) and cells[..at].has(grid.cells[fault.from][fault.event]))
+    }
+
+    faults.extend(faults_in(grid, cell))
+  }
+
+  faults
+}
+
+fn faults_in(grid: Grid, cell: Cell) -> List<Fault> {
+  proved require grid.offers(cell)
+  claim every fault: Fault {
+    result.has(fault)
+      == (fault.is_in(grid) and fault.from == cell.from and fault.event == cell.event)
+  }
+
+  var faults: List<Fault> = [Fault { from: cell.from, event: cell.event, to: none }]
+  for wrong in 0..grid.states.size {
+    invariant every fault: Fault {
+      faults.has(fault)
+        == (fault.from == cell.from
+          and fault.event == cell.event
+          and if fault.to is some(to) { to < wrong and to != cell.to })
+    }
+
+    if wrong != cell.to {
+      faults.push(Fault { from: cell.from, event: cell.event, to: wrong })
     }
   }
 
   faults
 }
 
-fn turn_of(grid: Grid, fault: Fault) -> WrongTurn? {
-  wrong = grid.states[try fault.to]
-  move = grid.move_at(grid.cells[fault.from][fault.event])
-  WrongTurn { from: move.from, event: move.event, right: move.to, wrong }
-}
-
 // The goals that need the longest scripts go first, in a round for each length over `max_steps`. No
 // later script is long enough to expose those, so each script keeps a goal that's its alone, and
 // that accounts for its length.
 fn expose_all(grid: Grid, goals: [Goal], max_steps: Size) -> List<Path> {
+  proved require every goal in goals { grid.is_path(0, goal.shortest) }
+  claim every path in result { grid.is_path(0, path) }
+  claim every goal in goals {
+    any path in result { goal.fault.is_exposed(grid, 0, path) }
+  }
+
   legs = Legs(grid)
   var scripts = List<Path>(), left = goals.list()
   while left.map(goal => goal.shortest.size).max() is some(longest) {
+    invariant every goal in left { goals.has(goal) }
+    invariant every goal in goals {
+      left.has(goal) or any path in scripts { goal.fault.is_exposed(grid, 0, path) }
+    }
+
     due = left.filter(goal => goal.shortest.size == longest or longest <= max_steps)
     for script in drafts(grid, legs, due, max(longest, max_steps)) {
+      invariant every goal in left { goals.has(goal) }
+      invariant every goal in goals {
+        left.has(goal) or any path in scripts { goal.fault.is_exposed(grid, 0, path) }
+      }
+
       trial = Trial(script)
       left.retain(goal => trial.steps_to_expose(grid, goal.fault) is none)
       scripts.push(script)
@@ -83,4 +218,40 @@ fn expose_all(grid: Grid, goals: [Goal], max_steps: Size) -> List<Path> {
   }
 
   scripts
+}
+
+fn scripts_for(grid: Grid, paths: [Path]) -> List<Walk> {
+  proved require every path in paths { grid.is_path(0, path) }
+  claim are_scripts_for(grid, paths, result)
+
+  paths.map(path => path.map(step => grid.move_at(step)))
+}
+
+spec fn are_scripts_for(grid: Grid, paths: [Path], scripts: [Walk]) -> Bool {
+  scripts.size == paths.size and every at, path in paths { is_path_for(grid, path, scripts[at]) }
+}
+
+fn turns_for(grid: Grid, faults: [Fault]) -> Set<WrongTurn> {
+  claim are_turns_for(grid, faults, result)
+
+  var turns = Set<WrongTurn>()
+  for at, fault in faults {
+    invariant are_turns_for(grid, faults[..at], turns)
+
+    wrong = fault.to else continue
+    turns.add(WrongTurn {
+      from: grid.states[fault.from],
+      event: grid.events[fault.event],
+      right: grid.states[grid.cells[fault.from][fault.event].to],
+      wrong: grid.states[wrong],
+    })
+  }
+
+  turns
+}
+
+spec fn are_turns_for(grid: Grid, faults: [Fault], turns: Set<WrongTurn>) -> Bool {
+  every turn: WrongTurn {
+    turns.has(turn) == any fault in faults { is_fault_for(grid, fault, turn) }
+  }
 }
