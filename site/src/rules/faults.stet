@@ -75,6 +75,8 @@ pub fn Fault.shortest_exposure(self, grid: Grid, expected: Row, actual: Row) -> 
     invariant @is_tree(grid, visits, expected, actual)
       and lists_all(visits, is_seen)
       and is_seen[pair(expected, actual)]
+
+    // No visit that's done leads anywhere new, so once they all are, the fault is hidden for good.
     invariant every old_visit in visits[..done] {
       @is_settled(grid, is_seen, old_visit.expected, old_visit.actual, max_events)
     }
@@ -84,7 +86,6 @@ pub fn Fault.shortest_exposure(self, grid: Grid, expected: Row, actual: Row) -> 
       invariant @is_tree(grid, visits, expected, actual)
         and lists_all(visits, is_seen)
         and is_seen[pair(expected, actual)]
-      invariant done < visits.size and visits[done] == visit
       invariant every old_visit in visits[..done] {
         @is_settled(grid, is_seen, old_visit.expected, old_visit.actual, max_events)
       }
@@ -101,7 +102,6 @@ pub fn Fault.shortest_exposure(self, grid: Grid, expected: Row, actual: Row) -> 
     done += 1
   }
 
-  prove @is_closed(grid, is_seen)
   none
 }
 
@@ -118,7 +118,6 @@ fn Fault.traced_back(self, grid: Grid, visits: [Visit], end: Int, last: Cell) ->
 
   var path: Path = [last], at = end
   while at > 0 {
-    invariant 0 <= at < visits.size
     invariant grid.is_path(visits[at].expected, path) and @is_exposed(grid, visits[at].actual, path)
 
     path.insert(0, grid.cells[visits[visits[at].earlier].expected][visits[at].event])

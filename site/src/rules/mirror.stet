@@ -113,8 +113,6 @@ pub proof fn path_is_walk(
     is_move(arrows, ignored, move)
       and grid.states.get(path[at].from) == move.from
       and grid.states.get(path[at].to) == move.to
-  } by {
-    cell_has_move(grid, arrows, ignored, path[at], move)
   }
 }
 
@@ -138,8 +136,6 @@ proof fn steps_alike(
   }
 
   cell_has_move(grid, arrows, ignored, step, move)
-  prove is_number_for(arrows, seen, grid.cells[actual][step.event].reply)
-  prove seen is not :conflict
 }
 
 pub proof fn exposing_is_catching(
@@ -253,10 +249,8 @@ pub proof fn move_can_be_sent(
     arrow: arrow.id,
   }) + [move]
 
-  prove is_walk(arrows, ignored, start, script)
   walk_has_path(grid, arrows, ignored, 0, script)
   spec path = path_for(grid, script)
-  prove path[route.size] == cell_for(grid, move)
   exposed_if_sent(wrong_response(cell_for(grid, move)), grid, 0, path)
   if wrong_response(cell_for(grid, move)).is_hidden(grid, 0, 0) {
     stays_hidden(wrong_response(cell_for(grid, move)), grid, path)

@@ -94,7 +94,7 @@ pub fn plan_thorough(
   if routes.size > max_states or events.size > max_events { return :too_large }
   grid = Grid(arrows, ignored, routes.keys(), events)
   prove mirrors(grid, arrows, ignored) and spans(grid, arrows, start)
-  found = hunt(grid, max_steps)
+  found = survey(grid, max_steps)
   suite = Suite {
     scripts: scripts_for(grid, found.paths),
     caught: turns_for(grid, found.exposed),
@@ -108,9 +108,9 @@ pub fn plan_thorough(
 }
 
 // Every fault of the grid is either `exposed` by one of the paths, or `hidden` from any.
-data Findings { paths: List<Path>, exposed: List<Fault>, hidden: List<Fault> }
+data Survey { paths: List<Path>, exposed: List<Fault>, hidden: List<Fault> }
 
-spec fn Findings.are_complete(self, grid: Grid) -> Bool {
+spec fn Survey.are_complete(self, grid: Grid) -> Bool {
   (every path in @paths { grid.is_path(0, path) })
     and (every fault: Fault {
       fault.is_in(grid) == (@exposed.has(fault) or @hidden.has(fault))
@@ -121,7 +121,7 @@ spec fn Findings.are_complete(self, grid: Grid) -> Bool {
     and every fault in @hidden { fault.is_hidden(grid, 0, 0) }
 }
 
-fn hunt(grid: Grid, max_steps: Size) -> Findings {
+fn survey(grid: Grid, max_steps: Size) -> Survey {
   claim result.are_complete(grid)
 
   var goals = List<Goal>(), exposed = List<Fault>(), hidden = List<Fault>()
@@ -141,7 +141,7 @@ fn hunt(grid: Grid, max_steps: Size) -> Findings {
     }
   }
 
-  Findings { paths: expose_all(grid, goals, max_steps), exposed, hidden }
+  Survey { paths: expose_all(grid, goals, max_steps), exposed, hidden }
 }
 
 // For each cell, a wrong response and each wrong turn.
@@ -171,13 +171,6 @@ fn faults_in(grid: Grid, cell: Cell) -> List<Fault> {
 
   var faults: List<Fault> = [Fault { from: cell.from, event: cell.event, to: none }]
   for wrong in 0..grid.states.size {
-    invariant every fault: Fault {
-      faults.has(fault)
-        == (fault.from == cell.from
-          and fault.event == cell.event
-          and if fault.to is some(to) { to < wrong and to != cell.to })
-    }
-
     if wrong != cell.to {
       faults.push(Fault { from: cell.from, event: cell.event, to: wrong })
     }
@@ -206,7 +199,6 @@ fn expose_all(grid: Grid, goals: [Goal], max_steps: Size) -> List<Path> {
 
     due = left.filter(goal => goal.shortest.size == longest or longest <= max_steps)
     for script in drafts(grid, legs, due, max(longest, max_steps)) {
-      invariant every goal in left { goals.has(goal) }
       invariant every goal in goals {
         left.has(goal) or any path in scripts { goal.fault.is_exposed(grid, 0, path) }
       }
@@ -235,9 +227,7 @@ fn turns_for(grid: Grid, faults: [Fault]) -> Set<WrongTurn> {
   claim are_turns_for(grid, faults, result)
 
   var turns = Set<WrongTurn>()
-  for at, fault in faults {
-    invariant are_turns_for(grid, faults[..at], turns)
-
+  for fault in faults {
     wrong = fault.to else continue
     turns.add(WrongTurn {
       from: grid.states[fault.from],

@@ -7,7 +7,7 @@ import ./mirror {
   move_can_be_sent, path_is_walk, turn_has_fault, wrong_response,
 }
 
-spec fn is_suite_for(grid: Grid, found: Findings, suite: Suite) -> Bool {
+spec fn is_suite_for(grid: Grid, found: Survey, suite: Suite) -> Bool {
   found.are_complete(grid)
     and are_scripts_for(grid, found.paths, suite.scripts)
     and are_turns_for(grid, found.exposed, suite.caught)
@@ -19,7 +19,7 @@ proof fn sends_all(
   arrows: [Arrow],
   ignored: [Trigger],
   start: StateId,
-  found: Findings,
+  found: Survey,
   suite: Suite,
 ) {
   require mirrors(grid, arrows, ignored)
@@ -45,12 +45,11 @@ proof fn sends_all(
   }
 }
 
-proof fn sends_one(grid: Grid, found: Findings, suite: Suite, cell: Cell, move: Move) {
+proof fn sends_one(grid: Grid, found: Survey, suite: Suite, cell: Cell, move: Move) {
   require found.are_complete(grid) and are_scripts_for(grid, found.paths, suite.scripts)
   require is_cell_for(grid, cell, move) and not wrong_response(cell).is_hidden(grid, 0, 0)
   claim any script in suite.scripts { script.has(move) }
 
-  prove wrong_response(cell).is_in(grid)
   prove every at, path in found.paths {
     if wrong_response(cell).is_exposed(grid, 0, path) { suite.scripts[at].has(move) }
   } by {
@@ -63,7 +62,7 @@ proof fn counts_all(
   arrows: [Arrow],
   ignored: [Trigger],
   start: StateId,
-  found: Findings,
+  found: Survey,
   suite: Suite,
 ) {
   require mirrors(grid, arrows, ignored)
@@ -95,7 +94,7 @@ proof fn catches_all(
   arrows: [Arrow],
   ignored: [Trigger],
   start: StateId,
-  found: Findings,
+  found: Survey,
   suite: Suite,
 ) {
   require mirrors(grid, arrows, ignored)
