@@ -78,8 +78,8 @@ The switch is off at first, and is remembered. With it on:
 - **The limit is 30 reachable states and 20 events.** Beyond either, the page says so and shows the
   ordinary scripts. Every event that's on an arrow counts, even if that arrow can't be reached.
 - A conflict that can be reached holds these up too, whatever the diagram's size.
-- An ignored step's number is on its state's box, where three or more in a row read "2–5". If a Long
-  script has more than fit, they end in "…". The replay names the step and its event beside the box.
+- An ignored step's number is on its state's box, where three or more in a row read "2–5". If a script
+  of over 8 steps has more than fit, they end in "…". The replay names the step and its event beside the box.
 
 ## The drawing
 
@@ -101,12 +101,14 @@ The switch is off at first, and is remembered. With it on:
 ## The rules that it keeps
 
 These are **proved** for every diagram, of calls that return. The files are in site/src/rules, apart
-from the last, which is in site/src/drawing. Silence counts as one response, from an arrow or from none.
+from scene.stet, which is in site/src/drawing. Silence counts as one response, from an arrow or from none.
 
 | Rule | File |
 |-|-|
 | Together the scripts cover every arrow that can be reached from the start. They're withheld only for a conflict that can really be reached. | planner.stet |
 | Each script replays exactly as written. From the start, each event has just one arrow to follow, and gets the response that's listed. | planner.stet |
+| Each Thorough script replays exactly as written, and none sends a flagged event. Together they cover every arrow and ignored event of the states that can be reached. They're withheld only for a conflict that can be reached, or beyond 30 states or 20 events. | thorough.stet, moves.stet, findings.stet |
+| Every wrong turn is counted once, as caught or as missed. One that's counted as caught is caught by one of the scripts, by responses alone. One that's counted as missed couldn't be caught by any script that sends no flagged event. | thorough.stet, wrong_turns.stet |
 | Two states are called different only with a sequence of events that gets different responses from them, and meets no conflict. At its last event a tester sees words from just one, or different words from each. | compare.stet |
 | Two states are called alike exactly when every sequence gets the same responses from both, and meets no conflict. In a diagram with no conflict, a comparison says alike or different. | compare.stet |
 | Any two alike states are offered for merging in the same group, and a group has only alike states, once each. Merging two of them always goes through, and the rest stay alike. | findings.stet, diagram.stet |
@@ -116,8 +118,8 @@ from the last, which is in site/src/drawing. Silence counts as one response, fro
 | However a diagram was edited or loaded, each arrow has a state at each end, and there's a start if there's a state. States' names differ, each event has one spelling on its arrows, responses that look the same are the same, and no name, event or response is blank. | diagram.stet |
 | Adding, editing or removing a state or an arrow does just that, and leaves the rest as it was, apart from this: a removed state takes its arrows and passes the start on, and a saved arrow clears its state's mark for the event, and loses its bend if an end moved. | diagram.stet |
 | Adding or renaming a state, or saving an arrow, is refused exactly when a label is blank, the name is taken or a state is missing. A refusal changes nothing. | diagram.stet |
-| Each step of a script is numbered, and has its arrow's event and response, and the names of the states that it's sent in and leads to. | sheet.stet |
-| A label that the page places is at least 12 pixels from every box and every other label. | scene.stet |
+| Each step of a script is numbered, and has its event and response, and the names of the states that it's sent in and leads to. It's marked as ignored exactly when it has no arrow. | sheet.stet |
+| A label that the page places is at least 12 pixels from every box and every other label. The replay's note of an ignored event keeps clear of the end of every arrow. | scene.stet |
 
 The proofs stop at those functions' answers, and take as given the functions in labels.stet that tidy
 a label, say how it looks and decide which spellings are one name, and the one in geometry.stet that
@@ -134,7 +136,10 @@ These are **only tested**:
   downloads from the page, are replayed on their diagrams and checked for coverage. The tests read
   them, and no spreadsheet or Markdown viewer has.
 - That the searches end, and that a telling sequence is the shortest.
-- That scripts keep to their length, and that none is redundant.
+- That scripts keep to their length, and that none is redundant. Thorough ones are compared with a slow
+  model on generated diagrams of up to 7 states, and their totals are checked on one diagram.
+- How the missed wrong turns are grouped into entries, and the reason that each is given.
+- That no tag or note touches an arrowhead.
 - That every arrow gets a label, which is on the arrow and strays only for lack of room, and that what
   was placed by hand stays put. That's tried on generated diagrams of 20 states and 60 arrows.
 - That text is shown in full, inside its outline. Its width is a generous guess, tried with one set of
@@ -147,9 +152,18 @@ The page is tested with 60 states, and the search for alike states with 300. A r
 400 arrows takes about two seconds to open. The analysis runs after each edit to the arrows or the
 states, so a far larger diagram will be slow.
 
+Thorough scripts were timed by hand. With 20 states and 10 events they take about 0.3 seconds, and the
+hardest diagram that was tried took 1.2. At the limit they take one or two seconds, or up to eight if all
+the states are alike or they form a combination lock. The page waits meanwhile. If there are more than 200,
+only those in view are drawn, though the exports have them all.
+
 ## The code
 
 In site/src, rules/ and drawing/ are plain functions, state/ has the vars, and views/ has the markup.
+
+Thorough scripts start in rules/thorough.stet. It turns the diagram into a table of numbers (grid.stet),
+finds the shortest script for each fault (faults.stet), and packs those into few steps (drafts.stet).
+mirror.stet proves that what's true of the table is true of the diagram.
 
 It uses Stet's look, icons, panes, data_table, gestures, undo, uploads, dialog, toasts, tabs, menus,
 tooltips, shortcuts and combobox. It leaves out extra/zoomable, which is for a picture with edges, since
