@@ -31,16 +31,15 @@ pub type Grid {
   claim @moves.size == max_states and every row in @moves { row.size == max_events }
   claim every from in 0..max_states {
     every event in 0..max_events {
-      @cells[from][event].from == from and @cells[from][event].event == event
+      @cells[from][event].from == from
+        and @cells[from][event].event == event
+        and if @cells[from][event].may_send { @moves[from][event] is not none }
     }
   }
 
 pub fn Grid.new(arrows: [Arrow], ignored: [Trigger], states: [StateId], events: [Text]) -> Grid {
   require states.size <= max_states and events.size <= max_events
-  proved require every event in events {
-    any arrow in arrows { arrow.event == event }
-  }
-
+  proved require are_headings(arrows, states, events)
   claim result.states == states and result.events == events
   claim every from in 0..max_states {
     every event in 0..max_events {
@@ -78,6 +77,7 @@ pub fn Grid.sendable(self) -> List<Cell> {
 }
 
 pub fn Grid.move_at(self, cell: Cell) -> Move {
+  proved require @moves[cell.from][cell.event] is not none
   claim @moves[cell.from][cell.event] == result
 
   @moves[cell.from][cell.event] else panic("only a flagged event has no move")
@@ -95,6 +95,16 @@ pub spec fn Grid.is_path(self, start: Row, path: [Cell]) -> Bool {
 }
 
 pub fn end_of(path: [Cell], start: Row) -> Row { path.last()?.to else start }
+
+// Each event is on some arrow, and no arrow leads out of the states.
+pub spec fn are_headings(arrows: [Arrow], states: [StateId], events: [Text]) -> Bool {
+  (every event in events {
+    any arrow in arrows { arrow.event == event }
+  })
+    and every arrow in arrows {
+      if states.has(arrow.from) { states.has(arrow.to) }
+    }
+}
 
 // The cell and its move say what the diagram does.
 pub spec fn is_true_cell(
@@ -154,10 +164,7 @@ fn row_for(
   events: [Text],
   from: Row,
 ) -> (List<Cell>, List<Move?>) {
-  proved require every event in events {
-    any arrow in arrows { arrow.event == event }
-  }
-
+  proved require are_headings(arrows, states, events)
   claim is_true_row(arrows, ignored, states, events, from, result.0, result.1)
 
   var cells = List<Cell>(), moves = List<Move?>()
@@ -179,10 +186,7 @@ fn cell_for(
   from: Row,
   event: Column,
 ) -> (Cell, Move?) {
-  proved require every name in events {
-    any arrow in arrows { arrow.event == name }
-  }
-
+  proved require are_headings(arrows, states, events)
   claim result.0.from == from and result.0.event == event
   claim is_true_cell(arrows, ignored, states, events, result.0, result.1)
 
@@ -204,6 +208,8 @@ fn cell_for(
     none
   }
 
+  // So the next line can't panic.
+  prove states.has(reaction.next(state))
   to = states.find(reaction.next(state))
     else panic("no arrow leads out of the states that can be reached")
   (Cell { from, event, reply, to, may_send: move is not none }, move)
