@@ -18,6 +18,8 @@ It's written in Stet, whose pages are experimental. It has only been tried in Ch
   shows the same diagram as states against events.
 - **Keys.** Tab selects each box and label, and brings it into view. The arrow keys move it, Enter
   edits it, and `?` lists the rest.
+- **Rename event** renames an event on all of its arrows. It's beside Edit for a selected arrow, where
+  its key is R, and at the head of each event's column in Table. Edit changes one arrow alone.
 - **Problems** lists unhandled events, conflicts and states that can't be reached. Give an unhandled
   event an arrow, or say that it's ignored on purpose.
 - **Look-alikes** offers the merges, and shows the events that tell any other two states apart.
@@ -44,10 +46,12 @@ It's written in Stet, whose pages are experimental. It has only been tried in Ch
 - Capitals, extra spaces and invisible characters don't make a different state name or event.
   The same goes for responses, except that their capitals count. A no-break space is a space, and a
   label that has only spaces or invisible characters is blank.
-- An event is spelled as its other arrows spell it, so only an event with one arrow can be respelled.
-  The states that ignore it go on ignoring it. Another word is another event, and is flagged afresh.
+- In an arrow's form, an event is spelled as its other arrows spell it, so Edit can only respell an
+  event with one arrow. The states that ignore it go on ignoring it. Another word there is another
+  event, and is flagged afresh.
 - Drawing an arrow for an ignored event clears that state's mark, so deleting it flags the event again.
 - An ignore mark outlives its event's last arrow, so that redrawing an arrow loses no decisions.
+  It lasts until another event is renamed to that name.
 - Earlier versions of the page accepted invisible labels, and states whose names looked the same. In
   a save or a file, they become "(blank)" and "Name (another)".
 - Each edit is saved at once, and outlasts a crash. The browser asks before leaving a title or a form
@@ -59,6 +63,19 @@ It's written in Stet, whose pages are experimental. It has only been tried in Ch
   version would show the diagram as it was then.
 - Scripts are at most 3, 8 or 200 steps long, as you choose, unless an arrow is farther from the
   start than that. None is redundant, but they may not be the fewest possible.
+
+## Renaming an event
+
+- **A rename changes only the event's name,** on all of its arrows, reachable or not, and in the states
+  that ignore it. The problems, the look-alikes, the scripts and Table's columns are otherwise as they
+  were, and a replay keeps its place. It's one step of Undo, unless the name is just as it was.
+- **A rename that's refused or cancelled changes nothing.**
+- The new name is tidied like any label, and may differ from the old in capitals alone. It's refused if
+  it's blank, or if another event that's on an arrow has it, however that's spelled. So a rename never
+  joins two events.
+- The name of an event that has lost its last arrow is free. A rename to it drops the ignore marks that
+  were left under that name, since they would hide the renamed event's flags. Undo brings them back.
+- The old name is free afterward. An arrow that's drawn with it has a new event, which is flagged afresh.
 
 ## Thorough scripts
 
@@ -93,7 +110,8 @@ The switch is off at first, and is remembered. With it on:
   over the boxes, their knobs and the start's marker.
 - During a drag, the page moves only the labels on the dragged box's arrows and those in the way. The
   rest settle at the drop.
-- If saving an arrow pushes a label off the canvas, the view is refitted, unless you've panned or zoomed.
+- If saving an arrow or renaming an event pushes a label off the canvas, the view is refitted, unless
+  you've panned or zoomed.
 - A name, an event or a response of up to 80 characters is shown in full, on lines of up to 26. A longer
   one shows its first 40 and last 39, with "…" between, and all of it on hover. A letter with its
   accents, or an emoji, is one character.
