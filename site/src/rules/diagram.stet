@@ -4,6 +4,7 @@ import ./compare { compare, respond_alike }
 import ./labels { appearance, is_same_name, looks_blank, looks_same, name_key, tidy }
 import ./machine { Arrow, ArrowId, StateId, replies }
 import ./merge { keeps_replies, merged, survivor }
+import ./renaming { renamed }
 import ./saved { Saved }
 
 // Whole pixels, so that a saved position can't be infinite or not a number.
@@ -24,11 +25,28 @@ fn State.stop_ignoring(edit self, event: Str) {
   @ignored.retain(mark => name_key(mark) != key)
 }
 
+// A mark that's left from an earlier event called `name` goes, or it would hide a flag of this one.
+fn State.rename_marks(edit self, event: Str, name: Str) {
+  claim renames_only_mark(old self, self, event, name)
+
+  (old_key, new_key) = (name_key(event), name_key(name))
+  var marks = List<Text>()
+  for mark in @ignored {
+    key = name_key(mark)
+    if key == old_key { marks.push(name) } else if key != new_key { marks.push(mark) }
+  }
+
+  @ignored = marks
+}
+
 pub table Refusal | message: Str {
   blank_name      | "Give the state a name."
   name_taken      | "Another state already has that name."
   blank_event     | "Name the event that sets off this arrow."
   blank_response  | "Say what response a tester should see."
+  unnamed_event   | "Give the event a name."
+  event_taken     | "Another event already has that name."
+  missing_event   | "That event isn't in the diagram."
   missing_state   | "That state isn't in the diagram."
   not_alike       | "Those states don't respond alike."
 }
@@ -406,6 +424,43 @@ pub fn Diagram.remove_arrow(edit self, id: ArrowId) {
   @arrows.retain(arrow => arrow.id != id)
 }
 
+// Renames an event on all of its arrows, and in the states that ignore it.
+pub fn Diagram.rename_event(edit self, event: Str, typed: Str) {
+  claim succeeds
+    == ((any arrow in old @arrows { arrow.event == event })
+      and not looks_blank(tidy(typed))
+      and every arrow in old @arrows {
+        arrow.event == event or not is_same_name(arrow.event, tidy(typed))
+      })
+
+  claim if fails { identical(self, old self) }
+  claim if succeeds {
+    @arrows.size == (old @arrows).size and every at, was in old @arrows {
+      @arrows[at] == if was.event == event { Arrow { ..was, event: tidy(typed) } } else { was }
+    }
+  }
+
+  claim if succeeds {
+    every id, was in old @states {
+      @states.get(id) is some(now) and renames_only_mark(was, now, event, tidy(typed))
+    }
+  }
+
+  claim @states.keys() == (old @states).keys()
+  claim identical(self, Diagram { ..old self, states: @states, arrows: @arrows })
+
+  name = tidy(typed)
+  if not @arrows.any(arrow => arrow.event == event) { fail Refusal.missing_event }
+  if looks_blank(name) { fail Refusal.unnamed_event }
+  key = name_key(name)
+  if @events().any(other => other != event and name_key(other) == key) { fail Refusal.event_taken }
+
+  // Respelling the marks alone would make a step of Undo that shows nothing.
+  if name == event { return }
+  @arrows = renamed(@arrows, event, name)
+  for _, edit state in @states { state.rename_marks(event, name) }
+}
+
 // With no bend, an arrow finds its own way round the boxes.
 pub fn Diagram.bend_arrow(edit self, id: ArrowId, bend: Spot?) {
   claim @bends.get(id) == bend
@@ -449,6 +504,18 @@ pub spec fn sets_only_mark(before: State, after: State, event: Str, is_ignored: 
   after.name == before.name and after.at == before.at and every other: Text {
     after.ignores(other)
       == if is_same_name(other, event) { is_ignored } else { before.ignores(other) }
+  }
+}
+
+// The state ignores `name` just if it ignored `event`, whose old name is then free.
+pub spec fn renames_only_mark(before: State, after: State, event: Str, name: Str) -> Bool {
+  after.name == before.name and after.at == before.at and every other: Text {
+    after.ignores(other)
+      == if is_same_name(other, name) {
+        before.ignores(event)
+      } else {
+        before.ignores(other) and not is_same_name(other, event)
+      }
   }
 }
 

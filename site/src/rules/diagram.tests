@@ -115,3 +115,39 @@ test "a merge keeps the kept state's marks, and drops the other's" {
   diagram.merge(kept, gone)
   expect diagram.states[kept].ignored == [mark]
 }
+
+test "an event is renamed on each of its arrows and in its marks, with its spaces tidied" {
+  var diagram = door()
+  jammed = diagram.add_state("Jammed", origin)
+  for mark in ["PULL", "push hard"] { diagram.set_ignored(jammed, mark, true) }
+  (typed, name) = each((" tug \u{a0}at ", "tug at"), (" Pull ", "Pull"))
+  diagram.rename_event("pull", typed)
+  expect diagram.arrows.map(arrow => arrow.event) == [name, "push hard", name]
+  expect diagram.states[jammed].ignored == [name, "push hard"]
+}
+
+test "an event needs a name of its own" {
+  var diagram = door()
+  expect diagram.rename_event("pull", each("", "   ", "\u{200b}")) fails Refusal.unnamed_event
+  taken = each("push hard", " PUSH\u{a0} hard", "pu\u{ad}sh hard")
+  expect diagram.rename_event("pull", taken) fails Refusal.event_taken
+  expect diagram.rename_event("kick", "boot") fails Refusal.missing_event
+  expect diagram == door()
+}
+
+test "renaming an event to the name that it has changes nothing" {
+  var diagram = door()
+  diagram.set_ignored(1, "PUSH HARD", true)
+  before = copy diagram
+  diagram.rename_event("push hard", " push  hard")
+  expect diagram == before
+}
+
+test "a renamed event doesn't inherit the marks that a deleted one left under its new name" {
+  var diagram = door()
+  jammed = diagram.add_state("Jammed", origin)
+  for state in [1, 2, jammed] { diagram.set_ignored(state, "Kick", true) }
+  diagram.set_ignored(jammed, "push hard", true)
+  diagram.rename_event("push hard", "kick")
+  expect diagram.states.values().map(state => state.ignored.join(", ")) == ["", "", "kick"]
+}

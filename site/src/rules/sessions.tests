@@ -32,7 +32,7 @@ const awkward: List<Text> = [
 pub type Pick = Int where 0 <= it < 20
 pub type Label = picked(Pick) | typed(Text)
 
-fn Label.text(self) -> Text {
+pub fn Label.text(self) -> Text {
   match self {
     :picked(index) => awkward[index]
     :typed(text) => text
@@ -52,6 +52,7 @@ pub type Edit =
   | put_arrow(Pick, SmallState, Label, Label, SmallState)
   | bend(Pick, Spot?)
   | remove_arrow(Pick)
+  | rename_event(Pick, Label)
 
 // It begins with five states and some arrows, so that most edits have something to work on.
 pub data Session { first_label: Pick, sketches: [Sketch; 10], edits: List<Edit> }
@@ -102,5 +103,8 @@ fn apply(edit diagram: Diagram, change: Edit) {
     })
     :bend(id, bend) => diagram.bend_arrow(id, bend)
     :remove_arrow(id) => diagram.remove_arrow(id)
+    :rename_event(id, name) => if diagram.arrow(id) is some(arrow) {
+      diagram.rename_event(arrow.event, name.text())
+    }
   }
 }
