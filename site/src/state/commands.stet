@@ -9,6 +9,7 @@ pub type Action =
   | add_state
   | add_arrow
   | start_here
+  | rename_event
   | unbend
   | delete
   | let_go
@@ -21,6 +22,7 @@ pub const all: List<Command<Action>> = [
   Command { id: Action.add_state, label: "Add a state", keys: "s" },
   Command { id: Action.add_arrow, label: "Add an arrow", keys: "a" },
   Command { id: Action.start_here, label: "Start here, at the selected state", keys: "h" },
+  Command { id: Action.rename_event, label: "Rename the selected arrow's event", keys: "r" },
   Command { id: Action.unbend, label: "Unbend the selected arrow", keys: "u" },
   Command { id: Action.delete, label: "Delete what's selected", keys: "delete" },
   Command { id: Action.let_go, label: "Let go of a drag or a selection", keys: "escape" },
@@ -52,6 +54,7 @@ pub fn press(key: KeyEvent) {
     :add_state => editor.begin_state()
     :add_arrow => editor.begin_arrow()
     :start_here => if selected is some(:state(id)) { editor.set_start(id) }
+    :rename_event => if selected is some(:arrow(id)) { editor.begin_renaming_event(id) }
     :unbend => if selected is some(:arrow(id)) { editor.unbend(id) }
     :delete => if selected is some(piece) { editor.remove(piece) }
     :let_go => editor.select(none)

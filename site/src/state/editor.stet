@@ -25,7 +25,7 @@ pub data ArrowForm {
   new_at: Spot? = none,
 }
 
-pub type Form = state(StateForm) | arrow(ArrowForm)
+pub type Form = state(StateForm) | arrow(ArrowForm) | event(Text)
 
 var picked: Piece? = none
 pub var form: Form? = none
@@ -73,6 +73,10 @@ pub fn begin_editing(piece: Piece) {
   }
 }
 
+pub fn begin_renaming_event(id: ArrowId) {
+  if document.current.arrow(id) is some(arrow) { open(:event(arrow.event)) }
+}
+
 pub fn save_state(filled: StateForm) fails Refusal {
   if filled.id is some(id) {
     document.change((edit it) => it.rename_state(id, filled.name))
@@ -100,6 +104,12 @@ pub fn save_arrow(filled: ArrowForm) fails Refusal {
   })
 
   if filled.to is none { show_state(filled.new_name) }
+  camera.keep_labels_in_view()
+  close_form()
+}
+
+pub fn rename_event(event: Str, name: Str) fails Refusal {
+  document.change((edit it) => it.rename_event(event, name))
   camera.keep_labels_in_view()
   close_form()
 }

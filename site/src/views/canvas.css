@@ -1,4 +1,10 @@
-.sheet { position: relative; height: 100%; overflow: hidden; background: var(--paper); }
+.sheet {
+  position: relative;
+  height: 100%;
+  overflow: hidden;
+  background: var(--paper);
+  container-type: inline-size;
+}
 
 #canvas {
   position: absolute;

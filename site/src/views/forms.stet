@@ -1,4 +1,4 @@
-// The dialogs in which a state is named and an arrow is labeled.
+// The dialogs in which a state or an event is named, and an arrow is labeled.
 import unicode
 import widgets/combobox
 import widgets/dialog
@@ -11,6 +11,7 @@ pub view OpenForm() {
   match editor.form {
     some(:state(form)) => <StateDialog initial={form}/>
     some(:arrow(form)) => <ArrowDialog initial={form}/>
+    some(:event(name)) => <EventDialog present={name}/>
     none => {}
   }
 }
@@ -62,6 +63,31 @@ view ArrowDialog(initial: ArrowForm) {
     if @form.to is none {
       <label>"New state's name" <input autocomplete="off" value={edit @form.new_name}/></label>
     }
+  </FormDialog>
+}
+
+view EventDialog(present: Str) {
+  var name: Text = present
+  var problem = ""
+  live count = document.arrows.count(arrow => arrow.event == present)
+
+  <FormDialog
+    title="Rename event"
+    problem={@problem}
+    is_changed={@name != present}
+    on.save={editor.rename_event(present, @name) catch refusal { @problem = refusal.message }}
+  >
+    <label>
+      "Name"
+      <input
+        autofocus
+        autocomplete="off"
+        aria-label="Name"
+        aria-describedby="arrow-count"
+        value={edit @name}
+      />
+      <small id="arrow-count">"{@count.with_noun("arrow has", "arrows have")} this event."</small>
+    </label>
   </FormDialog>
 }
 

@@ -11,3 +11,9 @@
   text-overflow: ellipsis;
   white-space: nowrap;
 }
+
+/* An arrow has up to four buttons, which fit a narrow sheet only without their icons. */
+@container (width < 500px) {
+  .crowded button { padding-inline: 0.45rem; }
+  .crowded :global(svg) { display: none; }
+}

@@ -22,7 +22,7 @@ pub view Tools() {
     <IconButton label="Zoom in" on.click={camera.zoom(1.25)}><Icon name={icons.plus}/></IconButton>
   </div>
   if editor.selected is some(piece) {
-    <div class="island selection" role="group" aria-label="Selection">
+    <div class="island selection" class.crowded={piece is :arrow(_)} role="group" aria-label="Selection">
       match piece {
         :state(id) => <StateTools id={id}/>
         :arrow(id) => <ArrowTools id={id}/>
@@ -53,6 +53,9 @@ view ArrowTools(id: ArrowId) {
   <strong>{document.current.arrow(id)?.event else ""}</strong>
   <button class="ghost" aria-keyshortcuts="Enter" on.click={editor.begin_editing(:arrow(id))}>
     <Icon name={icons.pencil}/>"Edit"
+  </button>
+  <button class="ghost" aria-keyshortcuts="R" on.click={editor.begin_renaming_event(id)}>
+    <Icon name={icons.text_cursor_input}/>"Rename event"
   </button>
   if document.current.bends.has(id) {
     <button class="ghost" aria-keyshortcuts="U" on.click={editor.unbend(id)}>

@@ -1,0 +1,234 @@
+import test_tabs { BrowserTab, css, open_tab, wait }
+import ../rules/diagram { Spot }
+import ../rules/examples { Example }
+import ./steps {
+  add_arrow, arrow, choose_tab, download, label_arrow, load, state_names, table_rows,
+}
+
+with test_tabs
+
+const paid_cancel = "cancel from Paid to Refunded"
+
+fn open_example(example: Example) -> BrowserTab {
+  tab = open_tab("/")
+  load(tab, example.diagram())
+  tab
+}
+
+fn begin_rename(tab: BrowserTab, label: Str) {
+  wait(1s)  // Or this could make a double click with the last.
+  tab.click(arrow(label))
+  tab.click("Rename event")
+}
+
+fn save_name(tab: BrowserTab, name: Str) {
+  tab.type("Name", name)
+  tab.click("Save")
+}
+
+fn rename(tab: BrowserTab, label: Str, name: Str) {
+  begin_rename(tab, label)
+  save_name(tab, name)
+}
+
+fn labels_with(tab: BrowserTab, event: Text) -> Int {
+  tab.texts(css(".label .event")).count(shown => shown == event)
+}
+
+fn flag_count(tab: BrowserTab) -> Text { tab.texts(css("[role=tab] .badge.warning")).join("") }
+
+// The states that Table shows as ignoring the event.
+fn ignoring(tab: BrowserTab, event: Str) -> List<Text> {
+  names = state_names(tab)
+  tab.click("Table")
+  found = names.filter(name => tab.count(css("[aria-label='{event} in {name}: ignored']")) == 1)
+  tab.click("Drawing")
+  found
+}
+
+test "an event is renamed on each arrow, and the problems and the exports change only in its name" {
+  set_time_limit(120s)
+  tab = open_tab("/")
+  (sheet, checklist) = (download(tab, "Download CSV"), download(tab, "Download Markdown"))
+  begin_rename(tab, paid_cancel)
+  expect tab.value("Name") == "cancel" and tab.is_visible("3 arrows have this event.")
+  save_name(tab, "abandon order")
+  expect labels_with(tab, "abandon order") == 3 and labels_with(tab, "cancel") == 0
+  expect state_names(tab).has("Cancelled") and tab.count(css("dialog")) == 0
+  expect download(tab, "Download CSV") == sheet.replace(",cancel,", ",abandon order,")
+  expect download(tab, "Download CSV")
+    .lines()
+    .has("2,5,Paid,abandon order,money returned,Refunded,")
+  expect download(tab, "Download Markdown") == checklist.replace("“cancel”", "“abandon order”")
+  choose_tab(tab, "Problems")
+  expect tab.texts(css(".finding :is(h2, span)")) == [
+    "Paid doesn't handle 1 event",
+    "pay",
+    "Shipped doesn't handle 2 events",
+    "abandon order",
+    "send back",
+  ]
+  expect ignoring(tab, "abandon order") == ["Basket", "Delivered", "Refunded", "Cancelled"]
+}
+
+test "the open script and the look-alikes show the new name at once" {
+  set_time_limit(120s)
+  tab = open_tab("/")
+  script = table_rows(tab, ".script").join("\n")
+  choose_tab(tab, "Look-alikes")
+  tab.type("State B", "Basket")
+  panel = tab.texts(css("[role=tabpanel]")).join("")
+  expect script.contains("check out") and panel.contains("add item")
+  rename(tab, "add item from Basket to Basket", "pick")
+  expect tab.texts(css("[role=tabpanel]")).join("") == panel.replace("add item", "pick")
+  choose_tab(tab, "Scripts")
+  rename(tab, "check out from Basket to Awaiting payment", "buy")
+  expect table_rows(tab, ".script").join("\n")
+    == script.replace("add item", "pick").replace("check out", "buy")
+}
+
+test "a rename keeps the Thorough scripts, is one step of Undo, and is saved" {
+  set_time_limit(120s)
+  tab = open_tab("/")
+  tab.click("Thorough")
+  sheet = download(tab, "Download CSV")
+  rename(tab, paid_cancel, "abandon order")
+  expect tab.texts(css(".tallies span"))
+    == ["49 ignored events tried", "3 flagged events not tried", "394 of 427 wrong turns caught"]
+  renamed = sheet.replace(",cancel,", ",abandon order,")
+  expect download(tab, "Download CSV") == renamed and renamed != sheet
+  tab.click("Undo")
+  expect labels_with(tab, "cancel") == 3 and download(tab, "Download CSV") == sheet
+  expect tab.is_disabled("Undo")
+  tab.click("Redo")
+  expect labels_with(tab, "abandon order") == 3
+  tab.reload()
+  expect labels_with(tab, "abandon order") == 3 and download(tab, "Download CSV") == renamed
+
+  tab.click("File")
+  tab.click("Save to a file")
+  other = open_tab("/", browser: "colleague")
+  other.add_file("order.json", "application/json", tab.downloads().last()?.body else [])
+  other.type(css("input[type=file]"), "order.json")
+  other.click("Thorough")
+  expect labels_with(other, "abandon order") == 3 and download(other, "Download CSV") == renamed
+}
+
+test "after a rename, the old name is a new event" {
+  set_time_limit(120s)
+  tab = open_tab("/")
+  rename(tab, paid_cancel, "abandon order")
+  add_arrow(tab, "Basket", "cancel", "basket emptied", "Basket")
+  choose_tab(tab, "Problems")
+  expect tab.texts(css(".finding span")).count(event => event == "cancel") == 7
+  expect flag_count(tab) == "10"
+}
+
+test "a rename that's refused or cancelled changes nothing, and responses keep the old word" {
+  set_time_limit(120s)
+  tab = open_example(:turnstile)
+  saved = tab.stored(:unsent, "diagram")
+  rename(tab, "coin from Locked to Unlocked", "   ")
+  expect tab.texts(css("dialog [role=alert]")) == ["Give the event a name."]
+  save_name(tab, " PUSH")
+  expect tab.texts(css("dialog [role=alert]")) == ["Another event already has that name."]
+  tab.type("Name", "token")
+  tab.click("Cancel")
+  expect labels_with(tab, "coin") == 2 and tab.stored(:unsent, "diagram") == saved
+  rename(tab, "coin from Locked to Unlocked", "token")
+  expect labels_with(tab, "token") == 2
+  expect tab.has_text(arrow("token from Unlocked to Unlocked"), "coin returned")
+}
+
+test "saving the name that an event has makes no step of Undo" {
+  tab = open_tab("/")
+  begin_rename(tab, "ship from Paid to Shipped")
+  expect tab.is_visible("1 arrow has this event.")
+  tab.click("Save")
+  expect tab.count(css("dialog")) == 0 and tab.is_disabled("Undo")
+}
+
+test "a rename reaches the arrows of a conflict, and those that can't be reached" {
+  set_time_limit(120s)
+  tab = open_example(:sign_in)
+  begin_rename(tab, "bad password from Signed out to One strike")
+  expect tab.is_visible("4 arrows have this event.")
+  save_name(tab, "wrong password")
+  expect tab.texts(css(".panel h2")) == ["A conflict is holding up the scripts"]
+  expect tab.texts(css("[role=tabpanel] b")) == ["Two strikes", "wrong password"]
+  rename(tab, "reset from Locked to Signed out", "reset password")
+  expect tab.count(arrow("reset password from Suspended to Suspended")) == 1
+  tab.click("Resolve the conflict")
+  expect tab.texts(css(".conflict h2")) == ["Two strikes has 2 arrows for “wrong password”"]
+}
+
+test "Edit still changes one arrow alone" {
+  tab = open_tab("/")
+  tab.click(arrow(paid_cancel))
+  tab.click("Edit")
+  label_arrow(tab, "ask for refund", "money returned")
+  expect labels_with(tab, "cancel") == 2 and flag_count(tab) == "11"
+}
+
+test "R renames the selected arrow's event, and the focus comes back to its label" {
+  tab = open_tab("/")
+  tab.press_in(arrow(paid_cancel), "r")
+  expect tab.is_focused("Name") and tab.value("Name") == "cancel"
+  tab.type("Name", "abandon order")
+  tab.press("enter")
+  expect tab.is_focused(arrow("abandon order from Paid to Refunded"))
+}
+
+test "the browser asks before leaving a new name that's half typed" {
+  is_typed = each(false, true)
+  tab = open_tab("/")
+  begin_rename(tab, paid_cancel)
+  if is_typed { tab.type("Name", "aban") }
+  tab.reload()
+  expect tab.browser_messages().has("Leave site?") == is_typed
+}
+
+test "of two tabs that are renaming one event, the first to save closes the other's form" {
+  (first, second) = (open_tab("/"), open_tab("/"))
+  for tab in [first, second] { begin_rename(tab, paid_cancel) }
+  first.type("Name", "call off")
+  save_name(second, "abandon order")
+  expect first.count(css("dialog")) == 0 and labels_with(first, "abandon order") == 3
+}
+
+test "boxes, and a label that was placed by hand, stay where they were" {
+  tab = open_tab("/")
+  tab.press_in(arrow(paid_cancel), "right")
+  boxes = tab.bounding_boxes(css(".state > rect"))
+  before = tab.bounding_box(css(".selected > rect"))
+  rename(tab, paid_cancel, "abandon the whole order")
+  after = tab.bounding_box(css(".selected > rect"))
+  expect tab.bounding_boxes(css(".state > rect")) == boxes and after.width > before.width + 10.0
+  expect (after.x + after.width / 2.0 - before.x - before.width / 2.0).abs() < 0.01
+  expect (after.y + after.height / 2.0 - before.y - before.height / 2.0).abs() < 0.01
+}
+
+test "the view is refitted if a longer name pushes a label off the canvas" {
+  var diagram = Example.turnstile.diagram()
+  diagram.bend_arrow(1, Spot { x: 500, y: 0 })
+  tab = open_tab("/")
+  load(tab, diagram)
+  rename(tab, "coin from Locked to Unlocked", "WWWWWWWWWWWWWWWWWWWWWWWWWW")
+  canvas = tab.bounding_box(css("#canvas"))
+  for label in tab.bounding_boxes(css(".label > rect")) {
+    expect label.x >= canvas.x and label.x + label.width <= canvas.x + canvas.width
+  }
+}
+
+test "a bent arrow's buttons all fit on a narrow screen" {
+  set_time_limit(120s)
+  tab = open_tab("/")
+  tab.resize(each(320, 390, 830), 800)
+  tab.press_in(arrow(paid_cancel), "right")
+  bar = tab.bounding_box(css(".selection"))
+  buttons = tab.bounding_boxes(css(".selection button"))
+  expect buttons.size == 4 and bar.x >= 0.0
+  for button in buttons {
+    expect button.x >= bar.x and button.x + button.width <= bar.x + bar.width
+  }
+}
