@@ -76,6 +76,7 @@ It's written in Stet, whose pages are experimental. It has only been tried in Ch
 - The name of an event that has lost its last arrow is free. A rename to it drops the ignore marks that
   were left under that name, since they would hide the renamed event's flags. Undo brings them back.
 - The old name is free afterward. An arrow that's drawn with it has a new event, which is flagged afresh.
+- A heading in Table shows up to three lines of its event's name, and all of it on hover.
 
 ## Thorough scripts
 

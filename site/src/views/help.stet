@@ -11,7 +11,8 @@ pub view Help() {
         <b>"Draw. "</b>
         "Double-click the paper for a state. Drag a state's knob to another state, or to the paper, "
         "for an arrow. Drag or use the arrow keys to move a state or a label. To edit one, "
-        "double-click it or press Enter."
+        "double-click it or press Enter. To rename an event on all of its arrows, select one of "
+        "them, or use the pencil over its column in Table."
       </p>
       <p>
         <b>"Check. "</b>

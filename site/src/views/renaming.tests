@@ -179,6 +179,52 @@ test "R renames the selected arrow's event, and the focus comes back to its labe
   expect tab.is_focused(arrow("abandon order from Paid to Refunded"))
 }
 
+// Presses Tab until the focus comes to the control.
+fn tab_to(tab: BrowserTab, control: Str) {
+  for _ in 0..60 {
+    if tab.is_focused(control) { return }
+    tab.press("tab")
+  }
+
+  panic("the Tab key comes to it")
+}
+
+test "an event's capitals are changed in Table with keys alone, and it keeps its column" {
+  set_time_limit(120s)
+  tab = open_tab("/")
+  tab_to(tab, "Table")
+  tab.press("enter")
+  tab_to(tab, "Rename event pay")
+  tab.press("enter")
+  expect tab.is_focused("Name") and tab.value("Name") == "pay"
+  expect tab.is_visible("2 arrows have this event.")
+  tab.type("Name", " Pay ")
+  tab.press("enter")
+  expect tab.is_focused("Rename event Pay")
+  expect tab.texts(css(".state-table thead th")).join(", ")
+    == "State, add item, check out, Pay, decline, cancel, ship, deliver, send back"
+  expect tab.texts(css(".state-table td:nth-child(4)")) == [
+    "ignored", "receipt sent → Paid", "receipt sent → Paid", "unhandled",
+    "ignored", "ignored", "ignored", "ignored",
+  ]
+  tab.click("Drawing")
+  expect labels_with(tab, "Pay") == 2 and labels_with(tab, "pay") == 0 and flag_count(tab) == "3"
+}
+
+test "each event in Table has its own button, and Escape cancels the form" {
+  set_time_limit(120s)
+  tab = open_tab("/")
+  tab.click("Table")
+  for event in Example.order.diagram().events() {
+    tab.click("Rename event {event}")
+    expect tab.value("Name") == event
+    tab.type("Name", "other")
+    tab.press("escape")
+  }
+
+  expect tab.count(css("dialog")) == 0 and tab.is_disabled("Undo")
+}
+
 test "the browser asks before leaving a new name that's half typed" {
   is_typed = each(false, true)
   tab = open_tab("/")

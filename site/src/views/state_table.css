@@ -10,6 +10,21 @@
 
 .state-table p { margin: 0; }
 
+.event-name { display: flex; align-items: center; margin-inline-end: -0.6rem; }
+.event-name button { flex: none; }
+
+/* The headings stay in view, so a very long name mustn't make them tall. */
+.event-name span {
+  display: -webkit-box;
+  -webkit-box-orient: vertical;
+  -webkit-line-clamp: 3;
+  margin-block: 0.25rem;
+  overflow: hidden;
+  line-height: 1.25;
+  white-space: normal;
+  overflow-wrap: anywhere;
+}
+
 .entry {
   display: block;
   width: 100%;

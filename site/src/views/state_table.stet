@@ -1,5 +1,6 @@
 // The diagram as a table, with a cell for what each state does with each event.
 import fields
+import icons { Icon }
 import extra/data_table
 import widgets/menus
 import ../rules/findings { Trigger }
@@ -8,27 +9,33 @@ import ../state/analysis
 import ../state/document
 import ../state/editor
 
+const event_width = 124
+
 data StateRow { id: StateId, name: Text }
 StateRow is fields.Fields
 
 pub view StateTable() {
-  // The prefix keeps an event called "name" apart from the first column.
+  live events = document.current.events()
+
+  // An event's column goes by its position, so that it keeps the focus when the event is renamed.
   live columns = [data_table.column("name", "State", width: 110, cell_class: "wrap")]
-    + document.current.events().map(
-      event => data_table.column(
-        "on {event}",
-        event,
-        width: 124,
+    + List.filled_by(
+      @events.size,
+      at => data_table.column(
+        "{at}",
+        @events[at],
+        width: event_width,
         cell_class: "wrap",
         has_data: false,
-      )
+      ),
     )
   live rows = document.current.states.map((id, state) => StateRow { id, name: state.name })
   live table = data_table.table(@rows, row => "{row.id}", @columns, is_paged: false)
 
   <section class="state-table">
     <p class="muted">
-      "What each state does with each event. Click a cell to change it, and scroll for more events."
+      "What each state does with each event. Click a cell to change it, or a pencil to rename an "
+      "event. Scroll for more events."
     </p>
     <data_table.Table
       table={@table}
@@ -37,15 +44,39 @@ pub view StateTable() {
       cards={false}
       class="pin-first"
     >
-      view cell(row, field) {
-        if field.strip_prefix("on ") is some(event) {
-          <Cell trigger={Trigger { state: row.id, event }}/>
+      view header(index, column) {
+        if column.field == "name" {
+          <data_table.Header table={@table} index={index} column={column}/>
         } else {
+          <EventHeader name={column.label}/>
+        }
+      }
+
+      view cell(row, field) {
+        if field == "name" {
           <b>{row.name}</b>
+        } else if field.to_int() is some(at) and @events.get(at) is some(event) {
+          <Cell trigger={Trigger { state: row.id, event }}/>
         }
       }
     </data_table.Table>
   </section>
+}
+
+view EventHeader(name: Str) {
+  <th scope="col" aria-label={name} style.width="{event_width}px">
+    <div class="event-name">
+      <span title={name}>{name}</span>
+      <button
+        class="ghost icon small"
+        aria-label="Rename event {name}"
+        data-tip="Rename event"
+        on.click={editor.open(:event(name))}
+      >
+        <Icon name={icons.pencil}/>
+      </button>
+    </div>
+  </th>
 }
 
 view Cell(trigger: Trigger) {
