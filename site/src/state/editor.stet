@@ -6,6 +6,7 @@ import ../rules/findings { Trigger }
 import ../rules/machine { Arrow, ArrowId, StateId }
 import ./camera
 import ./document
+import ./scripts
 
 pub const grid = 20.0
 
@@ -109,7 +110,7 @@ pub fn save_arrow(filled: ArrowForm) fails Refusal {
 }
 
 pub fn rename_event(event: Str, name: Str) fails Refusal {
-  document.change((edit it) => it.rename_event(event, name))
+  if document.change((edit it) => it.rename_event(event, name)) { scripts.keep_place() }
   camera.keep_labels_in_view()
   close_form()
 }

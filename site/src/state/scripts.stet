@@ -77,6 +77,9 @@ pub live open: Walk = if @open_index is some(index) { @all.get(index) else [] } 
 pub var steps_taken = 0
 pub var is_playing = false
 
+// The script whose steps those are.
+var replayed: Walk = []
+
 // The state that the replay has come to.
 pub live reached: StateId? = if @steps_taken == 0 {
   document.start
@@ -98,8 +101,12 @@ task play {
 task rewind_when_rewritten {
   restart on @open
 
-  go_to_step(0)
+  if @open != @replayed { go_to_step(0) }
+  @replayed = @open
 }
+
+// The open script has only been reworded, so its replay needn't start over.
+pub fn keep_place() { @replayed = @open }
 
 pub fn set_length(chosen: Length) {
   @saved_length.set(chosen)

@@ -179,6 +179,18 @@ test "R renames the selected arrow's event, and the focus comes back to its labe
   expect tab.is_focused(arrow("abandon order from Paid to Refunded"))
 }
 
+test "a replay keeps its place through a rename, but starts over after an edit to its script" {
+  set_time_limit(120s)
+  tab = open_tab("/")
+  tab.click("Go to step 2")
+  rename(tab, "pay from Awaiting payment to Paid", "settle")
+  expect tab.texts(css("[aria-current=step]")) == ["2"]
+  expect tab.texts(css(".label.current .event")) == ["settle"]
+  tab.click("Edit")
+  label_arrow(tab, "settle", "thanked")
+  expect tab.texts(css(".replay p")) == ["Start in Basket"]
+}
+
 // Presses Tab until the focus comes to the control.
 fn tab_to(tab: BrowserTab, control: Str) {
   for _ in 0..60 {
