@@ -4,7 +4,7 @@ import ./compare { compare, respond_alike }
 import ./labels { appearance, is_same_name, looks_blank, looks_same, name_key, tidy }
 import ./machine { Arrow, ArrowId, StateId, replies }
 import ./merge { keeps_replies, merged, survivor }
-import ./renaming { renamed }
+import ./renaming { is_renaming, renamed }
 import ./saved { Saved }
 
 // Whole pixels, so that a saved position can't be infinite or not a number.
@@ -440,13 +440,7 @@ pub fn Diagram.rename_event(edit self, event: Str, typed: Str) {
     }
   }
 
-  claim if succeeds {
-    every id, was in old @states {
-      @states.get(id) is some(now) and renames_only_mark(was, now, event, tidy(typed))
-    }
-  }
-
-  claim @states.keys() == (old @states).keys()
+  claim if succeeds { is_renaming(old self, self, event, tidy(typed)) }
   claim identical(self, Diagram { ..old self, states: @states, arrows: @arrows })
 
   name = tidy(typed)
@@ -456,9 +450,21 @@ pub fn Diagram.rename_event(edit self, event: Str, typed: Str) {
   if @events().any(other => other != event and name_key(other) == key) { fail Refusal.event_taken }
 
   // Respelling the marks alone would make a step of Undo that shows nothing.
-  if name == event { return }
+  if name == event {
+    prove every _, state in @states { renames_only_mark(state, state, event, name) }
+    return
+  }
+
   @arrows = renamed(@arrows, event, name)
-  for _, edit state in @states { state.rename_marks(event, name) }
+  spec before = @states
+  for _, edit state in @states {
+    invariant every id, was in before {
+      @states.get(id) is some(now)
+        and if _rest.has(id) { now == was } else { renames_only_mark(was, now, event, name) }
+    }
+
+    state.rename_marks(event, name)
+  }
 }
 
 // With no bend, an arrow finds its own way round the boxes.

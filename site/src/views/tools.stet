@@ -22,7 +22,12 @@ pub view Tools() {
     <IconButton label="Zoom in" on.click={camera.zoom(1.25)}><Icon name={icons.plus}/></IconButton>
   </div>
   if editor.selected is some(piece) {
-    <div class="island selection" class.crowded={piece is :arrow(_)} role="group" aria-label="Selection">
+    <div
+      class="island selection"
+      class.crowded={piece is :arrow(_)}
+      role="group"
+      aria-label="Selection"
+    >
       match piece {
         :state(id) => <StateTools id={id}/>
         :arrow(id) => <ArrowTools id={id}/>
