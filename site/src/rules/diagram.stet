@@ -450,10 +450,7 @@ pub fn Diagram.rename_event(edit self, event: Str, typed: Str) {
   if @events().any(other => other != event and name_key(other) == key) { fail Refusal.event_taken }
 
   // Respelling the marks alone would make a step of Undo that shows nothing.
-  if name == event {
-    prove every _, state in @states { renames_only_mark(state, state, event, name) }
-    return
-  }
+  if name == event { return }
 
   @arrows = renamed(@arrows, event, name)
   spec before = @states

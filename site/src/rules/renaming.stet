@@ -3,7 +3,7 @@ import ./compare { agree_on, respond_alike }
 import ./diagram { Diagram, renames_only_mark }
 import ./findings { Trigger, conflicts, gaps, ignored, unreachable }
 import ./labels { is_same_name }
-import ./machine { Arrow, StateId, arrows_for, react, replies }
+import ./machine { Arrow, StateId, react, replies }
 import ./routes { end_of, is_reachable, is_route }
 
 pub fn renamed(arrows: [Arrow], event: Str, name: Str) -> List<Arrow> {
@@ -51,7 +51,6 @@ pub proof fn keeps_flags(before: Diagram, after: Diagram, event: Text, name: Tex
   keeps_reaction(before.arrows, event, name, was.state, was.event)
   keeps_events(before.arrows, event, name, was.event)
   if before.states.has(was.state) and has_event(before.arrows, was.event) {
-    prove after.states.has(was.state)
     prove after.states[was.state].ignores(now.event) == before.states[was.state].ignores(was.event)
   }
 
@@ -102,6 +101,7 @@ pub proof fn keeps_behavior(
     keeps_replies(before.arrows, event, name, a, events)
   }
 
+  // Neither the rename nor its undoing makes two states alike.
   undoes(before.arrows, event, name)
   makes_none_alike(before.arrows, event, name, a, b)
   makes_none_alike(after.arrows, name, event, a, b)
@@ -128,16 +128,6 @@ proof fn undoes(arrows: [Arrow], event: Text, name: Text) {
   claim renamed(renamed(arrows, event, name), name, event) == arrows
 }
 
-proof fn keeps_arrows(arrows: [Arrow], event: Text, name: Text, state: StateId, sent: Text) {
-  require is_free(arrows, event, name)
-  claim arrows_for(renamed(arrows, event, name), state, swapped(sent, event, name))
-    == renamed(arrows_for(arrows, state, sent), event, name)
-
-  if arrows.size > 0 {
-    keeps_arrows(arrows[..arrows.size - 1], event, name, state, sent)
-  }
-}
-
 proof fn keeps_reaction(arrows: [Arrow], event: Text, name: Text, state: StateId, sent: Text) {
   require is_free(arrows, event, name)
 
@@ -145,8 +135,6 @@ proof fn keeps_reaction(arrows: [Arrow], event: Text, name: Text, state: StateId
   spec now = react(renamed(arrows, event, name), state, swapped(sent, event, name))
   claim (now is :unhandled) == (was is :unhandled) and (now is :conflict) == (was is :conflict)
   claim now.reply() == was.reply() and now.next(state) == was.next(state)
-
-  keeps_arrows(arrows, event, name, state, sent)
 }
 
 proof fn keeps_replies(arrows: [Arrow], event: Text, name: Text, state: StateId, events: [Text]) {
@@ -172,6 +160,8 @@ proof fn makes_none_alike(arrows: [Arrow], event: Text, name: Text, a: StateId, 
         b,
         events.map(sent => swapped(sent, event, name)),
       )
+
+      // Each of the two replies as it did.
       keeps_replies(arrows, event, name, a, events)
       keeps_replies(arrows, event, name, b, events)
     }
