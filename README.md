@@ -137,6 +137,8 @@ from scene.stet, which is in site/src/drawing. Silence counts as one response, f
 | However a diagram was edited or loaded, each arrow has a state at each end, and there's a start if there's a state. States' names differ, each event has one spelling on its arrows, responses that look the same are the same, and no name, event or response is blank. | diagram.stet |
 | Adding, editing or removing a state or an arrow does just that, and leaves the rest as it was, apart from this: a removed state takes its arrows and passes the start on, and a saved arrow clears its state's mark for the event, and loses its bend if an end moved. | diagram.stet |
 | Adding or renaming a state, or saving an arrow, is refused exactly when a label is blank, the name is taken or a state is missing. A refusal changes nothing. | diagram.stet |
+| Renaming an event changes its name on each of its arrows, and the states that ignored it, and no others, ignore the new name. The marks under the old name go, and all else is as it was. It's refused exactly when the event is on no arrow, or the name is blank or another event's. A refusal changes nothing. | diagram.stet |
+| After a rename, each event is flagged, ignored or in conflict in just the states where it was, and the same states are unreachable or alike. With the new name for the old, every sequence of events gets the responses that it did. | renaming.stet |
 | Each step of a script is numbered, and has its event and response, and the names of the states that it's sent in and leads to. It's marked as ignored exactly when it has no arrow. | sheet.stet |
 | A label that the page places is at least 12 pixels from every box and every other label. The replay's note of an ignored event keeps clear of the end of every arrow. | scene.stet |
 
@@ -158,6 +160,8 @@ These are **only tested**:
 - That scripts keep to their length, and that none is redundant. Thorough ones are compared with a slow
   model on generated diagrams of up to 7 states, and their totals are checked on one diagram.
 - How the missed wrong turns are grouped into entries, and the reason that each is given.
+- That after a rename the page writes the very same scripts and telling sequences, and lists the problems,
+  the look-alikes and Table's columns in the same order. That's tried on generated editing sessions.
 - That no tag or note touches an arrowhead.
 - That every arrow gets a label, which is on the arrow and strays only for lack of room, and that what
   was placed by hand stays put. That's tried on generated diagrams of 20 states and 60 arrows.
@@ -174,7 +178,8 @@ states, so a far larger diagram will be slow.
 Thorough scripts were timed by hand. With 20 states and 10 events they take about 0.3 seconds, and the
 hardest diagram that was tried took 1.2. At the limit they take one or two seconds, or up to eight if all
 the states are alike or they form a combination lock. The page waits meanwhile. If there are more than 200,
-only those in view are drawn, though the exports have them all.
+only those in view are drawn, though the exports have them all. Renaming an event has them worked out
+again, so it takes as long as any other edit to an arrow.
 
 ## The code
 
@@ -187,4 +192,5 @@ mirror.stet proves that what's true of the table is true of the diagram.
 It uses Stet's look, icons, panes, data_table, gestures, undo, uploads, dialog, toasts, tabs, menus,
 tooltips, shortcuts and combobox. It leaves out extra/zoomable, which is for a picture with edges, since
 the paper has none. It also leaves out data_table's grid, because a cell here holds whole arrows and
-not a field to type in.
+not a field to type in, and data_table's Header for the events' columns, since it can't hold the
+button that renames one.
