@@ -119,54 +119,64 @@ The switch is off at first, and is remembered. With it on:
 
 ## The rules that it keeps
 
-These are **proved** for every diagram, of calls that return. The files are in site/src/rules, apart
-from scene.stet, which is in site/src/drawing. Silence counts as one response, from an arrow or from none.
+These are **proved** for every diagram. The files are in site/src/rules, apart from scene.stet, which
+is in site/src/drawing. "Silence" is what a tester gets from a "no response" arrow or from no arrow,
+and counts as one response.
 
 | Rule | File |
 |-|-|
-| Together the scripts cover every arrow that can be reached from the start. They're withheld only for a conflict that can really be reached. | planner.stet |
+| Together the scripts cover every arrow that can be reached from the start. They're withheld only for a conflict that can be reached. | planner.stet |
 | Each script replays exactly as written. From the start, each event has just one arrow to follow, and gets the response that's listed. | planner.stet |
-| Each Thorough script replays exactly as written, and none sends a flagged event. Together they cover every arrow and ignored event of the states that can be reached. They're withheld only for a conflict that can be reached, or beyond 30 states or 20 events. | thorough.stet, moves.stet, findings.stet |
-| Every wrong turn is counted once, as caught or as missed. One that's counted as caught is caught by one of the scripts, by responses alone. One that's counted as missed couldn't be caught by any script that sends no flagged event. | thorough.stet, wrong_turns.stet |
-| Two states are called different only with a sequence of events that gets different responses from them, and meets no conflict. At its last event a tester sees words from just one, or different words from each. | compare.stet |
-| Two states are called alike exactly when every sequence gets the same responses from both, and meets no conflict. In a diagram with no conflict, a comparison says alike or different. | compare.stet |
+| Each Thorough script replays exactly as written, and none sends a flagged event. Together they cover every arrow and ignored event of the states that can be reached. They're withheld only for a conflict that can be reached, or beyond 30 reachable states or 20 events. | thorough.stet, moves.stet, findings.stet |
+| Every wrong turn is counted once, as caught or as missed. A caught one would change a response in one of the scripts. A missed one couldn't be caught by any script that sends no flagged event. | thorough.stet, wrong_turns.stet |
+| Two states are called different only with a sequence of events that meets no conflict, and whose last event gets different responses from them. The difference may be in capitals or punctuation alone. | compare.stet |
+| Two states are called alike exactly when every sequence gets the same responses from both, and meets no conflict. "Can't tell yet" is only said of a diagram that has a conflict. | compare.stet |
 | Any two alike states are offered for merging in the same group, and a group has only alike states, once each. Merging two of them always goes through, and the rest stay alike. | findings.stet, diagram.stet |
-| Merging two states removes just the one, and changes the responses to no sequence of events, from the start or from any state. The kept state and all the others keep their names, places and ignored events. | diagram.stet, merge.stet |
+| A merge changes the responses to no sequence of events, from the start or from any state. It removes one state, with its ignore marks and its arrows out. The other states keep their names, places and ignore marks. | diagram.stet, merge.stet |
 | In every state, each of the diagram's events is handled, ignored on purpose or flagged. One that's handled, or ignored under any spelling, isn't flagged as missing. A conflict is flagged exactly when a state has several arrows for one event. | findings.stet, machine.stet |
 | A state is listed as unreachable exactly when no route leads to it from the start. | findings.stet |
-| However a diagram was edited or loaded, each arrow has a state at each end, and there's a start if there's a state. States' names differ, each event has one spelling on its arrows, responses that look the same are the same, and no name, event or response is blank. | diagram.stet |
-| Adding, editing or removing a state or an arrow does just that, and leaves the rest as it was, apart from this: a removed state takes its arrows and passes the start on, and a saved arrow clears its state's mark for the event, and loses its bend if an end moved. | diagram.stet |
+| However a diagram was edited or loaded, each arrow has a state at each end, and there's a start if there's a state. States' names differ, and no name, event or response is blank. An event is spelled the same on all of its arrows, and so is a response. | diagram.stet |
+| Adding, editing or removing a state changes nothing else, except that the first state becomes the start, and a removed one takes its arrows and passes the start on. | diagram.stet |
+| Adding, editing or removing an arrow changes no other. A saved arrow may take another arrow's spelling of its event or response. It clears its state's ignore mark for the event, and loses its bend if an end moved. | diagram.stet |
 | Adding or renaming a state, or saving an arrow, is refused exactly when a label is blank, the name is taken or a state is missing. A refusal changes nothing. | diagram.stet |
-| Renaming an event changes its name on each of its arrows, and the states that ignored it, and no others, ignore the new name. The marks under the old name go, and all else is as it was. It's refused exactly when the event is on no arrow, or the name is blank or another event's. A refusal changes nothing. | diagram.stet |
+| Renaming an event changes its name on each of its arrows. The states that ignored it, and no others, ignore the new name, and all else is as it was. It's refused exactly when the event is on no arrow, or the name is blank or another event's. A refusal changes nothing. | diagram.stet |
 | After a rename, each event is flagged, ignored or in conflict in just the states where it was, and the same states are unreachable or alike. With the new name for the old, every sequence of events gets the responses that it did. | renaming.stet |
 | Each step of a script is numbered, and has its event and response, and the names of the states that it's sent in and leads to. It's marked as ignored exactly when it has no arrow. | sheet.stet |
-| A label that the page places is at least 12 pixels from every box and every other label. The replay's note of an ignored event keeps clear of the end of every arrow. | scene.stet |
+| Except during a drag, a label that the page places keeps clear of every box and every other label. The replay's note of an ignored event keeps clear of the end of every arrow. | scene.stet |
 
-The proofs stop at those functions' answers, and take as given the functions in labels.stet that tidy
-a label, say how it looks and decide which spellings are one name, and the one in geometry.stet that
-says whether two frames are too near. No rule rests on a check that could give up at run time.
+The proofs have three limits:
+
+- They're about the answers that those files work out. Showing, saving and exporting the answers is
+  only tested.
+- They say that an answer is right, and not that one always comes. That the page doesn't hang or stop
+  with an error is only tested. No rule relies on the code checking its own answer as it runs.
+- They trust labels.stet to tidy a label and to say which labels are blank or the same. They also trust
+  the drawing's own measure of "clear", which for a label is 12 pixels.
 
 These are **only tested**:
 
-- That those functions overlook capitals, extra spaces and each character that Unicode calls
-  invisible, and keep other names apart. Characters that merely resemble each other, such as straight
+- That labels.stet overlooks a name's capitals, extra spaces and each character that Unicode calls
+  invisible, and keeps other names apart. Characters that merely resemble each other, such as straight
   and curly quotes, count as different.
 - That a diagram reads back from its file, and from the browser's save. That's tried on generated
   editing sessions with awkward labels, and on saves and files with earlier versions' labels.
 - That the checklist and the CSV say what the steps do. Whole exports of generated diagrams, and
   downloads from the page, are replayed on their diagrams and checked for coverage. The tests read
-  them, and no spreadsheet or Markdown viewer has.
-- That the searches end, and that a telling sequence is the shortest.
+  them, and no spreadsheet or Markdown viewer has. The CSV puts a `'` before a label that a spreadsheet
+  might change or run, such as `007` or `--force`.
+- That the sequence that tells two states apart is the shortest. If the diagram has a conflict, it's also
+  only tested that one is found whenever there is one.
 - That scripts keep to their length, and that none is redundant. Thorough ones are compared with a slow
   model on generated diagrams of up to 7 states, and their totals are checked on one diagram.
 - How the missed wrong turns are grouped into entries, and the reason that each is given.
-- That after a rename the page writes the very same scripts and telling sequences, and lists the problems,
-  the look-alikes and Table's columns in the same order. That's tried on generated editing sessions.
+- That after a rename the page writes the very same scripts, tells states apart by the same events, and
+  lists the problems, the look-alikes and Table's columns in the same order. That's tried on
+  generated editing sessions.
 - That no tag or note touches an arrowhead.
 - That every arrow gets a label, which is on the arrow and strays only for lack of room, and that what
   was placed by hand stays put. That's tried on generated diagrams of 20 states and 60 arrows.
-- That text is shown in full, inside its outline. Its width is a generous guess, tried with one set of
-  fonts, so a line of unusually wide characters, or a much wider font, could stick out.
+- That text on the drawing is shown in full, inside its outline. Its width is a generous guess, tried
+  with one set of fonts, so a line of unusually wide characters, or a much wider font, could stick out.
 - All that the page shows and does, including which edit a control makes: the drawing, highlights,
   tables and counts, gestures, forms, Undo and storage. Colors and outlines have only been looked at,
   and a crash was tried by hand.
