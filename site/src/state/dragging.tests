@@ -1,4 +1,4 @@
-import test_tabs { BrowserTab, css, open_blank_tab, open_tab }
+import test_tabs { BrowserTab, css, open_blank_tab, open_tab, wait }
 import ../views/steps { add_arrow, arrow, label_arrow, state, state_names }
 
 with test_tabs
@@ -126,6 +126,60 @@ test "a double click renames a box, or adds one on the paper" {
   tab.press("enter")
   expect state_names(tab).size == 9
   expect (middle_of(tab, box_of("Lost")).0 - 700.0).abs() <= 12.0
+}
+
+// Refunded and "send back" are then at the foot of the window.
+fn open_zoomed_in() -> BrowserTab {
+  tab = open_tab("/")
+  tab.resize(1366, 650)
+  tab.click("Zoom in")
+  tab
+}
+
+// The point is in the window's pixels.
+fn double_click_at(tab: BrowserTab, x: F64, y: F64) {
+  tab.point_at(css("#canvas"), x, y - tab.bounding_box(css("#canvas")).y)
+  tab.double_click(css("#canvas"))
+}
+
+fn click_paper(tab: BrowserTab) {
+  wait(1s)
+  tab.point_at(css("#canvas"), 300.0, 30.0)
+  tab.pointer_down()
+  tab.pointer_up()
+  expect tab.count(css(".selection")) == 0
+}
+
+fn start_name(tab: BrowserTab) -> List<Text> { tab.texts(css(".state:has(.start) .name")) }
+
+test "a double click on a box at the foot of the window renames it, and presses no button" {
+  tab = open_zoomed_in()
+  double_click_at(tab, 470.9, 618.0)
+  expect tab.texts(css("dialog h2")) == ["Rename state"] and tab.value("Name") == "Refunded"
+  tab.click("Cancel")
+  expect start_name(tab) == ["Basket"] and tab.count(css(".script")) == 5
+  expect tab.is_disabled("Undo")
+
+  tab.scroll_by(css("#canvas"), -108.0, 0.0)
+  click_paper(tab)
+  expect (middle_of(tab, box_of("Refunded")).0 - 579.0).abs() < 1.0
+  double_click_at(tab, 578.7, 618.0)
+  expect tab.texts(css("dialog h2")) == ["Rename state"] and tab.value("Name") == "Refunded"
+  tab.click("Cancel")
+  expect state_names(tab).size == 8 and tab.count(css(".arrow")) == 12
+}
+
+test "a double click edits a label at the foot of the window, and the buttons still work there" {
+  tab = open_zoomed_in()
+  tab.double_click(arrow("send back from Delivered to Refunded"))
+  expect tab.texts(css("dialog h2")) == ["Edit arrow"]
+  expect tab.value("Event") == "send back" and tab.value("Response") == "money returned"
+  tab.click("Cancel")
+  click_paper(tab)
+  tab.click(state("Refunded"))
+  wait(1s)
+  tab.click("Start here")
+  expect start_name(tab) == ["Refunded"]
 }
 
 test "a finger's drag that's canceled, or joined by a second finger, moves nothing" {
