@@ -182,6 +182,75 @@ test "a double click edits a label at the foot of the window, and the buttons st
   expect start_name(tab) == ["Refunded"]
 }
 
+// Pans until the element's middle is at this point of the canvas.
+fn bring_to(tab: BrowserTab, target: Str, x: F64, y: F64) {
+  (now_x, now_y) = middle_of(tab, target)
+  tab.point_at(css("#canvas"), 150.0, 100.0)
+  tab.scroll_by(css("#canvas"), now_x - x, now_y - y)
+  wait(1s)
+  (new_x, new_y) = middle_of(tab, target)
+  expect (new_x - x).abs() <= 1.0 and (new_y - y).abs() <= 1.0
+}
+
+fn press_at(tab: BrowserTab, x: F64, y: F64, by_finger: Bool) {
+  if by_finger {
+    tab.finger_down(css("#canvas"), x, y)
+    tab.finger_up()
+  } else {
+    tab.point_at(css("#canvas"), x, y)
+    tab.pointer_down()
+    tab.pointer_up()
+  }
+}
+
+fn open_on(is_phone: Bool) -> BrowserTab {
+  tab = open_blank_tab()
+  if is_phone { tab.add_touch_screen() }
+  if is_phone { tab.resize(390, 800) } else { tab.resize(1366, 650) }
+  tab.visit("/")
+  tab
+}
+
+// A double click's second half may land 24 pixels from its first.
+test "wherever a piece is, a click on it puts no button near, and a second opens its form" {
+  set_time_limit(180s)
+  is_phone = each(false, true)
+  (piece, title) = each(
+    (box_of("Paid"), "Rename state"),
+    (css("[aria-label='ship from Paid to Shipped'] > rect"), "Edit arrow"),
+  )
+
+  tab = open_on(is_phone)
+  canvas = tab.bounding_box(css("#canvas"))
+  for at, above_foot in [3.0, 20.0, 40.0, 60.0, 75.0, 86.0, 92.0, 110.0, 130.0, 200.0, 270.0] {
+    (x, y) = (canvas.width * [0.5, 0.3, 0.65][at % 3], canvas.height - above_foot)
+    bring_to(tab, piece, x, y)
+    press_at(tab, x, y, is_phone)
+    buttons = tab.bounding_box(css(".selection"))
+    expect not (-24.0 < canvas.y + y - buttons.y < buttons.height + 24.0)
+    expect canvas.y <= buttons.y <= canvas.y + canvas.height - buttons.height
+    press_at(tab, x, y, is_phone)
+    expect tab.texts(css("dialog h2")) == [title]
+    tab.press("escape")
+    tab.press("escape")
+    expect tab.count(css(".selection")) == 0 and tab.is_disabled("Undo")
+  }
+}
+
+test "a double tap on any part of a box renames it, even where its knob comes up" {
+  set_time_limit(120s)
+  tab = open_on(true)
+  for _ in 0..4 { tab.click("Zoom in") }
+  bring_to(tab, box_of("Paid"), 195.0, 200.0)
+  for (dx, dy) in [(-50.0, -18.0), (50.0, -18.0), (-50.0, 18.0), (50.0, 18.0)] {
+    for _ in 0..2 { press_at(tab, 195.0 + dx, 200.0 + dy, true) }
+    expect tab.texts(css("dialog h2")) == ["Rename state"]
+    tab.press("escape")
+    tab.press("escape")
+    wait(1s)
+  }
+}
+
 test "a finger's drag that's canceled, or joined by a second finger, moves nothing" {
   tab = open_blank_tab()
   tab.add_touch_screen()
