@@ -109,6 +109,8 @@ The switch is off at first, and is remembered. With it on:
   place is measured from its arrow's states, so it goes along when one of them is moved.
 - **Nothing on a box hides an arrowhead.** A box's tags are inside its outline, and arrowheads are drawn
   over the boxes, their knobs and the start's marker.
+- **A double-click on a box or a label opens its form, and changes nothing.** The selection's buttons are
+  at the foot of the drawing, or higher up if that's where you clicked, so they never come up under the pointer.
 - During a drag, the page moves only the labels on the dragged box's arrows and those in the way. The
   rest settle at the drop.
 - If saving an arrow or renaming an event pushes a label off the canvas, the view is refitted, unless

@@ -7,7 +7,13 @@ import ../rules/diagram { Diagram }
 import ../rules/machine { ArrowId, StateId }
 import ./camera
 import ./document
-import ./editor { ArrowForm, StateForm, grid }
+import ./editor { ArrowForm, Piece, StateForm, grid }
+
+// The selection's buttons reach up to 64 pixels from the canvas's foot, and a double click's second
+// half may land 24 from its first. tools.css raises them by another 24.
+const foot_height = 88.0
+
+pub const handle_radius = 11.0
 
 // A handle is the knob on a box that a new arrow is pulled out of.
 pub type Grip = paper | state(StateId) | label(ArrowId) | handle(StateId)
@@ -19,7 +25,12 @@ pub data Drag { grip: Grip, from: Point, to: Point, origin: Point }
 var pointers = gestures.Pointers.new()
 var taps = gestures.Taps.new()
 var touched = Grip.paper
+var last_tap = Point { x: 0.0, y: 0.0 }
 pub var drag: Drag? = none
+
+// The piece that was pressed last, if that was at the canvas's foot. Its buttons go higher up, or
+// they would come up under the pointer, and take the second half of a double click.
+pub var pressed_at_foot: Piece? = none
 
 // The diagram, with whatever is being dragged where it would be if it were dropped now.
 live preview: Diagram = if @drag is some(drag) {
@@ -52,6 +63,9 @@ pub fn press(event: PointerEvent) {
   grip = if @pointers.count() > 1 { Grip.paper } else { under }
   at = camera.point_under(event.x, event.y)
   @drag = Drag { grip, from: at, to: at, origin: origin_of(grip) else at }
+  if piece_of(grip) is some(piece) {
+    @pressed_at_foot = if event.height - event.y < foot_height { piece } else { none }
+  }
 }
 
 pub fn move(event: PointerEvent) {
@@ -86,8 +100,13 @@ fn tap(ended: Drag, is_double: Bool) {
     :state(id) => editor.select(:state(id))
     :label(id) if is_double => editor.begin_editing(:arrow(id))
     :label(id) => editor.select(:arrow(id))
+    // The first half of a double tap on a box's corner brings its knob up under the finger.
+    :handle(id) if is_double and ended.to.minus(@last_tap).length() < 2.0 * handle_radius =>
+      editor.begin_editing(:state(id))
     :handle(from) => editor.open(:arrow(ArrowForm { from }))
   }
+
+  @last_tap = ended.to
 }
 
 fn put_down(ended: Drag) {
@@ -96,6 +115,14 @@ fn put_down(ended: Drag) {
     editor.open(:arrow(ArrowForm { from, to, new_at: ended.to.snapped(grid) }))
   } else {
     document.change((edit it) => it = moved(it, ended))
+  }
+}
+
+fn piece_of(grip: Grip) -> Piece? {
+  match grip {
+    :state(id) | :handle(id) => :state(id)
+    :label(id) => :arrow(id)
+    :paper => none
   }
 }
 

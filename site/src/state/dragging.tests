@@ -222,7 +222,10 @@ test "wherever a piece is, a click on it puts no button near, and a second opens
 
   tab = open_on(is_phone)
   canvas = tab.bounding_box(css("#canvas"))
-  for at, above_foot in [3.0, 20.0, 40.0, 60.0, 75.0, 86.0, 92.0, 110.0, 130.0, 200.0, 270.0] {
+
+  // A finger that's any lower is on the divider between the panes.
+  lowest = if is_phone { 14.0 } else { 3.0 }
+  for at, above_foot in [lowest, 20.0, 40.0, 60.0, 75.0, 86.0, 92.0, 110.0, 130.0, 200.0, 270.0] {
     (x, y) = (canvas.width * [0.5, 0.3, 0.65][at % 3], canvas.height - above_foot)
     bring_to(tab, piece, x, y)
     press_at(tab, x, y, is_phone)

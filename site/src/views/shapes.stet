@@ -67,7 +67,7 @@ view Handle(node: Node) {
     on.pointerdown={dragging.touch(:handle(node.id))}
   >
     <title>"Drag to draw an arrow"</title>
-    <circle r="11"/>
+    <circle r={dragging.handle_radius}/>
     <path d="M -5 0 H 5 M 1 -4 L 5 0 L 1 4"/>
   </g>
 }

@@ -3,6 +3,7 @@ import icons { Icon }
 import ../rules/machine { ArrowId, StateId }
 import ../state/camera
 import ../state/document
+import ../state/dragging
 import ../state/editor
 
 pub view Tools() {
@@ -25,6 +26,7 @@ pub view Tools() {
     <div
       class="island selection"
       class.crowded={piece is :arrow(_)}
+      class.raised={dragging.pressed_at_foot == piece}
       role="group"
       aria-label="Selection"
     >
