@@ -1,5 +1,8 @@
 import test_tabs { BrowserTab, css, open_tab }
-import ./steps { add_arrow, add_state, arrow, choose_tab, draw, state_names, table_rows }
+import ../rules/samples { diagram_of }
+import ./steps {
+  add_arrow, add_state, arrow, choose_tab, download, draw, load, state_names, table_rows,
+}
 
 with test_tabs
 
@@ -32,12 +35,12 @@ test "three alike states merge into whichever is chosen" {
   expect state_names(tab).size == 7 and tab.count(css(".label[aria-label$='to Closed']")) == 4
 }
 
-test "after a merge, only what the kept state left unhandled is flagged" {
-  (kept, flag_count) = each(("Closed", "11"), ("Refunded", "3"))
+test "after a merge, what any of the states left unhandled is flagged, whichever is kept" {
+  kept = each("Closed", "Refunded")
   tab = open_look_alikes()
   add_state(tab, "Closed")
   tab.click("Merge into {kept}")
-  expect tab.texts(css(".badge.warning")) == [flag_count]
+  expect tab.texts(css(".badge.warning")) == ["11"]
 }
 
 test "different states are shown with the events that tell them apart" {
@@ -159,4 +162,93 @@ test "an offer says that no arrow leaves its states only if none leaves any of t
   add_arrow(tab, "Cancelled", "cancel", "no response", "Cancelled")
   expect tab.has_text(offer, "Refunded and Cancelled respond alike")
   expect tab.has_text(offer, "No sequence of events tells them apart.")
+}
+
+// Each flagged event, as in "pay in Paid". It leaves Look-alikes open.
+fn flags(tab: BrowserTab) -> List<Text> {
+  choose_tab(tab, "Problems")
+  found = List.filled_by(tab.count(css(".finding.gap")), at => at + 1).flat_map(number => {
+    card = ".finding:nth-child({number} of .gap)"
+    heading = tab.texts(css("{card} h2"))[0]
+    name = heading.cut_text(" doesn't").0
+    tab.texts(css("{card} span")).map(event => "{event} in {name}")
+  })
+
+  choose_tab(tab, "Look-alikes")
+  found
+}
+
+test "a flag outlasts the merge of its state, so no Thorough script sends its event" {
+  set_time_limit(120s)
+  others: List<Text> = ["pay in Paid", "cancel in Shipped", "send back in Shipped"]
+  tab = open_look_alikes()
+  tab.click("Table")
+  tab.click("pay in Cancelled: ignored")
+  tab.click("Flag it as unhandled")
+  tab.click("Merge into Refunded")
+  expect flags(tab) == others + ["pay in Refunded"]
+  choose_tab(tab, "Scripts")
+  tab.click("Thorough")
+  expect tab.texts(css(".tallies span"))
+    == ["40 ignored events tried", "4 flagged events not tried", "299 of 312 wrong turns caught"]
+  sent = download(tab, "Download CSV")
+  expect sent.contains(",Refunded,ship,") and not sent.contains(",Refunded,pay,")
+
+  tab.click("Undo")
+  expect flags(tab) == others + ["pay in Cancelled"] and tab.is_visible("pay in Refunded: ignored")
+  tab.click("Undo")
+  tab.click("Merge into Refunded")
+  expect flags(tab) == others
+}
+
+// Each pair is a state and an event that it ignores.
+fn open_ignoring(rows: [(Str, Str, Str, Str)], marks: [(Str, Str)]) -> BrowserTab {
+  var diagram = diagram_of(rows)
+  for (name, event) in marks {
+    diagram.set_ignored(diagram.state_named(name) else panic("it's in a row"), event, true)
+  }
+
+  tab = open_look_alikes()
+  load(tab, diagram)
+  tab
+}
+
+test "the kept state gets the flags of every state in its group" {
+  set_time_limit(120s)
+  rows = [
+    ("Open", "pay", "receipt", "Paid"),
+    ("Open", "cancel", "notice", "Cancelled"),
+    ("Open", "expire", "reminder", "Expired"),
+  ]
+
+  tab = open_ignoring(rows, [
+    ("Paid", "pay"),
+    ("Paid", "cancel"),
+    ("Paid", "expire"),
+    ("Cancelled", "cancel"),
+    ("Cancelled", "expire"),
+    ("Expired", "pay"),
+    ("Expired", "expire"),
+  ])
+
+  expect flags(tab) == ["pay in Cancelled", "cancel in Expired"]
+  tab.click("Merge into Paid")
+  expect flags(tab) == ["pay in Paid", "cancel in Paid"]
+  tab.click("Undo")
+  tab.click("Merge into Expired")
+  expect flags(tab) == ["pay in Expired", "cancel in Expired"]
+}
+
+test "an event that the other state had a silent arrow for is still ignored after a merge" {
+  set_time_limit(120s)
+  rows = [
+    ("Open", "pay", "receipt", "Paid"),
+    ("Open", "cancel", "notice", "Cancelled"),
+    ("Paid", "cancel", "no response", "Paid"),
+  ]
+
+  tab = open_ignoring(rows, [("Cancelled", "pay"), ("Cancelled", "cancel")])
+  expect flags(tab) == ["pay in Paid"]
+  tab.click("Merge into Cancelled")
+  expect flags(tab) == ["pay in Cancelled"]
 }
