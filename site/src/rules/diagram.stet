@@ -238,8 +238,76 @@ pub fn Diagram.remove_state(edit self, id: StateId) {
   if @start == id { @start = @states.keys().first() }
 }
 
-// Folds `gone` into `kept`, if they respond alike.
-pub fn Diagram.merge(edit self, kept: StateId, gone: StateId) {
+// Folds each of `others` into `kept`, if they all respond alike.
+pub fn Diagram.merge(edit self, kept: StateId, others: [StateId]) {
+  spec is_a_group = (old @states).has(kept) and every at, gone in others {
+    (old @states).has(gone)
+      and gone != kept
+      and not others[..at].has(gone)
+      and respond_alike(old @arrows, kept, gone)
+  }
+
+  claim if is_a_group { succeeds }
+  claim if fails { identical(self, old self) }
+  claim if succeeds {
+    every id: StateId {
+      id == kept or @states.get(id) == if others.has(id) { none } else { (old @states).get(id) }
+    }
+  }
+
+  claim if succeeds {
+    (old @states).get(kept) is some(was)
+      and @states.get(kept) is some(now)
+      and now.name == was.name
+      and now.at == was.at
+  }
+
+  // No tester could notice a merge, whatever state they began in and whatever events they sent.
+  claim if succeeds and old @start is some(start) {
+    @start == if others.has(start) { kept } else { start }
+  }
+
+  claim if succeeds {
+    every state: StateId {
+      every events: List<Text> {
+        replies(@arrows, if others.has(state) { kept } else { state }, events)
+          == replies(old @arrows, state, events)
+      }
+    }
+  }
+
+  if not @states.has(kept) { fail Refusal.missing_state }
+  var next = copy self
+  for at, gone in others {
+    invariant every id: StateId {
+      next.states.get(id) == if others[..at].has(id) { none } else { @states.get(id) }
+    }
+
+    invariant not others[..at].has(kept)
+    invariant if @start is some(start) {
+      next.start == if others[..at].has(start) { kept } else { start }
+    }
+
+    invariant every state: StateId {
+      every events: List<Text> {
+        replies(next.arrows, if others[..at].has(state) { kept } else { state }, events)
+          == replies(@arrows, state, events)
+      }
+    }
+
+    invariant every other: StateId {
+      others[..at].has(other)
+        or not respond_alike(@arrows, kept, other)
+        or respond_alike(next.arrows, kept, other)
+    }
+
+    next.fold_in(kept, gone)
+  }
+
+  self = next
+}
+
+fn Diagram.fold_in(edit self, kept: StateId, gone: StateId) {
   claim succeeds
     == ((old @states).has(kept)
       and (old @states).has(gone)
@@ -250,7 +318,6 @@ pub fn Diagram.merge(edit self, kept: StateId, gone: StateId) {
     every id: StateId { @states.has(id) == (id != gone and (old @states).has(id)) }
   }
 
-  // The kept state ignores just what it did, so the other's marks go with it.
   claim if succeeds { loses_only_state(old self, self, gone) }
   claim if succeeds {
     @arrows == merged(old @arrows, kept, gone) and @title == old @title
@@ -266,7 +333,6 @@ pub fn Diagram.merge(edit self, kept: StateId, gone: StateId) {
     arrow.to == gone or @bends.get(arrow.id) == (old @bends).get(arrow.id)
   }
 
-  // No tester could notice a merge, whatever state they began in and whatever events they sent.
   claim if succeeds and old @start is some(start) { @start == survivor(start, kept, gone) }
   claim if succeeds {
     every state: StateId {

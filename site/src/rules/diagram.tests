@@ -99,9 +99,9 @@ test "a merge redirects the arrows into a state, and passes the start on" {
   var diagram = door()
   closed = diagram.add_state("Closed", origin)
   diagram.put_arrow(Arrow { id: 4, from: closed, event: "pull", response: "creaks", to: 2 })
-  expect diagram.merge(closed, 2) fails Refusal.not_alike
-  expect diagram.merge(closed, closed) fails Refusal.not_alike
-  diagram.merge(closed, 1)
+  expect diagram.merge(closed, [2]) fails Refusal.not_alike
+  expect diagram.merge(closed, [closed]) fails Refusal.not_alike
+  diagram.merge(closed, [1])
   expect diagram.start == closed and diagram.states.keys() == [2, closed]
   expect diagram.arrows.map(arrow => (arrow.from, arrow.to)) == [(2, closed), (2, 2), (closed, 2)]
 }
@@ -112,7 +112,7 @@ test "a merge keeps the kept state's marks, and drops the other's" {
   diagram.set_ignored(jammed, "pull", true)
   diagram.set_ignored(bricked, "push hard", true)
   (kept, gone, mark) = each((jammed, bricked, "pull"), (bricked, jammed, "push hard"))
-  diagram.merge(kept, gone)
+  diagram.merge(kept, [gone])
   expect diagram.states[kept].ignored == [mark]
 }
 

@@ -92,7 +92,7 @@ fn apply(edit diagram: Diagram, change: Edit) {
     :ignore(n, event, is_ignored) => diagram.set_ignored(n + 1, event.text(), is_ignored)
     :remove_state(n) => diagram.remove_state(n + 1)
     :merge => if alike_groups(diagram.arrows, diagram.states.keys()).first() is some(group) {
-      diagram.merge(group[1], group[0])
+      diagram.merge(group[1], [group[0]])
     }
     :put_arrow(id, from, event, response, to) => diagram.put_arrow(Arrow {
       id,

@@ -30,9 +30,7 @@ pub fn choose(a: StateId, b: StateId) { @chosen = (a, b) }
 
 pub fn merge(group: [StateId], kept: StateId) {
   others = group.filter(state => state != kept)
-  is_done = document.change(
-    (edit it) => for gone in others { it.merge(kept, gone) }
-  ) catch refusal {
+  is_done = document.change((edit it) => it.merge(kept, others)) catch refusal {
     return toasts.show(refusal.message, kind: :error)
   }
 
