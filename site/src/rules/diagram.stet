@@ -1,6 +1,7 @@
 // The document that a tester draws, and the edits that can be made to it.
 import json { Json }
 import ./compare { compare, respond_alike }
+import ./findings { is_flagged }
 import ./labels { appearance, is_same_name, looks_blank, looks_same, name_key, tidy }
 import ./machine { Arrow, ArrowId, StateId, replies }
 import ./merge { keeps_replies, merged, survivor }
@@ -273,6 +274,28 @@ pub fn Diagram.merge(edit self, kept: StateId, others: [StateId]) {
         replies(@arrows, if others.has(state) { kept } else { state }, events)
           == replies(old @arrows, state, events)
       }
+    }
+  }
+
+  // A question that was open in any of the states is still open, unless it no longer arises.
+  claim if succeeds {
+    every arrow in @arrows {
+      every state in others + [kept] {
+        not is_flagged(old self, state, arrow.event)
+          or is_flagged(self, kept, arrow.event)
+          or any own in @arrows { own.from == kept and own.event == arrow.event }
+      }
+    }
+  }
+
+  // The kept state loses no other ignore mark, and gains none.
+  claim if succeeds {
+    every mark: Text {
+      @states[kept].ignores(mark)
+        == ((old @states)[kept].ignores(mark) and not any arrow in @arrows {
+          is_same_name(arrow.event, mark)
+            and any gone in others { is_flagged(old self, gone, arrow.event) }
+        })
     }
   }
 

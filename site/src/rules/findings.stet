@@ -67,6 +67,13 @@ pub fn ignored(diagram: Diagram) -> List<Trigger> {
   found
 }
 
+pub spec fn is_flagged(diagram: Diagram, state: StateId, event: Text) -> Bool {
+  diagram.states.get(state) is some(its)
+    and not its.ignores(event)
+    and react(diagram.arrows, state, event) is :unhandled
+    and any arrow in diagram.arrows { arrow.event == event }
+}
+
 pub spec fn is_ignored(diagram: Diagram, trigger: Trigger) -> Bool {
   diagram.states.get(trigger.state) is some(state)
     and state.ignores(trigger.event)
