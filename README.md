@@ -39,8 +39,9 @@ It's written in Stet, whose pages are experimental. It has only been tried in Ch
   invisible characters, and in older saves and files too. No other words make it so. A tester sees
   just what an event with no arrow gives, so comparisons and merges take the two for the same, but it
   still leads to its next state. In all else it's an ordinary arrow, and the scripts cover it.
-- After a merge, the kept state ignores on purpose just what it did before. The other states' marks
-  go with them, so an event that only they ignored is still flagged.
+- **A merge never turns a flagged event into an ignored one.** An event that was flagged in any of the
+  merged states is flagged in the kept one, unless that has an arrow for it, or it's no longer on any
+  arrow. The kept state's other ignore marks stay, and it gains none.
 - If a conflict hides part of what two states do, and nothing else separates them, the page says
   "Can't tell yet".
 - Capitals, extra spaces and invisible characters don't make a different state name or event.
@@ -133,8 +134,9 @@ and counts as one response.
 | Every wrong turn is counted once, as caught or as missed. A caught one would change a response in one of the scripts. A missed one couldn't be caught by any script that sends no flagged event. | thorough.stet, wrong_turns.stet |
 | Two states are called different only with a sequence of events that meets no conflict, and whose last event gets different responses from them. The difference may be in capitals or punctuation alone. | compare.stet |
 | Two states are called alike exactly when every sequence gets the same responses from both, and meets no conflict. "Can't tell yet" is only said of a diagram that has a conflict. | compare.stet |
-| Any two alike states are offered for merging in the same group, and a group has only alike states, once each. Merging two of them always goes through, and the rest stay alike. | findings.stet, diagram.stet |
-| A merge changes the responses to no sequence of events, from the start or from any state. It removes one state, with its ignore marks and its arrows out. The other states keep their names, places and ignore marks. | diagram.stet, merge.stet |
+| Any two alike states are offered for merging in the same group, and a group has only alike states, once each. Merging states that are alike always goes through. | findings.stet, diagram.stet |
+| A merge changes the responses to no sequence of events, from the start or from any state. The group's other states go, and the rest keep their names and places. | diagram.stet, merge.stet |
+| An event that was flagged in any of the merged states is flagged in the kept one, unless that has an arrow for it, or it's no longer on any arrow. No other ignore mark of a remaining state is lost, and none is gained. | diagram.stet, findings.stet |
 | In every state, each of the diagram's events is handled, ignored on purpose or flagged. One that's handled, or ignored under any spelling, isn't flagged as missing. A conflict is flagged exactly when a state has several arrows for one event. | findings.stet, machine.stet |
 | A state is listed as unreachable exactly when no route leads to it from the start. | findings.stet |
 | However a diagram was edited or loaded, each arrow has a state at each end, and there's a start if there's a state. States' names differ, and no name, event or response is blank. An event is spelled the same on all of its arrows, and so is a response. | diagram.stet |

@@ -1,7 +1,7 @@
 // The document that a tester draws, and the edits that can be made to it.
 import json { Json }
 import ./compare { compare, respond_alike }
-import ./findings { is_flagged }
+import ./findings { flagged_events, is_flagged }
 import ./labels { appearance, is_same_name, looks_blank, looks_same, name_key, tidy }
 import ./machine { Arrow, ArrowId, StateId, replies }
 import ./merge { keeps_replies, merged, survivor }
@@ -24,6 +24,17 @@ fn State.stop_ignoring(edit self, event: Str) {
 
   key = name_key(event)
   @ignored.retain(mark => name_key(mark) != key)
+}
+
+fn State.stop_ignoring_all(edit self, events: [Text]) {
+  claim @name == old @name and @at == old @at
+  claim every mark in @ignored { (old @ignored).has(mark) }
+  claim every mark in old @ignored {
+    @ignored.has(mark) == every event in events { not is_same_name(event, mark) }
+  }
+
+  keys = events.map(event => name_key(event))
+  @ignored.retain(mark => not keys.has(name_key(mark)))
 }
 
 // A mark that's left from an earlier event called `name` goes, or it would hide a flag of this one.
@@ -288,14 +299,17 @@ pub fn Diagram.merge(edit self, kept: StateId, others: [StateId]) {
     }
   }
 
-  // The kept state loses no other ignore mark, and gains none.
+  // The kept state gains no ignore mark, and loses only those that would hide such a flag.
   claim if succeeds {
-    every mark: Text {
-      @states[kept].ignores(mark)
-        == ((old @states)[kept].ignores(mark) and not any arrow in @arrows {
-          is_same_name(arrow.event, mark)
-            and any gone in others { is_flagged(old self, gone, arrow.event) }
-        })
+    every mark in @states[kept].ignored { (old @states)[kept].ignored.has(mark) }
+  }
+
+  claim if succeeds {
+    every mark in (old @states)[kept].ignored {
+      @states[kept].ignored.has(mark) or any arrow in @arrows {
+        is_same_name(arrow.event, mark)
+          and any gone in others { is_flagged(old self, gone, arrow.event) }
+      }
     }
   }
 
@@ -325,6 +339,31 @@ pub fn Diagram.merge(edit self, kept: StateId, others: [StateId]) {
     }
 
     next.fold_in(kept, gone)
+  }
+
+  // This waits for the whole group, since any of its states may take an event's last arrow away.
+  flagged = flagged_events(self, others)
+  reopened = next.events().filter(event => flagged.has(event))
+  prove every event in reopened {
+    (any arrow in next.arrows { arrow.event == event })
+      and any gone in others { is_flagged(self, gone, event) }
+  }
+
+  prove every arrow in next.arrows {
+    every gone in others {
+      not is_flagged(self, gone, arrow.event) or reopened.has(arrow.event)
+    }
+  }
+
+  prove next.states[kept] == @states[kept]
+  next.states[kept].stop_ignoring_all(reopened)
+  prove every event in reopened { not next.states[kept].ignores(event) }
+  prove every arrow in next.arrows {
+    not is_flagged(self, kept, arrow.event) or not next.states[kept].ignores(arrow.event)
+  }
+
+  prove every mark in @states[kept].ignored {
+    next.states[kept].ignored.has(mark) or any event in reopened { is_same_name(event, mark) }
   }
 
   self = next

@@ -106,14 +106,24 @@ test "a merge redirects the arrows into a state, and passes the start on" {
   expect diagram.arrows.map(arrow => (arrow.from, arrow.to)) == [(2, closed), (2, 2), (closed, 2)]
 }
 
-test "a merge keeps the kept state's marks, and drops the other's" {
+test "after a merge, the kept state ignores only what both did" {
   var diagram = door()
   (jammed, bricked) = (diagram.add_state("Jammed", origin), diagram.add_state("Bricked", origin))
-  diagram.set_ignored(jammed, "pull", true)
+  for mark in ["PULL", "push hard"] { diagram.set_ignored(jammed, mark, true) }
   diagram.set_ignored(bricked, "push hard", true)
-  (kept, gone, mark) = each((jammed, bricked, "pull"), (bricked, jammed, "push hard"))
+  (kept, gone) = each((jammed, bricked), (bricked, jammed))
   diagram.merge(kept, [gone])
-  expect diagram.states[kept].ignored == [mark]
+  expect diagram.states[kept].ignored == ["push hard"]
+}
+
+test "a mark outlives the last arrow that a merge takes away, in whichever order the states go" {
+  var diagram = door()
+  jammed = diagram.add_state("Jammed", origin)
+  (bricked, nailed) = (diagram.add_state("Bricked", origin), diagram.add_state("Nailed", origin))
+  diagram.connect("Nailed", "knock", "no response", "Nailed")
+  for mark in ["knock", "pull"] { diagram.set_ignored(jammed, mark, true) }
+  diagram.merge(jammed, each([bricked, nailed], [nailed, bricked]))
+  expect diagram.states[jammed].ignored == ["knock"]
 }
 
 test "an event is renamed on each of its arrows and in its marks, with its spaces tidied" {

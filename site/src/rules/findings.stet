@@ -47,6 +47,15 @@ pub fn gaps(diagram: Diagram) -> List<Trigger> {
   found
 }
 
+// The events that are flagged in any of these states.
+pub fn flagged_events(diagram: Diagram, states: [StateId]) -> List<Text> {
+  claim every event: Text {
+    result.has(event) == any state in states { is_flagged(diagram, state, event) }
+  }
+
+  gaps(diagram).filter(gap => states.has(gap.state)).map(gap => gap.event)
+}
+
 // The events that some state has no arrow for, and ignores on purpose. Each is spelled as it is on
 // the arrows, so a mark for an event that's on no arrow is left out.
 pub fn ignored(diagram: Diagram) -> List<Trigger> {
