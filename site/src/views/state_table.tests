@@ -1,5 +1,6 @@
-import test_tabs { css, open_tab }
-import ./steps { add_arrow, label_arrow, table_rows }
+import test_tabs { BrowserTab, css, open_tab }
+import ../rules/examples { Example }
+import ./steps { add_arrow, label_arrow, load, table_rows }
 
 with test_tabs
 
@@ -26,4 +27,45 @@ test "an ignored event can be flagged again, and then given an arrow" {
   tab.click("Draw its arrow")
   label_arrow(tab, "pay", "too soon")
   expect table_rows(tab, ".state-table")[0].contains("| too soon → Basket | ignored")
+}
+
+// Whether the browser has drawn all of this row's name inside its cell.
+fn shows_whole_name(tab: BrowserTab, row: Str) -> Bool {
+  cell = tab.bounding_box(css("{row} > :first-child"))
+  name = tab.bounding_box(css("{row} b"))
+  cell.x <= name.x <= cell.x + cell.width - name.width
+    and cell.y <= name.y <= cell.y + cell.height - name.height
+}
+
+test "names that differ only at their ends are shown in full, and every column can still be used" {
+  set_time_limit(180s)
+  names: List<Text> = [
+    "Basket",
+    "PAYMENT_PENDING",
+    "PAYMENT_FAILED",
+    "PAYMENT_RECEIVED",
+    "Authenticating",
+    "Authenticated",
+    "{"m".repeat(79)}a",
+    "{"m".repeat(79)}b",
+  ]
+
+  var diagram = Example.order.diagram()
+  for at, name in names { diagram.rename_state(at + 1, name) }
+  tab = open_tab("/")
+  (width, height) = each((1400, 900), (390, 800))
+  tab.resize(width, height)
+  load(tab, diagram)
+  tab.click("Table")
+  expect tab.texts(css(".state-table tbody b")) == names
+  for number in 1..=names.size {
+    expect shows_whole_name(tab, ".state-table tr:nth-child({number} of :has(b))")
+  }
+
+  for event in diagram.events() {
+    tab.click("{event} in {names[7]}: ignored")
+    tab.click("Flag it as unhandled")
+  }
+
+  expect tab.texts(css(".badge.warning")) == ["11"]
 }
