@@ -1,5 +1,6 @@
 import test_tabs { BrowserTab, css, open_tab }
 import ../rules/examples { Example }
+import ../rules/samples { diagram_of }
 import ./steps { add_arrow, label_arrow, load, table_rows }
 
 with test_tabs
@@ -68,4 +69,29 @@ test "names that differ only at their ends are shown in full, and every column c
   }
 
   expect tab.texts(css(".badge.warning")) == ["11"]
+}
+
+test "no table cuts off a name, whatever it's made of and however long its words are" {
+  set_time_limit(180s)
+  char = each("i", "W", "ש", "支", "👩\u{200d}💻")
+  names = [12, 13, 26, 78].map(word => "{char.repeat(word)} {char.repeat(79 - word)}")
+    + [char.repeat(300)]
+  tab = open_tab("/")
+  load(tab, diagram_of(List.filled_by(4, at => (names[at][..], "next", "ok", names[at + 1][..]))))
+  tab.click("Table")
+  for (width, height) in [(1400, 900), (390, 800)] {
+    tab.resize(width, height)
+    expect tab.texts(css(".state-table tbody b")) == names
+    for number in 1..=names.size {
+      expect shows_whole_name(tab, ".state-table tr:nth-child({number} of :has(b))")
+    }
+
+    // The open script's steps name the states too.
+    expect tab.count(css(".script tbody .row-link")) == 4
+    expect not tab.overflows_horizontally(css("tbody tr > *"))
+
+    // The names stay in view as the table scrolls, so they have to leave room for an event.
+    name_width = tab.bounding_box(css(".state-table th:first-child")).width
+    expect name_width + F64(event_width) < tab.bounding_box(css(".pin-first")).width
+  }
 }
