@@ -15,7 +15,7 @@ It's written in Stet, whose pages are experimental. It has only been tried in Ch
 
 - **Draw.** Double-click the paper to add a state. Select a state, and drag its knob to a state or to
   the paper to add an arrow. Boxes and labels can be dragged, and double-clicked to edit. **Table**
-  shows the same diagram as states against events.
+  shows the same diagram as states against events, with each state's name in full.
 - **Keys.** Tab selects each box and label, and brings it into view. The arrow keys move it, Enter
   edits it, and `?` lists the rest.
 - **Rename event** renames an event on all of its arrows. It's beside Edit for a selected arrow, where

@@ -10,6 +10,8 @@
 
 .state-table p { margin: 0; }
 
+.state-name { overflow-wrap: anywhere; }
+
 .event-name { display: flex; align-items: center; margin-inline-end: -0.6rem; }
 .event-name button { flex: none; }
 

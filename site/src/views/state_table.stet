@@ -3,6 +3,7 @@ import fields
 import icons { Icon }
 import extra/data_table
 import widgets/menus
+import ../drawing/lettering { Font }
 import ../rules/findings { Trigger }
 import ../rules/machine { StateId, arrows_for }
 import ../state/analysis
@@ -11,14 +12,20 @@ import ../state/editor
 
 const event_width = 124
 
+// The names stay in view as the table scrolls, so they take under half of it on a phone.
+const min_name_width = 110
+const max_name_width = 164
+const name_padding = 26.0
+
 data StateRow { id: StateId, name: Text }
 StateRow is fields.Fields
 
 pub view StateTable() {
+  live name_width = width_for_names()
   live events = document.current.events()
 
   // An event's column goes by its position, so that it keeps the focus when the event is renamed.
-  live columns = [data_table.column("name", "State", width: 110, cell_class: "wrap")]
+  live columns = [data_table.column("name", "State", width: @name_width, cell_class: "wrap")]
     + List.filled_by(
       @events.size,
       at => data_table.column(
@@ -54,13 +61,20 @@ pub view StateTable() {
 
       view cell(row, field) {
         if field == "name" {
-          <b>{row.name}</b>
+          <b class="state-name">{row.name}</b>
         } else if field.to_int() is some(at) and @events.get(at) is some(event) {
           <Cell trigger={Trigger { state: row.id, event }}/>
         }
       }
     </data_table.Table>
   </section>
+}
+
+// It's wide enough for each word of every name, if it can be. A word that's wider is broken.
+fn width_for_names() -> data_table.Width {
+  words =
+    document.current.states.values().flat_map(state => state.name.words().map(word => "{word}"))
+  (Font.state.width_of(words) + name_padding).to_int_clamped(min_name_width, max_name_width)
 }
 
 view EventHeader(name: Str) {
