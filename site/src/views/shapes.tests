@@ -3,7 +3,7 @@ import ../drawing/geometry { Point }
 import ../rules/diagram { Diagram, Spot }
 import ../rules/diagram_file
 import ../rules/samples { subscription }
-import ./steps { draw }
+import ./steps { draw, state }
 
 with test_tabs
 
@@ -132,4 +132,35 @@ test "a longer text is cut in the middle, so that both ends show" {
     "{"a".repeat(40)}…{"z".repeat(39)}",
     "{coder.repeat(40)}…{coder.repeat(39)}",
   ])
+}
+
+// The numbers of the steps on labels touch no arrowhead, and no words but their own.
+fn expect_clear_tags(tab: BrowserTab) {
+  covered = frames_of(tab, ".head, :is(.state, .label) > text, .state .tag")
+  tags = frames_of(tab, ".label .tag")
+  for tag in tags {
+    expect not covered.any(other => other.overlaps(tag))
+    expect tags.count(other => other.overlaps(tag)) == 1
+  }
+}
+
+test "with Paid moved close to Shipped, no script's numbers cover the head of ship" {
+  set_time_limit(180s)
+  tab = open_tab("/")
+  tab.click(state("Paid"))
+  for _ in 0..7 { tab.press("left") }
+  for _ in 0..6 { tab.press("down") }
+  expect tab.texts(css("[aria-label='ship from Paid to Shipped'] .tag")) == ["3"]
+  expect_clear_tags(tab)
+  labels = frames_of(tab, ".label > rect")
+  for head in frames_of(tab, ".head") { expect not labels.any(label => label.overlaps(head)) }
+
+  tab.click("Long")
+  if each(false, true) { tab.click("Thorough") }
+  expect_clear_tags(tab)
+  for number in 2..=tab.count(css(".script")) {
+    tab.click(css(".script:nth-child({number}) .heading"))
+    expect_clear_tags(tab)
+    expect frames_of(tab, ".label > rect") == labels
+  }
 }
