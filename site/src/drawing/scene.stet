@@ -84,6 +84,15 @@ pub spec fn Scene.leaves_clear(self, link: Link) -> Bool {
     }
 }
 
+// The pill that has the numbers of the steps that take this arrow.
+pub fn Link.tag(self, numbers: Str) -> Frame {
+  Frame {
+    center: Point { x: @label.left() + 2.0, y: @label.top() - 2.0 },
+    width: max(19.0, F64(numbers.char_count()) * 6.0 + 12.0),
+    height: 19.0,
+  }
+}
+
 pub fn Scene.node(self, id: StateId) -> Node? { @nodes.first_where(node => node.id == id) }
 pub fn Scene.link(self, id: ArrowId) -> Link? { @links.first_where(link => link.id == id) }
 

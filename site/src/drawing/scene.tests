@@ -178,8 +178,42 @@ test "in a crowd, a note covers no box, and no corner of an arrowhead" (crowd: C
   note = scene.note_beside(scene.nodes[0].frame, "send ".repeat(crowd.most_words), "ignored")
   expect scene.nodes.all(node => are_apart(node.frame, note))
   for link in scene.links {
-    numbers = link.curve.arrowhead().words().list().filter_map(word => word.to_float())
-    expect numbers.size == 6
-    for corner in numbers.chunks(2) { expect not note.has(Point { x: corner[0], y: corner[1] }) }
+    for corner in head_corners(link) { expect not note.has(corner) }
+  }
+}
+
+fn head_corners(link: Link) -> List<Point> {
+  numbers = link.curve.arrowhead().words().list().filter_map(word => word.to_float())
+  expect numbers.size == 6
+  numbers.chunks(2).map(corner => Point { x: corner[0], y: corner[1] })
+}
+
+// A highlighted head's outline adds up to 2 pixels.
+fn drawn_head(link: Link) -> Frame {
+  frame_around(head_corners(link).map(center => Frame { center, width: 4.0, height: 4.0 }))
+    else panic("a head has corners")
+}
+
+test "in a crowd, a placed label's numbers are on its edge, and cover no arrowhead and no words" (
+  crowd: Crowd,
+) {
+  diagram = crowd.diagram()
+  scene = Scene(diagram)
+  heads = scene.links.map(drawn_head)
+  for link in scene.links {
+    if diagram.bends.has(link.id) { continue }
+    expect heads.all(head => are_apart(head, link.label))
+    for numbers in ["3", "1, 2, 8", "198, 199, 200…"] {
+      tag = link.tag(numbers)
+      expect heads.all(head => are_apart(head, tag.padded(1.0)))
+      expect scene.nodes.all(node => are_apart(node.frame, tag))
+
+      // A label's words are 4 pixels inside its outline.
+      expect not are_apart(link.label, tag) and are_apart(link.label.padded(-4.0), tag)
+      for other in scene.links {
+        if other.id == link.id { continue }
+        expect are_apart(other.label.padded(8.0), tag) and are_apart(other.tag(numbers), tag)
+      }
+    }
   }
 }

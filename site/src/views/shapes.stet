@@ -107,7 +107,7 @@ pub view ArrowLabel(link: Link) {
     <Outline frame={link.label} radius={8}/>
     <LabelText event={arrow.event} response={arrow.response} center={link.label.center}/>
     if not @mark.steps.is_empty() {
-      <Tag text={@mark.step_list()} x={link.label.left() + 2.0} y={link.label.top() - 2.0}/>
+      <Tag text={@mark.step_list()} frame={link.tag(@mark.step_list())}/>
     }
   </Selectable>
 }
@@ -179,12 +179,10 @@ view BoxTag(text: Str, x: F64, top: F64, ...g) {
 }
 
 // A small pill on the edge of a label.
-view Tag(text: Str, x: F64, y: F64) {
-  width = max(19.0, F64(text.char_count()) * 6.0 + 12.0)
-
-  <g class="tag" transform="translate({x} {y})">
-    <rect x={-width / 2.0} y="-9.5" width={width} height="19" rx="9.5"/>
-    <text>{text}</text>
+view Tag(text: Str, frame: Frame) {
+  <g class="tag">
+    <Outline frame={frame} radius={8}/>
+    <text x={frame.center.x} y={frame.center.y}>{text}</text>
   </g>
 }
 
