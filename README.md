@@ -110,10 +110,13 @@ The switch is off at first, and is remembered. With it on:
   place is measured from its arrow's states, so it goes along when one of them is moved.
 - **Nothing on a box hides an arrowhead.** A box's tags are inside its outline, and arrowheads are drawn
   over the boxes, their knobs and the start's marker.
+- **The step numbers of a label that the page places cover no arrowhead and no words.** They stand on its
+  top edge, where it always has room for them, so opening another script moves nothing. **A label that's
+  placed by hand gets no such promise.** It stays put, and it or its numbers may cover a box or an arrowhead.
 - **A double-click on a box or a label opens its form, and changes nothing.** The selection's buttons are
   at the foot of the drawing, or higher up if that's where you clicked, so they never come up under the pointer.
 - During a drag, the page moves only the labels on the dragged box's arrows and those in the way. The
-  rest settle at the drop.
+  rest settle at the drop, and until then their numbers may cover something.
 - If saving an arrow or renaming an event pushes a label off the canvas, the view is refitted, unless
   you've panned or zoomed.
 - A name, an event or a response of up to 80 characters is shown in full, on lines of up to 26. A longer
@@ -146,7 +149,7 @@ and counts as one response.
 | Renaming an event changes its name on each of its arrows. The states that ignored it, and no others, ignore the new name, and all else is as it was. It's refused exactly when the event is on no arrow, or the name is blank or another event's. A refusal changes nothing. | diagram.stet |
 | After a rename, each event is flagged, ignored or in conflict in just the states where it was, and the same states are unreachable or alike. With the new name for the old, every sequence of events gets the responses that it did. | renaming.stet |
 | Each step of a script is numbered, and has its event and response, and the names of the states that it's sent in and leads to. It's marked as ignored exactly when it has no arrow. | sheet.stet |
-| Except during a drag, a label that the page places keeps clear of every box and every other label. The replay's note of an ignored event keeps clear of the end of every arrow. | scene.stet |
+| Except during a drag, a label that the page places, and the room for its step numbers, keep clear of every box, every other label and the room for that one's numbers. The replay's note of an ignored event keeps clear of the end of every arrow. | scene.stet |
 
 The proofs have three limits:
 
@@ -155,7 +158,7 @@ The proofs have three limits:
 - They say that an answer is right, and not that one always comes. That the page doesn't hang or stop
   with an error is only tested. No rule relies on the code checking its own answer as it runs.
 - They trust labels.stet to tidy a label and to say which labels are blank or the same. They also trust
-  the drawing's own measure of "clear", which for a label is 12 pixels.
+  the drawing's own measure of "clear", which for a label and its numbers is 12 pixels, or 18 from a box.
 
 These are **only tested**:
 
@@ -176,7 +179,9 @@ These are **only tested**:
 - That after a rename the page writes the very same scripts, tells states apart by the same events, and
   lists the problems, the look-alikes and Table's columns in the same order. That's tried on
   generated editing sessions.
-- That no tag or note touches an arrowhead.
+- That a label's step numbers stay in their room and off its own words, and that each arrowhead is within
+  18 pixels of its box. So it's only tested that no note, and no tag on a box or on a label that the page
+  placed, touches an arrowhead.
 - That every arrow gets a label, which is on the arrow and strays only for lack of room, and that what
   was placed by hand stays put. That's tried on generated diagrams of 20 states and 60 arrows.
 - That text on the drawing is shown in full, inside its outline. Its width is a generous guess, tried

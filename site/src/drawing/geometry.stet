@@ -178,7 +178,7 @@ fn Curve.blossom(self, a: F64, b: F64, c: F64) -> Point {
 fn Curve.edge_of(self, frame: Frame, end: F64) -> F64 {
   if frame.has(@at(0.5)) { return end }
   var inside = end, outside = 0.5
-  for _ in 0..12 {
+  for _ in 0..20 {
     middle = (inside + outside) / 2.0
     if frame.has(@at(middle)) { inside = middle } else { outside = middle }
   }

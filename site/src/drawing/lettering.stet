@@ -61,6 +61,9 @@ pub fn step_numbers(steps: [Int]) -> Text {
   shown
 }
 
+// The width of the pill on a label that has these steps' numbers.
+pub fn tag_width(numbers: Str) -> F64 { max(19.0, F64(numbers.char_count()) * 6.0 + 12.0) }
+
 // A text that's too long loses its middle, since either end may be what sets it apart.
 fn shown_chars(text: Str) -> List<Str> {
   var chars = unicode.graphemes(text).list()

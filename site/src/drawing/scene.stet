@@ -2,7 +2,7 @@
 import ../rules/diagram { Diagram }
 import ../rules/machine { Arrow, ArrowId, StateId }
 import ./geometry { Curve, Frame, Point, frame_around }
-import ./lettering { Font, lines_of }
+import ./lettering { Font, lines_of, tag_width }
 
 // How far to its side an arrow may bow, and where a loop's label may go, with the best first.
 const bows = [0.0, 34.0, -34.0, 68.0, -68.0, 110.0, -110.0, 160.0, -160.0]
@@ -12,8 +12,14 @@ const loop_places = [
   (190.0, 0.0), (-190.0, 0.0),
 ]
 
-// The room round a label, which the tag that numbers its steps needs.
+// The space round a label and round its tag, and how much more a box needs for its arrowheads.
 const clearance = 12.0
+const head_room = 6.0
+
+// Each label has room for the widest tag that a script can give it, so opening one moves nothing.
+const max_tag_width = tag_width("198, 199, 200…")
+const tag_height = 17.0
+const tag_overlap = 2.0
 
 // The ways that a label can slide to find room, and how much farther than it has to it may go, for
 // a less crowded course.
@@ -76,21 +82,26 @@ pub fn Scene.new(diagram: Diagram) -> Scene {
   scene
 }
 
-// Whether this link's label is well clear of every box and every other label.
+// Whether this link's label, and the room for its tag, are well clear of every box with its
+// arrowheads, and of every other label with its tag.
 pub spec fn Scene.leaves_clear(self, link: Link) -> Bool {
-  (every node in @nodes { not link.label.is_within(clearance, node.frame) })
+  (every node in @nodes { is_clear_of(link.label, node.frame.padded(head_room)) })
     and every other in @links {
-      other.id == link.id or not link.label.is_within(clearance, other.label)
+      other.id == link.id
+        or (is_clear_of(link.label, other.label) and is_clear_of(link.label, tag_room(other.label)))
     }
 }
 
-// The pill that has the numbers of the steps that take this arrow.
+spec fn is_clear_of(label: Frame, other: Frame) -> Bool {
+  not label.is_within(clearance, other) and not tag_room(label).is_within(clearance, other)
+}
+
+// The pill that has the numbers of the steps that take this arrow. It stands on the label's top
+// edge, at its left end, or in the middle if it's wider than the label.
 pub fn Link.tag(self, numbers: Str) -> Frame {
-  Frame {
-    center: Point { x: @label.left() + 2.0, y: @label.top() - 2.0 },
-    width: max(19.0, F64(numbers.char_count()) * 6.0 + 12.0),
-    height: 19.0,
-  }
+  room = tag_room(@label)
+  width = tag_width(numbers)
+  Frame { ..room, width }.moved(Point { x: min(width - @label.width, 0.0) / 2.0, y: 0.0 })
 }
 
 pub fn Scene.node(self, id: StateId) -> Node? { @nodes.first_where(node => node.id == id) }
@@ -166,31 +177,51 @@ fn Scene.clear_link(
 ) -> Link {
   claim @leaves_clear(result)
 
-  blocked = @frames() + trimmings
+  blocked = @nodes.map(node => node.frame.padded(head_room))
+    + @links.map(link => link.label)
+    + @links.map(link => tag_room(link.label))
+    + trimmings
   labels = clear_places(unbent_label(arrow, from, to), bends, blocked)
   best = labels[@least_crowded(labels.map(label => link_through(arrow, from, to, label)))]
-  prove every at in 0..blocked.size { not best.is_within(clearance, blocked[at]) }
+  prove every at in 0..blocked.size { is_clear_of(best, blocked[at]) }
   link_through(arrow, from, to, best).trimmed(from, to)
 }
 
 // Some places where a label would be clear of all that's blocked, with the best first. If none of
 // the usual ones is, it slides out in each direction, and the nearer places are kept.
 fn clear_places(label: Frame, bends: [Point], blocked: [Frame]) -> List<Frame> {
-  claim every place in result { place.is_clear(clearance, blocked) }
+  claim every place in result { has_room(place, blocked) }
 
-  usual = bends.map(bend => label.moved(bend)).filter(place => place.is_clear(clearance, blocked))
+  usual = bends.map(bend => label.moved(bend)).filter(place => has_room(place, blocked))
   if not usual.is_empty() { return usual }
   var slid = List<Frame>()
   for direction in directions {
     // Each slide ends in the clear, so any of them may be kept.
-    invariant every place in slid { place.is_clear(clearance, blocked) }
+    invariant every place in slid { has_room(place, blocked) }
 
-    slid.push(label.slid_clear(direction, clearance, blocked))
+    slid.push(slid_to_room(label, direction, blocked))
   }
 
   slid.sort_by(place => place.distance_to(label))
   limit = slid[0].distance_to(label) + max_extra_slide
   slid.filter(place => place.distance_to(label) <= limit)
+}
+
+fn has_room(label: Frame, blocked: [Frame]) -> Bool {
+  label.is_clear(clearance, blocked) and tag_room(label).is_clear(clearance, blocked)
+}
+
+// The label and its tag take turns to slide, and each pulls the other along.
+fn slid_to_room(label: Frame, direction: Point, blocked: [Frame]) -> Frame {
+  claim has_room(result, blocked)
+
+  var place = label
+  loop {
+    place = place.slid_clear(direction, clearance, blocked)
+    room = tag_room(place)
+    if room.is_clear(clearance, blocked) { return place }
+    place = place.moved(room.slid_clear(direction, clearance, blocked).center.minus(room.center))
+  }
 }
 
 fn Scene.least_crowded(self, courses: [Link]) -> Int {
@@ -250,6 +281,15 @@ fn label_at(center: Point, event_text: Str, response_text: Str) -> Frame {
     center,
     width: max(Font.event.width_of(event), Font.response.width_of(response)) + 20.0,
     height: Font.event.height_of(event) + Font.response.height_of(response) + 8.0,
+  }
+}
+
+// A frame that has all of a label's tag, whichever steps it names.
+fn tag_room(label: Frame) -> Frame {
+  Frame {
+    center: Point { x: label.center.x, y: label.top() + tag_overlap - tag_height / 2.0 },
+    width: max(label.width, max_tag_width),
+    height: tag_height,
   }
 }
 

@@ -217,3 +217,12 @@ test "in a crowd, a placed label's numbers are on its edge, and cover no arrowhe
     }
   }
 }
+
+// The claim keeps labels and tags out of that room, and knows nothing of the heads themselves.
+test "in a crowd, each arrowhead is in the room that's left round its box" (crowd: Crowd) {
+  scene = Scene(crowd.diagram())
+  for link in scene.links {
+    box = scene.node(link.arrow.to)?.frame else panic("an arrow has a state at each end")
+    expect box.padded(head_room + clearance - 1.0).holds(drawn_head(link))
+  }
+}

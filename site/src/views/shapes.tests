@@ -2,8 +2,8 @@ import test_tabs { BrowserTab, css, open_tab }
 import ../drawing/geometry { Point }
 import ../rules/diagram { Diagram, Spot }
 import ../rules/diagram_file
-import ../rules/samples { subscription }
-import ./steps { draw, state }
+import ../rules/samples { diagram_of, subscription, with_all_ignored }
+import ./steps { draw, load, state }
 
 with test_tabs
 
@@ -163,4 +163,16 @@ test "with Paid moved close to Shipped, no script's numbers cover the head of sh
     expect_clear_tags(tab)
     expect frames_of(tab, ".label > rect") == labels
   }
+}
+
+test "the numbers of a Long, Thorough script fit their tags, which cover nothing" {
+  set_time_limit(180s)
+  tab = open_tab("/")
+  load(tab, with_all_ignored(diagram_of(subscription)))
+  tab.click("Thorough")
+  tab.click("Long")
+  expect tab.texts(css(".label .tag")).any(numbers => numbers.char_count() >= 11)
+  expect_clear_tags(tab)
+  pills = frames_of(tab, ".label .tag rect")
+  for at, numbers in frames_of(tab, ".label .tag text") { expect pills[at].holds(numbers) }
 }
