@@ -47,9 +47,15 @@ pub fn steps_of(diagram: Diagram, script: [Move]) -> List<Step> {
   steps
 }
 
-pub fn title_of(diagram: Diagram, script: [Move]) -> Text {
-  first = script.first() else return ""
-  "{diagram.name_of(first.from)} → {diagram.name_of(script[script.size - 1].to)}"
+// The names of the states that a script begins and ends in.
+pub fn ends_of(diagram: Diagram, script: [Move]) -> (Text, Text)? {
+  first = try script.first()
+  (diagram.name_of(first.from), diagram.name_of(script[script.size - 1].to))
+}
+
+fn title_of(diagram: Diagram, script: [Move]) -> Text {
+  (from, to) = ends_of(diagram, script) else return ""
+  "{from} → {to}"
 }
 
 // A Markdown checklist, to paste into a ticket.

@@ -5,6 +5,7 @@ import ../rules/machine { StateId, arrows_for }
 import ../state/analysis
 import ../state/document
 import ../state/editor { ArrowForm }
+import ./leads_to { LeadsTo }
 
 pub view ProblemsTab() {
   if analysis.problem_count == 0 {
@@ -30,9 +31,10 @@ view ConflictCard(conflict: Trigger) {
     </h2>
     <p class="muted">"Keep one, or give each an event of its own that says when it applies."</p>
     for arrow in rivals {
-      outcome = "{arrow.response} → {document.current.name_of(arrow.to)}"
+      next = document.current.name_of(arrow.to)
+      outcome = "{arrow.response} → {next}"
       <div class="choice">
-        <span>{outcome}</span>
+        <span><LeadsTo from={arrow.response} to={next}/></span>
         <button
           class="small"
           aria-label="Edit {outcome}"

@@ -4,11 +4,12 @@ import extra/data_table
 import widgets/menus
 import ../rules/machine { Arrow }
 import ../rules/moves { Walk }
-import ../rules/sheet { Step, steps_of, title_of }
+import ../rules/sheet { Step, ends_of, steps_of }
 import ../state/document
 import ../state/scripts { Length }
 import ../state/spotlight
 import ../state/transfer
+import ./leads_to { LeadsTo }
 import ./thorough_summary { ThoroughSummary, ThoroughSwitch }
 import ./tools { IconButton }
 
@@ -99,7 +100,9 @@ view ScriptCard(index: Int, script: Walk) {
   <li class="script" class.open={is_open}>
     <button class="plain heading" aria-expanded={is_open} on.click={scripts.toggle(index)}>
       <span class="ordinal">"{index + 1}"</span>
-      <strong>{title_of(document.current, script)}</strong>
+      <strong>
+        if ends_of(document.current, script) is some((from, to)) { <LeadsTo from={from} to={to}/> }
+      </strong>
       <small>{script.size.with_noun("step", "steps")}</small>
       if not is_open {
         <small class="events">{script.map(step => step.event).join(" › ")}</small>
