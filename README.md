@@ -62,6 +62,8 @@ It's written in Stet, whose pages are experimental. It has only been tried in Ch
 - A save that can't be read is reported and kept, with no download.
 - An earlier version's save is read until the first edit, and is never changed. So going back to that
   version would show the diagram as it was then.
+- A "→" on the page points from the first label to the second, so the first is at the left, or above,
+  even in Hebrew or Arabic. The checklist is plain text, and a viewer may turn its headings round.
 - Scripts are at most 3, 8 or 200 steps long, as you choose, unless an arrow is farther from the
   start than that. None is redundant, but they may not be the fewest possible.
 

@@ -1,4 +1,7 @@
-// Two labels, with an arrow from the first to the second.
+// Two labels, with an arrow from the first to the second. Each is set apart, or a browser would put
+// two that read from right to left in the other order, and leave the arrow pointing as it was.
 pub view LeadsTo(from: Str, to: Str) {
-  <span class="from">{from}</span> " → " <span class="to">{to}</span>
+  <bdi class="from">{from}</bdi>
+  " "
+  <bdi class="onward" dir="ltr">"→ " <bdi class="to">{to}</bdi></bdi>
 }
