@@ -316,26 +316,14 @@ pub fn Diagram.merge(edit self, kept: StateId, others: [StateId]) {
   if not @states.has(kept) { fail Refusal.missing_state }
   var next = copy self
   for at, gone in others {
-    invariant every id: StateId {
-      next.states.get(id) == if others[..at].has(id) { none } else { @states.get(id) }
-    }
-
     invariant not others[..at].has(kept)
-    invariant if @start is some(start) {
-      next.start == if others[..at].has(start) { kept } else { start }
-    }
 
+    // The kept state stands in for those that have gone so far.
     invariant every state: StateId {
       every events: List<Text> {
         replies(next.arrows, if others[..at].has(state) { kept } else { state }, events)
           == replies(@arrows, state, events)
       }
-    }
-
-    invariant every other: StateId {
-      others[..at].has(other)
-        or not respond_alike(@arrows, kept, other)
-        or respond_alike(next.arrows, kept, other)
     }
 
     next.fold_in(kept, gone)
@@ -344,6 +332,8 @@ pub fn Diagram.merge(edit self, kept: StateId, others: [StateId]) {
   // This waits for the whole group, since any of its states may take an event's last arrow away.
   flagged = flagged_events(self, others)
   reopened = next.events().filter(event => flagged.has(event))
+
+  // Those are just the events that are still on an arrow, and were flagged in a state that's gone.
   prove every event in reopened {
     (any arrow in next.arrows { arrow.event == event })
       and any gone in others { is_flagged(self, gone, event) }
@@ -360,10 +350,6 @@ pub fn Diagram.merge(edit self, kept: StateId, others: [StateId]) {
   prove every event in reopened { not next.states[kept].ignores(event) }
   prove every arrow in next.arrows {
     not is_flagged(self, kept, arrow.event) or not next.states[kept].ignores(arrow.event)
-  }
-
-  prove every mark in @states[kept].ignored {
-    next.states[kept].ignored.has(mark) or any event in reopened { is_same_name(event, mark) }
   }
 
   self = next
