@@ -112,9 +112,9 @@ The switch is off at first, and is remembered. With it on:
   place is measured from its arrow's states, so it goes along when one of them is moved.
 - **Nothing on a box hides an arrowhead.** A box's tags are inside its outline, and arrowheads are drawn
   over the boxes, their knobs and the start's marker.
-- **The step numbers of a label that the page places cover no arrowhead and no words.** They stand on its
-  top edge, where it always has room for them, so opening another script moves nothing. **A label that's
-  placed by hand gets no such promise.** It stays put, and it or its numbers may cover a box or an arrowhead.
+- **Up to the same limit, the step numbers of a label that the page places cover no arrowhead and no words.**
+  They stand on its top edge, where it has room for those of any script, so opening another moves nothing.
+  **That doesn't hold for a label placed by hand.** It stays put, even if it or its numbers cover something.
 - **A double-click on a box or a label opens its form, and changes nothing.** The selection's buttons are
   at the foot of the drawing, or higher up if that's where you clicked, so they never come up under the pointer.
 - During a drag, the page moves only the labels on the dragged box's arrows and those in the way. The
@@ -183,7 +183,7 @@ These are **only tested**:
   generated editing sessions.
 - That a label's step numbers stay in their room and off its own words, and that each arrowhead is within
   18 pixels of its box. So it's only tested that no note, and no tag on a box or on a label that the page
-  placed, touches an arrowhead.
+  placed, touches an arrowhead. That's tried on generated diagrams, and measured on the page.
 - That every arrow gets a label, which is on the arrow and strays only for lack of room, and that what
   was placed by hand stays put. That's tried on generated diagrams of 20 states and 60 arrows.
 - That text on the drawing is shown in full, inside its outline. Its width is a generous guess, tried

@@ -274,6 +274,14 @@ pub fn Diagram.merge(edit self, kept: StateId, others: [StateId]) {
       and now.at == was.at
   }
 
+  // The other arrows are as they were, apart from where they lead.
+  claim @title == old @title
+  claim every arrow in old @arrows {
+    fails
+      or others.has(arrow.from)
+      or @arrows.has(Arrow { ..arrow, to: if others.has(arrow.to) { kept } else { arrow.to } })
+  }
+
   // No tester could notice a merge, whatever state they began in and whatever events they sent.
   claim if succeeds and old @start is some(start) {
     @start == if others.has(start) { kept } else { start }
