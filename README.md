@@ -41,7 +41,14 @@ It's written in Stet, whose pages are experimental. It has only been tried in Ch
   still leads to its next state. In all else it's an ordinary arrow, and the scripts cover it.
 - **A merge never turns a flagged event into an ignored one.** An event that was flagged in any of the
   merged states is flagged in the kept one, unless that has an arrow for it, or it's no longer on any
-  arrow. The kept state's other ignore marks stay, and it gains none.
+  arrow. The kept state's other ignore marks stay, even for an event whose last arrow the merge takes
+  away, and it gains none.
+- A merge unbends the arrows that it redirects.
+- An export doesn't list what can't be reached.
+- Look-alikes may give a flagged event as evidence.
+- Deleting the start passes it to the oldest state.
+- Undo keeps 200 steps.
+- A file's unknown fields are dropped.
 - If a conflict hides part of what two states do, and nothing else separates them, the page says
   "Can't tell yet".
 - Capitals, extra spaces and invisible characters don't make a different state name or event.
@@ -49,7 +56,7 @@ It's written in Stet, whose pages are experimental. It has only been tried in Ch
   label that has only spaces or invisible characters is blank.
 - In an arrow's form, an event is spelled as its other arrows spell it, so Edit can only respell an
   event with one arrow. The states that ignore it go on ignoring it. Another word there is another
-  event, and is flagged afresh.
+  event. If it's the name of a deleted event, that event's ignore marks come back.
 - Drawing an arrow for an ignored event clears that state's mark, so deleting it flags the event again.
 - An ignore mark outlives its event's last arrow, so that redrawing an arrow loses no decisions.
   It lasts until another event is renamed to that name.
@@ -109,7 +116,8 @@ The switch is off at first, and is remembered. With it on:
   but they may be far out, and dragging slows. At any size, a label goes as far as it must to find
   room, so spreading crowded boxes out brings their labels closer.
 - Boxes, and labels placed by hand, stay where they were put, even on top of each other. Such a label's
-  place is measured from its arrow's states, so it goes along when one of them is moved.
+  place is measured from its arrow's states, so it goes along when one of them is moved. It's unbent
+  if a merge redirects its arrow.
 - **Nothing on a box hides an arrowhead.** A box's tags are inside its outline, and arrowheads are drawn
   over the boxes, their knobs and the start's marker.
 - **Up to the same limit, the step numbers of a label that the page places cover no arrowhead and no words.**
