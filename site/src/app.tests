@@ -1,7 +1,8 @@
 import test_tabs { TabStorageArea, css, open_blank_tab, open_tab, wait }
 import ./rules/diagram { Diagram, Spot }
-import ./rules/diagram_file
-import ./views/steps { add_state, choose_tab, state, state_names, table_rows }
+import ./views/steps {
+  add_state, box_of, choose_tab, open_with, start_name, state, state_names, table_rows,
+}
 
 with test_tabs
 
@@ -54,7 +55,7 @@ test "a diagram that was saved under the first version's looser rules is mended,
   tab.reload()
   expect tab.value("Diagram title") == "Door"
   expect state_names(tab) == ["Shut", "Wide open", "Wide open (another)"]
-  expect tab.texts(css(".state:has(.start) .name")) == ["Wide open"]
+  expect start_name(tab) == "Wide open"
   expect tab.texts(css(".label .response")) == ["(blank)", "slams", "sticks"]
   choose_tab(tab, "Problems")
   expect tab.texts(css(".finding h2")) == [
@@ -110,11 +111,9 @@ fn large_diagram() -> Diagram {
 
 test "a large diagram is planned, compared and dragged" {
   set_time_limit(120s)
-  tab = open_tab("/")
-  tab.add_file("large.json", "application/json", diagram_file.write(large_diagram()).bytes)
-  tab.type(css("input[type=file]"), "large.json")
+  tab = open_with(large_diagram())
   expect tab.is_visible("120 of 120 arrows covered")
-  tab.drag(css("[aria-label='State S59'] > rect"), css("[aria-label='State S55'] > rect"))
+  tab.drag(box_of("S59"), box_of("S55"))
   expect tab.count(css(".script")) > 50
   tab.click("Long")
   expect tab.count(css(".script")) < 10 and tab.is_visible("120 of 120 arrows covered")

@@ -2,7 +2,7 @@ import json
 import test_tabs { BrowserTab, css, open_tab }
 import ../rules/diagram { Spot }
 import ../rules/examples { Example }
-import ../views/steps { arrow, state, state_names }
+import ../views/steps { arrow, box_of, start_name, state, state_names }
 
 with test_tabs
 
@@ -12,7 +12,7 @@ test "a state is added, moved, deleted and brought back with keys alone" {
   expect tab.value("Name") == ""
   tab.type("Name", "Lost")
   tab.press("enter")
-  box = css("[aria-label='State Lost'] > rect")
+  box = box_of("Lost")
   before = tab.bounding_box(box)
   tab.press_in(state("Lost"), "left")
   expect tab.bounding_box(box).x < before.x - 10.0 and tab.bounding_box(box).y == before.y
@@ -43,7 +43,7 @@ test "the help lists the shortcuts" {
 test "the start is moved with keys alone" {
   tab = open_tab("/")
   tab.press_in(state("Paid"), "h")
-  expect tab.texts(css(".state:has(.start) .name")) == ["Paid"]
+  expect start_name(tab) == "Paid"
 }
 
 test "a label is moved aside, and put back, with keys alone" {

@@ -1,6 +1,6 @@
 import json
 import test_tabs { BrowserTab, css, open_blank_tab, open_tab }
-import ../views/steps { add_state, choose_tab, state, state_names }
+import ../views/steps { add_state, choose_from_file_menu, choose_tab, state, state_names }
 
 with test_tabs
 
@@ -43,8 +43,7 @@ fn perform(tab: BrowserTab, deed: Deed) {
     :undo => tab.click("Undo")
     :redo => tab.click("Redo")
     :start_over => {
-      tab.click("File")
-      tab.click("New diagram")
+      choose_from_file_menu(tab, "New diagram")
       tab.click("Replace")
     }
   }

@@ -1,34 +1,20 @@
 import test_tabs { BrowserTab, css, open_blank_tab, open_tab, wait }
-import ../views/steps { add_arrow, arrow, label_arrow, state, state_names }
+import ../views/steps {
+  add_arrow, arrow, box_of, label_arrow, label_box_of, middle_of, pull, start_name, state,
+  state_names, zoom_in,
+}
 
 with test_tabs
 
-fn box_of(name: Str) -> Text { css("[aria-label='State {name}'] > rect") }
-
-// The middle of an element, in the canvas's pixels.
-fn middle_of(tab: BrowserTab, target: Str) -> (F64, F64) {
-  (box, canvas) = (tab.bounding_box(target), tab.bounding_box(css("#canvas")))
-  (box.x + box.width / 2.0 - canvas.x, box.y + box.height / 2.0 - canvas.y)
-}
-
-// Presses on an element and moves away, without letting go.
-fn pull(tab: BrowserTab, target: Str, dx: F64, dy: F64) {
-  (x, y) = middle_of(tab, target)
-  tab.point_at(css("#canvas"), x, y)
-  tab.pointer_down()
-  tab.point_at(css("#canvas"), x + dx / 2.0, y + dy / 2.0)
-  tab.point_at(css("#canvas"), x + dx, y + dy)
-}
-
 test "a box follows a drag, which is one step of Undo" {
   tab = open_tab("/")
-  (x, y) = middle_of(tab, box_of("Refunded"))
+  before = middle_of(tab, box_of("Refunded"))
   pull(tab, box_of("Refunded"), 200.0, 40.0)
   tab.pointer_up()
-  (new_x, new_y) = middle_of(tab, box_of("Refunded"))
-  expect (new_x - x - 200.0).abs() <= 12.0 and (new_y - y - 40.0).abs() <= 12.0
+  after = middle_of(tab, box_of("Refunded"))
+  expect (after.x - before.x - 200.0).abs() <= 12.0 and (after.y - before.y - 40.0).abs() <= 12.0
   tab.click("Undo")
-  expect middle_of(tab, box_of("Refunded")) == (x, y) and tab.is_disabled("Undo")
+  expect middle_of(tab, box_of("Refunded")) == before and tab.is_disabled("Undo")
 }
 
 test "Escape drops a drag where it began" {
@@ -65,7 +51,7 @@ test "a knob that's dropped on a box draws an arrow to it, even to its own" {
   tab = open_tab("/")
   tab.click(state("Shipped"))
   (knob, goal) = (middle_of(tab, css(".selected .handle")), middle_of(tab, box_of(target)))
-  pull(tab, css(".selected .handle"), goal.0 - knob.0, goal.1 - knob.1)
+  pull(tab, css(".selected .handle"), goal.x - knob.x, goal.y - knob.y)
   tab.pointer_up()
   label_arrow(tab, "reorder", "items copied")
   expect tab.count(arrow("reorder from Shipped to {target}")) == 1
@@ -74,24 +60,24 @@ test "a knob that's dropped on a box draws an arrow to it, even to its own" {
 test "a knob that's dropped on the paper makes a new state there" {
   tab = open_tab("/")
   tab.click(state("Refunded"))
-  (x, _) = middle_of(tab, css(".selected .handle"))
+  x = middle_of(tab, css(".selected .handle")).x
   pull(tab, css(".selected .handle"), 220.0, 0.0)
   tab.pointer_up()
   tab.type("New state's name", "Archived")
   label_arrow(tab, "archive", "hidden")
   expect tab.count(arrow("archive from Refunded to Archived")) == 1
-  expect (middle_of(tab, box_of("Archived")).0 - x - 220.0).abs() <= 12.0
+  expect (middle_of(tab, box_of("Archived")).x - x - 220.0).abs() <= 12.0
 }
 
 test "a label can be dragged aside, and put back" {
   tab = open_tab("/")
   label = arrow("ship from Paid to Shipped")
-  (x, y) = middle_of(tab, label)
+  before = middle_of(tab, label)
   pull(tab, label, 0.0, 60.0)
   tab.pointer_up()
-  expect (middle_of(tab, label).1 - y - 60.0).abs() <= 1.0
+  expect (middle_of(tab, label).y - before.y - 60.0).abs() <= 1.0
   tab.click("Unbend")
-  expect middle_of(tab, label) == (x, y)
+  expect middle_of(tab, label) == before
 }
 
 test "during a drag, a label that's in the way steps aside, and the rest hold still" {
@@ -104,11 +90,11 @@ test "during a drag, a label that's in the way steps aside, and the rest hold st
   // This one would rather have the place that's being left.
   bystander = arrow("post from Paid to Shipped")
   (from, to, aside) = (middle_of(tab, carried), middle_of(tab, in_way), middle_of(tab, bystander))
-  pull(tab, carried, to.0 - from.0, to.1 - from.1)
-  expect (middle_of(tab, in_way).1 - to.1).abs() > 40.0
-  expect (middle_of(tab, bystander).1 - aside.1).abs() <= 1.0
+  pull(tab, carried, to.x - from.x, to.y - from.y)
+  expect (middle_of(tab, in_way).y - to.y).abs() > 40.0
+  expect (middle_of(tab, bystander).y - aside.y).abs() <= 1.0
   tab.pointer_up()
-  expect (middle_of(tab, bystander).1 - aside.1).abs() > 40.0
+  expect (middle_of(tab, bystander).y - aside.y).abs() > 40.0
 }
 
 test "a double click renames a box, or adds one on the paper" {
@@ -125,11 +111,11 @@ test "a double click renames a box, or adds one on the paper" {
   tab.type("Name", "Lost")
   tab.press("enter")
   expect state_names(tab).size == 9
-  expect (middle_of(tab, box_of("Lost")).0 - 700.0).abs() <= 12.0
+  expect (middle_of(tab, box_of("Lost")).x - 700.0).abs() <= 12.0
 }
 
 // Refunded and "send back" are then at the foot of the window.
-fn open_zoomed_in() -> BrowserTab {
+fn open_with_pieces_at_foot() -> BrowserTab {
   tab = open_tab("/")
   tab.resize(1366, 650)
   tab.click("Zoom in")
@@ -150,19 +136,17 @@ fn click_paper(tab: BrowserTab) {
   expect tab.count(css(".selection")) == 0
 }
 
-fn start_name(tab: BrowserTab) -> List<Text> { tab.texts(css(".state:has(.start) .name")) }
-
 test "a double click on a box at the foot of the window renames it, and presses no button" {
-  tab = open_zoomed_in()
+  tab = open_with_pieces_at_foot()
   double_click_at(tab, 470.9, 618.0)
   expect tab.texts(css("dialog h2")) == ["Rename state"] and tab.value("Name") == "Refunded"
   tab.click("Cancel")
-  expect start_name(tab) == ["Basket"] and tab.count(css(".script")) == 5
+  expect start_name(tab) == "Basket" and tab.count(css(".script")) == 5
   expect tab.is_disabled("Undo")
 
   tab.scroll_by(css("#canvas"), -108.0, 0.0)
   click_paper(tab)
-  expect (middle_of(tab, box_of("Refunded")).0 - 579.0).abs() < 1.0
+  expect (middle_of(tab, box_of("Refunded")).x - 579.0).abs() < 1.0
   double_click_at(tab, 578.7, 618.0)
   expect tab.texts(css("dialog h2")) == ["Rename state"] and tab.value("Name") == "Refunded"
   tab.click("Cancel")
@@ -170,7 +154,7 @@ test "a double click on a box at the foot of the window renames it, and presses 
 }
 
 test "a double click edits a label at the foot of the window, and the buttons still work there" {
-  tab = open_zoomed_in()
+  tab = open_with_pieces_at_foot()
   tab.double_click(arrow("send back from Delivered to Refunded"))
   expect tab.texts(css("dialog h2")) == ["Edit arrow"]
   expect tab.value("Event") == "send back" and tab.value("Response") == "money returned"
@@ -179,17 +163,17 @@ test "a double click edits a label at the foot of the window, and the buttons st
   tab.click(state("Refunded"))
   wait(1s)
   tab.click("Start here")
-  expect start_name(tab) == ["Refunded"]
+  expect start_name(tab) == "Refunded"
 }
 
 // Pans until the element's middle is at this point of the canvas.
 fn bring_to(tab: BrowserTab, target: Str, x: F64, y: F64) {
-  (now_x, now_y) = middle_of(tab, target)
+  now = middle_of(tab, target)
   tab.point_at(css("#canvas"), 150.0, 100.0)
-  tab.scroll_by(css("#canvas"), now_x - x, now_y - y)
+  tab.scroll_by(css("#canvas"), now.x - x, now.y - y)
   wait(1s)
-  (new_x, new_y) = middle_of(tab, target)
-  expect (new_x - x).abs() <= 1.0 and (new_y - y).abs() <= 1.0
+  after = middle_of(tab, target)
+  expect (after.x - x).abs() <= 1.0 and (after.y - y).abs() <= 1.0
 }
 
 fn press_at(tab: BrowserTab, x: F64, y: F64, by_finger: Bool) {
@@ -217,7 +201,7 @@ test "wherever a piece is, a click on it puts no button near, and a second opens
   is_phone = each(false, true)
   (piece, title) = each(
     (box_of("Paid"), "Rename state"),
-    (css("[aria-label='ship from Paid to Shipped'] > rect"), "Edit arrow"),
+    (label_box_of("ship from Paid to Shipped"), "Edit arrow"),
   )
 
   tab = open_on(is_phone)
@@ -243,7 +227,7 @@ test "wherever a piece is, a click on it puts no button near, and a second opens
 test "a double tap on any part of a box renames it, even where its knob comes up" {
   set_time_limit(120s)
   tab = open_on(true)
-  for _ in 0..4 { tab.click("Zoom in") }
+  zoom_in(tab, 4)
   bring_to(tab, box_of("Paid"), 195.0, 200.0)
   for (dx, dy) in [(-50.0, -18.0), (50.0, -18.0), (-50.0, 18.0), (50.0, 18.0)] {
     for _ in 0..2 { press_at(tab, 195.0 + dx, 200.0 + dy, true) }
@@ -258,10 +242,10 @@ test "a finger's drag that's canceled, or joined by a second finger, moves nothi
   tab = open_blank_tab()
   tab.add_touch_screen()
   tab.visit("/")
-  (x, y) = middle_of(tab, box_of("Paid"))
-  tab.finger_down(css("#canvas"), x, y)
-  tab.finger_move(css("#canvas"), x + 80.0, y + 80.0)
-  expect middle_of(tab, box_of("Paid")) != (x, y)
+  before = middle_of(tab, box_of("Paid"))
+  tab.finger_down(css("#canvas"), before.x, before.y)
+  tab.finger_move(css("#canvas"), before.x + 80.0, before.y + 80.0)
+  expect middle_of(tab, box_of("Paid")) != before
   if each(true, false) {
     tab.cancel_touch()
   } else {
@@ -270,17 +254,17 @@ test "a finger's drag that's canceled, or joined by a second finger, moves nothi
     tab.finger_up(finger: 2)
   }
 
-  expect middle_of(tab, box_of("Paid")) == (x, y) and tab.is_disabled("Undo")
+  expect middle_of(tab, box_of("Paid")) == before and tab.is_disabled("Undo")
 }
 
 test "dragging the paper pans it, and isn't an edit" {
   tab = open_tab("/")
-  (x, y) = middle_of(tab, box_of("Paid"))
+  before = middle_of(tab, box_of("Paid"))
   tab.point_at(css("#canvas"), 700.0, 620.0)
   tab.pointer_down()
   tab.point_at(css("#canvas"), 640.0, 590.0)
   tab.pointer_up()
-  (new_x, new_y) = middle_of(tab, box_of("Paid"))
-  expect (x - new_x - 60.0).abs() < 1.0 and (y - new_y - 30.0).abs() < 1.0
+  after = middle_of(tab, box_of("Paid"))
+  expect (before.x - after.x - 60.0).abs() < 1.0 and (before.y - after.y - 30.0).abs() < 1.0
   expect tab.is_disabled("Undo")
 }

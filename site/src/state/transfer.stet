@@ -31,7 +31,7 @@ pub action open_file(file: File) {
   await offer_to_replace(opened)
 }
 
-pub fn save_file() { download(diagram_file.write(document.current), "json") }
+pub fn save_file() { download_text(diagram_file.write(document.current), "json") }
 
 pub action copy_checklist() {
   skip if running
@@ -44,12 +44,12 @@ pub action copy_checklist() {
 }
 
 pub fn download_checklist() {
-  download(sheet.checklist(document.current, scripts.all), "md")
+  download_text(sheet.checklist(document.current, scripts.all), "md")
 }
 
 // Excel needs the mark at the front to read the file as UTF-8.
 pub fn download_spreadsheet() {
-  download("\u{feff}{sheet.spreadsheet(document.current, scripts.all)}", "csv")
+  download_text("\u{feff}{sheet.spreadsheet(document.current, scripts.all)}", "csv")
 }
 
 // Undo would bring the old diagram back, but only until the page is closed, so this asks first.
@@ -71,6 +71,6 @@ fn has_own_work() -> Bool {
     and not Example.all.any(example => example.diagram() == document.current)
 }
 
-fn download(text: Str, extension: Str) {
+fn download_text(text: Str, extension: Str) {
   Files.download(File([text], "{document.current.shown_title()}.{extension}"))
 }

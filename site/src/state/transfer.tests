@@ -1,7 +1,10 @@
-import test_tabs { BrowserTab, css, open_tab }
+import test_tabs { css, open_tab }
 import ../rules/diagram_file
 import ../rules/tester { follow_checklist, follow_spreadsheet }
-import ../views/steps { add_arrow, add_state, choose_tab, state, state_names, table_rows }
+import ../views/steps {
+  add_arrow, add_state, choose_from_file_menu, choose_tab, download, open_file, save_to_file, state,
+  state_names, table_rows,
+}
 
 with test_tabs
 
@@ -22,16 +25,9 @@ test "every script is copied, and the download says the same" {
 
 test "the spreadsheet has a row for each step" {
   tab = open_tab("/")
-  tab.click("Export")
-  tab.click("Download CSV")
-  text = tab.downloads()[0].text()
+  text = download(tab, "Download CSV")
   expect text.lines().size == 17
   expect text.contains("2,4,Payment failed,pay,receipt sent,Paid,")
-}
-
-fn pick(tab: BrowserTab, item: Str) {
-  tab.click("File")
-  tab.click(item)
 }
 
 test "the downloads of an edited diagram replay on its file, at each length" {
@@ -39,42 +35,31 @@ test "the downloads of an edited diagram replay on its file, at each length" {
   add_arrow(tab, "Refunded", "buy *again*", `says "hi", twice`, "Awaiting payment")
   tab.focus(state("Paid"))
   tab.click("Start here")
-  pick(tab, "Save to a file")
-  diagram = diagram_file.parse(last_download(tab))
+  diagram = diagram_file.parse(save_to_file(tab))
   expect diagram.arrows.size == 13 and diagram.start == diagram.state_named("Paid")
   for length in ["Short", "Medium", "Long"] {
     tab.click(length)
-    tab.click("Export")
-    tab.click("Download Markdown")
-    follow_checklist(diagram, last_download(tab))
-    tab.click("Export")
-    tab.click("Download CSV")
+    follow_checklist(diagram, download(tab, "Download Markdown"))
     follow_spreadsheet(
       diagram,
-      last_download(tab).strip_prefix("\u{feff}") else panic("Excel needs the mark"),
+      download(tab, "Download CSV").strip_prefix("\u{feff}") else panic("Excel needs the mark"),
     )
   }
-}
-
-fn last_download(tab: BrowserTab) -> Text {
-  tab.downloads().last()?.text() else panic("there's a download")
 }
 
 test "a diagram that's saved to a file opens in another browser" {
   tab = open_tab("/")
   add_state(tab, "Lost")
   tab.type("Diagram title", "Parcels")
-  pick(tab, "Save to a file")
+  file = save_to_file(tab)
   other = open_tab("/", browser: "colleague")
-  other.add_file("Parcels.json", "application/json", tab.downloads()[0].body)
-  other.type(css("input[type=file]"), "Parcels.json")
+  open_file(other, "Parcels.json", file)
   expect state_names(other) == state_names(tab) and other.value("Diagram title") == "Parcels"
 }
 
 test "a file that isn't a diagram changes nothing" {
   tab = open_tab("/")
-  tab.add_file("notes.json", "application/json", "hello".bytes)
-  tab.type(css("input[type=file]"), "notes.json")
+  open_file(tab, "notes.json", "hello")
   expect tab.has_text(
     css(".toast"),
     "notes.json couldn't be opened. It isn't a diagram from this page.",
@@ -84,13 +69,13 @@ test "a file that isn't a diagram changes nothing" {
 
 test "the page asks before it replaces someone's own work, but not an example" {
   tab = open_tab("/")
-  pick(tab, "Example: Turnstile")
+  choose_from_file_menu(tab, "Example: Turnstile")
   expect state_names(tab) == ["Locked", "Unlocked"]
   add_state(tab, "Broken")
-  pick(tab, "New diagram")
+  choose_from_file_menu(tab, "New diagram")
   tab.click("Cancel")
   expect state_names(tab).size == 3
-  pick(tab, "New diagram")
+  choose_from_file_menu(tab, "New diagram")
   tab.click("Replace")
   expect state_names(tab).is_empty()
   tab.click("Undo")
@@ -99,7 +84,7 @@ test "the page asks before it replaces someone's own work, but not an example" {
 
 test "an empty diagram says what to do on every tab, and soon has a script" {
   tab = open_tab("/")
-  pick(tab, "New diagram")
+  choose_from_file_menu(tab, "New diagram")
   expect tab.is_visible("Where does your feature begin?") and tab.is_disabled("Add arrow")
   for name in ["Problems", "Look-alikes", "Scripts"] {
     choose_tab(tab, name)
@@ -113,8 +98,8 @@ test "an empty diagram says what to do on every tab, and soon has a script" {
 
 test "a title is someone's own work, even before there's a state" {
   tab = open_tab("/")
-  pick(tab, "New diagram")
+  choose_from_file_menu(tab, "New diagram")
   tab.type("Diagram title", "Parcels")
-  pick(tab, "Example: Turnstile")
+  choose_from_file_menu(tab, "Example: Turnstile")
   expect tab.is_visible("Replace “Parcels”?")
 }

@@ -1,22 +1,23 @@
 import test_tabs { BrowserTab, css, open_tab }
+import ./steps { box_of, open_script, start_name, state, state_names, zoom_in }
 
 with test_tabs
 
 test "the first screen draws the order example" {
   tab = open_tab("/")
-  expect tab.texts(css(".state .name")) == [
+  expect state_names(tab) == [
     "Basket", "Awaiting payment", "Payment failed", "Paid", "Shipped", "Delivered", "Refunded",
     "Cancelled",
   ]
   expect tab.count(css(".arrow")) == 12
   expect tab.texts(css("[aria-label='ship from Paid to Shipped'] > text"))
     == ["ship", "tracking sent"]
-  expect tab.texts(css(".state:has(.start) .name")) == ["Basket"]
+  expect start_name(tab) == "Basket"
 }
 
 test "zooming enlarges the boxes, and Fit brings them back" {
   tab = open_tab("/")
-  paid = css("[aria-label='State Paid'] > rect")
+  paid = box_of("Paid")
   fitted = tab.bounding_box(paid)
   tab.click("Zoom in")
   expect tab.bounding_box(paid).width > fitted.width * 1.2
@@ -26,19 +27,13 @@ test "zooming enlarges the boxes, and Fit brings them back" {
 
 test "an arrow's line spans the gap between its boxes, and its head is at the one that it leads to" {
   tab = open_tab("/")
-  tab.click(css(".script:nth-child(4) .heading"))
-  from = tab.bounding_box(css("[aria-label='State Basket'] > rect"))
-  to = tab.bounding_box(css("[aria-label='State Awaiting payment'] > rect"))
+  open_script(tab, 4)
+  from = tab.bounding_box(box_of("Basket"))
+  to = tab.bounding_box(box_of("Awaiting payment"))
   line = tab.bounding_boxes(css(".arrow.tone-first .line"))[0]
   head = tab.bounding_boxes(css(".head.tone-first"))[0]
   expect (line.x - from.x - from.width).abs() < 3.0 and (line.x + line.width - to.x).abs() < 8.0
   expect (head.x + head.width - to.x).abs() < 3.0 and head.width < 15.0
-}
-
-fn open_zoomed_in() -> BrowserTab {
-  tab = open_tab("/")
-  for _ in 0..4 { tab.click("Zoom in") }
-  tab
 }
 
 fn shows_focus(tab: BrowserTab) -> Bool {
@@ -48,16 +43,18 @@ fn shows_focus(tab: BrowserTab) -> Bool {
 }
 
 test "Tab brings a label into view" {
-  tab = open_zoomed_in()
-  tab.press_in(css("[aria-label='State Cancelled']"), "tab")
+  tab = open_tab("/")
+  zoom_in(tab, 4)
+  tab.press_in(state("Cancelled"), "tab")
   expect tab.texts(css(":focus .event")) == ["check out"] and shows_focus(tab)
 }
 
 // No key pans, so this is how someone with no mouse reads a large diagram.
 test "Tab shows every piece in turn, without changing the zoom" {
   set_time_limit(120s)
-  tab = open_zoomed_in()
-  basket = css("[aria-label='State Basket'] > rect")
+  tab = open_tab("/")
+  zoom_in(tab, 4)
+  basket = box_of("Basket")
   width = tab.bounding_box(basket).width
   tab.focus("Add state")
   for _ in 0..tab.count(css("#canvas [tabindex]")) {
@@ -68,7 +65,8 @@ test "Tab shows every piece in turn, without changing the zoom" {
 
 test "a piece stays in view as the arrow keys move it" {
   set_time_limit(120s)
-  tab = open_zoomed_in()
+  tab = open_tab("/")
+  zoom_in(tab, 4)
   tab.focus(css("[aria-label='{each("State Paid", "ship from Paid to Shipped")}']"))
   for key in ["left", "up", "right", "down"] {
     for _ in 0..18 { tab.press(key) }

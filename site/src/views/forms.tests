@@ -1,5 +1,5 @@
 import test_tabs { css, open_tab, role }
-import ./steps { add_arrow, add_state, arrow, label_arrow, state, state_names }
+import ./steps { add_arrow, add_state, arrow, label_arrow, start_name, state, state_names }
 
 with test_tabs
 
@@ -46,10 +46,10 @@ test "the selected state can be renamed, made the start and deleted with its arr
   tab.type("Name", "Sent")
   tab.click("Save")
   tab.click("Start here")
-  expect tab.texts(css(".state:has(.start) .name")) == ["Sent"]
+  expect start_name(tab) == "Sent"
   tab.click("Delete")
   expect state_names(tab).size == 7 and tab.count(css(".arrow")) == 10
-  expect tab.texts(css(".state:has(.start) .name")) == ["Basket"]
+  expect start_name(tab) == "Basket"
 }
 
 test "Enter edits an arrow in place" {

@@ -1,6 +1,6 @@
 import test_tabs { BrowserTab, css, open_blank_tab, open_tab }
 import ../rules/samples { diagram_of }
-import ./steps { add_arrow, choose_tab, download, draw, load }
+import ./steps { add_arrow, choose_tab, download, draw, load, open_with }
 
 with test_tabs
 
@@ -46,8 +46,7 @@ const labels: List<Text> = [
 test "a heading points at its end, whatever the two names are written in" {
   set_time_limit(120s)
   start = labels[each(0..labels.size)]
-  tab = open_tab("/")
-  load(tab, diagram_of(labels.map(end => (start[..], end[..], "ok", end[..]))))
+  tab = open_with(diagram_of(labels.map(end => (start[..], end[..], "ok", end[..]))))
   tab.click("Short")
   expect_forward(tab, ".heading", tab.count(css(".script")))
   expect tab.count(css(".script")) >= labels.size - 1

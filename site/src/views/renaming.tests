@@ -2,18 +2,13 @@ import test_tabs { BrowserTab, css, open_tab, wait }
 import ../rules/diagram { Spot }
 import ../rules/examples { Example }
 import ./steps {
-  add_arrow, arrow, choose_tab, download, label_arrow, load, state_names, table_rows,
+  add_arrow, arrow, choose_tab, download, frame_of, label_arrow, open_file, open_with, save_to_file,
+  state_names, table_rows,
 }
 
 with test_tabs
 
 const paid_cancel = "cancel from Paid to Refunded"
-
-fn open_example(example: Example) -> BrowserTab {
-  tab = open_tab("/")
-  load(tab, example.diagram())
-  tab
-}
 
 fn begin_rename(tab: BrowserTab, label: Str) {
   wait(1s)  // Or this could make a double click with the last.
@@ -105,11 +100,9 @@ test "a rename keeps the Thorough scripts, is one step of Undo, and is saved" {
   tab.reload()
   expect labels_with(tab, "abandon order") == 3 and download(tab, "Download CSV") == renamed
 
-  tab.click("File")
-  tab.click("Save to a file")
+  file = save_to_file(tab)
   other = open_tab("/", browser: "colleague")
-  other.add_file("order.json", "application/json", tab.downloads().last()?.body else [])
-  other.type(css("input[type=file]"), "order.json")
+  open_file(other, "order.json", file)
   other.click("Thorough")
   expect labels_with(other, "abandon order") == 3 and download(other, "Download CSV") == renamed
 }
@@ -126,7 +119,7 @@ test "after a rename, the old name is a new event" {
 
 test "a rename that's refused or cancelled changes nothing, and responses keep the old word" {
   set_time_limit(120s)
-  tab = open_example(:turnstile)
+  tab = open_with(Example.turnstile.diagram())
   saved = tab.stored(:unsent, "diagram")
   rename(tab, "coin from Locked to Unlocked", "   ")
   expect tab.texts(css("dialog [role=alert]")) == ["Give the event a name."]
@@ -150,7 +143,7 @@ test "saving the name that an event has makes no step of Undo" {
 
 test "a rename reaches the arrows of a conflict, and those that can't be reached" {
   set_time_limit(120s)
-  tab = open_example(:sign_in)
+  tab = open_with(Example.sign_in.diagram())
   begin_rename(tab, "bad password from Signed out to One strike")
   expect tab.is_visible("4 arrows have this event.")
   save_name(tab, "wrong password")
@@ -258,19 +251,17 @@ test "boxes, and a label that was placed by hand, stay where they were" {
   tab = open_tab("/")
   tab.press_in(arrow(paid_cancel), "right")
   boxes = tab.bounding_boxes(css(".state > rect"))
-  before = tab.bounding_box(css(".selected > rect"))
+  before = frame_of(tab, css(".selected > rect"))
   rename(tab, paid_cancel, "abandon the whole order")
-  after = tab.bounding_box(css(".selected > rect"))
+  after = frame_of(tab, css(".selected > rect"))
   expect tab.bounding_boxes(css(".state > rect")) == boxes and after.width > before.width + 10.0
-  expect (after.x + after.width / 2.0 - before.x - before.width / 2.0).abs() < 0.01
-  expect (after.y + after.height / 2.0 - before.y - before.height / 2.0).abs() < 0.01
+  expect after.center.minus(before.center).length() < 0.01
 }
 
 test "the view is refitted if a longer name pushes a label off the canvas" {
   var diagram = Example.turnstile.diagram()
   diagram.bend_arrow(1, Spot { x: 500, y: 0 })
-  tab = open_tab("/")
-  load(tab, diagram)
+  tab = open_with(diagram)
   rename(tab, "coin from Locked to Unlocked", "WWWWWWWWWWWWWWWWWWWWWWWWWW")
   canvas = tab.bounding_box(css("#canvas"))
   for label in tab.bounding_boxes(css(".label > rect")) {

@@ -1,12 +1,8 @@
 import test_tabs { BrowserTab, css, open_tab, wait }
 import ../rules/samples { diagram_of }
-import ./steps { add_arrow, arrow, choose_tab, load, state, table_rows }
+import ./steps { add_arrow, arrow, choose_tab, open_script, open_with, state, table_rows }
 
 with test_tabs
-
-fn open_script(tab: BrowserTab, number: Int) {
-  tab.click(css(".script:nth-child({number}) .heading"))
-}
 
 fn current_state(tab: BrowserTab) -> List<Text> { tab.texts(css(".state.current .name")) }
 
@@ -106,8 +102,7 @@ test "an ignored step is marked in the table, numbered on its box, and named the
   var diagram =
     diagram_of([("Open", "pay", "receipt", "Paid"), ("Paid", "refund", "money back", "Refunded")])
   diagram.set_ignored(2, "pay", true)
-  tab = open_tab("/")
-  load(tab, diagram)
+  tab = open_with(diagram)
   tab.click("Thorough")
   tab.click("Short")
   expect table_rows(tab, ".script") == [

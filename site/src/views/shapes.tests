@@ -1,9 +1,9 @@
 import test_tabs { BrowserTab, css, open_tab }
-import ../drawing/geometry { Point }
 import ../rules/diagram { Diagram, Spot }
-import ../rules/diagram_file
 import ../rules/samples { diagram_of, subscription, with_all_ignored }
-import ./steps { draw, load, state }
+import ./steps {
+  draw, frame_of, frames_of, label_box_of, middle_of, open_script, open_with, pull, state, zoom_in,
+}
 
 with test_tabs
 
@@ -13,17 +13,8 @@ fn open_subscription() -> BrowserTab {
   tab
 }
 
-// Where the browser has drawn each element that matches.
-fn frames_of(tab: BrowserTab, selector: Str) -> List<Frame> {
-  tab.bounding_boxes(css(selector)).map(box => Frame {
-    center: Point { x: box.x + box.width / 2.0, y: box.y + box.height / 2.0 },
-    width: box.width,
-    height: box.height,
-  })
-}
-
 fn overlapping_pairs(tab: BrowserTab) -> Int {
-  frames = frames_of(tab, ":is(.state, .label) > rect")
+  frames = frames_of(tab, css(":is(.state, .label) > rect"))
   frames.sum(frame => frames.count(other => other.overlaps(frame)) - 1) / 2
 }
 
@@ -32,32 +23,29 @@ test "no label hides another in an ordinary diagram, even after one is dropped o
   tab = open_subscription()
   expect tab.count(css(".label")) == 21
   expect overlapping_pairs(tab) == 0
-  labels = frames_of(tab, ".label > rect")
-  canvas = frames_of(tab, "#canvas")[0]
+  labels = frames_of(tab, css(".label > rect"))
+  canvas = frame_of(tab, css("#canvas"))
   expect labels.all(label => canvas.holds(label))
-  for trimming in frames_of(tab, ".state :is(.tag, .start)") {
+  for trimming in frames_of(tab, css(".state :is(.tag, .start)")) {
     expect not labels.any(label => label.overlaps(trimming))
   }
 
-  pause = "[aria-label='pause from Active to Paused'] > rect"
-  sign_up = "[aria-label='sign up from Visitor to Trial'] > rect"
-  (boxes, target) = (frames_of(tab, ".state > rect"), frames_of(tab, sign_up)[0])
+  pause = label_box_of("pause from Active to Paused")
+  sign_up = label_box_of("sign up from Visitor to Trial")
+  (boxes, target) = (frames_of(tab, css(".state > rect")), middle_of(tab, sign_up))
 
   // `drag` aims off center if a label's words cover its middle, which depends on the zoom.
-  corner = Point { x: canvas.left(), y: canvas.top() }
-  (from, to) = (frames_of(tab, pause)[0].center.minus(corner), target.center.minus(corner))
-  tab.point_at(css("#canvas"), from.x, from.y)
-  tab.pointer_down()
-  tab.point_at(css("#canvas"), to.x, to.y)
+  way = target.minus(middle_of(tab, pause))
+  pull(tab, pause, way.x, way.y)
   tab.pointer_up()
-  expect frames_of(tab, pause)[0].center.minus(target.center).length() <= 2.0
-  expect overlapping_pairs(tab) == 0 and frames_of(tab, ".state > rect") == boxes
+  expect middle_of(tab, pause).minus(target).length() <= 2.0
+  expect overlapping_pairs(tab) == 0 and frames_of(tab, css(".state > rect")) == boxes
 }
 
 test "no tag on a box touches an arrowhead, not even that of Trial's loop" {
   set_time_limit(180s)
   tab = open_subscription()
-  (tags, heads) = (frames_of(tab, ".state .tag rect"), frames_of(tab, ".head"))
+  (tags, heads) = (frames_of(tab, css(".state .tag rect")), frames_of(tab, css(".head")))
   expect tags.size == 8 and heads.size == 21
   for tag in tags { expect not heads.any(head => head.overlaps(tag)) }
 
@@ -84,12 +72,10 @@ fn open_with_texts(texts: [Text]) -> BrowserTab {
     diagram.connect(text, text, text, text)
   }
 
-  tab = open_tab("/")
-  tab.add_file("texts.json", "application/json", diagram_file.write(diagram).bytes)
-  tab.type(css("input[type=file]"), "texts.json")
+  tab = open_with(diagram)
 
   // The browser rounds a line's height to whole pixels, which is too coarse when it's zoomed out.
-  for _ in 0..8 { tab.click("Zoom in") }
+  zoom_in(tab, 8)
   tab
 }
 
@@ -97,12 +83,12 @@ fn open_with_texts(texts: [Text]) -> BrowserTab {
 fn expect_shown(tab: BrowserTab, expected: [Text]) {
   for (piece, part) in [(".state", ".name"), (".label", ".event"), (".label", ".response")] {
     expect tab.texts(css("{piece} {part}")) == expected
-    outlines = frames_of(tab, "{piece} > rect")
-    for at, words in frames_of(tab, "{piece} {part}") { expect outlines[at].holds(words) }
+    outlines = frames_of(tab, css("{piece} > rect"))
+    for at, words in frames_of(tab, css("{piece} {part}")) { expect outlines[at].holds(words) }
   }
 
-  responses = frames_of(tab, ".label .response")
-  for at, event in frames_of(tab, ".label .event") {
+  responses = frames_of(tab, css(".label .response"))
+  for at, event in frames_of(tab, css(".label .event")) {
     expect event.bottom() <= responses[at].top() + 1.0
   }
 }
@@ -136,8 +122,8 @@ test "a longer text is cut in the middle, so that both ends show" {
 
 // The numbers of the steps on labels touch no arrowhead, and no words but their own.
 fn expect_clear_tags(tab: BrowserTab) {
-  covered = frames_of(tab, ".head, :is(.state, .label) > text, .state .tag")
-  tags = frames_of(tab, ".label .tag")
+  covered = frames_of(tab, css(".head, :is(.state, .label) > text, .state .tag"))
+  tags = frames_of(tab, css(".label .tag"))
   for tag in tags {
     expect not covered.any(other => other.overlaps(tag))
     expect tags.count(other => other.overlaps(tag)) == 1
@@ -152,27 +138,26 @@ test "with Paid moved close to Shipped, no script's numbers cover the head of sh
   for _ in 0..6 { tab.press("down") }
   expect tab.texts(css("[aria-label='ship from Paid to Shipped'] .tag")) == ["3"]
   expect_clear_tags(tab)
-  labels = frames_of(tab, ".label > rect")
-  for head in frames_of(tab, ".head") { expect not labels.any(label => label.overlaps(head)) }
+  labels = frames_of(tab, css(".label > rect"))
+  for head in frames_of(tab, css(".head")) { expect not labels.any(label => label.overlaps(head)) }
 
   tab.click("Long")
   if each(false, true) { tab.click("Thorough") }
   expect_clear_tags(tab)
   for number in 2..=tab.count(css(".script")) {
-    tab.click(css(".script:nth-child({number}) .heading"))
+    open_script(tab, number)
     expect_clear_tags(tab)
-    expect frames_of(tab, ".label > rect") == labels
+    expect frames_of(tab, css(".label > rect")) == labels
   }
 }
 
 test "the numbers of a Long, Thorough script fit their tags, which cover nothing" {
   set_time_limit(180s)
-  tab = open_tab("/")
-  load(tab, with_all_ignored(diagram_of(subscription)))
+  tab = open_with(with_all_ignored(diagram_of(subscription)))
   tab.click("Thorough")
   tab.click("Long")
   expect tab.texts(css(".label .tag")).any(numbers => numbers.char_count() >= 11)
   expect_clear_tags(tab)
-  pills = frames_of(tab, ".label .tag rect")
-  for at, numbers in frames_of(tab, ".label .tag text") { expect pills[at].holds(numbers) }
+  pills = frames_of(tab, css(".label .tag rect"))
+  for at, numbers in frames_of(tab, css(".label .tag text")) { expect pills[at].holds(numbers) }
 }

@@ -1,14 +1,13 @@
 import test_tabs { BrowserTab, css, open_tab }
 import ../rules/examples { Example }
 import ../rules/samples { diagram_of }
-import ./steps { add_arrow, label_arrow, load, table_rows }
+import ./steps { add_arrow, choose_from_file_menu, label_arrow, load, open_with, table_rows }
 
 with test_tabs
 
 test "the table says what each state does with each event" {
   tab = open_tab("/")
-  tab.click("File")
-  tab.click("Example: Turnstile")
+  choose_from_file_menu(tab, "Example: Turnstile")
   add_arrow(tab, "Locked", "name", "beeps", "Locked")
   tab.click("Table")
   expect tab.texts(css(".state-table thead th")) == ["State", "coin", "push", "name"]
@@ -76,8 +75,9 @@ test "no table cuts off a name, whatever it's made of and however long its words
   char = each("i", "W", "ש", "支", "👩\u{200d}💻")
   names = [12, 13, 26, 78].map(word => "{char.repeat(word)} {char.repeat(79 - word)}")
     + [char.repeat(300)]
-  tab = open_tab("/")
-  load(tab, diagram_of(List.filled_by(4, at => (names[at][..], "next", "ok", names[at + 1][..]))))
+  tab = open_with(
+    diagram_of(List.filled_by(4, at => (names[at][..], "next", "ok", names[at + 1][..])))
+  )
   tab.click("Table")
   for (width, height) in [(1400, 900), (390, 800)] {
     tab.resize(width, height)

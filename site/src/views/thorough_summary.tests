@@ -3,13 +3,12 @@ import ../rules/diagram { Diagram }
 import ../rules/examples { Example }
 import ../rules/samples { diagram_of, ring, subscription, with_all_ignored }
 import ../rules/tester { follow_checklist }
-import ./steps { add_arrow, add_state, arrow, choose_tab, download, load, state }
+import ./steps { add_arrow, add_state, arrow, choose_tab, download, load, open_with, state }
 
 with test_tabs
 
 fn open_thorough(diagram: Diagram) -> BrowserTab {
-  tab = open_tab("/")
-  load(tab, diagram)
+  tab = open_with(diagram)
   tab.click("Thorough")
   tab
 }
@@ -37,8 +36,7 @@ fn in_problems(tab: BrowserTab, buttons: [Str]) {
 
 test "Thorough is off at first and is remembered, and switching it off brings the old scripts back" {
   set_time_limit(120s)
-  tab = open_tab("/")
-  load(tab, Example.turnstile.diagram())
+  tab = open_with(Example.turnstile.diagram())
   expect not tab.is_checked("Thorough") and summary(tab) == ["4 of 4 arrows covered"]
   ordinary = download(tab, "Download CSV")
   tab.click("Thorough")
