@@ -1,7 +1,7 @@
 import test_tabs { TabStorageArea, css, open_blank_tab, open_tab, wait }
 import ./rules/diagram { Diagram, Spot }
 import ./views/steps {
-  add_state, box_of, choose_tab, open_with, start_name, state, state_names, table_rows,
+  add_state, box_of, choose_tab, open_with, problems, start_name, state, state_names, table_rows,
 }
 
 with test_tabs
@@ -57,8 +57,7 @@ test "a diagram that was saved under the first version's looser rules is mended,
   expect state_names(tab) == ["Shut", "Wide open", "Wide open (another)"]
   expect start_name(tab) == "Wide open"
   expect tab.texts(css(".label .response")) == ["(blank)", "slams", "sticks"]
-  choose_tab(tab, "Problems")
-  expect tab.texts(css(".finding h2")) == [
+  expect problems(tab).headings == [
     "Wide open has 2 arrows for “push hard”",
     "Shut doesn't handle 1 event",
     "Wide open (another) doesn't handle 2 events",

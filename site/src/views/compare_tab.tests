@@ -1,7 +1,7 @@
 import test_tabs { BrowserTab, css, open_tab }
 import ../rules/samples { diagram_of }
 import ./steps {
-  add_arrow, add_state, arrow, choose_tab, download, draw, load, state_names, table_rows,
+  add_arrow, add_state, arrow, choose_tab, download, draw, load, problems, state_names, table_rows,
 }
 
 with test_tabs
@@ -40,7 +40,7 @@ test "after a merge, what any of the states left unhandled is flagged, whichever
   tab = open_look_alikes()
   add_state(tab, "Closed")
   tab.click("Merge into {kept}")
-  expect tab.texts(css(".badge.warning")) == ["11"]
+  expect problems(tab).count == 11
 }
 
 test "different states are shown with the events that tell them apart" {
@@ -119,9 +119,9 @@ test "a silent arrow handles its event, is in the scripts as typed, and can conf
   set_time_limit(120s)
   response = each("no response", "No Response")
   tab = open_paid_and_cancelled(response)
-  choose_tab(tab, "Problems")
-  expect tab.texts(css(".finding :is(h2, span)"))
-    == ["Paid doesn't handle 1 event", "pay", "Cancelled doesn't handle 2 events", "pay", "cancel"]
+  found = problems(tab)
+  expect found.headings == ["Paid doesn't handle 1 event", "Cancelled doesn't handle 2 events"]
+  expect found.flags == ["pay in Paid", "pay in Cancelled", "cancel in Cancelled"]
   choose_tab(tab, "Scripts")
   expect tab.is_visible("3 of 3 arrows covered")
   expect table_rows(tab, ".script")
@@ -164,20 +164,6 @@ test "an offer says that no arrow leaves its states only if none leaves any of t
   expect tab.has_text(offer, "No sequence of events tells them apart.")
 }
 
-// Each flagged event, as in "pay in Paid". It leaves Look-alikes open.
-fn flags(tab: BrowserTab) -> List<Text> {
-  choose_tab(tab, "Problems")
-  found = List.filled_by(tab.count(css(".finding.gap")), at => at + 1).flat_map(number => {
-    card = ".finding:nth-child({number} of .gap)"
-    heading = tab.texts(css("{card} h2"))[0]
-    name = heading.cut_text(" doesn't").0
-    tab.texts(css("{card} span")).map(event => "{event} in {name}")
-  })
-
-  choose_tab(tab, "Look-alikes")
-  found
-}
-
 test "a flag outlasts the merge of its state, so no Thorough script sends its event" {
   set_time_limit(120s)
   others: List<Text> = ["pay in Paid", "cancel in Shipped", "send back in Shipped"]
@@ -186,7 +172,7 @@ test "a flag outlasts the merge of its state, so no Thorough script sends its ev
   tab.click("pay in Cancelled: ignored")
   tab.click("Flag it as unhandled")
   tab.click("Merge into Refunded")
-  expect flags(tab) == others + ["pay in Refunded"]
+  expect problems(tab).flags == others + ["pay in Refunded"]
   choose_tab(tab, "Scripts")
   tab.click("Thorough")
   expect tab.texts(css(".tallies span"))
@@ -195,10 +181,12 @@ test "a flag outlasts the merge of its state, so no Thorough script sends its ev
   expect sent.contains(",Refunded,ship,") and not sent.contains(",Refunded,pay,")
 
   tab.click("Undo")
-  expect flags(tab) == others + ["pay in Cancelled"] and tab.is_visible("pay in Refunded: ignored")
+  expect problems(tab).flags == others + ["pay in Cancelled"]
+  expect tab.is_visible("pay in Refunded: ignored")
   tab.click("Undo")
+  choose_tab(tab, "Look-alikes")
   tab.click("Merge into Refunded")
-  expect flags(tab) == others
+  expect problems(tab).flags == others
 }
 
 // Each pair is a state and an event that it ignores.
@@ -231,12 +219,12 @@ test "the kept state gets the flags of every state in its group" {
     ("Expired", "expire"),
   ])
 
-  expect flags(tab) == ["pay in Cancelled", "cancel in Expired"]
+  expect problems(tab).flags == ["pay in Cancelled", "cancel in Expired"]
   tab.click("Merge into Paid")
-  expect flags(tab) == ["pay in Paid", "cancel in Paid"]
+  expect problems(tab).flags == ["pay in Paid", "cancel in Paid"]
   tab.click("Undo")
   tab.click("Merge into Expired")
-  expect flags(tab) == ["pay in Expired", "cancel in Expired"]
+  expect problems(tab).flags == ["pay in Expired", "cancel in Expired"]
 }
 
 test "an event that the other state had a silent arrow for is still ignored after a merge" {
@@ -248,7 +236,7 @@ test "an event that the other state had a silent arrow for is still ignored afte
   ]
 
   tab = open_ignoring(rows, [("Cancelled", "pay"), ("Cancelled", "cancel")])
-  expect flags(tab) == ["pay in Paid"]
+  expect problems(tab).flags == ["pay in Paid"]
   tab.click("Merge into Cancelled")
-  expect flags(tab) == ["pay in Cancelled"]
+  expect problems(tab).flags == ["pay in Cancelled"]
 }

@@ -1,5 +1,5 @@
 import test_tabs { BrowserTab, css, open_tab }
-import ./steps { add_arrow, add_state, arrow, choose_tab, label_arrow }
+import ./steps { add_arrow, add_state, arrow, choose_tab, label_arrow, problems }
 
 with test_tabs
 
@@ -9,13 +9,12 @@ fn open_problems() -> BrowserTab {
   tab
 }
 
-fn headings(tab: BrowserTab) -> List<Text> { tab.texts(css(".finding h2")) }
-
 test "unhandled events are listed by state, and counted on the diagram" {
   tab = open_problems()
-  expect headings(tab) == ["Paid doesn't handle 1 event", "Shipped doesn't handle 2 events"]
-  expect tab.texts(css(".finding span")) == ["pay", "cancel", "send back"]
-  expect tab.texts(css("[aria-selected=true] .badge")) == ["3"]
+  found = problems(tab)
+  expect found.headings == ["Paid doesn't handle 1 event", "Shipped doesn't handle 2 events"]
+  expect found.flags == ["pay in Paid", "cancel in Shipped", "send back in Shipped"]
+  expect found.count == 3
   expect tab.texts(css(".state:has(.tag) :is(.name, .tag)"))
     == ["Paid", "1 unhandled", "Shipped", "2 unhandled"]
 }
@@ -28,7 +27,7 @@ test "a gap is closed by drawing its arrow or by ignoring it" {
   tab.press("enter")
   expect tab.count(arrow("pay from Paid to Paid")) == 1
   tab.click("Ignore cancel in Shipped")
-  expect tab.texts(css(".finding span")) == ["send back"]
+  expect problems(tab).flags == ["send back in Shipped"] and problems(tab).count == 1
   tab.click("Undo")
   tab.click("Ignore all in Shipped")
   expect tab.is_visible("Nothing to flag")
@@ -37,7 +36,7 @@ test "a gap is closed by drawing its arrow or by ignoring it" {
 test "a new event is flagged in every other state" {
   tab = open_problems()
   add_arrow(tab, "Basket", "time out", "emptied", "Cancelled")
-  expect tab.texts(css(".finding span")).count(event => event == "time out") == 7
+  expect problems(tab).flags.count(flag => flag.starts_with("time out in ")) == 7
 }
 
 test "changing an event's capitals doesn't flag the states that ignore it" {
@@ -45,21 +44,23 @@ test "changing an event's capitals doesn't flag the states that ignore it" {
   tab.press_in(arrow("ship from Paid to Shipped"), "enter")
   label_arrow(tab, "Ship", "tracking sent")
   expect tab.count(arrow("Ship from Paid to Shipped")) == 1
-  expect tab.texts(css("[aria-selected=true] .badge")) == ["3"]
+  expect problems(tab).count == 3
   tab.click("Table")
   tab.click("Ship in Basket: ignored")
   tab.click("Flag it as unhandled")
-  expect tab.texts(css(".finding span")) == ["Ship", "pay", "cancel", "send back"]
+  expect problems(tab).flags
+    == ["Ship in Basket", "pay in Paid", "cancel in Shipped", "send back in Shipped"]
+  expect problems(tab).count == 4
 }
 
 test "a conflict marks both arrows, and deleting one brings the scripts back" {
   tab = open_tab("/")
   add_arrow(tab, "Paid", "ship", "out of stock", "Refunded")
   tab.click("Resolve the conflict")
-  expect headings(tab)[0] == "Paid has 2 arrows for “ship”"
+  expect problems(tab).headings[0] == "Paid has 2 arrows for “ship”"
   expect tab.texts(css(".label.tone-conflict .response")) == ["tracking sent", "out of stock"]
   tab.click("Delete tracking sent → Shipped")
-  expect headings(tab)[..2] == ["Shipped can't be reached", "Delivered can't be reached"]
+  expect problems(tab).headings[..2] == ["Shipped can't be reached", "Delivered can't be reached"]
   choose_tab(tab, "Scripts")
   expect tab.is_visible("10 of 12 arrows covered")
 }

@@ -2,8 +2,8 @@ import test_tabs { BrowserTab, css, open_tab, wait }
 import ../rules/diagram { Spot }
 import ../rules/examples { Example }
 import ./steps {
-  add_arrow, arrow, choose_tab, download, frame_of, label_arrow, open_file, open_with, save_to_file,
-  state_names, table_rows,
+  add_arrow, arrow, choose_tab, download, frame_of, label_arrow, open_file, open_with, problems,
+  save_to_file, state_names, table_rows,
 }
 
 with test_tabs
@@ -30,8 +30,6 @@ fn labels_with(tab: BrowserTab, event: Text) -> Int {
   tab.texts(css(".label .event")).count(shown => shown == event)
 }
 
-fn flag_count(tab: BrowserTab) -> Text { tab.texts(css("[role=tab] .badge.warning")).join("") }
-
 // The states that Table shows as ignoring the event.
 fn ignoring(tab: BrowserTab, event: Str) -> List<Text> {
   names = state_names(tab)
@@ -55,14 +53,9 @@ test "an event is renamed on each arrow, and the problems and the exports change
     .lines()
     .has("2,5,Paid,abandon order,money returned,Refunded,")
   expect download(tab, "Download Markdown") == checklist.replace("“cancel”", "“abandon order”")
-  choose_tab(tab, "Problems")
-  expect tab.texts(css(".finding :is(h2, span)")) == [
-    "Paid doesn't handle 1 event",
-    "pay",
-    "Shipped doesn't handle 2 events",
-    "abandon order",
-    "send back",
-  ]
+  found = problems(tab)
+  expect found.headings == ["Paid doesn't handle 1 event", "Shipped doesn't handle 2 events"]
+  expect found.flags == ["pay in Paid", "abandon order in Shipped", "send back in Shipped"]
   expect ignoring(tab, "abandon order") == ["Basket", "Delivered", "Refunded", "Cancelled"]
 }
 
@@ -112,9 +105,8 @@ test "after a rename, the old name is a new event" {
   tab = open_tab("/")
   rename(tab, paid_cancel, "abandon order")
   add_arrow(tab, "Basket", "cancel", "basket emptied", "Basket")
-  choose_tab(tab, "Problems")
-  expect tab.texts(css(".finding span")).count(event => event == "cancel") == 7
-  expect flag_count(tab) == "10"
+  expect problems(tab).flags.count(flag => flag.starts_with("cancel in ")) == 7
+  expect problems(tab).count == 10
 }
 
 test "a rename that's refused or cancelled changes nothing, and responses keep the old word" {
@@ -160,7 +152,7 @@ test "Edit still changes one arrow alone" {
   tab.click(arrow(paid_cancel))
   tab.click("Edit")
   label_arrow(tab, "ask for refund", "money returned")
-  expect labels_with(tab, "cancel") == 2 and flag_count(tab) == "11"
+  expect labels_with(tab, "cancel") == 2 and problems(tab).count == 11
 }
 
 test "R renames the selected arrow's event, and the focus comes back to its label" {
@@ -213,7 +205,7 @@ test "an event's capitals are changed in Table with keys alone, and it keeps its
     "ignored", "ignored", "ignored", "ignored",
   ]
   tab.click("Drawing")
-  expect labels_with(tab, "Pay") == 2 and labels_with(tab, "pay") == 0 and flag_count(tab) == "3"
+  expect labels_with(tab, "Pay") == 2 and labels_with(tab, "pay") == 0 and problems(tab).count == 3
 }
 
 test "each event in Table has its own button, and Escape cancels the form" {

@@ -1,7 +1,9 @@
 import test_tabs { BrowserTab, css, open_tab }
 import ../rules/examples { Example }
 import ../rules/samples { diagram_of }
-import ./steps { add_arrow, choose_from_file_menu, label_arrow, load, open_with, table_rows }
+import ./steps {
+  add_arrow, choose_from_file_menu, label_arrow, load, open_with, problems, table_rows,
+}
 
 with test_tabs
 
@@ -22,7 +24,7 @@ test "an ignored event can be flagged again, and then given an arrow" {
   tab.click("Table")
   tab.click("pay in Basket: ignored")
   tab.click("Flag it as unhandled")
-  expect tab.texts(css(".badge.warning")) == ["4"]
+  expect problems(tab).count == 4
   tab.click("pay in Basket: unhandled")
   tab.click("Draw its arrow")
   label_arrow(tab, "pay", "too soon")
@@ -67,7 +69,7 @@ test "names that differ only at their ends are shown in full, and every column c
     tab.click("Flag it as unhandled")
   }
 
-  expect tab.texts(css(".badge.warning")) == ["11"]
+  expect problems(tab).count == 11
 }
 
 test "no table cuts off a name, whatever it's made of and however long its words are" {

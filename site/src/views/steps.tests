@@ -81,6 +81,27 @@ pub fn choose_tab(tab: BrowserTab, name: Str) {
   tab.click(css("[role=tab]:nth-child({at + 1})"))
 }
 
+// `count` is the warning on the tab, and `flags` has each flagged event, as in "pay in Paid".
+pub data Problems { count: Int, headings: List<Text>, flags: List<Text> }
+
+// Reads Problems, and goes back to the tab that was open.
+pub fn problems(tab: BrowserTab) -> Problems {
+  was_open = tab.texts(css("[role=tab][aria-selected=true]"))[0]
+  choose_tab(tab, "Problems")
+  var flags = List<Text>()
+  for number in 1..=tab.count(css(".finding.gap")) {
+    card = ".finding:nth-child({number} of .gap)"
+    heading = tab.texts(css("{card} h2"))[0]
+    name = heading.cut_text(" doesn't handle").0
+    flags.extend(tab.texts(css("{card} span")).map(event => "{event} in {name}"))
+  }
+
+  count = tab.texts(css("[role=tab] .badge.warning")).first()?.to_int() else 0
+  headings = tab.texts(css(".finding h2"))
+  choose_tab(tab, was_open)
+  Problems { count, headings, flags }
+}
+
 pub fn open_script(tab: BrowserTab, number: Int) {
   tab.click(css(".script:nth-child({number}) .heading"))
 }
