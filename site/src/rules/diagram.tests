@@ -106,7 +106,7 @@ test "a merge redirects the arrows into a state, and passes the start on" {
   expect diagram.arrows.map(arrow => (arrow.from, arrow.to)) == [(2, closed), (2, 2), (closed, 2)]
 }
 
-test "after a merge, the kept state ignores only what both did" {
+test "a merge drops the mark that would hide the other state's flag, however it's spelled" {
   var diagram = door()
   (jammed, bricked) = (diagram.add_state("Jammed", origin), diagram.add_state("Bricked", origin))
   for mark in ["PULL", "push hard"] { diagram.set_ignored(jammed, mark, true) }

@@ -17,7 +17,7 @@ fn suite_of(diagram: Diagram, max_steps: Size) -> Suite {
 fn Suite.tally(self) -> Text { "{@caught.size} of {@caught.size + @missed.size}" }
 fn Suite.step_count(self) -> Int { @scripts.sum(script => script.size) }
 
-test "the ticket's diagrams have its counts, at every length" {
+test "as many wrong turns are caught at one length as at another" {
   max_steps = each(3, 8, 200)
   expect suite_of(Example.turnstile.diagram(), max_steps).tally() == "4 of 4"
   expect suite_of(Example.order.diagram(), max_steps).tally() == "394 of 427"
@@ -26,7 +26,8 @@ test "the ticket's diagrams have its counts, at every length" {
   expect suite_of(ring(30), max_steps).tally() == "870 of 870"
 }
 
-test "the subscription's scripts keep within the ticket's totals" {
+// The fewest steps aren't promised, but these totals are, so that a tester can get through them.
+test "the subscription takes at most 100 steps, or 400 with all else ignored, or 350 at Long" {
   expect suite_of(diagram_of(subscription), 8).step_count() <= 100
   expect suite_of(with_all_ignored(diagram_of(subscription)), 8).step_count() <= 400
   expect suite_of(with_all_ignored(diagram_of(subscription)), 200).step_count() <= 350
@@ -50,7 +51,8 @@ test "a conflict blocks the scripts only if it can be reached" {
   expect plan_thorough(arrows, [], 3, 8) is :ready(_)
 }
 
-// A slow model, from the ticket's words. It starts in state 0, and shares no code with the planner.
+// A slow model of the rules under "Thorough scripts" in README.md. It starts in state 0, and shares
+// no code with the planner.
 data Model { arrows: List<Arrow>, marks: List<Trigger> }
 
 // Something for a script to do: to send an event in a state, or to catch it leading to `wrong`.
