@@ -62,3 +62,19 @@ test "whatever is done to a diagram that's out of date, the newer one is kept an
   expect tab.count(css(".toast")) == 1 and tab.has_text(css(".toast"), "Another tab")
   expect tab.is_disabled("Undo") and tab.is_disabled("Redo")
 }
+
+test "Undo keeps 200 steps, and each press of an arrow key is one" {
+  set_time_limit(240s)
+  (presses, state_count, arrow_count) = each((199, 8, 12), (200, 7, 8))
+  tab = open_tab("/")
+  tab.press_in(state("Paid"), "delete")
+  tab.click(state("Basket"))
+  for count in 0..presses {
+    tab.press(if count % 2 == 0 { "left" } else { "right" })
+  }
+
+  for _ in 0..199 { tab.press("ctrl+z") }
+  tab.click("Undo")
+  expect state_names(tab).size == state_count and tab.count(css(".arrow")) == arrow_count
+  expect tab.is_disabled("Undo")
+}

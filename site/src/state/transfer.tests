@@ -2,8 +2,8 @@ import test_tabs { css, open_tab }
 import ../rules/diagram_file
 import ../rules/tester { follow_checklist, follow_spreadsheet }
 import ../views/steps {
-  add_arrow, add_state, choose_from_file_menu, choose_tab, download, open_file, save_to_file, state,
-  state_names, table_rows,
+  add_arrow, add_state, choose_from_file_menu, choose_tab, download, open_file, problems,
+  save_to_file, state, state_names, table_rows,
 }
 
 with test_tabs
@@ -102,4 +102,19 @@ test "a title is someone's own work, even before there's a state" {
   tab.type("Diagram title", "Parcels")
   choose_from_file_menu(tab, "Example: Turnstile")
   expect tab.is_visible("Replace “Parcels”?")
+}
+
+const file_with_misspelled_field = [
+  `{"states": [{"name": "Open", "at": {"x": 0, "y": 0}},`,
+  `{"name": "Paid", "at": {"x": 400, "y": 0}, "ignore": ["pay"]}],`,
+  `"arrows": [{"from": "Open", "event": "pay", "response": "receipt", "to": "Paid"}]}`,
+].join("")
+
+test "a file's unknown fields are dropped, with no message" {
+  tab = open_tab("/")
+  open_file(tab, "slip.json", file_with_misspelled_field)
+  expect tab.count(css(".toast, .alert")) == 0 and problems(tab).flags == ["pay in Paid"]
+  saved = save_to_file(tab)
+  from_paid = saved.cut_text(`"name": "Paid"`).1 else panic("Paid is saved")
+  expect from_paid.contains(`"ignored": []`) and not saved.contains(`"ignore"`)
 }

@@ -1,7 +1,8 @@
 import test_tabs { BrowserTab, css, open_tab }
 import ../rules/samples { diagram_of }
 import ./steps {
-  add_arrow, add_state, arrow, choose_tab, download, draw, load, problems, state_names, table_rows,
+  add_arrow, add_state, arrow, choose_tab, download, draw, frame_of, label_box_of, load, open_with,
+  problems, state_names, table_rows,
 }
 
 with test_tabs
@@ -239,4 +240,49 @@ test "an event that the other state had a silent arrow for is still ignored afte
   expect problems(tab).flags == ["pay in Paid"]
   tab.click("Merge into Cancelled")
   expect problems(tab).flags == ["pay in Cancelled"]
+}
+
+test "a merge unbends only the arrows that it redirects, and keeps the states in their order" {
+  set_time_limit(120s)
+  (ship, cancel) = ("ship from Paid to Shipped", "cancel from Payment failed to Cancelled")
+  tab = open_look_alikes()
+  for (label, key) in [(ship, "down"), (cancel, "right")] {
+    tab.click(arrow(label))
+    tab.press(key)
+  }
+
+  put = [ship, cancel].map(label => frame_of(tab, label_box_of(label)))
+  tab.click("Merge into Refunded")
+  expect frame_of(tab, label_box_of(ship)) == put[0] and offers_unbend(tab, ship)
+  expect not offers_unbend(tab, "cancel from Payment failed to Refunded")
+  expect tab.count(css(".arrow")) == 12
+  tab.click("Table")
+  expect tab.texts(css(".state-table tbody b"))
+    == ["Basket", "Awaiting payment", "Payment failed", "Paid", "Shipped", "Delivered", "Refunded"]
+
+  tab.click("Drawing")
+  tab.click("Undo")
+  expect [ship, cancel].map(label => frame_of(tab, label_box_of(label))) == put
+  expect offers_unbend(tab, ship) and offers_unbend(tab, cancel)
+}
+
+fn offers_unbend(tab: BrowserTab, label: Str) -> Bool {
+  tab.focus(arrow(label))
+  expect tab.is_visible("Edit")
+  tab.is_visible("Unbend")
+}
+
+test "a label that both states' trails take has the numbers of both" {
+  tab = open_with(diagram_of([
+    ("One", "next", "ok", "Two"),
+    ("Two", "next", "ok", "Three"),
+    ("Three", "next", "done", "One"),
+  ]))
+
+  choose_tab(tab, "Look-alikes")
+  tab.type("State A", "One")
+  tab.type("State B", "Two")
+  expect verdict(tab) == ["Different."]
+  expect table_rows(tab, ".verdict") == ["1 | next | ok | ok", "2 | next | ok | done"]
+  expect tab.texts(css(".label .tag")) == ["A1", "A2, B1", "B2"]
 }

@@ -155,6 +155,17 @@ test "Edit still changes one arrow alone" {
   expect labels_with(tab, "cancel") == 2 and problems(tab).count == 11
 }
 
+test "Edit to a deleted event's name brings back that event's ignore marks" {
+  set_time_limit(120s)
+  tab = open_tab("/")
+  tab.press_in(arrow("ship from Paid to Shipped"), "delete")
+  tab.press_in(arrow("add item from Basket to Basket"), "enter")
+  label_arrow(tab, "ship", "total updated")
+  expect problems(tab).flags.filter(flag => flag.starts_with("ship in ")) == ["ship in Paid"]
+  expect ignoring(tab, "ship")
+    == ["Awaiting payment", "Payment failed", "Shipped", "Delivered", "Refunded", "Cancelled"]
+}
+
 test "R renames the selected arrow's event, and the focus comes back to its label" {
   tab = open_tab("/")
   tab.press_in(arrow(paid_cancel), "r")
@@ -173,6 +184,24 @@ test "a replay keeps its place through a rename, but starts over after an edit t
   expect tab.texts(css(".label.current .event")) == ["settle"]
   tab.click("Edit")
   label_arrow(tab, "settle", "thanked")
+  expect tab.texts(css(".replay p")) == ["Start in Basket"]
+}
+
+test "only Rename event keeps a replay's place, and not its Undo or the same change by Edit" {
+  set_time_limit(120s)
+  tab = open_tab("/")
+  tab.click("Go to step 2")
+  rename(tab, "ship from Paid to Shipped", "post")
+  rename(tab, "add item from Basket to Basket", "pick")
+  tab.click("Undo")
+  expect tab.texts(css(".replay p")) == ["Now in Paid"]
+  if each(true, false) {
+    tab.click("Undo")
+  } else {
+    tab.press_in(arrow("post from Paid to Shipped"), "enter")
+    label_arrow(tab, "ship", "tracking sent")
+  }
+
   expect tab.texts(css(".replay p")) == ["Start in Basket"]
 }
 

@@ -1,6 +1,7 @@
 import test_tabs { BrowserTab, css, open_tab, wait }
+import ../rules/examples { Example }
 import ../rules/samples { diagram_of }
-import ./steps { add_arrow, arrow, choose_tab, open_script, open_with, state, table_rows }
+import ./steps { add_arrow, arrow, choose_tab, download, open_script, open_with, state, table_rows }
 
 with test_tabs
 
@@ -126,4 +127,30 @@ test "an ignored step is marked in the table, numbered on its box, and named the
   choose_tab(tab, "Scripts")
   tab.click("Next step")
   expect current_state(tab) == ["Refunded"] and tab.count(css(".note")) == 0
+}
+
+test "a label names the first three steps that take its arrow" {
+  (ways_back, size, numbers) =
+    each((3, "1 script, 6 steps", "1, 3, 5"), (4, "1 script, 8 steps", "1, 3, 5…"))
+  var diagram = diagram_of([("Menu", "open", "shown", "Dialog")])
+  for event in ["save", "cancel", "close", "escape"][..ways_back] {
+    diagram.connect("Dialog", event, "closed", "Menu")
+  }
+
+  tab = open_with(diagram)
+  expect tab.texts(css(".coverage p")) == [size]
+  expect tab.texts(css("[aria-label='open from Menu to Dialog'] .tag")) == [numbers]
+}
+
+test "the page counts the arrows that can't be reached, but an export doesn't list them" {
+  tab = open_with(Example.sign_in.diagram())
+  choose_tab(tab, "Problems")
+  tab.click("Delete try again → Two strikes")
+  choose_tab(tab, "Scripts")
+  expect tab.texts(css(".coverage :is(h2, p, small)"))
+    == ["8 of 9 arrows covered", "2 scripts, 11 steps", "The rest can't be reached from the start."]
+  for item in ["Download Markdown", "Download CSV"] {
+    text = download(tab, item)
+    expect text.contains("Locked") and not text.contains("Suspended")
+  }
 }

@@ -216,3 +216,16 @@ test "with 20 states and 10 events, only the scripts in view are drawn, and the 
   tab.click(css(".heading .ordinal", text: count))
   expect tab.texts(css(".open .ordinal")) == [count] and tab.is_visible("Replay")
 }
+
+test "a conflict holds up a diagram that's too large, whose size is only mentioned afterward" {
+  set_time_limit(120s)
+  var diagram = ring(31)
+  diagram.connect("S5", "next", "skip", "S7")
+  tab = open_thorough(diagram)
+  expect tab.texts(css(".panel h2")) == ["A conflict is holding up the scripts"]
+  expect tab.texts(css("[role=tabpanel] b")) == ["S5", "next"]
+  expect tab.count(css(".panel .alert")) == 0
+  tab.press_in(arrow("next from S5 to S7"), "delete")
+  expect tab.has_text(css(".panel .alert"), "too large for Thorough")
+  expect size(tab) == "1 script, 31 steps"
+}
