@@ -1,12 +1,11 @@
 // The document that a tester draws, and the edits that can be made to it.
 import json { Json }
-import ./compare { compare, respond_alike }
-import ./findings { flagged_events, is_flagged }
 import ./labels { appearance, is_same_name, looks_blank, looks_same, name_key, tidy }
-import ./machine { Arrow, ArrowId, StateId, replies }
-import ./merge { keeps_replies, merged, survivor }
+import ./machine { Arrow, ArrowId, StateId }
 import ./renaming { is_renaming, renamed }
 import ./saved { Saved }
+
+part merge, merge_proof
 
 // Whole pixels, so that a saved position can't be infinite or not a number.
 pub data Spot is Json { x: i32, y: i32 }
@@ -21,20 +20,10 @@ pub spec fn State.ignores(self, event: Str) -> Bool {
 
 fn State.stop_ignoring(edit self, event: Str) {
   claim sets_only_mark(old self, self, event, false)
+  claim @ignored == (old @ignored).filter(mark => not is_same_name(mark, event))
 
   key = name_key(event)
   @ignored.retain(mark => name_key(mark) != key)
-}
-
-fn State.stop_ignoring_all(edit self, events: [Text]) {
-  claim @name == old @name and @at == old @at
-  claim every mark in @ignored { (old @ignored).has(mark) }
-  claim every mark in old @ignored {
-    @ignored.has(mark) == every event in events { not is_same_name(event, mark) }
-  }
-
-  keys = events.map(event => name_key(event))
-  @ignored.retain(mark => not keys.has(name_key(mark)))
 }
 
 // A mark that's left from an earlier event called `name` goes, or it would hide a flag of this one.
@@ -248,184 +237,6 @@ pub fn Diagram.remove_state(edit self, id: StateId) {
   @arrows.retain(arrow => arrow.from != id and arrow.to != id)
   @states.retain((other, _) => other != id)
   if @start == id { @start = @states.keys().first() }
-}
-
-// Folds each of `others` into `kept`, if they all respond alike.
-pub fn Diagram.merge(edit self, kept: StateId, others: [StateId]) {
-  spec is_a_group = (old @states).has(kept) and every at, gone in others {
-    (old @states).has(gone)
-      and gone != kept
-      and not others[..at].has(gone)
-      and respond_alike(old @arrows, kept, gone)
-  }
-
-  claim if is_a_group { succeeds }
-  claim if fails { identical(self, old self) }
-  claim if succeeds {
-    every id: StateId {
-      id == kept or @states.get(id) == if others.has(id) { none } else { (old @states).get(id) }
-    }
-  }
-
-  claim if succeeds {
-    (old @states).get(kept) is some(was)
-      and @states.get(kept) is some(now)
-      and now.name == was.name
-      and now.at == was.at
-  }
-
-  // The other arrows are as they were, apart from where they lead.
-  claim @title == old @title
-  claim every arrow in old @arrows {
-    fails
-      or others.has(arrow.from)
-      or @arrows.has(Arrow { ..arrow, to: if others.has(arrow.to) { kept } else { arrow.to } })
-  }
-
-  // No tester could notice a merge, whatever state they began in and whatever events they sent.
-  claim if succeeds and old @start is some(start) {
-    @start == if others.has(start) { kept } else { start }
-  }
-
-  claim if succeeds {
-    every state: StateId {
-      every events: List<Text> {
-        replies(@arrows, if others.has(state) { kept } else { state }, events)
-          == replies(old @arrows, state, events)
-      }
-    }
-  }
-
-  // A question that was open in any of the states is still open, unless it no longer arises.
-  claim if succeeds {
-    every arrow in @arrows {
-      every state in others + [kept] {
-        not is_flagged(old self, state, arrow.event)
-          or is_flagged(self, kept, arrow.event)
-          or any own in @arrows { own.from == kept and own.event == arrow.event }
-      }
-    }
-  }
-
-  // The kept state gains no ignore mark, and loses only those that would hide such a flag.
-  claim if succeeds {
-    every mark in @states[kept].ignored { (old @states)[kept].ignored.has(mark) }
-  }
-
-  claim if succeeds {
-    every mark in (old @states)[kept].ignored {
-      @states[kept].ignored.has(mark) or any arrow in @arrows {
-        is_same_name(arrow.event, mark)
-          and any gone in others { is_flagged(old self, gone, arrow.event) }
-      }
-    }
-  }
-
-  if not @states.has(kept) { fail Refusal.missing_state }
-  var next = copy self
-  for at, gone in others {
-    invariant not others[..at].has(kept)
-
-    // The kept state stands in for those that have gone so far.
-    invariant every state: StateId {
-      every events: List<Text> {
-        replies(next.arrows, if others[..at].has(state) { kept } else { state }, events)
-          == replies(@arrows, state, events)
-      }
-    }
-
-    next.fold_in(kept, gone)
-  }
-
-  // This waits for the whole group, since any of its states may take an event's last arrow away.
-  flagged = flagged_events(self, others)
-  reopened = next.events().filter(event => flagged.has(event))
-
-  // Those are just the events that are still on an arrow, and were flagged in a state that's gone.
-  prove every event in reopened {
-    (any arrow in next.arrows { arrow.event == event })
-      and any gone in others { is_flagged(self, gone, event) }
-  }
-
-  prove every arrow in next.arrows {
-    every gone in others {
-      not is_flagged(self, gone, arrow.event) or reopened.has(arrow.event)
-    }
-  }
-
-  prove next.states[kept] == @states[kept]
-  next.states[kept].stop_ignoring_all(reopened)
-  prove every event in reopened { not next.states[kept].ignores(event) }
-  prove every arrow in next.arrows {
-    not is_flagged(self, kept, arrow.event) or not next.states[kept].ignores(arrow.event)
-  }
-
-  self = next
-}
-
-fn Diagram.fold_in(edit self, kept: StateId, gone: StateId) {
-  claim succeeds
-    == ((old @states).has(kept)
-      and (old @states).has(gone)
-      and kept != gone
-      and respond_alike(old @arrows, kept, gone))
-  claim if fails { identical(self, old self) }
-  claim if succeeds {
-    every id: StateId { @states.has(id) == (id != gone and (old @states).has(id)) }
-  }
-
-  claim if succeeds { loses_only_state(old self, self, gone) }
-  claim if succeeds {
-    @arrows == merged(old @arrows, kept, gone) and @title == old @title
-  }
-
-  claim every arrow in old @arrows {
-    fails
-      or arrow.from == gone
-      or @arrows.has(Arrow { ..arrow, to: if arrow.to == gone { kept } else { arrow.to } })
-  }
-
-  claim every arrow in old @arrows {
-    arrow.to == gone or @bends.get(arrow.id) == (old @bends).get(arrow.id)
-  }
-
-  claim if succeeds and old @start is some(start) { @start == survivor(start, kept, gone) }
-  claim if succeeds {
-    every state: StateId {
-      every events: List<Text> {
-        replies(@arrows, survivor(state, kept, gone), events) == replies(old @arrows, state, events)
-      }
-    }
-  }
-
-  // So the rest of a group can be merged in after it.
-  claim every other: StateId {
-    if other != gone and respond_alike(old @arrows, kept, other) {
-      respond_alike(@arrows, kept, other)
-    }
-  }
-
-  if not @states.has(kept) or not @states.has(gone) { fail Refusal.missing_state }
-  if kept == gone or compare(@arrows, kept, gone) is not :alike { fail Refusal.not_alike }
-  arrows = merged(@arrows, kept, gone)
-
-  // Each arrow that's left starts at a state that's left.
-  prove every arrow in arrows { arrow.from != gone and @states.has(arrow.from) }
-  prove every state: StateId {
-    every events: List<Text> {
-      replies(arrows, survivor(state, kept, gone), events) == replies(@arrows, state, events)
-    }
-  } by {
-    keeps_replies(@arrows, arrows, kept, gone, state, events)
-  }
-
-  for arrow in @arrows {
-    if arrow.to == gone { _ = @bends.swap_remove(arrow.id) }
-  }
-
-  @arrows = arrows
-  @states.retain((id, _) => id != gone)
-  if @start == gone { @start = kept }
 }
 
 pub fn Diagram.unused_arrow_id(self) -> ArrowId {

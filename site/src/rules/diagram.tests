@@ -106,6 +106,15 @@ test "a merge redirects the arrows into a state, and passes the start on" {
   expect diagram.arrows.map(arrow => (arrow.from, arrow.to)) == [(2, closed), (2, 2), (closed, 2)]
 }
 
+test "a group is refused whole if one of its states is missing, named twice or different" {
+  var diagram = door()
+  (jammed, bricked) = (diagram.add_state("Jammed", origin), diagram.add_state("Bricked", origin))
+  before = copy diagram
+  expect diagram.merge(jammed, [bricked, each(bricked, 9)]) fails Refusal.missing_state
+  expect diagram.merge(jammed, [bricked, 1]) fails Refusal.not_alike
+  expect diagram == before
+}
+
 test "a merge drops the mark that would hide the other state's flag, however it's spelled" {
   var diagram = door()
   (jammed, bricked) = (diagram.add_state("Jammed", origin), diagram.add_state("Bricked", origin))
