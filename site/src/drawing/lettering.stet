@@ -5,9 +5,6 @@ import unicode
 const max_shown_chars = 80
 const max_line_chars = 26
 
-// What fits across the narrowest box. It's enough for any steps of a Medium script.
-const max_tag_chars = 16
-
 // The sizes are in pixels, and match those in shapes.css.
 pub table Font | size: F64 | line_height: F64 {
   state        | 15.0      | 19.0
@@ -41,28 +38,6 @@ pub fn lines_of(text: Str) -> List<Text> {
   lines.push(chars[from..].join(""))
   lines
 }
-
-// Some steps' numbers, in order, such as "1, 2, 5–8". If there's no room for all, it ends in "…".
-pub fn step_numbers(steps: [Int]) -> Text {
-  var parts = List<Text>(), from = 0
-  for at, step in steps {
-    if steps.get(at + 1) == step + 1 { continue }
-    run = steps[from..at + 1]
-    if run.size > 2 { parts.push("{run[0]}–{step}") } else { parts.extend(run.map(it => "{it}")) }
-    from = at + 1
-  }
-
-  var shown = parts.join(", ")
-  while shown.char_count() > max_tag_chars and parts.size > 1 {
-    parts.pop()
-    shown = "{parts.join(", ")}…"
-  }
-
-  shown
-}
-
-// The width of the pill on a label that has these steps' numbers.
-pub fn tag_width(numbers: Str) -> F64 { max(19.0, F64(numbers.char_count()) * 6.0 + 12.0) }
 
 // A text that's too long loses its middle, since either end may be what sets it apart.
 fn shown_chars(text: Str) -> List<Str> {

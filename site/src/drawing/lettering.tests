@@ -17,10 +17,3 @@ test "the lines are short, and have all of a text, or else both its ends" (
   expect lines.join("")
     == if text.size <= 80 { text } else { "{text[..40]}…{text[text.size - 39..]}" }
 }
-
-test step_numbers {
-  [2]                            => "2"
-  [1, 2, 4, 5, 7, 8]             => "1, 2, 4, 5, 7, 8"
-  [1, 2, 3, 5, 6, 7, 8]          => "1–3, 5–8"
-  [100, 101, 102, 110, 120, 130] => "100–102, 110…"
-}

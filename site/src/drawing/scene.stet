@@ -2,7 +2,8 @@
 import ../rules/diagram { Diagram }
 import ../rules/machine { Arrow, ArrowId, StateId }
 import ./geometry { Curve, Frame, Point, frame_around }
-import ./lettering { Font, lines_of, tag_width }
+import ./lettering { Font, lines_of }
+import ./tags { tag_room }
 
 // How far to its side an arrow may bow, and where a loop's label may go, with the best first.
 const bows = [0.0, 34.0, -34.0, 68.0, -68.0, 110.0, -110.0, 160.0, -160.0]
@@ -15,11 +16,6 @@ const loop_places = [
 // The space round a label and round its tag, and how much more a box needs for its arrowheads.
 const clearance = 12.0
 const head_room = 6.0
-
-// Each label has room for the widest tag that a script can give it, so opening one moves nothing.
-const max_tag_width = tag_width("198, 199, 200…")
-const tag_height = 17.0
-const tag_overlap = 2.0
 
 // The ways that a label can slide to find room, and how much farther than it has to it may go, for
 // a less crowded course.
@@ -94,14 +90,6 @@ pub spec fn Scene.leaves_clear(self, link: Link) -> Bool {
 
 spec fn is_clear_of(label: Frame, other: Frame) -> Bool {
   not label.is_within(clearance, other) and not tag_room(label).is_within(clearance, other)
-}
-
-// The pill that has the numbers of the steps that take this arrow. It stands on the label's top
-// edge, at its left end, or in the middle if it's wider than the label.
-pub fn Link.tag(self, numbers: Str) -> Frame {
-  room = tag_room(@label)
-  width = tag_width(numbers)
-  Frame { ..room, width }.moved(Point { x: min(width - @label.width, 0.0) / 2.0, y: 0.0 })
 }
 
 pub fn Scene.node(self, id: StateId) -> Node? { @nodes.first_where(node => node.id == id) }
@@ -281,15 +269,6 @@ fn label_at(center: Point, event_text: Str, response_text: Str) -> Frame {
     center,
     width: max(Font.event.width_of(event), Font.response.width_of(response)) + 20.0,
     height: Font.event.height_of(event) + Font.response.height_of(response) + 8.0,
-  }
-}
-
-// A frame that has all of a label's tag, whichever steps it names.
-fn tag_room(label: Frame) -> Frame {
-  Frame {
-    center: Point { x: label.center.x, y: label.top() + tag_overlap - tag_height / 2.0 },
-    width: max(label.width, max_tag_width),
-    height: tag_height,
   }
 }
 

@@ -1,6 +1,7 @@
 import random
 import ../rules/diagram { Spot }
 import ../rules/examples { Example }
+import ./tags { StepNumber, steps_on_label }
 
 fn in_a_row(names: [Str]) -> Diagram {
   var diagram = Diagram()
@@ -194,6 +195,8 @@ fn drawn_head(link: Link) -> Frame {
     else panic("a head has corners")
 }
 
+const tried_steps: List<List<Int>> = [[3], [1, 2, 8], [197, 198, 199, 200]]
+
 test "in a crowd, a placed label's numbers are on its edge, and cover no arrowhead and no words" (
   crowd: Crowd,
 ) {
@@ -203,8 +206,9 @@ test "in a crowd, a placed label's numbers are on its edge, and cover no arrowhe
   for link in scene.links {
     if diagram.bends.has(link.id) { continue }
     expect heads.all(head => are_apart(head, link.label))
-    for numbers in ["3", "1, 2, 8", "198, 199, 200…"] {
-      tag = link.tag(numbers)
+    for numbers in tried_steps {
+      steps = numbers.map(number => StepNumber { number })
+      tag = steps_on_label(link.label, steps).frame
       expect heads.all(head => are_apart(head, tag.padded(1.0)))
       expect scene.nodes.all(node => are_apart(node.frame, tag))
 
@@ -212,7 +216,8 @@ test "in a crowd, a placed label's numbers are on its edge, and cover no arrowhe
       expect not are_apart(link.label, tag) and are_apart(link.label.padded(-4.0), tag)
       for other in scene.links {
         if other.id == link.id { continue }
-        expect are_apart(other.label.padded(8.0), tag) and are_apart(other.tag(numbers), tag)
+        expect are_apart(other.label.padded(8.0), tag)
+        expect are_apart(steps_on_label(other.label, steps).frame, tag)
       }
     }
   }

@@ -1,4 +1,5 @@
 // Which of the side panel's tabs is open, and what that highlights on the diagram.
+import ../drawing/tags { StepNumber }
 import ../rules/machine { ArrowId, Reaction, StateId, arrows_for }
 import ../rules/moves { Move, along }
 import ./analysis
@@ -14,19 +15,8 @@ pub table Tab | label: Str {
 
 pub type Tone = plain | first | second | gap | conflict
 
-// `steps` names each step that takes the arrow, such as "3" or "B1". A state has the numbers of the
-// steps that it ignores.
-pub data Mark {
-  tone: Tone = :plain,
-  steps: List<Text> = [],
-  ignored_steps: List<Int> = [],
-  is_current: Bool = false,
-}
-
-// A long script may take one arrow dozens of times, so only the first few are named.
-pub fn Mark.step_list(self) -> Text {
-  if @steps.size > 3 { "{@steps[..3].join(", ")}…" } else { @steps.join(", ") }
-}
+// An arrow has the steps that take it, and a state has those that it ignores.
+pub data Mark { tone: Tone = :plain, steps: List<StepNumber> = [], is_current: Bool = false }
 
 pub data Marks { states: Map<StateId, Mark> = Map(), arrows: Map<ArrowId, Mark> = Map() }
 
@@ -67,7 +57,7 @@ fn problem_marks() -> Marks {
 fn script_marks() -> Marks {
   var found = conflict_marks()
   if scripts.open.is_empty() { return found }
-  for at, move in scripts.open { found.add_step(move, "{at + 1}", :first) }
+  for at, move in scripts.open { found.add_step(move, StepNumber { number: at + 1 }, :first) }
   if scripts.open.get(scripts.steps_taken - 1) is some(move) and move.arrow is some(id) {
     found.arrows[id].is_current = true
   }
@@ -77,7 +67,7 @@ fn script_marks() -> Marks {
   }
 
   for at, move in scripts.open {
-    if move.arrow is none { found.states[move.from].ignored_steps.push(at + 1) }
+    if move.arrow is none { found.states[move.from].steps.push(StepNumber { number: at + 1 }) }
   }
 
   found
@@ -93,14 +83,14 @@ fn comparison_marks() -> Marks {
   found
 }
 
-fn Marks.add_trail(edit self, reactions: [Reaction], letter: Str, tone: Tone) {
+fn Marks.add_trail(edit self, reactions: [Reaction], trail: Str, tone: Tone) {
   for at, reaction in reactions {
-    if reaction is :follows(arrow) { @add_step(along(arrow), "{letter}{at + 1}", tone) }
+    if reaction is :follows(arrow) { @add_step(along(arrow), StepNumber { number: at + 1, trail }, tone) }
   }
 }
 
-fn Marks.add_step(edit self, move: Move, name: Str, tone: Tone) {
-  if move.arrow is some(id) { @arrows.get_or_insert(id, Mark { tone }).steps.push(name) }
+fn Marks.add_step(edit self, move: Move, step: StepNumber, tone: Tone) {
+  if move.arrow is some(id) { @arrows.get_or_insert(id, Mark { tone }).steps.push(step) }
   for state in [move.from, move.to] {
     if not @states.has(state) { @states[state] = Mark { tone } }
   }

@@ -74,7 +74,7 @@ view PulledArrow(from: Point, to: Point) {
     <path d="M {from.svg()} L {to.svg()}"/>
     <circle cx={to.x} cy={to.y} r="3"/>
     if dragging.drawn.node_at(to) is some(target) {
-      <Outline frame={target.frame.padded(4.0)} radius={15}/>
+      <Outline frame={target.frame.padded(4.0)} radius={15.0}/>
     }
   </g>
 }

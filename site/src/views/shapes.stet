@@ -1,17 +1,14 @@
 // The boxes, arrows and labels of the diagram.
 import ../drawing/geometry { Frame, Point }
-import ../drawing/lettering { Font, lines_of, step_numbers }
+import ../drawing/lettering { Font, lines_of }
 import ../drawing/scene { Link, Node }
+import ../drawing/tags { Tag, flags_in_box, steps_in_box, steps_on_label }
 import ../state/analysis
 import ../state/camera
 import ../state/document
 import ../state/dragging
 import ../state/editor { Piece }
 import ../state/spotlight { Mark }
-
-// A box's tags are inside its outline, since an arrow may come in anywhere round it.
-const box_tag_height = 13.0
-const box_tag_inset = 2.0
 
 pub view StateBox(node: Node) {
   live mark = spotlight.marks.states.get(node.id) else Mark {}
@@ -30,24 +27,14 @@ pub view StateBox(node: Node) {
     aria-label="State {node.name}"
   >
     <title>{node.name}</title>
-    <Outline frame={frame} radius={12}/>
+    <Outline frame={frame} radius={12.0}/>
     <Lines class="name" lines={@name} font={:state} x={frame.center.x} y={frame.center.y}/>
     if document.start == node.id { <StartMarker frame={frame}/> }
-    if not @mark.ignored_steps.is_empty() {
-      <BoxTag
-        class="steps"
-        text={step_numbers(@mark.ignored_steps)}
-        x={frame.center.x}
-        top={frame.top() + box_tag_inset}
-      />
+    if not @mark.steps.is_empty() {
+      <TagPill class="slim steps" tag={steps_in_box(frame, @mark.steps)}/>
     }
     if @gap_count > 0 {
-      <BoxTag
-        class="tone-gap"
-        text="{@gap_count} unhandled"
-        x={frame.center.x}
-        top={frame.bottom() - box_tag_height - box_tag_inset}
-      />
+      <TagPill class="slim tone-gap" tag={flags_in_box(frame, @gap_count)}/>
     }
     <Handle node={node}/>
   </Selectable>
@@ -104,17 +91,15 @@ pub view ArrowLabel(link: Link) {
     aria-label="{arrow.event} from {from} to {to}"
   >
     <title>"{arrow.event} / {arrow.response}"</title>
-    <Outline frame={link.label} radius={8}/>
+    <Outline frame={link.label} radius={8.0}/>
     <LabelText event={arrow.event} response={arrow.response} center={link.label.center}/>
-    if not @mark.steps.is_empty() {
-      <Tag text={@mark.step_list()} frame={link.tag(@mark.step_list())}/>
-    }
+    if not @mark.steps.is_empty() { <TagPill tag={steps_on_label(link.label, @mark.steps)}/> }
   </Selectable>
 }
 
 pub view NoteLabel(event: Str, remark: Str, frame: Frame) {
   <g class="note">
-    <Outline frame={frame} radius={8}/>
+    <Outline frame={frame} radius={8.0}/>
     <LabelText event={event} response={remark} center={frame.center}/>
   </g>
 }
@@ -169,23 +154,13 @@ view Selectable(piece: Piece, frame: Frame, children: view(), ...g) {
   </g>
 }
 
-// A slim pill that fits between a box's name and its edge.
-view BoxTag(text: Str, x: F64, top: F64, ...g) {
-  width = F64(text.char_count()) * 5.6 + 12.0
-  <g class="tag slim" transform="translate({x} {top})" ...>
-    <rect x={-width / 2.0} width={width} height={box_tag_height} rx={box_tag_height / 2.0}/>
-    <text y={box_tag_height / 2.0}>{text}</text>
+view TagPill(tag: Tag, ...g) {
+  <g class="tag" ...>
+    <Outline frame={tag.frame} radius={tag.radius}/>
+    <text x={tag.frame.center.x} y={tag.frame.center.y}>{tag.text}</text>
   </g>
 }
 
-// A small pill on the edge of a label.
-view Tag(text: Str, frame: Frame) {
-  <g class="tag">
-    <Outline frame={frame} radius={8}/>
-    <text x={frame.center.x} y={frame.center.y}>{text}</text>
-  </g>
-}
-
-pub view Outline(frame: Frame, radius: Int) {
+pub view Outline(frame: Frame, radius: F64) {
   <rect x={frame.left()} y={frame.top()} width={frame.width} height={frame.height} rx={radius}/>
 }
