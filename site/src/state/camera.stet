@@ -1,8 +1,7 @@
 // Which part of the diagram is in view.
 import extra/gestures { Motion, Placement }
 import ../drawing/geometry { Frame, Point }
-import ../drawing/scene { Scene }
-import ./document
+import ./layout
 
 const min_scale = 0.1
 const max_scale = 2.5
@@ -25,7 +24,7 @@ pub fn zoom(factor: F64) {
 // Shows the whole diagram, clear of the buttons along the canvas's top and bottom.
 pub fn fit() {
   @is_fitted = true
-  bounds = Scene(document.current).bounds() else {
+  bounds = layout.at_rest.bounds() else {
     @place = Placement { x: @size.x / 2.0, y: @size.y / 2.0 }
     return
   }
@@ -59,7 +58,7 @@ pub fn keep_in_view(point: Point) {
 pub fn keep_labels_in_view() {
   if not @is_fitted { return }
   shown = in_view()
-  if not Scene(document.current).links.all(link => shown.holds(link.label)) { fit() }
+  if not layout.at_rest.links.all(link => shown.holds(link.label)) { fit() }
 }
 
 fn in_view() -> Frame {

@@ -8,6 +8,7 @@ import ../rules/machine { ArrowId, StateId }
 import ./camera
 import ./document
 import ./editor { ArrowForm, Piece, StateForm, grid }
+import ./layout
 
 // The selection's buttons reach up to 64 pixels from the canvas's foot, and a double click's second
 // half may land 24 from its first. tools.css raises them by another 24.
@@ -39,8 +40,7 @@ live preview: Diagram = if @drag is some(drag) {
   document.current
 }
 
-live at_rest = Scene(document.current)
-pub live drawn = if @preview == document.current { @at_rest } else { Scene(@preview) }
+pub live drawn = if @preview == document.current { layout.at_rest } else { Scene(@preview) }
 
 task drop_old_ids {
   restart on document.swaps
@@ -152,7 +152,7 @@ fn steadied(take diagram: Diagram, held: Drag) -> Diagram {
   if held.to == held.from { return diagram }
   picked_up = frame_of(held.grip) else return diagram
   way = picked_up.moved(held.to.minus(held.from)).padded(grid)
-  for link in @at_rest.links {
+  for link in layout.at_rest.links {
     is_carried = held.grip == :state(link.arrow.from) or held.grip == :state(link.arrow.to)
     if is_carried or link.label.overlaps(way) or diagram.bends.has(link.id) { continue }
     diagram.bend_arrow(link.id, link.bend.snapped(1.0))
@@ -163,8 +163,8 @@ fn steadied(take diagram: Diagram, held: Drag) -> Diagram {
 
 fn frame_of(grip: Grip) -> Frame? {
   match grip {
-    :state(id) => @at_rest.node(id)?.frame
-    :label(id) => @at_rest.link(id)?.label
+    :state(id) => layout.at_rest.node(id)?.frame
+    :label(id) => layout.at_rest.link(id)?.label
     else => none
   }
 }

@@ -1,11 +1,11 @@
 // What's selected, which form is open, and the edits that come from those.
 import ../drawing/geometry { Point }
-import ../drawing/scene { Scene }
 import ../rules/diagram { Refusal, Spot }
 import ../rules/findings { Trigger }
 import ../rules/machine { Arrow, ArrowId, StateId }
 import ./camera
 import ./document
+import ./layout
 import ./scripts
 
 pub const grid = 20.0
@@ -137,7 +137,7 @@ pub fn nudge(piece: Piece, across: F64, down: F64) {
       document.change((edit it) => it.move_state(id, place.snapped(grid)))
     }
     :arrow(id) => {
-      link = Scene(document.current).link(id) else return
+      link = layout.at_rest.link(id) else return
       document.change((edit it) => it.bend_arrow(id, link.bend.plus(step).snapped(1.0)))
     }
   }
@@ -157,4 +157,4 @@ fn show_state(name: Str) {
   camera.keep_in_view(Point.of(document.current.states[id].at))
 }
 
-fn free_spot(wanted: Point) -> Spot { Scene(document.current).free_place(wanted).snapped(grid) }
+fn free_spot(wanted: Point) -> Spot { layout.at_rest.free_place(wanted).snapped(grid) }
