@@ -26,7 +26,7 @@ pub fn Point.unit(self) -> Point {
 
 pub fn Point.turned_left(self) -> Point { Point { x: @y, y: -@x } }
 
-// The nearest crossing on a grid whose lines are `spacing` apart.
+// The nearest point whose x and y are both multiples of `spacing`.
 pub fn Point.snapped(self, spacing: F64) -> Spot {
   Spot { x: snap(@x, spacing), y: snap(@y, spacing) }
 }

@@ -30,6 +30,12 @@ pub data Node { key id: StateId, name: Text, frame: Frame }
 pub data Link { key id: ArrowId, arrow: Arrow, curve: Curve, label: Frame, bend: Point }
 pub data Scene { nodes: List<Node>, links: List<Link> }
 
+// A box or a label, which can be selected and moved.
+pub type Piece = state(StateId) | arrow(ArrowId)
+
+// `position` is what a move changes, which is a box's center or a label's bend.
+pub data Place { position: Point, frame: Frame }
+
 // Each arrow that hasn't been bent by hand takes a course that leaves its label clear, and that
 // least crowds what's there so far.
 pub fn Scene.new(diagram: Diagram) -> Scene {
@@ -94,6 +100,13 @@ spec fn is_clear_of(label: Frame, other: Frame) -> Bool {
 
 pub fn Scene.node(self, id: StateId) -> Node? { @nodes.first_where(node => node.id == id) }
 pub fn Scene.link(self, id: ArrowId) -> Link? { @links.first_where(link => link.id == id) }
+
+pub fn Scene.place_of(self, piece: Piece) -> Place? {
+  match piece {
+    :state(id) => @node(id).map(node => Place { position: node.frame.center, frame: node.frame })
+    :arrow(id) => @link(id).map(link => Place { position: link.bend, frame: link.label })
+  }
+}
 
 // The topmost box that's at this point, or very near it.
 pub fn Scene.node_at(self, point: Point) -> Node? {

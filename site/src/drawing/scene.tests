@@ -163,7 +163,7 @@ fn passes_through(curve: Curve, frame: Frame) -> Bool {
   false
 }
 
-// Tries `wanted` at each crossing of a grid that's within `radius` of `middle`.
+// Tries `wanted` at evenly spaced points that are within `radius` of `middle`.
 fn has_room_within(radius: F64, middle: Point, wanted: Frame, frames: [Frame]) -> Bool {
   for cell in 0..21 * 21 {
     offset = Point { x: F64(cell % 21 - 10), y: F64(cell / 21 - 10) }.times(radius / 10.0)

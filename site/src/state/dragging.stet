@@ -1,13 +1,13 @@
 // What the pointer does on the canvas. A drag changes the diagram only when it's dropped, so one
 // that's interrupted leaves nothing behind.
 import extra/gestures
-import ../drawing/geometry { Frame, Point }
-import ../drawing/scene { Scene }
+import ../drawing/drags { Drag, Grip, dot_spacing }
+import ../drawing/geometry { Point }
+import ../drawing/scene { Piece, Scene }
 import ../rules/diagram { Diagram }
-import ../rules/machine { ArrowId, StateId }
 import ./camera
 import ./document
-import ./editor { ArrowForm, Piece, StateForm, grid }
+import ./editor { ArrowForm, StateForm }
 import ./layout
 
 // The selection's buttons reach up to 64 pixels from the canvas's foot, and a double click's second
@@ -15,13 +15,6 @@ import ./layout
 const foot_height = 88.0
 
 pub const handle_radius = 11.0
-
-// A handle is the knob on a box that a new arrow is pulled out of.
-pub type Grip = paper | state(StateId) | label(ArrowId) | handle(StateId)
-
-// `from` and `to` are where the pointer went down and where it is now. `origin` is the position
-// that a box had when it was picked up, or the bend that a label had.
-pub data Drag { grip: Grip, from: Point, to: Point, origin: Point }
 
 var pointers = gestures.Pointers.new()
 var taps = gestures.Taps.new()
@@ -35,7 +28,7 @@ pub var pressed_at_foot: Piece? = none
 
 // The diagram, with whatever is being dragged where it would be if it were dropped now.
 live preview: Diagram = if @drag is some(drag) {
-  steadied(moved(document.current, drag), drag)
+  drag.preview(document.current, layout.at_rest)
 } else {
   document.current
 }
@@ -61,8 +54,7 @@ pub fn press(event: PointerEvent) {
 
   // A second finger turns any drag into a pinch.
   grip = if @pointers.count() > 1 { Grip.paper } else { under }
-  at = camera.point_under(event.x, event.y)
-  @drag = Drag { grip, from: at, to: at, origin: origin_of(grip) else at }
+  @drag = Drag(grip, camera.point_under(event.x, event.y), @drawn)
   if piece_of(grip) is some(piece) {
     @pressed_at_foot = if event.height - event.y < foot_height { piece } else { none }
   }
@@ -94,12 +86,10 @@ pub fn abandon() { @drag = none }
 
 fn tap(ended: Drag, is_double: Bool) {
   match ended.grip {
-    :paper if is_double => editor.open(:state(StateForm { at: ended.to.snapped(grid) }))
+    :paper if is_double => editor.open(:state(StateForm { at: ended.to.snapped(dot_spacing) }))
     :paper => editor.select(none)
-    :state(id) if is_double => editor.begin_editing(:state(id))
-    :state(id) => editor.select(:state(id))
-    :label(id) if is_double => editor.begin_editing(:arrow(id))
-    :label(id) => editor.select(:arrow(id))
+    :piece(piece) if is_double => editor.begin_editing(piece)
+    :piece(piece) => editor.select(piece)
     // The first half of a double tap on a box's corner brings its knob up under the finger.
     :handle(id) if is_double and ended.to.minus(@last_tap).length() < 2.0 * handle_radius =>
       editor.begin_editing(:state(id))
@@ -112,59 +102,16 @@ fn tap(ended: Drag, is_double: Bool) {
 fn put_down(ended: Drag) {
   if ended.grip is :handle(from) {
     to = @drawn.node_at(ended.to)?.id
-    editor.open(:arrow(ArrowForm { from, to, new_at: ended.to.snapped(grid) }))
+    editor.open(:arrow(ArrowForm { from, to, new_at: ended.to.snapped(dot_spacing) }))
   } else {
-    document.change((edit it) => it = moved(it, ended))
+    document.change((edit it) => ended.drop_on(edit it))
   }
 }
 
 fn piece_of(grip: Grip) -> Piece? {
   match grip {
-    :state(id) | :handle(id) => :state(id)
-    :label(id) => :arrow(id)
+    :piece(piece) => piece
+    :handle(id) => :state(id)
     :paper => none
-  }
-}
-
-fn origin_of(grip: Grip) -> Point? {
-  match grip {
-    :state(id) => @drawn.node(id)?.frame.center
-    :label(id) => @drawn.link(id)?.bend
-    else => none
-  }
-}
-
-fn moved(take diagram: Diagram, held: Drag) -> Diagram {
-  if held.to == held.from { return diagram }
-  place = held.origin.plus(held.to.minus(held.from))
-  match held.grip {
-    :state(id) => diagram.move_state(id, place.snapped(grid))
-    :label(id) => diagram.bend_arrow(id, place.snapped(1.0))
-    else => {}
-  }
-
-  diagram
-}
-
-// In a crowd, one label that moves sets off many others. So until the drop, only those that are on
-// the carried box's arrows, or in the drag's way, look for a new place.
-fn steadied(take diagram: Diagram, held: Drag) -> Diagram {
-  if held.to == held.from { return diagram }
-  picked_up = frame_of(held.grip) else return diagram
-  way = picked_up.moved(held.to.minus(held.from)).padded(grid)
-  for link in layout.at_rest.links {
-    is_carried = held.grip == :state(link.arrow.from) or held.grip == :state(link.arrow.to)
-    if is_carried or link.label.overlaps(way) or diagram.bends.has(link.id) { continue }
-    diagram.bend_arrow(link.id, link.bend.snapped(1.0))
-  }
-
-  diagram
-}
-
-fn frame_of(grip: Grip) -> Frame? {
-  match grip {
-    :state(id) => layout.at_rest.node(id)?.frame
-    :label(id) => layout.at_rest.link(id)?.label
-    else => none
   }
 }

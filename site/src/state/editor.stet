@@ -1,5 +1,7 @@
 // What's selected, which form is open, and the edits that come from those.
+import ../drawing/drags { dot_spacing, move_piece }
 import ../drawing/geometry { Point }
+import ../drawing/scene { Piece }
 import ../rules/diagram { Refusal, Spot }
 import ../rules/findings { Trigger }
 import ../rules/machine { Arrow, ArrowId, StateId }
@@ -7,10 +9,6 @@ import ./camera
 import ./document
 import ./layout
 import ./scripts
-
-pub const grid = 20.0
-
-pub type Piece = state(StateId) | arrow(ArrowId)
 
 // A form with no `id` is for something new.
 pub data StateForm { id: StateId? = none, name: Text = "", at: Spot }
@@ -127,20 +125,11 @@ pub fn remove(piece: Piece) {
 pub fn set_start(id: StateId) { document.change((edit it) => it.set_start(id)) }
 pub fn unbend(id: ArrowId) { document.change((edit it) => it.bend_arrow(id, none)) }
 
-// Moves a state, or an arrow's label, by some squares of the grid.
+// Moves a state, or an arrow's label, by some of the paper's dots.
 pub fn nudge(piece: Piece, across: F64, down: F64) {
-  step = Point { x: across * grid, y: down * grid }
-  match piece {
-    :state(id) => {
-      state = document.current.states.get(id) else return
-      place = Point.of(state.at).plus(step)
-      document.change((edit it) => it.move_state(id, place.snapped(grid)))
-    }
-    :arrow(id) => {
-      link = layout.at_rest.link(id) else return
-      document.change((edit it) => it.bend_arrow(id, link.bend.plus(step).snapped(1.0)))
-    }
-  }
+  position = layout.at_rest.place_of(piece)?.position else return
+  step = Point { x: across, y: down }.times(dot_spacing)
+  document.change((edit it) => move_piece(edit it, piece, position.plus(step)))
 }
 
 pub fn set_ignored(triggers: [Trigger], is_ignored: Bool) {
@@ -157,4 +146,4 @@ fn show_state(name: Str) {
   camera.keep_in_view(Point.of(document.current.states[id].at))
 }
 
-fn free_spot(wanted: Point) -> Spot { layout.at_rest.free_place(wanted).snapped(grid) }
+fn free_spot(wanted: Point) -> Spot { layout.at_rest.free_place(wanted).snapped(dot_spacing) }

@@ -1,13 +1,13 @@
 // The boxes, arrows and labels of the diagram.
 import ../drawing/geometry { Frame, Point }
 import ../drawing/lettering { Font, lines_of }
-import ../drawing/scene { Link, Node }
+import ../drawing/scene { Link, Node, Piece }
 import ../drawing/tags { Tag, flags_in_box, steps_in_box, steps_on_label }
 import ../state/analysis
 import ../state/camera
 import ../state/document
 import ../state/dragging
-import ../state/editor { Piece }
+import ../state/editor
 import ../state/spotlight { Mark }
 
 pub view StateBox(node: Node) {
@@ -23,7 +23,6 @@ pub view StateBox(node: Node) {
     class="state tone-{@mark.tone.name}"
     class.current={@mark.is_current}
     class.unreachable={analysis.unreachable.has(node.id)}
-    on.pointerdown={dragging.touch(:state(node.id))}
     aria-label="State {node.name}"
   >
     <title>{node.name}</title>
@@ -63,7 +62,7 @@ pub view ArrowLine(link: Link) {
   live mark = spotlight.marks.arrows.get(link.id) else Mark {}
   live path = link.curve.svg()
 
-  <g class="arrow tone-{@mark.tone.name}" on.pointerdown={dragging.touch(:label(link.id))}>
+  <g class="arrow tone-{@mark.tone.name}" on.pointerdown={dragging.touch(:piece(:arrow(link.id)))}>
     <path class="reach" d={@path}/>
     <path class="line" d={@path}/>
     if @mark.is_current { <path class="traveler" d={@path} pathLength="1"/> }
@@ -87,7 +86,6 @@ pub view ArrowLabel(link: Link) {
     frame={link.label}
     class="label tone-{@mark.tone.name}"
     class.current={@mark.is_current}
-    on.pointerdown={dragging.touch(:label(link.id))}
     aria-label="{arrow.event} from {from} to {to}"
   >
     <title>"{arrow.event} / {arrow.response}"</title>
@@ -141,6 +139,7 @@ view Selectable(piece: Piece, frame: Frame, children: view(), ...g) {
     role="button"
     tabindex="0"
     class.selected={editor.selected == piece}
+    on.pointerdown={dragging.touch(:piece(piece))}
     on.focus={editor.select(piece)}
     on.keydown.enter.prevent={editor.begin_editing(piece)}
     on.keydown.left.prevent={editor.nudge(piece, -1.0, 0.0)}
