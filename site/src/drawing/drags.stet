@@ -10,6 +10,8 @@ pub const dot_spacing = 20.0
 // What the pointer has hold of. A handle is the knob on a box that a new arrow is pulled out of.
 pub type Grip = paper | piece(Piece) | handle(StateId)
 
+pub const handle_radius = 11.0
+
 // `from` and `to` are where the pointer went down and where it is now. `origin` is the position
 // that a piece had when it was picked up.
 pub data Drag { grip: Grip, from: Point, to: Point, origin: Point }

@@ -5,6 +5,8 @@ import ../drawing/geometry { Frame, Point }
 import ../state/camera
 import ../state/dragging
 import ../state/editor
+import ../state/layout
+import ../state/pointer
 import ../state/scripts
 import ../state/spotlight
 import ./shapes { ArrowHead, ArrowLabel, ArrowLine, NoteLabel, Outline, StateBox }
@@ -26,23 +28,23 @@ pub view Canvas() {
     <svg
       id="canvas"
       style.background-position="{camera.place.x}px {camera.place.y}px"
-      on.pointerdown={dragging.press(event)}
-      on.pointermove={dragging.move(event)}
-      on.pointerup={dragging.lift(event)}
-      on.pointercancel={dragging.cancel(event)}
+      on.pointerdown={pointer.press(event)}
+      on.pointermove={pointer.move(event)}
+      on.pointerup={pointer.lift(event)}
+      on.pointercancel={pointer.cancel(event)}
       // A tap would otherwise go on to click whatever it had just opened under the finger.
       on.touchend={event.prevent_default()}
       on.wheel.prevent={camera.follow(gestures.wheel(event))}
     >
       <g transform="translate({camera.place.x} {camera.place.y}) scale({camera.place.scale})">
-        for link in dragging.drawn.links { <ArrowLine link={link}/> }
+        for link in layout.drawn.links { <ArrowLine link={link}/> }
         if @note is some(note) {
           <path class="tether" d="M {note.box.center.svg()} L {note.frame.center.svg()}"/>
         }
-        for node in dragging.drawn.nodes { <StateBox node={node}/> }
+        for node in layout.drawn.nodes { <StateBox node={node}/> }
         // The heads go over the boxes, so that nothing on a box can hide one.
-        for link in dragging.drawn.links { <ArrowHead link={link}/> }
-        for link in dragging.drawn.links { <ArrowLabel link={link}/> }
+        for link in layout.drawn.links { <ArrowHead link={link}/> }
+        for link in layout.drawn.links { <ArrowLabel link={link}/> }
         if @note is some(note) {
           <NoteLabel event={note.event} remark={note.remark} frame={note.frame}/>
         }
@@ -58,14 +60,9 @@ pub view Canvas() {
 
 fn current_note() -> Note? {
   move = try spotlight.ignoring
-  box = try dragging.drawn.node(move.from)?.frame
+  box = try layout.drawn.node(move.from)?.frame
   remark = "ignored at step {scripts.steps_taken}"
-  Note {
-    event: move.event,
-    remark,
-    frame: dragging.drawn.note_beside(box, move.event, remark),
-    box,
-  }
+  Note { event: move.event, remark, frame: layout.drawn.note_beside(box, move.event, remark), box }
 }
 
 // The arrow that's being drawn, and a ring round the box that it would join.
@@ -73,14 +70,14 @@ view PulledArrow(from: Point, to: Point) {
   <g class="pulled">
     <path d="M {from.svg()} L {to.svg()}"/>
     <circle cx={to.x} cy={to.y} r="3"/>
-    if dragging.drawn.node_at(to) is some(target) {
+    if layout.drawn.node_at(to) is some(target) {
       <Outline frame={target.frame.padded(4.0)} radius={15.0}/>
     }
   </g>
 }
 
 view Advice() {
-  if dragging.drawn.nodes.is_empty() {
+  if layout.drawn.nodes.is_empty() {
     <div class="blank">
       <h2>"Where does your feature begin?"</h2>
       <p>"Double-click anywhere to add its first state."</p>

@@ -1,4 +1,5 @@
 // The boxes, arrows and labels of the diagram.
+import ../drawing/drags { handle_radius }
 import ../drawing/geometry { Frame, Point }
 import ../drawing/lettering { Font, lines_of }
 import ../drawing/scene { Link, Node, Piece }
@@ -6,8 +7,8 @@ import ../drawing/tags { Tag, flags_in_box, steps_in_box, steps_on_label }
 import ../state/analysis
 import ../state/camera
 import ../state/document
-import ../state/dragging
 import ../state/editor
+import ../state/pointer
 import ../state/spotlight { Mark }
 
 pub view StateBox(node: Node) {
@@ -50,10 +51,10 @@ view Handle(node: Node) {
   <g
     class="handle"
     transform="translate({node.frame.right()} {node.frame.bottom() - 4.0})"
-    on.pointerdown={dragging.touch(:handle(node.id))}
+    on.pointerdown={pointer.touch(:handle(node.id))}
   >
     <title>"Drag to draw an arrow"</title>
-    <circle r={dragging.handle_radius}/>
+    <circle r={handle_radius}/>
     <path d="M -5 0 H 5 M 1 -4 L 5 0 L 1 4"/>
   </g>
 }
@@ -62,7 +63,7 @@ pub view ArrowLine(link: Link) {
   live mark = spotlight.marks.arrows.get(link.id) else Mark {}
   live path = link.curve.svg()
 
-  <g class="arrow tone-{@mark.tone.name}" on.pointerdown={dragging.touch(:piece(:arrow(link.id)))}>
+  <g class="arrow tone-{@mark.tone.name}" on.pointerdown={pointer.touch(:piece(:arrow(link.id)))}>
     <path class="reach" d={@path}/>
     <path class="line" d={@path}/>
     if @mark.is_current { <path class="traveler" d={@path} pathLength="1"/> }
@@ -139,7 +140,7 @@ view Selectable(piece: Piece, frame: Frame, children: view(), ...g) {
     role="button"
     tabindex="0"
     class.selected={editor.selected == piece}
-    on.pointerdown={dragging.touch(:piece(piece))}
+    on.pointerdown={pointer.touch(:piece(piece))}
     on.focus={editor.select(piece)}
     on.keydown.enter.prevent={editor.begin_editing(piece)}
     on.keydown.left.prevent={editor.nudge(piece, -1.0, 0.0)}

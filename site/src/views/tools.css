@@ -2,7 +2,7 @@
 .zoom { right: 0.75rem; top: 0.75rem; }
 
 .selection { left: 50%; bottom: 0.75rem; width: max-content; max-width: 98%; translate: -50%; }
-.selection.raised { bottom: 112px; }
+.selection.raised { bottom: var(--raised-bottom); }
 .selection button { flex: none; }
 
 .selection strong {

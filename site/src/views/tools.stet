@@ -3,8 +3,16 @@ import icons { Icon }
 import ../rules/machine { ArrowId, StateId }
 import ../state/camera
 import ../state/document
-import ../state/dragging
+import ../state/double_click
 import ../state/editor
+
+// How many pixels above the canvas's foot the selection's buttons reach, in their usual place.
+const selection_reach = 64.0
+
+// If a piece is pressed below this, a double click's second half could land on those buttons. So
+// they're raised above wherever that half could be.
+const lowest_safe_press = selection_reach + double_click.slack
+const raised_bottom = lowest_safe_press + double_click.slack
 
 pub view Tools() {
   <div class="island drawing">
@@ -26,7 +34,8 @@ pub view Tools() {
     <div
       class="island selection"
       class.crowded={piece is :arrow(_)}
-      class.raised={dragging.pressed_at_foot == piece}
+      class.raised={double_click.was_pressed_below(piece, lowest_safe_press)}
+      style.--raised-bottom="{raised_bottom}px"
       role="group"
       aria-label="Selection"
     >
