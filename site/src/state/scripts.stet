@@ -4,7 +4,7 @@ import storage
 import ../rules/machine { Arrow, StateId }
 import ../rules/misses { Miss, misses }
 import ../rules/moves { Walk, along }
-import ../rules/planner { Plan, plan }
+import ../rules/planner { plan }
 import ../rules/thorough { Suite, ThoroughPlan, plan_thorough }
 import ./analysis
 import ./comparison
@@ -26,10 +26,17 @@ pub live length: Length = @saved_length.value
 live saved_switch = storage.slot("thorough", false)
 pub live is_thorough: Bool = @saved_switch.value
 
-live ordinary: Plan = if document.start is some(start) {
-  plan(document.arrows, start, @length.max_steps)
+// What there is to show. `blocked` has the route to a conflict that's holding up the scripts.
+pub type Outcome = ordinary(List<Walk>) | thorough(Suite) | blocked(List<Arrow>)
+
+// The two plans are separate values, so each is worked out only when what it reads has changed.
+live ordinary: Outcome = if document.start is some(start) {
+  match plan(document.arrows, start, @length.max_steps) {
+    :scripts(routes) => :ordinary(routes.map(route => route.map(along)))
+    :blocked(route) => :blocked(route)
+  }
 } else {
-  :scripts([])
+  :ordinary([])
 }
 
 live thorough: ThoroughPlan? = if @is_thorough and document.start is some(start) {
@@ -38,31 +45,26 @@ live thorough: ThoroughPlan? = if @is_thorough and document.start is some(start)
   none
 }
 
-pub live is_too_large = @thorough is some(:too_large)
-
-// The Thorough scripts, if those are the ones that are shown.
-pub live suite: Suite? = if @thorough is some(:ready(found)) { found } else { none }
-
-// An arrow of the conflict that's holding up the scripts.
-pub live blocker: Arrow? = match @thorough {
-  some(:ready(_)) => none
-  some(:blocked(route)) => route.last()
-  else => if @ordinary is :blocked(route) { route.last() } else { none }
+// This is the one place that chooses between them.
+pub live outcome: Outcome = match @thorough {
+  some(:ready(suite)) => :thorough(suite)
+  some(:blocked(route)) => :blocked(route)
+  some(:too_large) | none => @ordinary
 }
 
-pub live all: List<Walk> = if @suite is some(suite) {
-  suite.scripts
-} else if @ordinary is :scripts(scripts) {
-  scripts.map(script => script.map(along))
-} else {
-  []
+pub live is_too_large = @thorough is some(:too_large)
+
+pub live all: List<Walk> = match @outcome {
+  :ordinary(scripts) => scripts
+  :thorough(suite) => suite.scripts
+  :blocked(_) => []
 }
 
 live sent = Set.of(@all.flatten()).keys()
 pub live covered_count = @sent.count(move => move.arrow is not none)
 pub live ignored_count = @sent.count(move => move.arrow is none)
 
-pub live missed: List<Miss> = if @suite is some(suite) {
+pub live missed: List<Miss> = if @outcome is :thorough(suite) {
   misses(suite.missed.keys(), comparison.groups)
 } else {
   []

@@ -18,16 +18,16 @@ const max_drawn_at_once = 200
 
 pub view ScriptsTab() {
   <ThoroughSwitch/>
-  if scripts.blocker is some(arrow) {
+  if scripts.outcome is :blocked(route) and route.last() is some(arrow) {
     <Blocked arrow={arrow}/>
   } else if scripts.all.is_empty() {
     <p class="empty">"Draw an arrow out of the start, and its test script will appear here."</p>
   } else {
     <Coverage/>
-    if scripts.suite is some(suite) { <ThoroughSummary suite={suite}/> }
+    if scripts.outcome is :thorough(suite) { <ThoroughSummary suite={suite}/> }
     <div class="row options"><LengthPicker/><ExportMenu/></div>
     <ol class="scripts">
-      if scripts.suite is not none and scripts.all.size > max_drawn_at_once {
+      if scripts.outcome is :thorough(_) and scripts.all.size > max_drawn_at_once {
         for index, script in scripts.all key index row_height 72 {
           <ScriptCard index={index} script={script}/>
         }
@@ -66,10 +66,10 @@ view Coverage() {
 }
 
 view LengthPicker() {
-  exception = if scripts.suite is none {
-    "an arrow is farther than that"
-  } else {
+  exception = if scripts.outcome is :thorough(_) {
     "something takes more to send or catch"
+  } else {
+    "an arrow is farther than that"
   }
 
   <div class="segmented" role="group" aria-label="Script length">
