@@ -2,7 +2,7 @@
 import storage
 import extra/undo { History }
 import widgets/toasts
-import ../rules/diagram { Diagram }
+import ../rules/diagram { Diagram, Refusal }
 import ../rules/examples { Example }
 import ../rules/machine { Arrow, StateId }
 
@@ -37,6 +37,10 @@ pub live can_redo = @history.can_redo()
 // holding may stand for something else.
 pub var swaps = 0
 
+// Counts the times that an event has been renamed, which rewords all that has been worked out from
+// the diagram, and changes none of it.
+pub var renames = 0
+
 // Makes an edit as one step of Undo. If the edit fails partway, none of it is kept. Returns false
 // if it was dropped for another tab's.
 pub fn change<E>(make_edit: fn(edit Diagram) fails E) -> ignorable Bool fails E {
@@ -45,6 +49,10 @@ pub fn change<E>(make_edit: fn(edit Diagram) fails E) -> ignorable Bool fails E 
   if next == @current { return true }
   @history.record(@current)
   save(next)
+}
+
+pub fn rename_event(event: Str, name: Str) fails Refusal {
+  if change((edit it) => it.rename_event(event, name)) { @renames += 1 }
 }
 
 pub fn replace_with(diagram: Diagram) {

@@ -8,7 +8,6 @@ import ../rules/machine { Arrow, ArrowId, StateId }
 import ./camera
 import ./document
 import ./layout
-import ./scripts
 
 // A form with no `id` is for something new.
 pub data StateForm { id: StateId? = none, name: Text = "", at: Spot }
@@ -108,7 +107,7 @@ pub fn save_arrow(filled: ArrowForm) fails Refusal {
 }
 
 pub fn rename_event(event: Str, name: Str) fails Refusal {
-  if document.change((edit it) => it.rename_event(event, name)) { scripts.keep_place() }
+  document.rename_event(event, name)
   camera.keep_labels_in_view()
   close_form()
 }

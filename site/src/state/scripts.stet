@@ -1,7 +1,7 @@
-// The diagram's test scripts, and how far the open one has been replayed.
+// The diagram's test scripts, and which of them is open.
 import json { Json }
 import storage
-import ../rules/machine { Arrow, StateId }
+import ../rules/machine { Arrow }
 import ../rules/misses { Miss, misses }
 import ../rules/moves { Walk, along }
 import ../rules/planner { plan }
@@ -9,8 +9,6 @@ import ../rules/thorough { Suite, ThoroughPlan, plan_thorough }
 import ./analysis
 import ./comparison
 import ./document
-
-const step_time = 1.4s
 
 pub table Length | label: Str | max_steps: Size {
   short          | "Short"    | 3
@@ -76,40 +74,6 @@ var chosen_index: Int? = 0
 pub live open_index: Int? = @chosen_index.map(index => if index < @all.size { index } else { 0 })
 pub live open: Walk = if @open_index is some(index) { @all.get(index) else [] } else { [] }
 
-pub var steps_taken = 0
-pub var is_playing = false
-
-// The script whose steps those are.
-var replayed: Walk = []
-
-// The state that the replay has come to.
-pub live reached: StateId? = if @steps_taken == 0 {
-  document.start
-} else {
-  @open.get(@steps_taken - 1)?.to
-}
-
-task play {
-  run while @is_playing
-
-  while @steps_taken < @open.size {
-    @steps_taken += 1
-    await sleep(step_time)
-  }
-
-  @is_playing = false
-}
-
-task rewind_when_rewritten {
-  restart on @open
-
-  if @open != @replayed { go_to_step(0) }
-  @replayed = @open
-}
-
-// The open script has only been reworded, so its replay needn't start over.
-pub fn keep_place() { @replayed = @open }
-
 pub fn set_length(chosen: Length) {
   @saved_length.set(chosen)
   @chosen_index = 0
@@ -122,14 +86,4 @@ pub fn set_thorough(is_on: Bool) {
 
 pub fn toggle(index: Int) {
   @chosen_index = if @open_index == index { none } else { index }
-}
-
-pub fn go_to_step(count: Int) {
-  @is_playing = false
-  @steps_taken = count
-}
-
-pub fn play_or_pause() {
-  if not @is_playing and @steps_taken == @open.size { @steps_taken = 0 }
-  @is_playing = not @is_playing
 }

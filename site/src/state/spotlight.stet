@@ -5,6 +5,7 @@ import ../rules/moves { Move, along }
 import ./analysis
 import ./comparison
 import ./document
+import ./replay
 import ./scripts
 
 pub table Tab | label: Str {
@@ -30,7 +31,7 @@ pub live marks: Marks = match @tab {
 
 // The step that the replay has just taken, if it's an ignored event.
 pub live ignoring: Move? = if @tab == :scripts
-    and scripts.open.get(scripts.steps_taken - 1) is some(move)
+    and replay.last_step is some(move)
     and move.arrow is none {
   move
 } else {
@@ -58,11 +59,11 @@ fn script_marks() -> Marks {
   var found = conflict_marks()
   if scripts.open.is_empty() { return found }
   for at, move in scripts.open { found.add_step(move, StepNumber { number: at + 1 }, :first) }
-  if scripts.open.get(scripts.steps_taken - 1) is some(move) and move.arrow is some(id) {
+  if replay.last_step is some(move) and move.arrow is some(id) {
     found.arrows[id].is_current = true
   }
 
-  if scripts.reached is some(state) {
+  if replay.reached is some(state) {
     found.states[state] = Mark { tone: :first, is_current: true }
   }
 

@@ -7,7 +7,7 @@ import ../state/dragging
 import ../state/editor
 import ../state/layout
 import ../state/pointer
-import ../state/scripts
+import ../state/replay
 import ../state/spotlight
 import ./shapes { ArrowHead, ArrowLabel, ArrowLine, NoteLabel, Outline, StateBox }
 import ./tools { Tools }
@@ -61,7 +61,7 @@ pub view Canvas() {
 fn current_note() -> Note? {
   move = try spotlight.ignoring
   box = try layout.drawn.node(move.from)?.frame
-  remark = "ignored at step {scripts.steps_taken}"
+  remark = "ignored at step {replay.steps_taken}"
   Note { event: move.event, remark, frame: layout.drawn.note_beside(box, move.event, remark), box }
 }
 

@@ -6,6 +6,7 @@ import ../rules/machine { Arrow }
 import ../rules/moves { Walk }
 import ../rules/sheet { Step, ends_of, steps_of }
 import ../state/document
+import ../state/replay
 import ../state/scripts { Length }
 import ../state/spotlight
 import ../state/transfer
@@ -130,8 +131,8 @@ view StepTable(steps: List<Step>) {
         <button
           class="plain row-link"
           aria-label="Go to step {step.number}"
-          aria-current={if step.number == scripts.steps_taken { some("step") } else { none }}
-          on.click={scripts.go_to_step(step.number)}
+          aria-current={if step.number == replay.steps_taken { some("step") } else { none }}
+          on.click={replay.go_to_step(step.number)}
         >
           "{step.number}"
         </button>
@@ -146,28 +147,24 @@ view StepTable(steps: List<Step>) {
 }
 
 view Replay() {
-  taken = scripts.steps_taken
-  state = document.current.name_of(scripts.reached else return)
+  taken = replay.steps_taken
+  state = document.current.name_of(replay.reached else return)
 
   <div class="replay">
-    <button class="primary" on.click={scripts.play_or_pause()}>
-      if scripts.is_playing {
+    <button class="primary" on.click={replay.play_or_pause()}>
+      if replay.is_playing {
         <Icon name={icons.pause}/>"Pause"
       } else {
         <Icon name={icons.play}/>"Replay"
       }
     </button>
-    <IconButton
-      label="Previous step"
-      disabled={taken == 0}
-      on.click={scripts.go_to_step(taken - 1)}
-    >
+    <IconButton label="Previous step" disabled={taken == 0} on.click={replay.go_to_step(taken - 1)}>
       <Icon name={icons.chevron_left}/>
     </IconButton>
     <IconButton
       label="Next step"
       disabled={taken == scripts.open.size}
-      on.click={scripts.go_to_step(taken + 1)}
+      on.click={replay.go_to_step(taken + 1)}
     >
       <Icon name={icons.chevron_right}/>
     </IconButton>
