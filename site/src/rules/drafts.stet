@@ -1,5 +1,5 @@
 // Packs faults into few steps. Nothing here decides which faults count as caught.
-import ./faults { Fault, Trial }
+import ./faults { Fault, Trial, exposed_if_sent }
 import ./grid { Cell, Grid, Path, Row, end_of, max_events, max_states }
 
 // How many of the nearest cells are weighed for each leg. More would be slower, and no shorter.
@@ -31,23 +31,49 @@ pub fn Legs.new(grid: Grid) -> Legs {
   claim result.are_in(grid)
 
   cells = grid.sendable()
-  approaches = List.filled_by(
-    max_states,
-    here => cells
-      .filter_map(
-        cell => Fault { from: cell.from, event: cell.event, to: none }.shortest_exposure(
-          grid, here, here,
-        )
-      )
-      .sorted_by(path => path.size),
-  )
+  approaches = List.filled_by(max_states, here => {
+    cells.filter_map(cell => approach_to(grid, here, cell)).sorted_by(path => path.size)
+  })
 
-  harmless = Fault { from: 0, event: 0, to: grid.cells[0][0].to }
   checks = List.filled_by(max_states, expected => List.filled_by(max_states, actual => {
-    harmless.shortest_exposure(grid, expected, actual) else []
+    check_between(grid, expected, actual) else []
   }))
 
   Legs { approaches, checks }
+}
+
+// The shortest way from `here` to send a cell. A wrong response shows at the step that sends its
+// cell, and at no other, so that's just what the search for its exposure finds.
+fn approach_to(grid: Grid, here: Row, cell: Cell) -> Path? {
+  claim if result is some(path) {
+    grid.is_path(here, path) and path.has(grid.cells[cell.from][cell.event])
+  }
+
+  gives_wrong_response = Fault { from: cell.from, event: cell.event, to: none }
+  path = try gives_wrong_response.shortest_exposure(grid, here, here)
+  proof exposed_if_sent(gives_wrong_response, grid, here, path)
+  path
+}
+
+// The fewest steps that show that a feature is in `actual`, and not in `expected`. If nothing else
+// is wrong with it, only that can make a response differ, so the same search finds those too.
+fn check_between(grid: Grid, expected: Row, actual: Row) -> Path? {
+  claim if result is some(path) { grid.is_path(expected, path) }
+
+  no_fault(grid).shortest_exposure(grid, expected, actual)
+}
+
+// The search needs a fault, so this is a "wrong turn" to where its cell leads anyway.
+fn no_fault(grid: Grid) -> Fault {
+  // A feature that has it does just what the grid says.
+  claim every actual: Row {
+    every step: Cell {
+      cell = grid.cells[actual][step.event]
+      result.after(grid, actual, step) == if cell.reply == step.reply { some(cell.to) } else { none }
+    }
+  }
+
+  Fault { from: 0, event: 0, to: grid.cells[0][0].to }
 }
 
 // Scripts of at most `room` steps that expose all these goals, which each have to fit in that. A
