@@ -12,7 +12,7 @@
   /* The colors of a highlighted route, of the route it's compared with, and of the two flags. */
   --first: light-dark(#0f766e, #3fd0bd);
   --second: light-dark(#7c3aed, #b79bff);
-  --gap-color: light-dark(#a8550a, #f5b84a);
+  --flagged-color: light-dark(#a8550a, #f5b84a);
   --conflict-color: light-dark(#c62828, #ff8a80);
 }
 
@@ -59,7 +59,7 @@
 }
 
 .finding h2 { color: var(--tone, inherit); font-size: 1rem; }
-.finding.gap { --tone: var(--gap-color); }
+.finding.flagged { --tone: var(--flagged-color); }
 .finding.conflict { --tone: var(--conflict-color); }
 
 .panel .compact { border: 0; border-radius: 0; }

@@ -1,5 +1,5 @@
 import ./examples { Example }
-import ./findings { Trigger, gaps }
+import ./findings { Trigger, flagged }
 import ./labels { appearance, name_key }
 import ./samples { OddLabel, odd_labels }
 import ./sessions { Session }
@@ -48,7 +48,7 @@ test "a file may spell an ignored event differently from its arrow" {
     arrows: [NamedArrow { from: "Due", event: "pay", response: "thanks", to: "Paid" }],
   })
 
-  expect gaps(parse(file)) == [Trigger { state: 3, event: "pay" }]
+  expect flagged(parse(file)) == [Trigger { state: 3, event: "pay" }]
 }
 
 // A file has no ids, so states are matched by their places in the list.

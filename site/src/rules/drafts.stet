@@ -69,7 +69,8 @@ fn no_fault(grid: Grid) -> Fault {
   claim every actual: Row {
     every step: Cell {
       cell = grid.cells[actual][step.event]
-      result.after(grid, actual, step) == if cell.reply == step.reply { some(cell.to) } else { none }
+      result.after(grid, actual, step)
+        == if cell.reply == step.reply { some(cell.to) } else { none }
     }
   }
 

@@ -1,6 +1,6 @@
 // Diagrams to start from. The first two have flaws left in, for the page to find.
 import ./diagram { Diagram, Spot }
-import ./findings { gaps }
+import ./findings { flagged }
 
 pub table Example | title: Str {
   order           | "Online order"
@@ -103,10 +103,10 @@ fn build(
     diagram.connect(from, event, response, to) catch _ { panic("an example's arrows are complete") }
   }
 
-  for gap in gaps(diagram) {
+  for flag in flagged(diagram) {
     is_overlooked =
-      overlooked.any(((name, event)) => name == diagram.name_of(gap.state) and event == gap.event)
-    diagram.set_ignored(gap.state, gap.event, not is_overlooked)
+      overlooked.any(((name, event)) => name == diagram.name_of(flag.state) and event == flag.event)
+    diagram.set_ignored(flag.state, flag.event, not is_overlooked)
   }
 
   diagram

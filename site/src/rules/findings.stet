@@ -1,5 +1,5 @@
-// What the page flags in a diagram: missing and conflicting events, and states that are cut off
-// or that respond alike.
+// What the page finds in a diagram: events that are flagged, ignored or in conflict, and states
+// that are cut off or that respond alike.
 import ./compare { compare, respond_alike }
 import ./diagram { Diagram, State }
 import ./kinds { Kinds, keeps_alike_together, kinds_of }
@@ -10,13 +10,14 @@ import ./routes { end_of, is_reachable, is_route, routes_from, stays_within }
 // An event arriving in a state.
 pub data Trigger { state: StateId, event: Text }
 
-// The events that some state has no arrow for, unless the tester has said that's on purpose.
-pub fn gaps(diagram: Diagram) -> List<Trigger> {
-  claim every gap in result {
-    diagram.states.get(gap.state) is some(state)
-      and not state.ignores(gap.event)
-      and react(diagram.arrows, gap.state, gap.event) is :unhandled
-      and any arrow in diagram.arrows { arrow.event == gap.event }
+// An event is flagged in a state that has no arrow for it, unless the tester has said that's on
+// purpose. Then it's ignored.
+pub fn flagged(diagram: Diagram) -> List<Trigger> {
+  claim every flag in result {
+    diagram.states.get(flag.state) is some(state)
+      and not state.ignores(flag.event)
+      and react(diagram.arrows, flag.state, flag.event) is :unhandled
+      and any arrow in diagram.arrows { arrow.event == flag.event }
   }
 
   // Nothing is overlooked: in every state, each event is handled, ignored on purpose or flagged.
@@ -53,7 +54,7 @@ pub fn flagged_events(diagram: Diagram, states: [StateId]) -> List<Text> {
     result.has(event) == any state in states { is_flagged(diagram, state, event) }
   }
 
-  gaps(diagram).filter(gap => states.has(gap.state)).map(gap => gap.event)
+  flagged(diagram).filter(flag => states.has(flag.state)).map(flag => flag.event)
 }
 
 // The events that some state has no arrow for, and ignores on purpose. Each is spelled as it is on
@@ -105,8 +106,10 @@ fn not_ignored(state: State, events: [Text], keys: [Text?]) -> List<Text> {
 }
 
 fn unhandled(arrows: [Arrow], state: StateId, events: [Text]) -> List<Trigger> {
-  claim every gap in result {
-    gap.state == state and events.has(gap.event) and react(arrows, state, gap.event) is :unhandled
+  claim every flag in result {
+    flag.state == state
+      and events.has(flag.event)
+      and react(arrows, state, flag.event) is :unhandled
   }
 
   claim every event in events {

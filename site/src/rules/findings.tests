@@ -7,9 +7,9 @@ fn described(diagram: Diagram, found: [Trigger]) -> List<Text> {
   found.map(trigger => "{diagram.name_of(trigger.state)}: {trigger.event}")
 }
 
-test "the order has three gaps and two pairs of alike states" {
+test "the order has three flagged events and two pairs of alike states" {
   order = Example.order.diagram()
-  expect described(order, gaps(order)) == ["Paid: pay", "Shipped: cancel", "Shipped: send back"]
+  expect described(order, flagged(order)) == ["Paid: pay", "Shipped: cancel", "Shipped: send back"]
   expect conflicts(order.arrows).is_empty() and unreachable(order).is_empty()
   expect alike_groups(order.arrows, order.states.keys()) == [[2, 3], [7, 8]]
 }
@@ -22,7 +22,7 @@ test "the sign-in has one conflict, listed once, and a state that's cut off" {
 
 test "nothing is flagged in the turnstile, or in an empty diagram" {
   diagram = each(Example.turnstile.diagram(), Diagram())
-  expect gaps(diagram).is_empty() and conflicts(diagram.arrows).is_empty()
+  expect flagged(diagram).is_empty() and conflicts(diagram.arrows).is_empty()
   expect unreachable(diagram).is_empty()
   expect alike_groups(diagram.arrows, diagram.states.keys()).is_empty()
 }

@@ -39,9 +39,9 @@ pub spec fn may_send(arrows: [Arrow], ignored: [Trigger], state: StateId, event:
 pub proof fn sends_what_is_not_flagged(diagram: Diagram, trigger: Trigger) {
   require diagram.states.has(trigger.state)
     and any arrow in diagram.arrows { arrow.event == trigger.event }
-  claim if findings.ignored(diagram) returns marks and findings.gaps(diagram) returns flagged {
+  claim if findings.ignored(diagram) returns marks and findings.flagged(diagram) returns flags {
     may_send(diagram.arrows, marks, trigger.state, trigger.event)
-      == (not flagged.has(trigger)
+      == (not flags.has(trigger)
         and react(diagram.arrows, trigger.state, trigger.event) is not :conflict)
   }
 }

@@ -1,7 +1,7 @@
 // Renames an event on a diagram's arrows, and proves that this changes no problem or look-alike.
 import ./compare { agree_on, respond_alike }
 import ./diagram { Diagram, renames_only_mark }
-import ./findings { Trigger, conflicts, gaps, ignored, unreachable }
+import ./findings { Trigger, conflicts, flagged, ignored, unreachable }
 import ./labels { is_same_name }
 import ./machine { Arrow, StateId, react, replies }
 import ./routes { end_of, is_reachable, is_route }
@@ -36,7 +36,7 @@ pub proof fn keeps_flags(before: Diagram, after: Diagram, event: Text, name: Tex
   require is_renaming(before, after, event, name)
 
   spec now = Trigger { state: was.state, event: swapped(was.event, event, name) }
-  claim if gaps(before) returns earlier and gaps(after) returns later {
+  claim if flagged(before) returns earlier and flagged(after) returns later {
     later.has(now) == earlier.has(was)
   }
 

@@ -1,6 +1,6 @@
 import ./compare { compare }
 import ./diagram { Diagram, Refusal }
-import ./findings { Trigger, alike_groups, conflicts, gaps, ignored, unreachable }
+import ./findings { Trigger, alike_groups, conflicts, flagged, ignored, unreachable }
 import ./labels { looks_blank, name_key, tidy }
 import ./moves { Walk, along }
 import ./planner { plan }
@@ -11,7 +11,7 @@ import ./thorough { plan_thorough }
 fn report(diagram: Diagram, max_steps: Size) -> List<Text> {
   (arrows, states, events) = (diagram.arrows, diagram.states.keys(), diagram.events())
   var lines = List<Text>()
-  for found in [gaps(diagram), ignored(diagram), conflicts(arrows)] {
+  for found in [flagged(diagram), ignored(diagram), conflicts(arrows)] {
     lines.push(found.map(it => "{it.state}:{column(events, it.event)}").join(" "))
   }
 

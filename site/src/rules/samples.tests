@@ -1,6 +1,6 @@
 // Small machines for the tests of the rules.
 import ./diagram { Diagram, Spot }
-import ./findings { gaps }
+import ./findings { flagged }
 import ./machine { Arrow }
 
 // Each row is a state, an event, a response and the next state. Arrows are numbered from 1.
@@ -30,7 +30,7 @@ pub fn diagram_of(rows: [(Str, Str, Str, Str)]) -> Diagram {
 }
 
 pub fn with_all_ignored(take diagram: Diagram) -> Diagram {
-  for gap in gaps(diagram) { diagram.set_ignored(gap.state, gap.event, true) }
+  for flag in flagged(diagram) { diagram.set_ignored(flag.state, flag.event, true) }
   diagram
 }
 

@@ -1,5 +1,5 @@
 import ./diagram { Spot }
-import ./findings { gaps, ignored }
+import ./findings { flagged, ignored }
 import ./moves { along, ignoring }
 import ./planner { plan }
 import ./sessions { Session }
@@ -60,8 +60,8 @@ test "both Thorough exports replay too, and send each ignored event but no flagg
 ) {
   set_time_limit(120s)
   var diagram = session.diagram()
-  for at, gap in gaps(diagram) {
-    if ignores[at % 5] { diagram.set_ignored(gap.state, gap.event, true) }
+  for at, flag in flagged(diagram) {
+    if ignores[at % 5] { diagram.set_ignored(flag.state, flag.event, true) }
   }
 
   start = diagram.start else return

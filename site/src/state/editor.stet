@@ -54,8 +54,8 @@ pub fn begin_arrow() {
 }
 
 // An overlooked event is most often refused where it arrives, so its arrow starts out as a loop.
-pub fn begin_handling(gap: Trigger) {
-  open(:arrow(ArrowForm { from: gap.state, event: gap.event, to: gap.state }))
+pub fn begin_handling(flag: Trigger) {
+  open(:arrow(ArrowForm { from: flag.state, event: flag.event, to: flag.state }))
 }
 
 pub fn begin_editing(piece: Piece) {

@@ -14,7 +14,7 @@ pub table Tab | label: Str {
   compare     | "Look-alikes"
 }
 
-pub type Tone = plain | first | second | gap | conflict
+pub type Tone = plain | first | second | flagged | conflict
 
 // An arrow has the steps that take it, and a state has those that it ignores.
 pub data Mark { tone: Tone = :plain, steps: List<StepNumber> = [], is_current: Bool = false }
@@ -50,7 +50,7 @@ fn conflict_marks() -> Marks {
 
 fn problem_marks() -> Marks {
   var found = conflict_marks()
-  for gap in analysis.gaps { found.states[gap.state] = Mark { tone: :gap } }
+  for flag in analysis.flagged { found.states[flag.state] = Mark { tone: :flagged } }
   for conflict in analysis.conflicts { found.states[conflict.state] = Mark { tone: :conflict } }
   found
 }
@@ -68,7 +68,9 @@ fn script_marks() -> Marks {
   }
 
   for at, move in scripts.open {
-    if move.arrow is none { found.states[move.from].steps.push(StepNumber { number: at + 1 }) }
+    if move.arrow is none {
+      found.states[move.from].steps.push(StepNumber { number: at + 1 })
+    }
   }
 
   found
@@ -86,7 +88,9 @@ fn comparison_marks() -> Marks {
 
 fn Marks.add_trail(edit self, reactions: [Reaction], trail: Str, tone: Tone) {
   for at, reaction in reactions {
-    if reaction is :follows(arrow) { @add_step(along(arrow), StepNumber { number: at + 1, trail }, tone) }
+    if reaction is :follows(arrow) {
+      @add_step(along(arrow), StepNumber { number: at + 1, trail }, tone)
+    }
   }
 }
 

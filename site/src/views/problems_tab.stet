@@ -1,4 +1,4 @@
-// The conflicts, missing events and cut-off states, each with the ways to put it right.
+// The conflicts, flagged events and cut-off states, each with the ways to put it right.
 import icons { Icon }
 import ../rules/findings { Trigger }
 import ../rules/machine { StateId, arrows_for }
@@ -19,7 +19,9 @@ pub view ProblemsTab() {
   }
   for conflict in analysis.conflicts key conflict { <ConflictCard conflict={conflict}/> }
   for state in analysis.unreachable { <UnreachableCard state={state}/> }
-  for state, gaps in analysis.gaps_by_state key state { <GapsCard state={state} gaps={gaps}/> }
+  for state, flagged in analysis.flagged_by_state key state {
+    <FlagsCard state={state} flagged={flagged}/>
+  }
 }
 
 view ConflictCard(conflict: Trigger) {
@@ -76,37 +78,37 @@ view UnreachableCard(state: StateId) {
   </section>
 }
 
-view GapsCard(state: StateId, gaps: [Trigger]) {
+view FlagsCard(state: StateId, flagged: [Trigger]) {
   name = document.current.name_of(state)
 
-  <section class="finding gap">
+  <section class="finding flagged">
     <div class="choice">
-      <h2>"{name} doesn't handle {gaps.size.with_noun("event", "events")}"</h2>
-      if gaps.size > 1 {
+      <h2>"{name} doesn't handle {flagged.size.with_noun("event", "events")}"</h2>
+      if flagged.size > 1 {
         <button
           class="small ghost"
           aria-label="Ignore all in {name}"
-          on.click={editor.set_ignored(gaps, true)}
+          on.click={editor.set_ignored(flagged, true)}
         >
           "Ignore all"
         </button>
       }
     </div>
-    for gap in gaps key gap.event {
+    for flag in flagged key flag.event {
       <div class="choice">
-        <span>{gap.event}</span>
+        <span>{flag.event}</span>
         <button
           class="small"
-          aria-label="Draw arrow for {gap.event} in {name}"
-          on.click={editor.begin_handling(gap)}
+          aria-label="Draw arrow for {flag.event} in {name}"
+          on.click={editor.begin_handling(flag)}
         >
           "Draw arrow"
         </button>
         <button
           class="small"
-          aria-label="Ignore {gap.event} in {name}"
+          aria-label="Ignore {flag.event} in {name}"
           data-tip="It's meant to do nothing here"
-          on.click={editor.set_ignored([gap], true)}
+          on.click={editor.set_ignored([flag], true)}
         >
           "Ignore"
         </button>

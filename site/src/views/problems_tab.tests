@@ -19,7 +19,7 @@ test "unhandled events are listed by state, and counted on the diagram" {
     == ["Paid", "1 unhandled", "Shipped", "2 unhandled"]
 }
 
-test "a gap is closed by drawing its arrow or by ignoring it" {
+test "a flag is cleared by drawing its event's arrow or by ignoring it" {
   tab = open_problems()
   tab.click("Draw arrow for pay in Paid")
   expect tab.value("Event") == "pay" and tab.is_focused("Response")

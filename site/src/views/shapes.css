@@ -42,7 +42,7 @@ text { text-anchor: middle; dominant-baseline: central; fill: var(--foreground);
 
 .tone-first { --tone: var(--first); }
 .tone-second { --tone: var(--second); }
-.tone-gap { --tone: var(--gap-color); }
+.tone-flagged { --tone: var(--flagged-color); }
 .tone-conflict { --tone: var(--conflict-color); }
 
 .unreachable > rect { stroke-dasharray: 5 4; filter: none; }

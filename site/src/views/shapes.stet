@@ -13,7 +13,7 @@ import ../state/spotlight { Mark }
 
 pub view StateBox(node: Node) {
   live mark = spotlight.marks.states.get(node.id) else Mark {}
-  live gap_count = analysis.gaps_by_state.get(node.id)?.size else 0
+  live flag_count = analysis.flagged_by_state.get(node.id)?.size else 0
   live name = lines_of(node.name)
 
   frame = node.frame
@@ -33,8 +33,8 @@ pub view StateBox(node: Node) {
     if not @mark.steps.is_empty() {
       <TagPill class="slim steps" tag={steps_in_box(frame, @mark.steps)}/>
     }
-    if @gap_count > 0 {
-      <TagPill class="slim tone-gap" tag={flags_in_box(frame, @gap_count)}/>
+    if @flag_count > 0 {
+      <TagPill class="slim tone-flagged" tag={flags_in_box(frame, @flag_count)}/>
     }
     <Handle node={node}/>
   </Selectable>

@@ -44,8 +44,8 @@
 .entry:hover { box-shadow: 0 0 0 1px var(--line); }
 .entry small { display: block; color: var(--muted-foreground); font-size: 0.72rem; }
 .conflict { --tone: var(--conflict-color); color: var(--tone); }
-.gap { --tone: var(--gap-color); color: var(--tone); font-weight: 600; }
-.vacant:not(.gap) { background: none; color: var(--muted-foreground); }
+.flagged { --tone: var(--flagged-color); color: var(--tone); font-weight: 600; }
+.vacant:not(.flagged) { background: none; color: var(--muted-foreground); }
 .state-table :global(td) { padding: 0.25rem; }
 .state-table :global(:is(td, th):first-child) { padding-left: 0.75rem; }
 .pin-first { margin: 0; border: 1px solid var(--border); border-radius: 10px; }

@@ -110,12 +110,12 @@ view Cell(trigger: Trigger) {
 }
 
 view EmptyCell(trigger: Trigger) {
-  live is_flagged = analysis.gaps_by_state.get(trigger.state)?.has(trigger) else false
+  live is_flagged = analysis.flagged_by_state.get(trigger.state)?.has(trigger) else false
   live status = if @is_flagged { "unhandled" } else { "ignored" }
 
   <menus.Menu
     class="plain entry vacant"
-    class.gap={@is_flagged}
+    class.flagged={@is_flagged}
     aria-label="{trigger.event} in {document.current.name_of(trigger.state)}: {@status}"
   >
     view label() { {@status} }

@@ -89,8 +89,8 @@ pub fn problems(tab: BrowserTab) -> Problems {
   was_open = tab.texts(css("[role=tab][aria-selected=true]"))[0]
   choose_tab(tab, "Problems")
   var flags = List<Text>()
-  for number in 1..=tab.count(css(".finding.gap")) {
-    card = ".finding:nth-child({number} of .gap)"
+  for number in 1..=tab.count(css(".finding.flagged")) {
+    card = ".finding:nth-child({number} of .flagged)"
     heading = tab.texts(css("{card} h2"))[0]
     name = heading.cut_text(" doesn't handle").0
     flags.extend(tab.texts(css("{card} span")).map(event => "{event} in {name}"))

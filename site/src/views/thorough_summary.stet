@@ -30,7 +30,7 @@ pub view ThoroughSwitch() {
 }
 
 pub view ThoroughSummary(suite: Suite) {
-  flagged = analysis.reachable_gap_count
+  flagged = analysis.reachable_flag_count
   total = suite.caught.size + suite.missed.size
 
   <ul class="tallies">
