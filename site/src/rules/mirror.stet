@@ -3,7 +3,7 @@ import ./faults { Fault, exposed_if_sent, stays_hidden }
 import ./findings { Trigger }
 import ./grid { Cell, Grid, Row, is_number_for, is_true_cell, max_events, max_states }
 import ./machine { Arrow, StateId, react }
-import ./moves { Move, is_move, is_walk }
+import ./moves { Move, is_move, is_script }
 import ./routes { end_of, is_reachable, is_route }
 import ./wrong_turns { WrongTurn, catches, is_wrong_turn }
 
@@ -80,7 +80,7 @@ pub spec fn path_for(grid: Grid, script: [Move]) -> [Cell] {
   script.map(move => cell_for(grid, move))
 }
 
-pub proof fn walk_has_path(
+pub proof fn script_has_path(
   grid: Grid,
   arrows: [Arrow],
   ignored: [Trigger],
@@ -88,17 +88,17 @@ pub proof fn walk_has_path(
   script: [Move],
 ) {
   require mirrors(grid, arrows, ignored) and from < grid.states.size
-  require is_walk(arrows, ignored, grid.states[from], script)
+  require is_script(arrows, ignored, grid.states[from], script)
   claim grid.is_path(from, path_for(grid, script))
     and is_path_for(grid, path_for(grid, script), script)
 
   if script.size > 0 {
     move_has_cell(grid, arrows, ignored, from, script[0])
-    walk_has_path(grid, arrows, ignored, cell_for(grid, script[0]).to, script[1..])
+    script_has_path(grid, arrows, ignored, cell_for(grid, script[0]).to, script[1..])
   }
 }
 
-pub proof fn path_is_walk(
+pub proof fn path_is_script(
   grid: Grid,
   arrows: [Arrow],
   ignored: [Trigger],
@@ -107,7 +107,7 @@ pub proof fn path_is_walk(
 ) {
   require mirrors(grid, arrows, ignored) and grid.states.size > 0
   require grid.is_path(0, path) and is_path_for(grid, path, script)
-  claim is_walk(arrows, ignored, grid.states[0], script)
+  claim is_script(arrows, ignored, grid.states[0], script)
 
   prove every at, move in script {
     is_move(arrows, ignored, move)
@@ -211,10 +211,10 @@ pub proof fn hidden_is_never_caught(
   script: [Move],
 ) {
   require mirrors(grid, arrows, ignored) and is_fault_for(grid, fault, turn)
-  require fault.is_hidden(grid, 0, 0) and is_walk(arrows, ignored, grid.states[0], script)
+  require fault.is_hidden(grid, 0, 0) and is_script(arrows, ignored, grid.states[0], script)
   claim not catches(arrows, script, turn, grid.states[0])
 
-  walk_has_path(grid, arrows, ignored, 0, script)
+  script_has_path(grid, arrows, ignored, 0, script)
   stays_hidden(fault, grid, path_for(grid, script))
   exposing_is_catching(grid, arrows, ignored, fault, turn, 0, path_for(grid, script), script)
 }
@@ -249,7 +249,7 @@ pub proof fn move_can_be_sent(
     arrow: arrow.id,
   }) + [move]
 
-  walk_has_path(grid, arrows, ignored, 0, script)
+  script_has_path(grid, arrows, ignored, 0, script)
   spec path = path_for(grid, script)
   exposed_if_sent(wrong_response(cell_for(grid, move)), grid, 0, path)
   if wrong_response(cell_for(grid, move)).is_hidden(grid, 0, 0) {

@@ -8,8 +8,8 @@ import ./machine { Arrow, ArrowId, Reply, StateId, react }
 // no arrow if the state ignores the event on purpose.
 pub data Move { from: StateId, event: Text, response: Text, to: StateId, arrow: ArrowId? }
 
-// A script, as the page shows it. It begins at the start.
-pub type Walk = List<Move>
+// A script begins at the start, whether it's ordinary or Thorough.
+pub type Script = List<Move>
 
 pub fn along(arrow: Arrow) -> Move {
   Move {
@@ -56,7 +56,7 @@ pub spec fn is_move(arrows: [Arrow], ignored: [Trigger], move: Move) -> Bool {
 }
 
 // Each move begins where the one before it ended.
-pub spec fn is_walk(arrows: [Arrow], ignored: [Trigger], start: StateId, script: [Move]) -> Bool {
+pub spec fn is_script(arrows: [Arrow], ignored: [Trigger], start: StateId, script: [Move]) -> Bool {
   every i, move in script {
     is_move(arrows, ignored, move) and move.from == if i == 0 { start } else { script[i - 1].to }
   }

@@ -1,13 +1,11 @@
-// Writes test scripts that between them travel every arrow that can be reached.
+// Plans the ordinary scripts, which between them travel every arrow that can be reached. They send
+// no ignored event, so here each is just a route from the start.
 import ./machine { Arrow, Reply, StateId, react, replies }
-import ./routes { end_of, is_route, routes_from, stays_within }
-
-// A script begins at the start. Each step sends an arrow's event, and expects its response.
-pub type Script = List<Arrow>
+import ./routes { Route, end_of, is_route, routes_from, stays_within }
 
 // No script could promise which of two conflicting arrows is taken. So a conflict that can be
 // reached blocks the plan, which then has the route that ends in one of those arrows.
-pub type Plan = scripts(List<Script>) | blocked(List<Arrow>)
+pub type Plan = scripts(List<Route>) | blocked(Route)
 
 // At each step, the script's arrow is the one and only arrow that its event can follow.
 pub spec fn replays(arrows: [Arrow], start: StateId, script: [Arrow]) -> Bool {
@@ -15,7 +13,7 @@ pub spec fn replays(arrows: [Arrow], start: StateId, script: [Arrow]) -> Bool {
     and every step in script { react(arrows, step.from, step.event) == :follows(step) }
 }
 
-pub fn is_covered(scripts: [Script], arrow: Arrow) -> Bool {
+pub fn is_covered(scripts: [Route], arrow: Arrow) -> Bool {
   claim result == any script in scripts { script.has(arrow) }
 
   scripts.any(script => script.has(arrow))
@@ -58,7 +56,7 @@ pub fn plan(arrows: [Arrow], start: StateId, max_steps: Size) -> Plan {
 }
 
 // One of these routes, carried on along an arrow that's in a conflict.
-pub fn route_to_conflict(arrows: [Arrow], routes: Map<StateId, List<Arrow>>) -> List<Arrow>? {
+pub fn route_to_conflict(arrows: [Arrow], routes: Map<StateId, Route>) -> Route? {
   claim match result {
     some(route) => any arrow in arrows {
       routes.get(arrow.from) is some(lead_up)
@@ -83,9 +81,9 @@ pub fn route_to_conflict(arrows: [Arrow], routes: Map<StateId, List<Arrow>>) -> 
 fn cover(
   arrows: [Arrow],
   start: StateId,
-  routes: Map<StateId, List<Arrow>>,
+  routes: Map<StateId, Route>,
   max_steps: Size,
-) -> List<Script> {
+) -> List<Route> {
   proved require every state, route in routes {
     is_route(arrows, start, route) and end_of(route, start) == state
   }
@@ -95,7 +93,7 @@ fn cover(
     if routes.has(arrow.from) { is_covered(result, arrow) }
   }
 
-  var scripts = List<Script>()
+  var scripts = List<Route>()
   var untested = arrows.filter(arrow => routes.has(arrow.from))
   loop {
     invariant every arrow in untested { arrows.has(arrow) and routes.has(arrow.from) }
@@ -112,13 +110,7 @@ fn cover(
 }
 
 // Carries a script on to the nearest untested arrow, for as long as there's one and it has room.
-fn extend(
-  edit script: Script,
-  arrows: [Arrow],
-  start: StateId,
-  untested: [Arrow],
-  max_steps: Size,
-) {
+fn extend(edit script: Route, arrows: [Arrow], start: StateId, untested: [Arrow], max_steps: Size) {
   proved require is_route(arrows, start, script)
   proved require every arrow in untested { arrows.has(arrow) }
   claim is_route(arrows, start, script)
@@ -132,7 +124,7 @@ fn extend(
 }
 
 // The shortest route from `state` whose last arrow is one of `wanted`.
-fn route_to_nearest(arrows: [Arrow], state: StateId, wanted: [Arrow]) -> List<Arrow>? {
+fn route_to_nearest(arrows: [Arrow], state: StateId, wanted: [Arrow]) -> Route? {
   proved require every arrow in wanted { arrows.has(arrow) }
   claim if result is some(route) { is_route(arrows, state, route) }
 
@@ -146,13 +138,13 @@ fn route_to_nearest(arrows: [Arrow], state: StateId, wanted: [Arrow]) -> List<Ar
 }
 
 // Drops each script that tests nothing that the others don't.
-fn without_spares(scripts: [Script]) -> List<Script> {
+fn without_spares(scripts: [Route]) -> List<Route> {
   claim every script in result { scripts.has(script) }
   claim every arrow: Arrow {
     if is_covered(scripts, arrow) { is_covered(result, arrow) }
   }
 
-  var kept = List<Script>()
+  var kept = List<Route>()
   for at, script in scripts {
     invariant every arrow: Arrow {
       if is_covered(scripts, arrow) { is_covered(kept, arrow) or is_covered(scripts[at..], arrow) }

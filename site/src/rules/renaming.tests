@@ -2,7 +2,7 @@ import ./compare { compare }
 import ./diagram { Diagram, Refusal }
 import ./findings { Trigger, alike_groups, conflicts, flagged, ignored, unreachable }
 import ./labels { looks_blank, name_key, tidy }
-import ./moves { Walk, along }
+import ./moves { Script, along }
 import ./planner { plan }
 import ./sessions { Label, Pick, Session }
 import ./thorough { plan_thorough }
@@ -49,7 +49,7 @@ fn column(events: [Text], event: Text) -> Int {
   events.find(event) else panic("only the diagram's events are reported")
 }
 
-fn written(events: [Text], script: Walk) -> Text {
+fn written(events: [Text], script: Script) -> Text {
   script
     .map(move => "{move.from} {column(events, move.event)} {move.response} {move.to}")
     .join("; ")

@@ -1,6 +1,8 @@
 // Which states can be reached from another, and by what route.
 import ./machine { Arrow, StateId }
 
+pub type Route = List<Arrow>
+
 // Each of a route's arrows is in the diagram, and begins where the one before it ended.
 pub spec fn is_route(arrows: [Arrow], start: StateId, route: [Arrow]) -> Bool {
   every i, arrow in route {
@@ -19,7 +21,7 @@ pub spec fn is_reachable(arrows: [Arrow], start: StateId, state: StateId) -> Boo
 }
 
 // A shortest route to each state that can be reached from `start`, with the nearest first.
-pub fn routes_from(arrows: [Arrow], start: StateId) -> Map<StateId, List<Arrow>> {
+pub fn routes_from(arrows: [Arrow], start: StateId) -> Map<StateId, Route> {
   claim every state, route in result {
     is_route(arrows, start, route) and end_of(route, start) == state
   }
@@ -32,7 +34,7 @@ pub fn routes_from(arrows: [Arrow], start: StateId) -> Map<StateId, List<Arrow>>
     if result.has(arrow.from) { result.has(arrow.to) }
   }
 
-  var routes = Map<StateId, List<Arrow>>()
+  var routes = Map<StateId, Route>()
   routes[start] = []
   var found: List<StateId> = [start], done = 0
   while done < found.size {
@@ -64,7 +66,7 @@ pub proof fn stays_within(
   arrows: [Arrow],
   start: StateId,
   route: [Arrow],
-  found: Map<StateId, List<Arrow>>,
+  found: Map<StateId, Route>,
 ) {
   require is_route(arrows, start, route) and found.has(start)
   require every arrow in arrows {

@@ -2,7 +2,7 @@
 import csv
 import fields
 import ./diagram { Diagram }
-import ./moves { Move, Walk }
+import ./moves { Move, Script }
 
 pub data Step {
   number: Int,
@@ -59,7 +59,7 @@ fn title_of(diagram: Diagram, script: [Move]) -> Text {
 }
 
 // A Markdown checklist, to paste into a ticket.
-pub fn checklist(diagram: Diagram, scripts: [Walk]) -> Text {
+pub fn checklist(diagram: Diagram, scripts: [Script]) -> Text {
   var text = "# Test scripts for {escaped(diagram.shown_title())}\n"
   for index, script in scripts {
     text.add("\n## Script {index + 1}: {escaped(title_of(diagram, script))}\n\n")
@@ -75,7 +75,7 @@ pub fn checklist(diagram: Diagram, scripts: [Walk]) -> Text {
 }
 
 // CSV with a row for each step, and an empty column for the tester's results.
-pub fn spreadsheet(diagram: Diagram, scripts: [Walk]) -> Text {
+pub fn spreadsheet(diagram: Diagram, scripts: [Script]) -> Text {
   var writer = csv.Writer.for_people(',', [:general, :general, :words, :words, :words, :words])
   writer.write_row(["Script", "Step", "In state", "Send", "Expect", "Then in", "Result"])
   for index, script in scripts {

@@ -34,7 +34,7 @@ test "a spreadsheet keeps commas and quotes, and doesn't run formulas" {
 
 test "a checklist marks an ignored step but not a silent arrow, and a spreadsheet keeps its columns" {
   diagram = one_loop("wait", "no response")
-  script: Walk = [along(diagram.arrows[0]), ignoring(1, "pay")]
+  script: Script = [along(diagram.arrows[0]), ignoring(1, "pay")]
   expect checklist(diagram, [script]).lines()[6..] == [
     "1. [ ] Send “wait”. Expect “no response”, and to be in Idle.",
     "2. [ ] Send “pay”. It's ignored on purpose. Expect “no response”, and to be in Idle.",
@@ -48,10 +48,10 @@ test "both exports replay on whatever is drawn, and cover all that can be reache
 ) {
   diagram = session.diagram()
   start = diagram.start else return
-  :scripts(scripts) = plan(diagram.arrows, start, each(3, 200)) else return
-  walks = scripts.map(script => script.map(along))
-  follow_checklist(diagram, checklist(diagram, walks))
-  follow_spreadsheet(diagram, spreadsheet(diagram, walks))
+  :scripts(routes) = plan(diagram.arrows, start, each(3, 200)) else return
+  scripts = routes.map(route => route.map(along))
+  follow_checklist(diagram, checklist(diagram, scripts))
+  follow_spreadsheet(diagram, spreadsheet(diagram, scripts))
 }
 
 test "both Thorough exports replay too, and send each ignored event but no flagged one" (

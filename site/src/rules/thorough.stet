@@ -6,18 +6,18 @@ import ./findings { Trigger }
 import ./grid { Cell, Grid, Path, max_events, max_states }
 import ./machine { Arrow, StateId, react }
 import ./mirror { is_fault_for, is_path_for, mirrors, spans }
-import ./moves { Move, Walk, is_move, is_walk }
+import ./moves { Move, Script, is_move, is_script }
 import ./planner { route_to_conflict }
-import ./routes { end_of, is_reachable, is_route, routes_from, stays_within }
+import ./routes { Route, end_of, is_reachable, is_route, routes_from, stays_within }
 import ./wrong_turns { WrongTurn, catches, is_wrong_turn }
 
 part thorough_proof
 
-pub data Suite { scripts: List<Walk>, caught: Set<WrongTurn>, missed: Set<WrongTurn> }
+pub data Suite { scripts: List<Script>, caught: Set<WrongTurn>, missed: Set<WrongTurn> }
 
 // Each script replays exactly as written, and sends only what may be sent.
 pub spec fn Suite.replays(self, arrows: [Arrow], ignored: [Trigger], start: StateId) -> Bool {
-  every script in @scripts { is_walk(arrows, ignored, start, script) }
+  every script in @scripts { is_script(arrows, ignored, start, script) }
 }
 
 // Every arrow and ignored event of a state that can be reached is in some script.
@@ -43,14 +43,14 @@ pub spec fn Suite.catches(self, arrows: [Arrow], ignored: [Trigger], start: Stat
     any script in @scripts { catches(arrows, script, turn, start) }
   })
     and every turn in @missed {
-      every script: Walk {
-        if is_walk(arrows, ignored, start, script) { not catches(arrows, script, turn, start) }
+      every script: Script {
+        if is_script(arrows, ignored, start, script) { not catches(arrows, script, turn, start) }
       }
     }
 }
 
 // A conflict blocks these scripts as it does the ordinary ones.
-pub type ThoroughPlan = ready(Suite) | blocked(List<Arrow>) | too_large
+pub type ThoroughPlan = ready(Suite) | blocked(Route) | too_large
 
 pub fn plan_thorough(
   arrows: [Arrow],
@@ -212,14 +212,14 @@ fn expose_all(grid: Grid, goals: [Goal], max_steps: Size) -> List<Path> {
   scripts
 }
 
-fn scripts_for(grid: Grid, paths: [Path]) -> List<Walk> {
+fn scripts_for(grid: Grid, paths: [Path]) -> List<Script> {
   proved require every path in paths { grid.is_path(0, path) }
   claim are_scripts_for(grid, paths, result)
 
   paths.map(path => path.map(step => grid.move_at(step)))
 }
 
-spec fn are_scripts_for(grid: Grid, paths: [Path], scripts: [Walk]) -> Bool {
+spec fn are_scripts_for(grid: Grid, paths: [Path], scripts: [Script]) -> Bool {
   scripts.size == paths.size and every at, path in paths { is_path_for(grid, path, scripts[at]) }
 }
 

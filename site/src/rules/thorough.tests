@@ -92,7 +92,7 @@ fn Model.send(self, duty: Duty, states: (Int, Int), event: Str) -> (Int, Int)? {
   )
 }
 
-fn Model.is_done_by(self, duty: Duty, script: Walk) -> Bool {
+fn Model.is_done_by(self, duty: Duty, script: Script) -> Bool {
   var states = (0, 0)
   for step in script { states = @send(duty, states, step.event) else return true }
   false
@@ -112,7 +112,7 @@ fn Model.fewest_steps(self, duty: Duty) -> Int? {
   }
 }
 
-fn Model.expect_replay(self, script: Walk) {
+fn Model.expect_replay(self, script: Script) {
   var state = 0
   for step in script {
     taken = @arrows.first_where(arrow => arrow.from == state and arrow.event == step.event)

@@ -4,7 +4,7 @@ part of thorough
 import ./faults { exposed_if_sent }
 import ./mirror {
   cell_for, exposing_is_catching, fault_is_turn, hidden_is_never_caught, is_cell_for,
-  move_can_be_sent, path_is_walk, turn_has_fault, wrong_response,
+  move_can_be_sent, path_is_script, turn_has_fault, wrong_response,
 }
 
 spec fn is_suite_for(grid: Grid, found: Survey, suite: Suite) -> Bool {
@@ -27,8 +27,8 @@ proof fn sends_all(
     and is_suite_for(grid, found, suite)
   claim suite.replays(arrows, ignored, start) and suite.covers(arrows, ignored, start)
 
-  prove every at, script in suite.scripts { is_walk(arrows, ignored, start, script) } by {
-    path_is_walk(grid, arrows, ignored, found.paths[at], script)
+  prove every at, script in suite.scripts { is_script(arrows, ignored, start, script) } by {
+    path_is_script(grid, arrows, ignored, found.paths[at], script)
   }
 
   prove every move: Move {
@@ -116,8 +116,8 @@ proof fn catches_all(
 
   prove every turn: WrongTurn {
     every fault in found.hidden {
-      every script: Walk {
-        if is_fault_for(grid, fault, turn) and is_walk(arrows, ignored, start, script) {
+      every script: Script {
+        if is_fault_for(grid, fault, turn) and is_script(arrows, ignored, start, script) {
           not catches(arrows, script, turn, start)
         }
       }

@@ -1,10 +1,10 @@
 // The diagram's test scripts, and which of them is open.
 import json { Json }
 import storage
-import ../rules/machine { Arrow }
 import ../rules/misses { Miss, misses }
-import ../rules/moves { Walk, along }
+import ../rules/moves { Script, along }
 import ../rules/planner { plan }
+import ../rules/routes { Route }
 import ../rules/thorough { Suite, ThoroughPlan, plan_thorough }
 import ./analysis
 import ./comparison
@@ -25,7 +25,7 @@ live saved_switch = storage.slot("thorough", false)
 pub live is_thorough: Bool = @saved_switch.value
 
 // What there is to show. `blocked` has the route to a conflict that's holding up the scripts.
-pub type Outcome = ordinary(List<Walk>) | thorough(Suite) | blocked(List<Arrow>)
+pub type Outcome = ordinary(List<Script>) | thorough(Suite) | blocked(Route)
 
 // The two plans are separate values, so each is worked out only when what it reads has changed.
 live ordinary: Outcome = if document.start is some(start) {
@@ -52,7 +52,7 @@ pub live outcome: Outcome = match @thorough {
 
 pub live is_too_large = @thorough is some(:too_large)
 
-pub live all: List<Walk> = match @outcome {
+pub live all: List<Script> = match @outcome {
   :ordinary(scripts) => scripts
   :thorough(suite) => suite.scripts
   :blocked(_) => []
@@ -72,7 +72,7 @@ var chosen_index: Int? = 0
 
 // If an edit leaves too few scripts for the chosen one, the first is opened.
 pub live open_index: Int? = @chosen_index.map(index => if index < @all.size { index } else { 0 })
-pub live open: Walk = if @open_index is some(index) { @all.get(index) else [] } else { [] }
+pub live open: Script = if @open_index is some(index) { @all.get(index) else [] } else { [] }
 
 pub fn set_length(chosen: Length) {
   @saved_length.set(chosen)

@@ -3,7 +3,7 @@ import icons { Icon }
 import extra/data_table
 import widgets/menus
 import ../rules/machine { Arrow }
-import ../rules/moves { Walk }
+import ../rules/moves { Script }
 import ../rules/sheet { Step, ends_of, steps_of }
 import ../state/document
 import ../state/replay
@@ -95,7 +95,7 @@ view ExportMenu() {
   </menus.Menu>
 }
 
-view ScriptCard(index: Int, script: Walk) {
+view ScriptCard(index: Int, script: Script) {
   is_open = scripts.open_index == index
 
   <li class="script" class.open={is_open}>
