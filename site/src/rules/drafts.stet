@@ -1,6 +1,6 @@
 // Packs faults into few steps. Nothing here decides which faults count as caught.
 import ./faults { Fault, Trial, exposed_if_sent }
-import ./grid { Cell, Grid, Path, Row, end_of, max_events, max_states }
+import ./grid { Cell, Grid, Path, Row, max_events, max_states, row_after }
 
 // How many of the nearest cells are weighed for each leg. More would be slower, and no shorter.
 const cells_weighed = 3
@@ -89,7 +89,7 @@ pub fn drafts(grid: Grid, legs: Legs, goals: [Goal], room: Int) -> List<Path> {
     if not hunt.waiting[goal.fault.from][goal.fault.event].has(goal.fault) { continue }
     var script = copy goal.shortest
     hunt.follow(grid, script)
-    while hunt.best_leg(grid, legs, end_of(script, 0), room - script.size) is some(leg) {
+    while hunt.best_leg(grid, legs, row_after(script, 0), room - script.size) is some(leg) {
       hunt.follow(grid, leg)
       script.extend(leg)
     }

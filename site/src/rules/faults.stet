@@ -196,11 +196,11 @@ pub proof fn stays_hidden(fault: Fault, grid: Grid, path: [Cell]) {
       not fault.is_exposed(grid, 0, path)
     }
   } by {
-    stays_within(fault, grid, is_seen, 0, 0, path)
+    stays_hidden_from(fault, grid, is_seen, 0, 0, path)
   }
 }
 
-proof fn stays_within(
+proof fn stays_hidden_from(
   fault: Fault,
   grid: Grid,
   is_seen: [Bool],
@@ -213,7 +213,7 @@ proof fn stays_within(
   claim not fault.is_exposed(grid, actual, path)
 
   if path.size > 0 and fault.after(grid, actual, path[0]) is some(next) {
-    stays_within(fault, grid, is_seen, path[0].to, next, path[1..])
+    stays_hidden_from(fault, grid, is_seen, path[0].to, next, path[1..])
   }
 }
 

@@ -61,7 +61,7 @@ pub fn Grid.new(arrows: [Arrow], ignored: [Trigger], states: [StateId], events: 
       is_true_row(arrows, ignored, states, events, done, cells[done], moves[done])
     }
 
-    (row, its_moves) = row_for(arrows, ignored, states, events, from)
+    (row, its_moves) = build_row(arrows, ignored, states, events, from)
     cells.push(row)
     moves.push(its_moves)
   }
@@ -94,7 +94,7 @@ pub spec fn Grid.is_path(self, start: Row, path: [Cell]) -> Bool {
   }
 }
 
-pub fn end_of(path: [Cell], start: Row) -> Row { path.last()?.to else start }
+pub fn row_after(path: [Cell], start: Row) -> Row { path.last()?.to else start }
 
 // Each event is on some arrow, and no arrow leads out of the states.
 pub spec fn are_headings(arrows: [Arrow], states: [StateId], events: [Text]) -> Bool {
@@ -157,7 +157,7 @@ spec fn is_true_row(
   }
 }
 
-fn row_for(
+fn build_row(
   arrows: [Arrow],
   ignored: [Trigger],
   states: [StateId],
@@ -169,7 +169,7 @@ fn row_for(
 
   var cells = List<Cell>(), moves = List<Move?>()
   for event in 0..max_events {
-    (cell, move) = cell_for(arrows, ignored, states, events, from, event)
+    (cell, move) = build_cell(arrows, ignored, states, events, from, event)
     cells.push(cell)
     moves.push(move)
   }
@@ -178,7 +178,7 @@ fn row_for(
 }
 
 // There's no move if the event is flagged in this state.
-fn cell_for(
+fn build_cell(
   arrows: [Arrow],
   ignored: [Trigger],
   states: [StateId],

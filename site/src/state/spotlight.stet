@@ -17,16 +17,19 @@ pub table Tab | label: Str {
 pub type Tone = plain | first | second | flagged | conflict
 
 // An arrow has the steps that take it, and a state has those that it ignores.
-pub data Mark { tone: Tone = :plain, steps: List<StepNumber> = [], is_current: Bool = false }
+pub data Highlight { tone: Tone = :plain, steps: List<StepNumber> = [], is_current: Bool = false }
 
-pub data Marks { states: Map<StateId, Mark> = Map(), arrows: Map<ArrowId, Mark> = Map() }
+pub data Highlights {
+  states: Map<StateId, Highlight> = Map(),
+  arrows: Map<ArrowId, Highlight> = Map(),
+}
 
 pub var tab = Tab.scripts
 
-pub live marks: Marks = match @tab {
-  :scripts => script_marks()
-  :problems => problem_marks()
-  :compare => comparison_marks()
+pub live highlights: Highlights = match @tab {
+  :scripts => script_highlights()
+  :problems => problem_highlights()
+  :compare => comparison_highlights()
 }
 
 // The step that the replay has just taken, if it's an ignored event.
@@ -40,23 +43,26 @@ pub live ignoring: Move? = if @tab == :scripts
 
 pub fn show_tab(chosen: Tab) { @tab = chosen }
 
-// Conflicts are marked whichever tab is open.
-fn conflict_marks() -> Marks {
+// Conflicts are highlighted whichever tab is open.
+fn conflict_highlights() -> Highlights {
   rivals = analysis.conflicts.flat_map(
     conflict => arrows_for(document.arrows, conflict.state, conflict.event)
   )
-  Marks { arrows: Map.of(rivals, arrow => (arrow.id, Mark { tone: :conflict })) }
+  Highlights { arrows: Map.of(rivals, arrow => (arrow.id, Highlight { tone: :conflict })) }
 }
 
-fn problem_marks() -> Marks {
-  var found = conflict_marks()
-  for flag in analysis.flagged { found.states[flag.state] = Mark { tone: :flagged } }
-  for conflict in analysis.conflicts { found.states[conflict.state] = Mark { tone: :conflict } }
+fn problem_highlights() -> Highlights {
+  var found = conflict_highlights()
+  for flag in analysis.flagged { found.states[flag.state] = Highlight { tone: :flagged } }
+  for conflict in analysis.conflicts {
+    found.states[conflict.state] = Highlight { tone: :conflict }
+  }
+
   found
 }
 
-fn script_marks() -> Marks {
-  var found = conflict_marks()
+fn script_highlights() -> Highlights {
+  var found = conflict_highlights()
   if scripts.open.is_empty() { return found }
   for at, move in scripts.open { found.add_step(move, StepNumber { number: at + 1 }, :first) }
   if replay.last_step is some(move) and move.arrow is some(id) {
@@ -64,7 +70,7 @@ fn script_marks() -> Marks {
   }
 
   if replay.reached is some(state) {
-    found.states[state] = Mark { tone: :first, is_current: true }
+    found.states[state] = Highlight { tone: :first, is_current: true }
   }
 
   for at, move in scripts.open {
@@ -76,17 +82,17 @@ fn script_marks() -> Marks {
   found
 }
 
-fn comparison_marks() -> Marks {
-  var found = conflict_marks()
+fn comparison_highlights() -> Highlights {
+  var found = conflict_highlights()
   current = comparison.current else return found
   found.add_trail(current.from_a, "A", :first)
   found.add_trail(current.from_b, "B", :second)
-  found.states[current.b] = Mark { tone: :second, is_current: true }
-  found.states[current.a] = Mark { tone: :first, is_current: true }
+  found.states[current.b] = Highlight { tone: :second, is_current: true }
+  found.states[current.a] = Highlight { tone: :first, is_current: true }
   found
 }
 
-fn Marks.add_trail(edit self, reactions: [Reaction], trail: Str, tone: Tone) {
+fn Highlights.add_trail(edit self, reactions: [Reaction], trail: Str, tone: Tone) {
   for at, reaction in reactions {
     if reaction is :follows(arrow) {
       @add_step(along(arrow), StepNumber { number: at + 1, trail }, tone)
@@ -94,9 +100,12 @@ fn Marks.add_trail(edit self, reactions: [Reaction], trail: Str, tone: Tone) {
   }
 }
 
-fn Marks.add_step(edit self, move: Move, step: StepNumber, tone: Tone) {
-  if move.arrow is some(id) { @arrows.get_or_insert(id, Mark { tone }).steps.push(step) }
+fn Highlights.add_step(edit self, move: Move, step: StepNumber, tone: Tone) {
+  if move.arrow is some(id) {
+    @arrows.get_or_insert(id, Highlight { tone }).steps.push(step)
+  }
+
   for state in [move.from, move.to] {
-    if not @states.has(state) { @states[state] = Mark { tone } }
+    if not @states.has(state) { @states[state] = Highlight { tone } }
   }
 }

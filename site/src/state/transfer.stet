@@ -47,7 +47,7 @@ pub fn download_checklist() {
   download_text(sheet.checklist(document.current, scripts.all), "md")
 }
 
-// Excel needs the mark at the front to read the file as UTF-8.
+// Excel needs the byte order mark at the front to read the file as UTF-8.
 pub fn download_spreadsheet() {
   download_text("\u{feff}{sheet.spreadsheet(document.current, scripts.all)}", "csv")
 }

@@ -42,7 +42,8 @@ test "the downloads of an edited diagram replay on its file, at each length" {
     follow_checklist(diagram, download(tab, "Download Markdown"))
     follow_spreadsheet(
       diagram,
-      download(tab, "Download CSV").strip_prefix("\u{feff}") else panic("Excel needs the mark"),
+      download(tab, "Download CSV").strip_prefix("\u{feff}")
+        else panic("Excel needs a byte order mark"),
     )
   }
 }

@@ -53,7 +53,7 @@ test "changing an event's capitals doesn't flag the states that ignore it" {
   expect problems(tab).count == 4
 }
 
-test "a conflict marks both arrows, and deleting one brings the scripts back" {
+test "a conflict highlights both arrows, and deleting one brings the scripts back" {
   tab = open_tab("/")
   add_arrow(tab, "Paid", "ship", "out of stock", "Refunded")
   tab.click("Resolve the conflict")

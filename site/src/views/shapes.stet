@@ -9,10 +9,10 @@ import ../state/camera
 import ../state/document
 import ../state/editor
 import ../state/pointer
-import ../state/spotlight { Mark }
+import ../state/spotlight { Highlight }
 
 pub view StateBox(node: Node) {
-  live mark = spotlight.marks.states.get(node.id) else Mark {}
+  live highlight = spotlight.highlights.states.get(node.id) else Highlight {}
   live flag_count = analysis.flagged_by_state.get(node.id)?.size else 0
   live name = lines_of(node.name)
 
@@ -21,8 +21,8 @@ pub view StateBox(node: Node) {
   <Selectable
     piece={:state(node.id)}
     frame={frame}
-    class="state tone-{@mark.tone.name}"
-    class.current={@mark.is_current}
+    class="state tone-{@highlight.tone.name}"
+    class.current={@highlight.is_current}
     class.unreachable={analysis.unreachable.has(node.id)}
     aria-label="State {node.name}"
   >
@@ -30,8 +30,8 @@ pub view StateBox(node: Node) {
     <Outline frame={frame} radius={12.0}/>
     <Lines class="name" lines={@name} font={:state} x={frame.center.x} y={frame.center.y}/>
     if document.start == node.id { <StartMarker frame={frame}/> }
-    if not @mark.steps.is_empty() {
-      <TagPill class="slim steps" tag={steps_in_box(frame, @mark.steps)}/>
+    if not @highlight.steps.is_empty() {
+      <TagPill class="slim steps" tag={steps_in_box(frame, @highlight.steps)}/>
     }
     if @flag_count > 0 {
       <TagPill class="slim tone-flagged" tag={flags_in_box(frame, @flag_count)}/>
@@ -60,24 +60,27 @@ view Handle(node: Node) {
 }
 
 pub view ArrowLine(link: Link) {
-  live mark = spotlight.marks.arrows.get(link.id) else Mark {}
+  live highlight = spotlight.highlights.arrows.get(link.id) else Highlight {}
   live path = link.curve.svg()
 
-  <g class="arrow tone-{@mark.tone.name}" on.pointerdown={pointer.touch(:piece(:arrow(link.id)))}>
+  <g
+    class="arrow tone-{@highlight.tone.name}"
+    on.pointerdown={pointer.touch(:piece(:arrow(link.id)))}
+  >
     <path class="reach" d={@path}/>
     <path class="line" d={@path}/>
-    if @mark.is_current { <path class="traveler" d={@path} pathLength="1"/> }
+    if @highlight.is_current { <path class="traveler" d={@path} pathLength="1"/> }
   </g>
 }
 
 pub view ArrowHead(link: Link) {
-  live mark = spotlight.marks.arrows.get(link.id) else Mark {}
+  live highlight = spotlight.highlights.arrows.get(link.id) else Highlight {}
 
-  <path class="head tone-{@mark.tone.name}" d={link.curve.arrowhead()}/>
+  <path class="head tone-{@highlight.tone.name}" d={link.curve.arrowhead()}/>
 }
 
 pub view ArrowLabel(link: Link) {
-  live mark = spotlight.marks.arrows.get(link.id) else Mark {}
+  live highlight = spotlight.highlights.arrows.get(link.id) else Highlight {}
 
   arrow = link.arrow
   (from, to) = (document.current.name_of(arrow.from), document.current.name_of(arrow.to))
@@ -85,14 +88,16 @@ pub view ArrowLabel(link: Link) {
   <Selectable
     piece={:arrow(link.id)}
     frame={link.label}
-    class="label tone-{@mark.tone.name}"
-    class.current={@mark.is_current}
+    class="label tone-{@highlight.tone.name}"
+    class.current={@highlight.is_current}
     aria-label="{arrow.event} from {from} to {to}"
   >
     <title>"{arrow.event} / {arrow.response}"</title>
     <Outline frame={link.label} radius={8.0}/>
     <LabelText event={arrow.event} response={arrow.response} center={link.label.center}/>
-    if not @mark.steps.is_empty() { <TagPill tag={steps_on_label(link.label, @mark.steps)}/> }
+    if not @highlight.steps.is_empty() {
+      <TagPill tag={steps_on_label(link.label, @highlight.steps)}/>
+    }
   </Selectable>
 }
 
