@@ -1,6 +1,6 @@
 // Plans the ordinary scripts, which between them travel every arrow that can be reached. They send
 // no ignored event, so here each is just a route from the start.
-import ./machine { Arrow, Reply, StateId, react, replies }
+import ./machine { Arrow, StateId, react, replies }
 import ./routes { Route, end_of, is_route, routes_from, stays_within }
 
 // No script could promise which of two conflicting arrows is taken. So a conflict that can be

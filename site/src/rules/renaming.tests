@@ -1,6 +1,6 @@
 import ./compare { compare }
 import ./diagram { Diagram, Refusal }
-import ./findings { Trigger, alike_groups, conflicts, flagged, ignored, unreachable }
+import ./findings { alike_groups, conflicts, flagged, ignored, unreachable }
 import ./labels { looks_blank, name_key, tidy }
 import ./moves { Script, along }
 import ./planner { plan }

@@ -1,4 +1,4 @@
-import test_tabs { css, open_tab, role }
+import test_tabs { css, open_tab }
 import ./steps { add_arrow, add_state, arrow, label_arrow, start_name, state, state_names }
 
 with test_tabs
