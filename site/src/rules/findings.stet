@@ -184,6 +184,7 @@ pub fn alike_groups(arrows: [Arrow], states: [StateId]) -> List<List<StateId>> {
   kinds = kinds_of(arrows)
   var groups = List<List<StateId>>()
   for done, state in states {
+    // A state joins a group only if it's like that group's first.
     invariant every group in groups { is_alike_group(arrows, group) }
     invariant every group in groups {
       every member in group { states.has(member) }

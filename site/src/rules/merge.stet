@@ -23,7 +23,6 @@ pub fn Diagram.merge(edit self, kept: StateId, others: [StateId]) {
   proof arrows_stay_sound(self, arrows, kept, others)
 
   @states[kept].reopen(reopened)
-  prove @states.keys() == before.states.keys()
   remove_all(edit @states, others)
   unbend_into(edit @bends, @arrows, others)
   @arrows = arrows

@@ -56,7 +56,6 @@ proof fn merging_keeps_replies(
       survivor(state, kept, others),
       events,
     )
-    if others.has(state) { prove agree_on(before, kept, state, events) }
   }
 }
 
@@ -111,7 +110,6 @@ proof fn dropping_keeps_replies(
   claim replies(after, state, events) == replies(before, state, events)
 
   if events.size > 0 {
-    dropping_keeps_reaction(before, others, state, events[0])
     dropping_keeps_replies(
       before,
       after,
@@ -119,16 +117,6 @@ proof fn dropping_keeps_replies(
       react(before, state, events[0]).next(state),
       events[1..],
     )
-  }
-}
-
-proof fn dropping_keeps_reaction(arrows: [Arrow], others: [StateId], state: StateId, event: Text) {
-  require not others.has(state)
-  claim arrows_for(arrows.filter(arrow => not others.has(arrow.from)), state, event)
-    == arrows_for(arrows, state, event)
-
-  if arrows.size > 0 {
-    dropping_keeps_reaction(arrows[..arrows.size - 1], others, state, event)
   }
 }
 
@@ -191,7 +179,6 @@ proof fn reopening_keeps_flags(
   claim keeps_group_flags(before, after, kept, others)
   claim keeps_other_marks(before, after, kept, others)
 
-  prove every event in reopened { not after.states[kept].ignores(event) }
   prove every arrow in after.arrows {
     not is_flagged(before, kept, arrow.event) or not after.states[kept].ignores(arrow.event)
   }

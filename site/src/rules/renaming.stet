@@ -104,6 +104,8 @@ pub proof fn keeps_behavior(
   // Neither the rename nor its undoing makes two states alike.
   undoes(before.arrows, event, name)
   makes_none_alike(before.arrows, event, name, a, b)
+
+  // This is the undoing.
   makes_none_alike(after.arrows, name, event, a, b)
 }
 
@@ -154,6 +156,7 @@ proof fn makes_none_alike(arrows: [Arrow], event: Text, name: Text, a: StateId, 
 
   if respond_alike(renamed(arrows, event, name), a, b) {
     prove every events: List<Text> { agree_on(arrows, a, b, events) } by {
+      // They agree on these events under the new name.
       prove agree_on(
         renamed(arrows, event, name),
         a,

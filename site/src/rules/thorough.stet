@@ -199,6 +199,7 @@ fn expose_all(grid: Grid, goals: [Goal], max_steps: Size) -> List<Path> {
 
     due = left.filter(goal => goal.shortest.size == longest or longest <= max_steps)
     for script in drafts(grid, legs, due, max(longest, max_steps)) {
+      // A goal is only struck off once a script exposes it.
       invariant every goal in goals {
         left.has(goal) or any path in scripts { goal.fault.is_exposed(grid, 0, path) }
       }

@@ -85,6 +85,7 @@ proof fn counts_all(
       }
     }
   } by {
+    // So nothing is counted that isn't a wrong turn.
     fault_is_turn(grid, arrows, ignored, start, fault, turn)
   }
 }
