@@ -1,10 +1,47 @@
 import test_tabs { TabStorageArea, css, open_blank_tab, open_tab, wait }
 import ./rules/diagram { Diagram, Spot }
 import ./views/steps {
-  add_state, box_of, choose_tab, open_with, problems, start_name, state, state_names, table_rows,
+  add_state, box_of, choose_from_file_menu, choose_tab, download, open_with, problems, start_name,
+  state, state_names, table_rows,
 }
 
 with test_tabs
+
+test "the example in README.md runs as shown" {
+  set_time_limit(120s)
+  tab = open_tab("/")
+  choose_from_file_menu(tab, "New diagram")
+  tab.type("Diagram title", "Refunds")
+  add_state(tab, "Open")
+  for (event, response, name) in [
+    ("pay", "receipt", "Paid"), ("refund", "money back", "Refunded"),
+  ] {
+    tab.click("Add arrow")
+    tab.type("Event", event)
+    tab.type("Response", response)
+    tab.type("New state's name", name)
+    tab.click("Save")
+  }
+
+  choose_tab(tab, "Problems")
+  expect problems(tab).flags.size == 4
+  tab.click("Ignore pay in Paid")
+  choose_tab(tab, "Scripts")
+  expect download(tab, "Download Markdown").lines() == [
+    "# Test scripts for Refunds",
+    "",
+    "## Script 1: Open → Refunded",
+    "",
+    "Start in Open.",
+    "",
+    "1. [ ] Send “pay”. Expect “receipt”, and to be in Paid.",
+    "2. [ ] Send “refund”. Expect “money back”, and to be in Refunded.",
+  ]
+
+  expect tab.downloads()[0].name == "Refunds.md"
+  tab.click("Thorough")
+  expect table_rows(tab, ".script").has("2 | pay | no response ignored on purpose | Paid")
+}
 
 test "on a phone, the whole diagram fits above the panel, and a tap selects" {
   tab = open_blank_tab()
